@@ -1,0 +1,83 @@
+// A trail is what the directions say: a start, and then legs of whole paces along compass headings.
+import ./chart { Cell, Chart, Patch }
+import ./compass { Heading }
+import ./point { Point }
+
+pub type Paces = Int where it >= 1
+pub type Way = walk | row
+
+pub data Move { heading: Heading, paces: Paces }
+pub data Leg { from: Point, heading: Heading, paces: Paces, way: Way }
+
+pub fn advance(from: Point, heading: Heading, paces: Int) -> Point {
+  Point { x: from.x + paces * heading.dx, y: from.y + paces * heading.dy }
+}
+
+pub fn Leg.after(self, paces: Int) -> Point { advance(@from, @heading, paces) }
+pub fn Leg.to(self) -> Point { @after(@paces) }
+
+// The cells that one pace passes over, and one more all round, which leaves room for the shore's
+// ink.
+pub fn footing(from: Point, to: Point) -> Patch {
+  claim every spot: Point {
+    if is_between(spot, from, to) { result.has(Cell.under(spot)) }
+  }
+
+  first = Cell.under(Point { x: min(from.x, to.x), y: min(from.y, to.y) })
+  last = Cell.under(Point { x: max(from.x, to.x), y: max(from.y, to.y) })
+  Patch { left: first.column - 1, top: first.row - 1, right: last.column + 1, bottom: last.row + 1 }
+}
+
+pub spec fn is_between(spot: Point, a: Point, b: Point) -> Bool {
+  (a.x <= spot.x <= b.x or b.x <= spot.x <= a.x) and (a.y <= spot.y <= b.y or b.y <= spot.y <= a.y)
+}
+
+pub fn Leg.footing(self, pace: Int) -> Patch { footing(@after(pace), @after(pace + 1)) }
+
+pub fn Leg.is_dry(self, chart: Chart) -> Bool {
+  claim result == every pace in 0..@paces { chart.is_dry(@footing(pace)) }
+
+  @paces.all_below(pace => chart.is_dry(@footing(pace)))
+}
+
+// Where someone ends up who does just what the legs say, without looking at the map.
+spec fn is_reached(chest: Point, start: Point, legs: [Leg]) -> Bool {
+  chest.x == start.x + legs.sum(leg => leg.paces * leg.heading.dx)
+    and chest.y == start.y + legs.sum(leg => leg.paces * leg.heading.dy)
+}
+
+pub type Trail {
+  pub readonly start: Point,
+  pub readonly legs: List<Leg>,
+  pub readonly chest: Point,
+}
+  claim is_reached(@chest, @start, @legs)
+  // The legs that are drawn join up, from the start to the chest.
+  claim every i, leg in @legs {
+    leg.from == if i == 0 { @start } else { @legs[i - 1].to() }
+  }
+  claim @chest == if @legs.is_empty() { @start } else { @legs[@legs.size - 1].to() }
+
+// The chest is buried where the moves end. A leg is walked if it's dry all the way, or else rowed.
+pub fn Trail.new(start: Point, moves: [Move], chart: Chart) -> Trail {
+  claim result.start == start and result.legs.size == moves.size
+  claim every i, leg in result.legs {
+    leg.heading == moves[i].heading and leg.paces == moves[i].paces
+  }
+
+  claim every leg in result.legs { (leg.way == :walk) == leg.is_dry(chart) }
+
+  var legs = List<Leg>(), here = start
+  for move in moves {
+    var leg = Leg { from: here, heading: move.heading, paces: move.paces, way: :walk }
+    if not leg.is_dry(chart) { leg.way = :row }
+    here = leg.to()
+    legs.push(leg)
+  }
+
+  Trail { start, legs, chest: here }
+}
+
+pub fn Trail.paces(self, way: Way) -> Int {
+  @legs.filter(leg => leg.way == way).sum(leg => leg.paces)
+}
