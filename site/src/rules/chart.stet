@@ -23,6 +23,8 @@ pub fn Cell.is_on_sheet(self) -> Bool { 0 <= @column < columns and 0 <= @row < r
 // Where the cell is in a list that has an item for each, row by row.
 pub fn Cell.index(self) -> Int { @row * columns + @column }
 
+pub fn Cell.at(index: Int) -> Cell { Cell { column: index % columns, row: index / columns } }
+
 // Cells that meet only at a corner touch too.
 pub fn Cell.touches(self, other: Cell) -> Bool {
   -1 <= @column - other.column <= 1 and -1 <= @row - other.row <= 1

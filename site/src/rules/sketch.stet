@@ -1,0 +1,10 @@
+// A sketch is all that the parent has put on the paper. Everything else is worked out from it.
+import ./point { Point }
+
+// A point that the pen can reach.
+pub type Dot = Point where it.is_on_sheet()
+
+pub type Fill = land | water
+
+// A loop needn't be closed. Later loops cover earlier ones.
+pub data Loop { fill: Fill, dots: List<Dot> }
