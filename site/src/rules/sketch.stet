@@ -8,3 +8,5 @@ pub type Fill = land | water
 
 // A loop needn't be closed. Later loops cover earlier ones.
 pub data Loop { fill: Fill, dots: List<Dot> }
+
+pub type Roughness = Int where 0 <= it <= 10

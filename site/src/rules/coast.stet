@@ -1,0 +1,49 @@
+// Decides which changes to a coast are allowed. Its claims hold whatever changes are suggested.
+import ./chart { Cell, Chart, Patch, sea }
+
+// Asks for a cell to become part of an island, or of the sea.
+pub data Change { cell: Cell, island: Int }
+
+// Land may be lost to the sea, but it never passes from one island to another.
+pub spec fn keeps_islands(sketched: Chart, rough: Chart) -> Bool {
+  every cell: Cell {
+    if sketched.is_land(cell) and rough.is_land(cell) {
+      rough.island_at(cell) == sketched.island_at(cell)
+    }
+  }
+}
+
+pub fn roughen(sketched: Chart, changes: [Change], spared: [Patch]) -> Chart {
+  claim keeps_islands(sketched, result)
+  claim every patch in spared {
+    every cell: Cell {
+      if patch.has(cell) { result.island_at(cell) == sketched.island_at(cell) }
+    }
+  }
+
+  var rough = copy sketched
+  for change in changes {
+    if spared.any(patch => patch.has(change.cell)) { continue }
+    if change.island == sea {
+      rough.sink(change.cell)
+    } else if not sketched.is_land(change.cell) {
+      rough.raise(change.cell, change.island)
+    }
+  }
+
+  rough
+}
+
+// However far someone wanders on the rough map with dry feet, they can't get from one sketched
+// island to another.
+pub proof fn islands_stay_apart(sketched: Chart, rough: Chart, walk: [Cell]) {
+  require keeps_islands(sketched, rough)
+  require walk.size > 0 and every cell in walk { rough.is_land(cell) }
+  require every i in 1..walk.size { walk[i - 1].touches(walk[i]) }
+  claim rough.island_at(walk[0]) == rough.island_at(walk[walk.size - 1])
+  claim if sketched.is_land(walk[0]) and sketched.is_land(walk[walk.size - 1]) {
+    sketched.island_at(walk[0]) == sketched.island_at(walk[walk.size - 1])
+  }
+
+  if walk.size > 1 { islands_stay_apart(sketched, rough, walk[1..]) }
+}
