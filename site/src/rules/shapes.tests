@@ -2,6 +2,7 @@
 import ./chart { Cell, Chart }
 import ./point { Point, pace }
 import ./sketch { Dot, Fill, Loop }
+import ./vector { Vector }
 
 pub fn at(east: Int, south: Int) -> Dot { Point { x: east * pace, y: south * pace } }
 
@@ -13,4 +14,18 @@ pub fn box(left: Int, top: Int, right: Int, bottom: Int, fill: Fill = :land) -> 
 
 pub fn island_at(chart: Chart, east: Int, south: Int) -> Int {
   chart.island_at(Cell.under(at(east, south)))
+}
+
+// Whether a point is inside an odd number of these closed lines, which is how land is painted.
+pub fn is_inside(lines: [List<Vector>], point: Vector) -> Bool {
+  var is_odd = false
+  for line in lines {
+    for i, a in line {
+      b = line[(i + 1) % line.size]
+      if (a.y > point.y) == (b.y > point.y) { continue }
+      if point.x < a.x + (b.x - a.x) * (point.y - a.y) / (b.y - a.y) { is_odd = not is_odd }
+    }
+  }
+
+  is_odd
 }

@@ -18,7 +18,8 @@ pub fn Vector.point(self) -> Point {
   Point { x: ticks.x.round().to_int_clamped(), y: ticks.y.round().to_int_clamped() }
 }
 
-pub fn Vector.length(self) -> F64 { (@x * @x + @y * @y).sqrt() }
+pub fn Vector.dot(self, other: Vector) -> F64 { @x * other.x + @y * other.y }
+pub fn Vector.length(self) -> F64 { @dot(self).sqrt() }
 pub fn Vector.distance(self, other: Vector) -> F64 { (self - other).length() }
 
 // A vector of zero has no direction, and stays zero.

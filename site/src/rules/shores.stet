@@ -1,0 +1,82 @@
+// Traces the line between land and sea.
+import ./chart { Cell, Chart, columns, rows }
+import ./vector { Vector }
+
+// A closed line with the land on its right. It goes clockwise round an island, and the other way
+// round a lake.
+pub data Shore { island: Int, points: List<Vector> }
+
+// The area inside the line, which is negative for a lake.
+pub fn Shore.area(self) -> F64 {
+  var twice = 0.0
+  for i, from in @points {
+    to = @points[(i + 1) % @points.size]
+    twice += from.x * to.y - to.x * from.y
+  }
+
+  twice / 2.0
+}
+
+pub fn trace_shores(chart: Chart) -> List<Shore> {
+  var shores = List<Shore>(), is_traced = List.filled(columns * rows, false)
+  for index in 0..columns * rows {
+    // Every shore faces north somewhere.
+    first = Edge { land: Cell.at(index), east: 0, south: -1 }
+    if is_traced[index] or not chart.is_land(first.land) or chart.is_land(first.water()) {
+      continue
+    }
+
+    var edges: List<Edge> = [], edge = first
+    while edges.is_empty() or edge != first {
+      if edge.south == -1 { is_traced[edge.land.index()] = true }
+      edges.push(edge)
+      edge = edge.next(chart)
+    }
+
+    shores.push(Shore { island: chart.island_at(first.land), points: smooth(edges) })
+  }
+
+  shores
+}
+
+// The side of a land cell that faces water, which is `east` and `south` cells away.
+data Edge { land: Cell, east: Int, south: Int }
+
+fn Edge.water(self) -> Cell {
+  Cell { column: @land.column + @east, row: @land.row + @south }
+}
+
+fn Edge.next(self, chart: Chart) -> Edge {
+  turned = Edge { land: @land, east: -@south, south: @east }
+  straight = Edge { ..self, land: turned.water() }
+  if chart.is_land(straight.water()) {
+    Edge { land: straight.water(), east: @south, south: -@east }
+  } else if chart.is_land(straight.land) {
+    straight
+  } else {
+    turned
+  }
+}
+
+// The nearest point to `wanted` on the way from the land cell's center to the water cell's. Since
+// the shore crosses only there, smoothing can't move it over a center or across another shore.
+fn Edge.crossing(self, wanted: Vector) -> Vector {
+  from = Vector.of(@land.center())
+  across = Vector.of(@water().center()) - from
+  part = (wanted - from).dot(across) / across.dot(across)
+  from + across * part.clamp(0.15, 0.85)
+}
+
+// Evens out the stairs that square cells make.
+fn smooth(edges: [Edge]) -> List<Vector> {
+  var points =
+    edges.map(edge => (Vector.of(edge.land.center()) + Vector.of(edge.water().center())) / 2.0)
+  for _ in 0..2 {
+    for i, edge in edges {
+      between = (points[(i + edges.size - 1) % edges.size] + points[(i + 1) % edges.size]) / 2.0
+      points[i] = edge.crossing(between)
+    }
+  }
+
+  points
+}
