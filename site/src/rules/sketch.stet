@@ -10,3 +10,5 @@ pub type Fill = land | water
 pub data Loop { fill: Fill, dots: List<Dot> }
 
 pub type Roughness = Int where 0 <= it <= 10
+
+pub data Sketch { loops: List<Loop> = [], roughness: Roughness = 6, coast_seed: u32 = 0 }

@@ -9,8 +9,8 @@ import ./vector { Vector }
 
 // At its roughest, the sea bites this far into the land, and leaves silt this far out. There's
 // little silt, so that nearly all the land on show is land that a trail can use.
-const deepest_bite = 46.0
-const furthest_silt = 8.0
+const deepest_bite = 50.0
+const furthest_silt = 12.0
 
 // How near the sea may come to something that's standing on the land.
 const elbow_room = 9.0
@@ -18,42 +18,61 @@ const elbow_room = 9.0
 // Silt keeps this many cells from another island, so that the strait can still be seen.
 const strait = 5
 
+// The tide works outward from the shore a cell at a time, so it leaves no stray puddles inland.
 pub fn suggest_changes(
   ground: Ground,
   roughness: Roughness,
   seed: u32,
   occupied: [Cell],
 ) -> List<Change> {
-  noise = perlin.Noise { grid_spacing: 120.0, seed, octaves: 5, gain: 0.62 }
-  clearance = distances_from(occupied)
-  strength = F64(roughness) / 10.0
+  tide = Tide {
+    noise: perlin.Noise { grid_spacing: 110.0, seed, octaves: 5, gain: 0.6 },
+    strength: F64(roughness) / 10.0,
+    clearance: distances_from(occupied),
+  }
 
-  var changes = List<Change>()
-  for index in 0..columns * rows {
-    cell = Cell.at(index)
-    is_land = ground.chart.is_land(cell)
-    depth = if is_land { ground.inland.at(cell) } else { ground.offshore.at(cell) }
+  var is_seen = List.filled_by(columns * rows, i => depth(ground, Cell.at(i)) <= units_per_cell)
+  var waiting = List<Cell>(), changes = List<Change>()
+  for i, is_shore in is_seen {
+    if is_shore { waiting.push(Cell.at(i)) }
+  }
 
-    // A bite is always less than the land's bulk, so that it spares the spine of a narrow neck.
-    most = if is_land { min(deepest_bite, 0.8 * ground.bulk.at(cell)) } else { furthest_silt }
-    if depth > most * strength + units_per_cell { continue }
-
-    // A positive swell takes land, and a negative one adds it.
-    at = Vector.of(cell.center())
-    swell = (2.0 * noise.sample(at.x, at.y) + 0.2).clamp(-1.0, 1.0)
-    reach = strength * most * if is_land { swell } else { -2.0 * swell }
-    if depth - units_per_cell / 2.0 >= min(reach, 2.0 * (clearance.at(cell) - elbow_room)) {
-      continue
-    }
-
-    if is_land {
-      changes.push(Change { cell, island: sea })
-    } else if only_island_near(ground, cell) is some(island) {
-      changes.push(Change { cell, island })
+  while waiting.pop() is some(cell) {
+    changes.push(tide.change_at(ground, cell) else continue)
+    for (east, south) in [(1, 0), (-1, 0), (0, 1), (0, -1)] {
+      next = Cell { column: cell.column + east, row: cell.row + south }
+      if not next.is_on_sheet() or is_seen[next.index()] { continue }
+      is_seen[next.index()] = true
+      waiting.push(next)
     }
   }
 
   changes
+}
+
+data Tide { noise: perlin.Noise, strength: F64, clearance: Field }
+
+fn Tide.change_at(self, ground: Ground, cell: Cell) -> Change? {
+  // A positive swell takes land, and a negative one adds it.
+  at = Vector.of(cell.center())
+  swell = (1.25 * @noise.sample(at.x, at.y) + 0.35).clamp(-0.4, 1.0)
+
+  // A bite is always less than the land's bulk, so that it spares the spine of a narrow neck.
+  is_land = ground.chart.is_land(cell)
+  reach = if is_land {
+    min(swell * @strength * deepest_bite, (0.3 + 0.5 * swell) * ground.bulk.at(cell))
+  } else {
+    -swell * @strength * furthest_silt / 0.4
+  }
+
+  room = 2.0 * (@clearance.at(cell) - elbow_room)
+  if depth(ground, cell) - units_per_cell / 2.0 >= min(reach, room) { return none }
+  Change { cell, island: if is_land { sea } else { try only_island_near(ground, cell) } }
+}
+
+// How far a cell is from the other side of the shore.
+fn depth(ground: Ground, cell: Cell) -> F64 {
+  max(ground.inland.at(cell), ground.offshore.at(cell))
 }
 
 fn distances_from(cells: [Cell]) -> Field {

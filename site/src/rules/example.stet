@@ -1,0 +1,40 @@
+// The sketch that greets a new visitor.
+import ./sketch { Dot, Fill, Loop, Sketch }
+import ./vector { Vector }
+
+pub fn example() -> Sketch {
+  Sketch {
+    loops: [
+      ring(:land, [
+        (90, 190), (190, 70), (330, 90), (360, 200), (440, 215), (500, 90), (610, 110), (570, 260),
+        (600, 380), (500, 440), (520, 580), (400, 600), (370, 440), (260, 430), (230, 540),
+        (90, 500), (70, 390), (160, 310),
+      ]),
+      ring(:water, [(300, 270), (370, 262), (400, 310), (350, 345), (295, 325)]),
+      ring(:land, [
+        (690, 330), (760, 220), (900, 200), (950, 320), (850, 390), (950, 470), (900, 600),
+        (740, 610), (680, 500), (720, 420),
+      ]),
+      ring(:land, [(730, 90), (810, 55), (880, 90), (840, 145), (760, 150)]),
+      ring(:land, [(585, 610), (630, 595), (655, 640), (605, 660)]),
+    ],
+  }
+}
+
+fn dot(x: Int, y: Int) -> Dot { Vector { x: F64(x), y: F64(y) }.point() }
+
+// A loop through these corners, with each one rounded off as a hand would.
+fn ring(fill: Fill, corners: [(Int, Int)]) -> Loop {
+  var points = corners.map(((x, y)) => Vector.of(dot(x, y)))
+  for _ in 0..2 {
+    var rounded = List<Vector>()
+    for i, from in points {
+      to = points[(i + 1) % points.size]
+      rounded.extend([from * 0.75 + to * 0.25, from * 0.25 + to * 0.75])
+    }
+
+    points = rounded
+  }
+
+  Loop { fill, dots: points.map(point => point.point()) }
+}
