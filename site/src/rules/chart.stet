@@ -46,6 +46,15 @@ pub fn Patch.has(self, cell: Cell) -> Bool {
   @left <= cell.column <= @right and @top <= cell.row <= @bottom
 }
 
+pub fn Patch.cells(self) -> List<Cell> {
+  var cells = List<Cell>()
+  for row in @top..=@bottom {
+    for column in @left..=@right { cells.push(Cell { column, row }) }
+  }
+
+  cells
+}
+
 pub type Chart { islands: List<Int> }
   claim @islands.size == columns * rows
   // There is always water between two islands.

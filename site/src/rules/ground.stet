@@ -1,6 +1,7 @@
-import ./chart { Chart }
+import ./chart { Cell, Chart, Patch }
 import ./field { Field }
 import ./islands { chart_islands }
+import ./point { Point }
 import ./sketch { Loop }
 
 // The islands just as they were sketched, with the measurements that later steps share.
@@ -19,4 +20,20 @@ pub fn Ground.new(loops: [Loop]) -> Ground {
   offshore = Field.distances(cell => chart.is_land(cell))
   bulk = inland.peaks(0.7)
   Ground { chart, inland, offshore, bulk }
+}
+
+// How far a cell is from the other side of the shore.
+pub fn Ground.shore_distance(self, cell: Cell) -> F64 { max(@inland.at(cell), @offshore.at(cell)) }
+
+// The best place to stand within `reach` cells of a point. That's the nearest that's `room` from
+// the sea, or failing that the furthest inland. It's none if there's only water.
+pub fn Ground.firm_spot(self, point: Point, reach: Int, room: F64) -> Point? {
+  if @inland.at(Cell.under(point)) >= room { return point }
+
+  near = Patch.around(Cell.under(point), reach).cells().filter(cell => @chart.is_land(cell))
+  best = try near.min_by(cell => {
+    (-min(@inland.at(cell), room).to_int_clamped(), cell.center().squared_distance(point))
+  })
+
+  best.center()
 }

@@ -31,7 +31,8 @@ pub fn suggest_changes(
     clearance: distances_from(occupied),
   }
 
-  var is_seen = List.filled_by(columns * rows, i => depth(ground, Cell.at(i)) <= units_per_cell)
+  var is_seen =
+    List.filled_by(columns * rows, i => ground.shore_distance(Cell.at(i)) <= units_per_cell)
   var waiting = List<Cell>(), changes = List<Change>()
   for i, is_shore in is_seen {
     if is_shore { waiting.push(Cell.at(i)) }
@@ -66,13 +67,8 @@ fn Tide.change_at(self, ground: Ground, cell: Cell) -> Change? {
   }
 
   room = 2.0 * (@clearance.at(cell) - elbow_room)
-  if depth(ground, cell) - units_per_cell / 2.0 >= min(reach, room) { return none }
+  if ground.shore_distance(cell) - units_per_cell / 2.0 >= min(reach, room) { return none }
   Change { cell, island: if is_land { sea } else { try only_island_near(ground, cell) } }
-}
-
-// How far a cell is from the other side of the shore.
-fn depth(ground: Ground, cell: Cell) -> F64 {
-  max(ground.inland.at(cell), ground.offshore.at(cell))
 }
 
 fn distances_from(cells: [Cell]) -> Field {

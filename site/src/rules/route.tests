@@ -1,0 +1,56 @@
+import ./shapes { at, box, dots }
+import ./sketch { Loop }
+
+fn legs(corners: [(Int, Int)], loops: [Loop], compass: Compass = :eight_points) -> List<Text> {
+  plot(dots(corners), Ground(loops), compass).legs
+    .map(leg => "{leg.way.name} {leg.paces} {leg.heading.words}")
+}
+
+const mainland = [box(5, 5, 95, 65)]
+
+test "a shaky line is one leg" {
+  expect legs([(10, 30), (14, 31), (19, 29), (24, 31), (30, 30)], mainland) == ["walk 20 east"]
+}
+
+test "a diagonal is counted in true paces" {
+  // The diagonal of a square of 20 is 28.3.
+  expect legs([(20, 40), (40, 20), (40, 10)], mainland) == ["walk 28 north-east", "walk 10 north"]
+}
+
+test "with four points, a diagonal becomes a stair" {
+  trail = plot(dots([(20, 40), (40, 20)]), Ground(mainland), :four_points)
+  expect trail.legs.all(leg => leg.heading is :north | :east) and trail.paces(:walk) == 40
+  expect trail.chest == at(40, 20)
+}
+
+test "a trail that crosses itself goes round the loop" {
+  expect legs([(10, 30), (40, 30), (40, 15), (25, 15), (25, 50)], mainland)
+    == ["walk 30 east", "walk 15 north", "walk 15 west", "walk 35 south"]
+}
+
+test "a trail can go out and come back to its start" {
+  expect legs([(10, 30), (30, 30), (10, 30)], mainland) == ["walk 20 east", "walk 20 west"]
+}
+
+test "a strait is rowed" {
+  expect legs([(10, 30), (60, 30)], [box(5, 20, 25, 40), box(40, 20, 70, 40)])
+    == ["walk 14 east", "row 17 east", "walk 19 east"]
+}
+
+test "a stroke that clips an inlet walks round it" {
+  found = legs([(10, 30), (60, 30)], [box(5, 10, 70, 40), box(33, 29, 36, 50, fill: :water)])
+  expect found.size > 1 and found.all(leg => leg.starts_with("walk"))
+}
+
+test "a chest just off the beach is brought ashore" {
+  chest = plot(dots([(10, 30), (26, 30)]), Ground([box(5, 20, 25, 40)]), :eight_points).chest
+  expect chest == at(24, 30)
+}
+
+test "a stroke that can't be a trail says why" {
+  island = [box(5, 20, 25, 40)]
+  expect legs([], island) fails Snag.not_drawn
+  expect legs([(10, 30), (12, 31)], island) fails Snag.too_short
+  expect legs([(10, 30), (30, 30)], island) fails Snag.ends_at_sea
+  expect legs([(10, 30), (30, 30)], []) fails Snag.ends_at_sea
+}

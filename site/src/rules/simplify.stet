@@ -1,0 +1,151 @@
+// Searches for a few long legs that follow a wandering stroke.
+//
+// The stroke is cut into stations a pace apart. For each station in turn, the search takes the
+// cheapest few trails that have got that far, and tries another leg on every heading. A leg costs
+// something, and so does straying from the stroke, skirting the shore or taking to a boat.
+import ./chart { Cell }
+import ./compass { Compass, Heading }
+import ./ground { Ground }
+import ./point { Point, pace }
+import ./trail { Move, Way, advance, footing }
+import ./vector { Vector, resample, units_per_pace }
+
+// The unit of cost is one pace that's taken a pace away from the stroke.
+const leg_cost = 30.0
+const short_leg_cost = 24.0
+const boat_cost = 50.0
+const dragged_boat_cost = 12.0
+const miss_cost = 15.0
+
+// These are in paces.
+const furthest_stray = 6.0
+const shore_room = 2.5
+
+const trails_per_station = 6
+const stations_per_pace = 3
+
+// The last station is repeated, which leaves room for a few more legs to close in on it.
+const spare_stations = 8
+
+// The end of one trail so far. `previous` is the place in `Search.corners` of the corner before it.
+data Corner { at: Point, cost: F64, previous: Int, leg: (Move, Way)? }
+
+type Search {
+  stations: List<Vector>,
+  goal: Point,
+  corners: List<Corner> = [],
+  waiting: List<List<Corner>>,
+  best: Corner? = none,
+}
+
+// Moves from `start` to land that's within a pace of `goal`, by way of `stroke`.
+pub fn simplify(
+  start: Point,
+  stroke: [Point],
+  goal: Point,
+  ground: Ground,
+  compass: Compass,
+) -> List<Move>? {
+  stations = resample(([start] + stroke + [goal]).map(Vector.of), units_per_pace)
+  var search = Search { stations, goal, waiting: List.filled(stations.size + spare_stations, []) }
+  search.offer(0, Corner { at: start, cost: 0.0, previous: 0, leg: none })
+
+  headings = compass.headings()
+  for station in 0..search.waiting.size {
+    for corner in search.waiting[station].take() {
+      search.corners.push(corner)
+      for heading in headings { search.try_legs(station, heading, ground) }
+    }
+  }
+
+  search.moves_to(try search.best)
+}
+
+// Tries legs of each length from the newest corner, until they stray or go between land and water.
+fn Search.try_legs(edit self, first_station: Int, heading: Heading, ground: Ground) {
+  previous = @corners.size - 1
+  from = copy @corners[previous]
+  way = way_of(from.at, heading, ground)
+  if from.leg is some((move, last_way)) and move.heading == heading and last_way == way { return }
+
+  var cost = from.cost + leg_cost + if way == :row { boat_cost } else { 0.0 }
+  var station = first_station, at = from.at, paces = 0
+  while way_of(at, heading, ground) == way {
+    at = advance(at, heading, 1)
+    paces += 1
+    reached = @nearest_station(station, at)
+    if not at.is_on_sheet() or (paces > 1 and @stray(reached, at) > furthest_stray) { return }
+
+    cost += shore_cost(at, way, ground)
+    for passed in min(station + 1, reached)..=reached { cost += @stray(passed, at).powi(2) }
+    station = reached
+
+    leg = (Move { heading, paces }, way)
+    corner = Corner { at, cost: cost + short_leg_cost / F64(paces * paces), previous, leg }
+    @offer(max(station, first_station + 1), corner)
+    if station >= @stations.size - stations_per_pace { @try_finishing(corner, ground) }
+  }
+}
+
+fn way_of(from: Point, heading: Heading, ground: Ground) -> Way {
+  is_far_inland = ground.inland.at(Cell.under(from)) > 2.0 * units_per_pace
+  if is_far_inland or ground.chart.is_dry(footing(from, advance(from, heading, 1))) {
+    :walk
+  } else {
+    :row
+  }
+}
+
+fn shore_cost(at: Point, way: Way, ground: Ground) -> F64 {
+  cell = Cell.under(at)
+  if way == :row and ground.chart.is_land(cell) { return dragged_boat_cost }
+  2.0 * max(shore_room - ground.shore_distance(cell) / units_per_pace, 0.0).powi(2)
+}
+
+// How many paces a point is from a station.
+fn Search.stray(self, station: Int, at: Point) -> F64 {
+  @stations[min(station, @stations.size - 1)].distance(Vector.of(at)) / units_per_pace
+}
+
+// This looks only a little way ahead, so that a trail can't skip a loop where the stroke crosses
+// itself.
+fn Search.nearest_station(self, station: Int, at: Point) -> Int {
+  var nearest = station
+  for next in station + 1..min(station + 1 + stations_per_pace, @stations.size) {
+    if @stray(next, at) < @stray(nearest, at) { nearest = next }
+  }
+
+  nearest
+}
+
+// Keeps a corner if it's among the cheapest at its station, and the cheapest at its own spot.
+fn Search.offer(edit self, station: Int, corner: Corner) {
+  if station >= @waiting.size { return }
+  edit rivals = @waiting[station]
+  if rivals.find_where(rival => rival.at.is_within(pace / 2, corner.at)) is some(twin) {
+    if rivals[twin].cost <= corner.cost { return }
+    rivals.remove(twin)
+  }
+
+  rivals.insert(rivals.partition_point(rival => rival.cost <= corner.cost), corner)
+  rivals.truncate(trails_per_station)
+}
+
+fn Search.try_finishing(edit self, corner: Corner, ground: Ground) {
+  if not corner.at.is_within(pace, @goal) or not ground.chart.is_land(Cell.under(corner.at)) {
+    return
+  }
+
+  cost = corner.cost + miss_cost * @stray(@stations.size, corner.at).powi(2)
+  if cost < (@best?.cost else F64.infinity()) { @best = Corner { ..corner, cost } }
+}
+
+fn Search.moves_to(self, end: Corner) -> List<Move> {
+  var moves = List<Move>(), corner = end
+  while corner.leg is some((move, _)) {
+    moves.push(move)
+    corner = @corners[corner.previous]
+  }
+
+  moves.reversed()
+}
