@@ -1,4 +1,7 @@
 import ../rules/hunt { Hunt }
+import ../rules/chart { Cell }
+import ../rules/vector { Vector }
+import ./route { DottedTrail, Start }
 import ./land { SeaAndLand }
 import ./parchment { Aging, Border, Grid, Paper, view_box }
 
@@ -7,6 +10,10 @@ pub view TreasureMap(hunt: Hunt, serial: Int) {
     <Paper/>
     <SeaAndLand shores={hunt.shores} serial={serial}/>
     <Grid/>
+    if hunt.route is :plotted(trail) {
+      <DottedTrail trail={trail}/>
+      <Start at={Vector.of(trail.start)} is_ashore={hunt.coast.is_land(Cell.under(trail.start))}/>
+    }
     <Border/>
     <Aging serial={serial}/>
   </svg>

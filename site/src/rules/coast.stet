@@ -13,13 +13,15 @@ pub spec fn keeps_islands(sketched: Chart, rough: Chart) -> Bool {
   }
 }
 
+pub spec fn is_spared(patch: Patch, sketched: Chart, rough: Chart) -> Bool {
+  every cell: Cell {
+    if patch.has(cell) { rough.island_at(cell) == sketched.island_at(cell) }
+  }
+}
+
 pub fn roughen(sketched: Chart, changes: [Change], spared: [Patch]) -> Chart {
   claim keeps_islands(sketched, result)
-  claim every patch in spared {
-    every cell: Cell {
-      if patch.has(cell) { result.island_at(cell) == sketched.island_at(cell) }
-    }
-  }
+  claim every patch in spared { is_spared(patch, sketched, result) }
 
   var rough = copy sketched
   for change in changes {

@@ -18,6 +18,10 @@ pub fn example() -> Sketch {
       ring(:land, [(730, 90), (810, 55), (880, 90), (840, 145), (760, 150)]),
       ring(:land, [(585, 610), (630, 595), (655, 640), (605, 660)]),
     ],
+    stroke: [
+      (150, 450), (185, 385), (235, 330), (240, 240), (235, 175), (290, 175), (350, 228),
+      (450, 262), (500, 320), (545, 385), (640, 385), (745, 390), (775, 300), (850, 270),
+    ].map(((x, y)) => dot(x, y)),
   }
 }
 

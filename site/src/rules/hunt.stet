@@ -1,17 +1,39 @@
 // Works out the whole hunt from a sketch.
 import ./chart { Chart }
-import ./coast { roughen }
+import ./coast { keeps_islands, roughen }
+import ./footprints { footprints, keeps_feet_dry, spared_trail_stays_dry }
 import ./ground { Ground }
+import ./route { Snag, plot }
 import ./shores { Shore, trace_shores }
 import ./sketch { Sketch }
 import ./tide { suggest_changes }
+import ./trail { Trail }
 
-pub data Hunt { coast: Chart, shores: List<Shore> }
+pub type Route = plotted(Trail) | snagged(Snag)
+
+pub type Hunt {
+  pub readonly route: Route,
+  pub readonly coast: Chart,
+  pub readonly shores: List<Shore>,
+}
+  claim if @route is :plotted(trail) { keeps_feet_dry(trail, @coast) }
 
 // `ground` is made from the sketch's loops. It's passed in since it changes far less often.
 pub fn Hunt.new(sketch: Sketch, ground: Ground) -> Hunt {
-  coast =
-    roughen(ground.chart, suggest_changes(ground, sketch.roughness, sketch.coast_seed, []), [])
+  claim keeps_islands(ground.chart, result.coast)
+
+  // The trail is plotted before the coast is roughened, so roughening never changes a pace.
+  route = Route.plotted(plot(sketch.stroke, ground, sketch.compass)) catch snag {
+    Route.snagged(snag)
+  }
+
+  spared = if route is :plotted(trail) { footprints(trail) } else { [] }
+  changes = suggest_changes(ground, sketch.roughness, sketch.coast_seed, spared)
+  coast = roughen(ground.chart, changes, spared)
+  if route is :plotted(trail) {
+    proof spared_trail_stays_dry(trail, spared, ground.chart, coast)
+  }
+
   shores = trace_shores(coast)
-  Hunt { coast, shores }
+  Hunt { route, coast, shores }
 }

@@ -1,4 +1,5 @@
 // A sketch is all that the parent has put on the paper. Everything else is worked out from it.
+import ./compass { Compass }
 import ./point { Point }
 
 // A point that the pen can reach.
@@ -11,4 +12,11 @@ pub data Loop { fill: Fill, dots: List<Dot> }
 
 pub type Roughness = Int where 0 <= it <= 10
 
-pub data Sketch { loops: List<Loop> = [], roughness: Roughness = 6, coast_seed: u32 = 0 }
+pub data Sketch {
+  loops: List<Loop> = [],
+  // The way to the chest, as it was drawn.
+  stroke: List<Dot> = [],
+  compass: Compass = :eight_points,
+  roughness: Roughness = 6,
+  coast_seed: u32 = 0,
+}

@@ -12,8 +12,8 @@ import ./vector { Vector }
 const deepest_bite = 50.0
 const furthest_silt = 12.0
 
-// How near the sea may come to something that's standing on the land.
-const elbow_room = 9.0
+// The tide stops this far short of what's spared, so that the shore has no square corners there.
+const elbow_room = 4.0
 
 // Silt keeps this many cells from another island, so that the strait can still be seen.
 const strait = 5
@@ -23,12 +23,12 @@ pub fn suggest_changes(
   ground: Ground,
   roughness: Roughness,
   seed: u32,
-  occupied: [Cell],
+  spared: [Patch],
 ) -> List<Change> {
   tide = Tide {
     noise: perlin.Noise { grid_spacing: 110.0, seed, octaves: 5, gain: 0.6 },
     strength: F64(roughness) / 10.0,
-    clearance: distances_from(occupied),
+    clearance: distances_from(spared),
   }
 
   var is_seen =
@@ -71,13 +71,13 @@ fn Tide.change_at(self, ground: Ground, cell: Cell) -> Change? {
   Change { cell, island: if is_land { sea } else { try only_island_near(ground, cell) } }
 }
 
-fn distances_from(cells: [Cell]) -> Field {
-  var is_listed = List.filled(columns * rows, false)
-  for cell in cells {
-    if cell.is_on_sheet() { is_listed[cell.index()] = true }
+fn distances_from(patches: [Patch]) -> Field {
+  var is_covered = List.filled(columns * rows, false)
+  for cell in patches.flat_map(patch => patch.cells()) {
+    if cell.is_on_sheet() { is_covered[cell.index()] = true }
   }
 
-  Field.distances(cell => is_listed[cell.index()])
+  Field.distances(cell => is_covered[cell.index()])
 }
 
 fn only_island_near(ground: Ground, cell: Cell) -> Int? {

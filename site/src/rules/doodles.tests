@@ -1,0 +1,45 @@
+// Careless sketches, for tests that need many. Their islands crowd and overlap, and their trails
+// pay no heed to the water.
+import math { pi }
+import random { Rng }
+import ./sketch { Dot, Fill, Loop, Sketch }
+import ./vector { Vector }
+
+pub fn doodle(seed: u32) -> Sketch {
+  var rng = random.new(seed)
+  var loops =
+    List.filled_by(rng.between(2, 7), _ => blob(edit rng, :land, 50.0 + 150.0 * rng.float()))
+  loops += List.filled_by(rng.below(4), _ => blob(edit rng, :water, 15.0 + 50.0 * rng.float()))
+  Sketch {
+    stroke: wander(edit rng, Vector.of(loops[0].dots[0])).reversed(),
+    loops,
+    roughness: rng.between(0, 10),
+    coast_seed: seed,
+    compass: if rng.chance(0.5) { :four_points } else { :eight_points },
+  }
+}
+
+fn anywhere(edit rng: Rng) -> Vector { Vector { x: 1000.0 * rng.float(), y: 700.0 * rng.float() } }
+fn toward(angle: F64) -> Vector { Vector { x: angle.cos(), y: angle.sin() } }
+
+fn dot(at: Vector) -> Dot {
+  Vector { x: at.x.clamp(0.0, 999.0), y: at.y.clamp(0.0, 699.0) }.point()
+}
+
+fn blob(edit rng: Rng, fill: Fill, radius: F64) -> Loop {
+  center = anywhere(edit rng)
+  dots =
+    List.filled_by(14, i => dot(center + toward(F64(i) * pi / 7.0) * radius * (0.5 + rng.float())))
+  Loop { fill, dots }
+}
+
+fn wander(edit rng: Rng, from: Vector) -> List<Dot> {
+  var dots: List<Dot> = [dot(from)], angle = 2.0 * pi * rng.float()
+  unsteadiness = 0.1 + rng.float()
+  for _ in 0..rng.between(10, 150) {
+    angle += unsteadiness * rng.normal()
+    dots.push(dot(Vector.of(dots[dots.size - 1]) + toward(angle) * 14.0))
+  }
+
+  dots
+}

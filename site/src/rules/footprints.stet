@@ -1,0 +1,81 @@
+// Which parts of the chart a trail needs, and why sparing those keeps it dry.
+import ./chart { Cell, Chart, Patch }
+import ./coast { is_spared }
+import ./point { Point }
+import ./trail { Leg, Trail, is_between }
+
+// No spot on a walking leg is in the sea, even between two steps, and nor is the chest.
+pub spec fn keeps_feet_dry(trail: Trail, coast: Chart) -> Bool {
+  coast.is_land(Cell.under(trail.chest)) and every leg in trail.legs {
+    if leg.way == :walk { is_on_land(leg, coast) }
+  }
+}
+
+spec fn is_on_land(leg: Leg, coast: Chart) -> Bool {
+  every pace in 0..leg.paces {
+    every spot: Point {
+      if is_between(spot, leg.after(pace), leg.after(pace + 1)) { coast.is_land(Cell.under(spot)) }
+    }
+  }
+}
+
+// Rowed legs have footprints too, so that no silt is left in a boat's way.
+pub fn footprints(trail: Trail) -> List<Patch> {
+  claim covers(result, trail)
+
+  var patches = trail.legs.flat_map(leg => List.filled_by(leg.paces, pace => leg.footing(pace)))
+  patches.push(digging_room(trail))
+  patches
+}
+
+fn digging_room(trail: Trail) -> Patch { Patch.around(Cell.under(trail.chest), 3) }
+
+pub spec fn covers(patches: [Patch], trail: Trail) -> Bool {
+  patches.has(digging_room(trail)) and every leg in trail.legs {
+    every pace in 0..leg.paces {
+      leg.footing(pace) returns _ and patches.has(leg.footing(pace))
+    }
+  }
+}
+
+pub proof fn spared_trail_stays_dry(trail: Trail, spared: [Patch], sketched: Chart, rough: Chart) {
+  require sketched.is_land(Cell.under(trail.chest))
+  require every leg in trail.legs {
+    if leg.way == :walk { leg.is_dry(sketched) }
+  }
+
+  require covers(spared, trail) and every patch in spared { is_spared(patch, sketched, rough) }
+  claim keeps_feet_dry(trail, rough)
+
+  spared_cell_stays_dry(Cell.under(trail.chest), digging_room(trail), sketched, rough)
+  prove every leg in trail.legs {
+    if leg.way == :walk { is_on_land(leg, rough) }
+  } by {
+    if leg.way == :walk { spared_leg_stays_dry(leg, sketched, rough) }
+  }
+}
+
+proof fn spared_leg_stays_dry(leg: Leg, sketched: Chart, rough: Chart) {
+  require leg.is_dry(sketched)
+  require every pace in 0..leg.paces {
+    leg.footing(pace) returns _ and is_spared(leg.footing(pace), sketched, rough)
+  }
+
+  claim is_on_land(leg, rough)
+
+  prove every pace in 0..leg.paces {
+    every spot: Point {
+      if is_between(spot, leg.after(pace), leg.after(pace + 1)) { rough.is_land(Cell.under(spot)) }
+    }
+  } by {
+    if is_between(spot, leg.after(pace), leg.after(pace + 1)) {
+      spared_cell_stays_dry(Cell.under(spot), leg.footing(pace), sketched, rough)
+    }
+  }
+}
+
+proof fn spared_cell_stays_dry(cell: Cell, patch: Patch, sketched: Chart, rough: Chart) {
+  require patch.has(cell) and is_spared(patch, sketched, rough)
+  require sketched.is_land(cell) or sketched.is_dry(patch)
+  claim rough.is_land(cell)
+}

@@ -1,0 +1,53 @@
+import ./doodles { doodle }
+import ./example { example }
+import ./point { pace }
+import ./shapes { box, dots, is_inside }
+import ./vector { Vector, resample }
+
+fn hunt_for(sketch: Sketch) -> Hunt { Hunt(sketch, Ground(sketch.loops)) }
+
+// The proofs are about cells. This looks at the line that's drawn.
+fn check_drawn_shores(hunt: Hunt, trail: Trail) {
+  lines = hunt.shores.map(shore => shore.points)
+  expect is_inside(lines, Vector.of(trail.chest))
+  for leg in trail.legs.filter(leg => leg.way == :walk) {
+    expect resample([Vector.of(leg.from), Vector.of(leg.to())], 2.0)
+      .all(spot => is_inside(lines, spot))
+  }
+}
+
+fn check_follows_stroke(trail: Trail, sketch: Sketch) {
+  expect trail.chest.is_within(5 * pace, sketch.stroke[sketch.stroke.size - 1])
+  for leg in trail.legs {
+    expect sketch.compass.has(leg.heading) and leg.to().is_on_sheet()
+    expect sketch.stroke.any(dot => dot.is_within(8 * pace, leg.to()))
+  }
+}
+
+test "any stroke that ends on land becomes a trail, which stays inside the drawn shores" {
+  sketch = doodle(u32(each(0..60)))
+  hunt = hunt_for(sketch)
+  :plotted(trail) = hunt.route else panic("every doodle ends on an island")
+  check_drawn_shores(hunt, trail)
+  check_follows_stroke(trail, sketch)
+}
+
+test "the roughest sea spares a trail along the very edge of the beach" {
+  stroke = dots([(11, 11), (79, 11), (79, 49), (11, 49)])
+  hunt = hunt_for(Sketch {
+    loops: [box(10, 10, 80, 50)],
+    stroke,
+    roughness: 10,
+    coast_seed: each(0, 1, 2),
+  })
+
+  :plotted(trail) = hunt.route else panic("the stroke is all on land")
+  expect trail.paces(:row) == 0
+  check_drawn_shores(hunt, trail)
+}
+
+test "roughening changes the coast, and not the trail" {
+  calm = hunt_for(Sketch { ..example(), roughness: 0 })
+  wild = hunt_for(Sketch { ..example(), roughness: 10, coast_seed: 5 })
+  expect calm.route is :plotted(_) and calm.route == wild.route and calm.coast != wild.coast
+}
