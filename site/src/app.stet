@@ -8,5 +8,5 @@ var sketch = example()
 live hunt = Hunt(@sketch, Ground(@sketch.loops))
 
 view Page() {
-  <main><TreasureMap hunt={@hunt} serial={0}/></main>
+  <main><TreasureMap hunt={@hunt} marks={@sketch.marks} serial={0}/></main>
 }

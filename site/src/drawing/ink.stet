@@ -10,6 +10,7 @@ pub const sea_wash: Literal = "#c9d0b0"
 pub const ochre: Literal = "#cf9f52"
 pub const green: Literal = "#93a35c"
 pub const stone: Literal = "#c4b494"
+pub const timber: Literal = "#96642f"
 
 pub const typeface: Literal = "'Iowan Old Style', 'Palatino Linotype', Palatino, Georgia, serif"
 

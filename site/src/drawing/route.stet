@@ -1,7 +1,7 @@
 // The trail, as the answer map shows it.
 import ../rules/trail { Leg, Trail }
 import ../rules/vector { Vector }
-import ./ink { ink, line_through, moved_to, paper, red_ink, sea_ink }
+import ./ink { ink, line_through, moved_to, paper, red_ink, sea_ink, timber }
 
 // A leg's number goes beside its middle, on the right of the way that it's followed.
 pub fn number_spot(leg: Leg) -> Vector {
@@ -62,7 +62,7 @@ pub view Start(at: Vector, is_ashore: Bool) {
       <g class="ship">
         <path d="M0 -4V-44l11 3l-11 3" fill={red_ink}/>
         <path d="M-12 -35H11Q17 -24 12 -12H-13Q-7 -24 -12 -35Z" fill={paper}/>
-        <path d="M-24 -12H-14L-12 -7H15L29 -13L16 5H-17Z" fill="#8a5a2b"/>
+        <path d="M-24 -12H-14L-12 -7H15L29 -13L16 5H-17Z" fill={timber}/>
       </g>
     }
     <circle r="3.6" fill={red_ink} stroke={paper}/>

@@ -1,5 +1,5 @@
 // The sketch that greets a new visitor.
-import ./sketch { Dot, Fill, Loop, Sketch }
+import ./sketch { Dot, Fill, Loop, Mark, Sketch, Stamp }
 import ./vector { Vector }
 
 pub fn example() -> Sketch {
@@ -18,14 +18,35 @@ pub fn example() -> Sketch {
       ring(:land, [(730, 90), (810, 55), (880, 90), (840, 145), (760, 150)]),
       ring(:land, [(585, 610), (630, 595), (655, 640), (605, 660)]),
     ],
+    marks: [
+      dabs(:woods, [
+        (150, 205), (172, 180), (178, 212), (160, 238), (186, 152), (205, 128), (190, 245),
+      ]),
+      dabs(:woods, [
+        (790, 520), (818, 505), (845, 520), (805, 548), (835, 550), (868, 500), (775, 560),
+      ]),
+      dabs(:hills, [(440, 385), (468, 405), (428, 415), (452, 470), (462, 438)]),
+      dabs(:rocks, [(540, 170), (522, 190), (548, 200)]),
+      dabs(:rocks, [(800, 100), (822, 108)]),
+      dabs(:hut, [(195, 440)]),
+      dabs(:well, [(272, 140)]),
+      dabs(:tower, [(528, 290)]),
+      dabs(:palm, [(768, 425)]),
+      dabs(:cave, [(890, 275)]),
+      dabs(:wreck, [(640, 300)]),
+    ].flatten(),
     stroke: [
-      (150, 450), (185, 385), (235, 330), (240, 240), (235, 175), (290, 175), (350, 228),
-      (450, 262), (500, 320), (545, 385), (640, 385), (745, 390), (775, 300), (850, 270),
+      (140, 440), (185, 385), (235, 330), (240, 240), (235, 175), (290, 175), (350, 228),
+      (450, 262), (500, 320), (545, 385), (640, 385), (745, 390), (790, 325), (848, 280),
     ].map(((x, y)) => dot(x, y)),
   }
 }
 
 fn dot(x: Int, y: Int) -> Dot { Vector { x: F64(x), y: F64(y) }.point() }
+
+fn dabs(stamp: Stamp, spots: [(Int, Int)]) -> List<Mark> {
+  spots.map(((x, y)) => Mark { stamp, at: dot(x, y) })
+}
 
 // A loop through these corners, with each one rounded off as a hand would.
 fn ring(fill: Fill, corners: [(Int, Int)]) -> Loop {

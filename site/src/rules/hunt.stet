@@ -1,5 +1,5 @@
 // Works out the whole hunt from a sketch.
-import ./chart { Chart }
+import ./chart { Cell, Chart, Patch }
 import ./coast { keeps_islands, roughen }
 import ./footprints { footprints, keeps_feet_dry, spared_trail_stays_dry }
 import ./ground { Ground }
@@ -27,7 +27,8 @@ pub fn Hunt.new(sketch: Sketch, ground: Ground) -> Hunt {
     Route.snagged(snag)
   }
 
-  spared = if route is :plotted(trail) { footprints(trail) } else { [] }
+  var spared = if route is :plotted(trail) { footprints(trail) } else { [] }
+  for mark in sketch.marks { spared.push(Patch.around(Cell.under(mark.at), 3)) }
   changes = suggest_changes(ground, sketch.roughness, sketch.coast_seed, spared)
   coast = roughen(ground.chart, changes, spared)
   if route is :plotted(trail) {

@@ -2,6 +2,7 @@ import ./doodles { doodle }
 import ./example { example }
 import ./point { pace }
 import ./shapes { box, dots, is_inside }
+import ./sketch { Mark }
 import ./vector { Vector, resample }
 
 fn hunt_for(sketch: Sketch) -> Hunt { Hunt(sketch, Ground(sketch.loops)) }
@@ -44,6 +45,12 @@ test "the roughest sea spares a trail along the very edge of the beach" {
   :plotted(trail) = hunt.route else panic("the stroke is all on land")
   expect trail.paces(:row) == 0
   check_drawn_shores(hunt, trail)
+}
+
+test "the roughest sea leaves landmarks on the beach standing" {
+  marks = dots([(11, 11), (30, 11), (50, 11), (79, 49)]).map(at => Mark { stamp: :hut, at })
+  hunt = hunt_for(Sketch { loops: [box(10, 10, 80, 50)], marks, roughness: 10 })
+  expect marks.all(mark => hunt.coast.is_land(Cell.under(mark.at)))
 }
 
 test "roughening changes the coast, and not the trail" {

@@ -10,10 +10,26 @@ pub type Fill = land | water
 // A loop needn't be closed. Later loops cover earlier ones.
 pub data Loop { fill: Fill, dots: List<Dot> }
 
+// What can be dabbed on the map. Dabs of a stamp that spreads run together into one landmark.
+pub table Stamp | label: Str | spreads: Bool | is_afloat: Bool {
+  woods         | "Woods"    | true          | false
+  rocks         | "Rocks"    | true          | false
+  hills         | "Hills"    | true          | false
+  palm          | "Palm"     | false         | false
+  hut           | "Hut"      | false         | false
+  tower         | "Tower"    | false         | false
+  well          | "Well"     | false         | false
+  cave          | "Cave"     | false         | false
+  wreck         | "Wreck"    | false         | true
+}
+
+pub data Mark { stamp: Stamp, at: Dot }
+
 pub type Roughness = Int where 0 <= it <= 10
 
 pub data Sketch {
   loops: List<Loop> = [],
+  marks: List<Mark> = [],
   // The way to the chest, as it was drawn.
   stroke: List<Dot> = [],
   compass: Compass = :eight_points,
