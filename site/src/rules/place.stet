@@ -1,0 +1,15 @@
+import ./point { Point }
+import ./sketch { Stamp }
+
+pub type Kind = stamped(Stamp) | bay | headland | lake | island
+
+// Something on the map that has a name. A wood or a lake has many spots, and a hut has one.
+pub data Place { kind: Kind, spots: List<Point>, name: Text = "" } where not spots.is_empty()
+
+pub fn Place.nearest_spot(self, to: Point) -> Point {
+  @spots.min_by(spot => spot.squared_distance(to)) else panic("a place has a spot")
+}
+
+pub fn Place.is_within(self, ticks: Int, point: Point) -> Bool {
+  @spots.any(spot => spot.is_within(ticks, point))
+}
