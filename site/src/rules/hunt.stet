@@ -3,9 +3,12 @@ import ./chart { Cell, Chart, Patch }
 import ./coast { keeps_islands, roughen }
 import ./footprints { footprints, keeps_feet_dry, spared_trail_stays_dry }
 import ./ground { Ground }
+import ./names { invent_names }
+import ./place { Place }
 import ./route { Snag, plot }
 import ./shores { Shore, trace_shores }
 import ./sketch { Sketch }
+import ./survey { survey }
 import ./tide { suggest_changes }
 import ./trail { Trail }
 
@@ -15,6 +18,7 @@ pub type Hunt {
   pub readonly route: Route,
   pub readonly coast: Chart,
   pub readonly shores: List<Shore>,
+  pub readonly places: List<Place>,
 }
   claim if @route is :plotted(trail) { keeps_feet_dry(trail, @coast) }
 
@@ -36,5 +40,7 @@ pub fn Hunt.new(sketch: Sketch, ground: Ground) -> Hunt {
   }
 
   shores = trace_shores(coast)
-  Hunt { route, coast, shores }
+  var places = survey(sketch.marks, shores, coast, ground)
+  invent_names(edit places, sketch.name_seed)
+  Hunt { route, coast, shores, places }
 }

@@ -35,4 +35,5 @@ pub data Sketch {
   compass: Compass = :eight_points,
   roughness: Roughness = 6,
   coast_seed: u32 = 0,
+  name_seed: u32 = 0,
 }
