@@ -10,7 +10,7 @@ const passing_range = 5 * pace
 pub data Clue { passed: Sighting?, reached: Sighting? }
 
 // There's a clue for each leg, after what's seen from the start.
-pub data Clues { at_start: Sighting?, along: List<Clue> }
+pub data Clues { at_start: Sighting? = none, along: List<Clue> = [] }
 
 pub spec fn are_sound(clues: Clues, trail: Trail, places: [Place]) -> Bool {
   is_seen_from(trail.start, clues.at_start, places)

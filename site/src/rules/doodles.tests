@@ -2,7 +2,9 @@
 // pay no heed to the water.
 import math { pi }
 import random { Rng }
-import ./sketch { Dot, Fill, Loop, Sketch }
+import ./chart { Cell, columns, rows }
+import ./islands { chart_islands }
+import ./sketch { Dot, Fill, Loop, Mark, Sketch, Stamp }
 import ./vector { Vector }
 
 pub fn doodle(seed: u32) -> Sketch {
@@ -11,12 +13,24 @@ pub fn doodle(seed: u32) -> Sketch {
     List.filled_by(rng.between(2, 7), _ => blob(edit rng, :land, 50.0 + 150.0 * rng.float()))
   loops += List.filled_by(rng.below(4), _ => blob(edit rng, :water, 15.0 + 50.0 * rng.float()))
   Sketch {
-    stroke: wander(edit rng, Vector.of(loops[0].dots[0])).reversed(),
+    stroke: wander(edit rng, nearest_land(loops, loops[0].dots[0])).reversed(),
     loops,
+    marks: List.filled_by(rng.below(90), _ => Mark {
+      stamp: Stamp.all[rng.below(Stamp.all.size)],
+      at: dot(anywhere(edit rng)),
+    }),
     roughness: rng.between(0, 10),
     coast_seed: seed,
     compass: if rng.chance(0.5) { :four_points } else { :eight_points },
   }
+}
+
+// A trail ends here, which is usually right on the shore.
+fn nearest_land(loops: [Loop], to: Dot) -> Vector {
+  chart = chart_islands(loops)
+  land = List.filled_by(columns * rows, Cell.at).filter(cell => chart.is_land(cell))
+  nearest = land.min_by(cell => cell.center().squared_distance(to)) else panic("there's land")
+  Vector.of(nearest.center())
 }
 
 fn anywhere(edit rng: Rng) -> Vector { Vector { x: 1000.0 * rng.float(), y: 700.0 * rng.float() } }

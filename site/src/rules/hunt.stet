@@ -1,6 +1,9 @@
 // Works out the whole hunt from a sketch.
 import ./chart { Cell, Chart, Patch }
+import ./clues { Clues, are_sound, choose_clues }
 import ./coast { keeps_islands, roughen }
+import ./compass { Compass }
+import ./directions { Directions, write_directions }
 import ./footprints { footprints, keeps_feet_dry, spared_trail_stays_dry }
 import ./ground { Ground }
 import ./names { invent_names }
@@ -19,8 +22,10 @@ pub type Hunt {
   pub readonly coast: Chart,
   pub readonly shores: List<Shore>,
   pub readonly places: List<Place>,
+  pub readonly clues: Clues,
 }
   claim if @route is :plotted(trail) { keeps_feet_dry(trail, @coast) }
+  claim if @route is :plotted(trail) { are_sound(@clues, trail, @places) }
 
 // `ground` is made from the sketch's loops. It's passed in since it changes far less often.
 pub fn Hunt.new(sketch: Sketch, ground: Ground) -> Hunt {
@@ -42,5 +47,18 @@ pub fn Hunt.new(sketch: Sketch, ground: Ground) -> Hunt {
   shores = trace_shores(coast)
   var places = survey(sketch.marks, shores, coast, ground)
   invent_names(edit places, sketch.name_seed)
-  Hunt { route, coast, shores, places }
+  clues = if route is :plotted(trail) { choose_clues(trail, places) } else { Clues {} }
+  Hunt { route, coast, shores, places, clues }
+}
+
+pub fn Hunt.trail(self) -> read Trail? {
+  if @route is :plotted(trail) { trail } else { none }
+}
+
+pub fn Hunt.starts_ashore(self) -> Bool {
+  @trail() is some(trail) and @coast.is_land(Cell.under(trail.start))
+}
+
+pub fn Hunt.directions(self, compass: Compass) -> Directions? {
+  write_directions(try @trail(), @clues, @places, compass, @starts_ashore())
 }

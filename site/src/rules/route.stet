@@ -9,13 +9,16 @@ import ./trail { Trail }
 pub type Snag = not_drawn | too_short | ends_at_sea | no_way_through
 
 // The trail's ends move up to this many cells, to be this far from the sea.
-const start_reach = 6
+const nudge = 6
 const chest_reach = 10
 const beach = 15.0
 
 // Where the chest should be: where the pen lifted, or a little inland if that's on the shore.
 pub fn goal_of(stroke: [Point], ground: Ground) -> Point? {
-  ground.firm_spot(try stroke.last(), chest_reach, beach)
+  ashore = try ground.firm_spot(try stroke.last(), chest_reach, beach)
+
+  // If that barely reached the land, a second move takes it up the beach.
+  ground.firm_spot(ashore, nudge, beach)
 }
 
 pub fn plot(stroke: [Point], ground: Ground, compass: Compass) -> Trail fails Snag {
@@ -32,7 +35,7 @@ pub fn plot(stroke: [Point], ground: Ground, compass: Compass) -> Trail fails Sn
   goal = goal_of(stroke, ground) else fail Snag.ends_at_sea
 
   // A trail may start at sea, aboard a ship.
-  start = ground.firm_spot(first, start_reach, beach) else first
+  start = ground.firm_spot(first, nudge, beach) else first
   moves = simplify(start, stroke, goal, ground, compass) else fail Snag.no_way_through
 
   // The search isn't proved, so what it finds is checked.

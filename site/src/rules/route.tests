@@ -47,6 +47,11 @@ test "a chest just off the beach is brought ashore" {
   expect chest == at(24, 30)
 }
 
+test "a chest that's dropped almost out of reach still gets clear of the water" {
+  stroke = [at(10, 30), Point { x: 274_000, y: 300_000 }]
+  expect plot(stroke, Ground([box(5, 20, 25, 40)]), :eight_points).chest.x <= 24 * pace
+}
+
 test "a stroke that can't be a trail says why" {
   island = [box(5, 20, 25, 40)]
   expect legs([], island) fails Snag.not_drawn

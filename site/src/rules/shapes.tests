@@ -29,3 +29,19 @@ pub fn is_inside(lines: [List<Vector>], point: Vector) -> Bool {
 
   is_odd
 }
+
+// Does what orders such as "Walk 3 paces north-east" say, by trigonometry of its own.
+pub fn follow(start: Vector, orders: [Text]) -> Vector {
+  points = [
+    "north", "north-east", "east", "south-east", "south", "south-west", "west", "north-west",
+  ]
+  var here = start
+  for order in orders {
+    [_, count, _, heading] = order.words().list() else panic("an order has four words")
+    angle = (45.0 * F64(points.find(heading) else panic("that's no heading"))).to_radians()
+    paces = F64(count.to_int() else panic("paces are whole"))
+    here += Vector { x: angle.sin(), y: -angle.cos() } * paces * 10.0
+  }
+
+  here
+}

@@ -1,0 +1,85 @@
+// Puts a trail and its clues into words.
+import ./clues { Clue, Clues }
+import ./compass { Compass, Heading }
+import ./place { Place }
+import ./point { Point, pace }
+import ./sighting { Sighting }
+import ./trail { Leg, Trail, Way }
+
+// A landmark that's this close has no direction worth giving.
+const arms_reach = 2 * pace
+
+// The order is all that a hunter needs. The hint lets them see that they haven't gone wrong.
+pub data Step { way: Way, order: Text, hint: Text }
+pub data Directions { opening: Text, steps: List<Step> }
+
+// A parent's name for a place may be plural or in lower case, so no sentence starts with one or
+// has a verb that must agree with it.
+pub fn write_directions(
+  trail: Trail,
+  clues: Clues,
+  places: [Place],
+  compass: Compass,
+  starts_ashore: Bool,
+) -> Directions {
+  claim result.steps.size == trail.legs.size
+  claim every i, step in result.steps { step.order == order_for(trail.legs[i]) }
+
+  var steps = List<Step>()
+  for i, leg in trail.legs {
+    var hint = passing(leg, clues.along[i], places)
+    if leg.way == :row and trail.legs.get(i + 1)?.way != some(:row) { hint.add(", and go ashore") }
+    hint.add(".")
+    if clues.along[i].reached is some(seen) { hint.add(" {arrival(seen, places, compass, i)}") }
+    steps.push(Step { way: leg.way, order: order_for(leg), hint })
+  }
+
+  start = if starts_ashore { "Begin at the red flag" } else { "Begin aboard the ship" }
+  nearby = clues.at_start.map(seen => ", {whereabouts(seen, places, compass)}") else ""
+  Directions { opening: "{start}{nearby}.", steps }
+}
+
+fn order_for(leg: Leg) -> Text {
+  verb = if leg.way == :walk { "Walk" } else { "Row" }
+  "{verb} {leg.paces.with_noun("pace")} {leg.heading.words}"
+}
+
+fn spot_seen(seen: Sighting, places: [Place]) -> Point {
+  places[seen.place].nearest_spot(seen.from)
+}
+
+fn passing(leg: Leg, clue: Clue, places: [Place]) -> Text {
+  seen = clue.passed else return ""
+  name = places[seen.place].name
+  spot = spot_seen(seen, places)
+  if spot.is_within(arms_reach / 2, seen.from) {
+    is_spread = places[seen.place].kind is :stamped(stamp) and stamp.spreads
+    return if is_spread { ", through {name}" } else { ", right past {name}" }
+  }
+
+  // South is down the sheet, so this is positive for what's on the right.
+  turn = leg.heading.dx * (spot.y - seen.from.y) - leg.heading.dy * (spot.x - seen.from.x)
+  ", passing {name} on your {if turn > 0 { "right" } else { "left" }}"
+}
+
+// This is none for a landmark that's close by.
+fn bearing_to(seen: Sighting, places: [Place], compass: Compass) -> Heading? {
+  spot = spot_seen(seen, places)
+  if spot.is_within(arms_reach, seen.from) { none } else { compass.bearing(seen.from, spot) }
+}
+
+fn whereabouts(seen: Sighting, places: [Place], compass: Compass) -> Text {
+  name = places[seen.place].name
+  heading = bearing_to(seen, places, compass) else return "close by {name}"
+  "with {name} to the {heading.words}"
+}
+
+// The wording changes from step to step, so that the sheet doesn't drone.
+fn arrival(seen: Sighting, places: [Place], compass: Compass, step: Int) -> Text {
+  name = places[seen.place].name
+  match (bearing_to(seen, places, compass), step % 3) {
+    (some(heading), 1) => "Look {heading.words} to see {name}."
+    (some(heading), 2) => "To the {heading.words} you will spy {name}."
+    else => "Stop {whereabouts(seen, places, compass)}."
+  }
+}

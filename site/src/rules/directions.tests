@@ -1,0 +1,58 @@
+import ./doodles { doodle }
+import ./ground { Ground }
+import ./hunt { Hunt }
+import ./shapes { at, box, dots, follow }
+import ./sketch { Mark, Sketch, Stamp }
+import ./vector { Vector }
+
+fn mark(stamp: Stamp, east: Int, south: Int) -> Mark { Mark { stamp, at: at(east, south) } }
+
+// The directions' lines, with each invented name replaced by the kind of thing that it names.
+fn lines_for(sketch: Sketch) -> List<Text> {
+  hunt = Hunt(sketch, Ground(sketch.loops))
+  directions = hunt.directions(sketch.compass) else panic("there's a trail")
+  var lines = [directions.opening] + directions.steps.map(step => step.order + step.hint)
+  for place in hunt.places {
+    if place.kind is :stamped(stamp) {
+      lines = lines.map(line => line.replace(place.name, stamp.label))
+    }
+  }
+
+  lines
+}
+
+test "each landmark is put on the side, and at the bearing, where it really is" {
+  sketch = Sketch {
+    loops: [box(2, 2, 98, 68)],
+    stroke: dots([(20, 20), (50, 20), (50, 50), (30, 50), (30, 35)]),
+    marks: [
+      mark(:hut, 16, 24), mark(:well, 35, 17), mark(:tower, 55, 20), mark(:rocks, 47, 35),
+      mark(:cave, 50, 55), mark(:woods, 40, 50), mark(:palm, 26, 54), mark(:hills, 31, 34),
+    ],
+  }
+
+  expect lines_for(sketch) == [
+    "Begin at the red flag, with Hut to the south-west.",
+    "Walk 30 paces east, passing Well on your left. Stop with Tower to the east.",
+    "Walk 30 paces south, passing Rocks on your right. Look south to see Cave.",
+    "Walk 20 paces west, through Woods. To the south-west you will spy Palm.",
+    "Walk 15 paces north. Stop close by Hills.",
+  ]
+}
+
+test "a hunt that starts at sea rows ashore" {
+  sketch = Sketch { loops: [box(40, 10, 90, 60)], stroke: dots([(10, 35), (60, 35)]), roughness: 0 }
+  expect lines_for(sketch)
+    == ["Begin aboard the ship.", "Row 31 paces east, and go ashore.", "Walk 19 paces east."]
+}
+
+test "following the written words with a real compass ends at the chest" {
+  sketch = doodle(u32(each(100..140)))
+  hunt = Hunt(sketch, Ground(sketch.loops))
+  trail = hunt.trail() else panic("every doodle ends on an island")
+  directions = hunt.directions(sketch.compass) else panic("there's a trail")
+  end = follow(Vector.of(trail.start), directions.steps.map(step => step.order))
+
+  // That's a five-hundredth of a pace.
+  expect end.distance(Vector.of(trail.chest)) < 0.02
+}
