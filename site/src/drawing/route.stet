@@ -1,16 +1,9 @@
 // The trail, as the answer map shows it.
-import ../rules/trail { Leg, Trail }
+import ../rules/trail { Trail }
 import ../rules/vector { Vector }
 import ./ink { ink, line_through, moved_to, paper, red_ink, sea_ink, timber }
 
-// A leg's number goes beside its middle, on the right of the way that it's followed.
-pub fn number_spot(leg: Leg) -> Vector {
-  (from, to) = (Vector.of(leg.from), Vector.of(leg.to()))
-  ahead = (to - from).unit()
-  (from + to) / 2.0 + Vector { x: -ahead.y, y: ahead.x } * 14.0
-}
-
-pub view DottedTrail(trail: Trail) {
+pub view DottedTrail(trail: Trail, numbers: [Vector]) {
   for i, leg in trail.legs key i {
     color = if leg.way == :walk { red_ink } else { sea_ink }
     line = line_through([Vector.of(leg.from), Vector.of(leg.to())])
@@ -34,7 +27,7 @@ pub view DottedTrail(trail: Trail) {
     </g>
   }
   for i, leg in trail.legs key i {
-    <g class="leg-number" transform={moved_to(number_spot(leg))}>
+    <g class="leg-number" transform={moved_to(numbers[i])}>
       <circle r="8.5" fill={if leg.way == :walk { red_ink } else { sea_ink }}/>
       <text y="4" fill={paper} font-size="11.5" font-weight="bold" text-anchor="middle">
         "{i + 1}"

@@ -12,6 +12,11 @@ pub data Clue { passed: Sighting?, reached: Sighting? }
 // There's a clue for each leg, after what's seen from the start.
 pub data Clues { at_start: Sighting? = none, along: List<Clue> = [] }
 
+pub fn Clues.places_named(self) -> Set<Int> {
+  sightings = [@at_start] + @along.flat_map(clue => [clue.passed, clue.reached])
+  Set.of(sightings.filter_map(sighting => sighting.map(seen => Int(seen.place))))
+}
+
 pub spec fn are_sound(clues: Clues, trail: Trail, places: [Place]) -> Bool {
   is_seen_from(trail.start, clues.at_start, places)
     and clues.along.size == trail.legs.size

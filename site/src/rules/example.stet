@@ -31,13 +31,13 @@ pub fn example() -> Sketch {
       dabs(:hut, [(195, 440)]),
       dabs(:well, [(272, 140)]),
       dabs(:tower, [(528, 290)]),
-      dabs(:palm, [(768, 425)]),
-      dabs(:cave, [(890, 275)]),
+      dabs(:palm, [(775, 415)]),
+      dabs(:cave, [(812, 252)]),
       dabs(:wreck, [(640, 300)]),
     ].flatten(),
     stroke: [
       (140, 440), (185, 385), (235, 330), (240, 240), (235, 175), (290, 175), (350, 228),
-      (450, 262), (500, 320), (545, 385), (640, 385), (745, 390), (790, 325), (848, 280),
+      (450, 262), (500, 320), (545, 385), (640, 385), (735, 385), (790, 325), (852, 290),
     ].map(((x, y)) => dot(x, y)),
   }
 }

@@ -16,16 +16,16 @@ const smallest_with_bays = 9000.0
 
 // Bays and headlands are judged by how much of a circle of this many cells is land. On a straight
 // shore it's half.
-const outlook = 20
-const least_for_bay = 0.585
-const most_for_headland = 0.37
+const outlook = 26
+const least_for_bay = 0.61
+const most_for_headland = 0.33
 
 // A headland also has to stand out from the rest of its shore, or a round island would be all
 // headlands.
 const least_prominence = 0.05
 
 // Two that are any closer are ripples in the same bay or headland.
-const feature_gap = 125.0
+const feature_gap = 150.0
 
 // The parent's own landmarks come first, so that their names don't shift with the coast.
 pub fn survey(marks: [Mark], shores: [Shore], coast: Chart, ground: Ground) -> List<Place> {

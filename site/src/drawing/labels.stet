@@ -1,0 +1,119 @@
+// Decides where each place's name is written.
+import math { pi }
+import ../rules/chart { Cell, Chart, Patch }
+import ../rules/hunt { Hunt }
+import ../rules/place { Kind, Place }
+import ../rules/vector { Vector }
+import ./room { Frame, Room, over_name }
+
+pub const line_height = 16.0
+
+// A name that's more crowded than this is left out, unless a clue needs it.
+const too_crowded = 1500.0
+const second_line_cost = 25.0
+
+pub data Label { lines: List<Text>, kind: Kind, frame: Frame, is_ashore: Bool }
+
+pub fn font_size(kind: Kind) -> F64 {
+  if kind == :island { 16.0 } else { 15.0 }
+}
+
+// The names that clues use get first pick, and islands, which have most room, go last.
+pub fn label_places(edit room: Room, hunt: Hunt) -> List<Label> {
+  named = hunt.clues.places_named()
+  order = List
+    .filled_by(hunt.places.size, i => i)
+    .sorted_by(i => (not named.has(i), hunt.places[i].kind == :island))
+  var labels = List<Label>()
+  for i in order {
+    label = best_label(room, hunt.places[i], hunt.coast)
+    if room.crowding(label.frame) > too_crowded and not named.has(i) { continue }
+    room.occupy(label.frame, over_name)
+    labels.push(label)
+  }
+
+  labels
+}
+
+fn best_label(room: Room, place: Place, coast: Chart) -> Label {
+  labels = ways_to_write(place.name).map(lines => {
+    frame = room.choose(frames_around(place, lines), choice => cost(choice, place, coast))
+    Label {
+      lines,
+      kind: place.kind,
+      frame,
+      is_ashore: coast.is_land(Cell.under(frame.center.point())),
+    }
+  })
+
+  labels.min_by(label => {
+    extra = second_line_cost * F64(label.lines.size)
+    (room.crowding(label.frame) + cost(label.frame, place, coast) + extra).to_int_clamped()
+  }) else panic("a name can be written on one line")
+}
+
+// On one line, or on two that are as even as they can be.
+fn ways_to_write(name: Str) -> List<List<Text>> {
+  spaces = List.filled_by(name.size, i => i).filter(i => name[i] == ' ')
+  middle = spaces.min_by(i => (2 * i - name.size).abs()) else return [[name]]
+  [[name], [name[..middle], name[middle + 1..]]]
+}
+
+fn frames_around(place: Place, lines: [Text]) -> List<Frame> {
+  // An island's name is in spaced capitals.
+  letter_width = font_size(place.kind) * if place.kind == :island { 0.82 } else { 0.5 }
+  letters = lines.map(line => line.char_count()).max() else 0
+  half = Vector { x: F64(letters) * letter_width, y: F64(lines.size) * line_height } / 2.0 + 2.5
+  body =
+    Frame.around(place.spots.map(Vector.of), if place.kind is :stamped(_) { 18.0 } else { 3.0 })
+  (rings, gap) = if place.kind == :island { (8, 16.0) } else { (4, 6.0) }
+
+  var frames: List<Frame> = [Frame { center: body.center, half }.on_sheet()]
+  for ring in 0..rings {
+    for i in 0..16 {
+      // Stretching a circle out to a square puts the two frames side by side.
+      (east, south) = ((F64(i) * pi / 8.0).sin(), (F64(i) * pi / 8.0).cos())
+      reach = (body.half + half + gap * F64(ring)) / max(east.abs(), south.abs())
+      offset = Vector { x: east * reach.x, y: south * reach.y }
+      frames.push(Frame { center: body.center + offset, half }.on_sheet())
+    }
+  }
+
+  frames
+}
+
+fn cost(frame: Frame, place: Place, coast: Chart) -> F64 {
+  terrain = terrain_cost(frame, place.kind, coast)
+  if place.kind != :island { return distance_cost(frame, place) + terrain }
+
+  // An island's name can wander, so long as it doesn't seem to belong to another.
+  island = coast.island_at(Cell.under(place.spots[0]))
+  is_clear = coast.has_only(island, Patch.around(Cell.under(frame.center.point()), 20))
+  distance_cost(frame, place) / 4.0 + 2.0 * terrain + if is_clear { 0.0 } else { 300.0 }
+}
+
+// A name should be near to some part of its place, and centered on it if it can be.
+fn distance_cost(frame: Frame, place: Place) -> F64 {
+  spot = Vector.of(place.nearest_spot(frame.center.point()))
+  beyond = Vector {
+    x: max((spot.x - frame.center.x).abs() - frame.half.x, 0.0),
+    y: max((spot.y - frame.center.y).abs() - frame.half.y, 0.0),
+  }
+
+  6.0 * beyond.length() + 0.6 * spot.distance(frame.center)
+}
+
+// A name shouldn't straddle the shore, and belongs on the water if it names part of the coast.
+fn terrain_cost(frame: Frame, kind: Kind, coast: Chart) -> F64 {
+  var on_land = 0
+  for south in [-0.9, 0.9] {
+    for east in -3..=3 {
+      spot = frame.center + Vector { x: frame.half.x * F64(east) / 3.0, y: frame.half.y * south }
+      if coast.is_land(Cell.under(spot.point())) { on_land += 1 }
+    }
+  }
+
+  at_sea = 14 - on_land
+  is_watery = kind is :bay | :headland | :lake | :stamped(:wreck)
+  F64(40 * min(on_land, at_sea) + 14 * if is_watery { on_land } else { at_sea })
+}

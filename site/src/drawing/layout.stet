@@ -1,0 +1,73 @@
+// Finds room on the map for its names, its numbers and its ornaments.
+import ../rules/chart { Cell }
+import ../rules/ground { Ground }
+import ../rules/hunt { Hunt }
+import ../rules/sketch { Mark }
+import ../rules/trail { Leg, Trail }
+import ../rules/vector { Vector }
+import ./labels { Label, label_places }
+import ./room { Frame, Room, over_ink, over_picture }
+
+// `numbers` has a spot for each leg's number.
+pub data Layout { labels: List<Label>, numbers: List<Vector>, rose: Vector, serpent: Vector? }
+
+pub fn lay_out(hunt: Hunt, marks: [Mark], ground: Ground) -> Layout {
+  var room = Room()
+  for mark in marks {
+    room.occupy(Frame.square(Vector.of(mark.at), 17.0), over_picture)
+  }
+
+  numbers = if hunt.trail() is some(trail) { number_legs(edit room, trail) } else { [] }
+
+  rose = open_water(room, ground, 66.0)
+  room.occupy(rose, over_ink)
+  labels = label_places(edit room, hunt)
+  serpent = open_water(room, ground, 52.0)
+  has_room =
+    room.crowding(serpent) == 0.0 and ground.offshore.at(Cell.under(serpent.center.point())) > 60.0
+  Layout {
+    labels,
+    numbers,
+    rose: rose.center,
+    serpent: if has_room { serpent.center } else { none },
+  }
+}
+
+fn number_legs(edit room: Room, trail: Trail) -> List<Vector> {
+  room.occupy(Frame.square(Vector.of(trail.start) + Vector { x: 4.0, y: -18.0 }, 24.0), over_ink)
+  room.occupy(Frame.square(Vector.of(trail.chest), 17.0), over_ink)
+  for leg in trail.legs {
+    for paces in 1..=leg.paces {
+      room.occupy(Frame.square(Vector.of(leg.after(paces)), 5.0), over_ink)
+    }
+  }
+
+  trail.legs.map(leg => number_leg(edit room, leg))
+}
+
+fn number_leg(edit room: Room, leg: Leg) -> Vector {
+  (from, to) = (Vector.of(leg.from), Vector.of(leg.to()))
+  aside = Vector { x: from.y - to.y, y: to.x - from.x }.unit()
+  var choices = List<Frame>()
+  for part in [0.5, 0.35, 0.65] {
+    for gap in [17.0, -17.0, 28.0, -28.0] {
+      choices.push(Frame.square(from + (to - from) * part + aside * gap, 8.0))
+    }
+  }
+
+  best = room.choose(choices, choice => 6.0 * choice.center.distance((from + to) / 2.0))
+  room.occupy(best, over_ink)
+  best.center
+}
+
+// Somewhere clear of the land if that can be had, and the nearer to a corner the better.
+fn open_water(room: Room, ground: Ground, radius: F64) -> Frame {
+  choices = List.filled_by(21 * 15, i => {
+    Frame.square(Vector { x: F64(i % 21), y: F64(i / 21) } * 50.0, radius + 6.0).on_sheet()
+  })
+
+  room.choose(choices, choice => {
+    aground = max(radius + 10.0 - ground.offshore.at(Cell.under(choice.center.point())), 0.0)
+    60.0 * aground - choice.center.distance(Vector { x: 480.0, y: 330.0 })
+  })
+}
