@@ -11,7 +11,13 @@ const smallest_island = 60
 
 pub fn chart_islands(loops: [Loop]) -> Chart {
   var uncharted = List.filled(columns * rows, false)
-  for outline in loops { paint(edit uncharted, outline) }
+  for outline in loops {
+    if outline.fill == :flood {
+      flood(edit uncharted, outline.dots)
+    } else {
+      paint(edit uncharted, outline)
+    }
+  }
 
   var chart = Chart(), count = 0
   for index in 0..uncharted.size {
@@ -23,6 +29,12 @@ pub fn chart_islands(loops: [Loop]) -> Chart {
   }
 
   chart
+}
+
+fn flood(edit is_land: List<Bool>, dots: [Point]) {
+  for cell in dots.map(Cell.under) {
+    if is_land[cell.index()] { _ = take_island(edit is_land, cell) }
+  }
 }
 
 // A cell is inside a loop if the pen went round it at all, so going round twice leaves no hole.

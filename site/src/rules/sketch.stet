@@ -5,7 +5,8 @@ import ./point { Point }
 // A point that the pen can reach.
 pub type Dot = Point where it.is_on_sheet()
 
-pub type Fill = land | water
+// A flood takes the whole of any island that one of its dots is on.
+pub type Fill = land | water | flood
 
 // A loop needn't be closed. Later loops cover earlier ones.
 pub data Loop { fill: Fill, dots: List<Dot> }

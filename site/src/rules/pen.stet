@@ -1,0 +1,132 @@
+// What a movement of the pen does to the sketch.
+import ./chart { Cell }
+import ./ground { Ground }
+import ./hunt { Hunt }
+import ./islands { chart_islands }
+import ./point { Point, pace, sheet_height, sheet_width }
+import ./route { Snag, plot }
+import ./sketch { Dot, Loop, Mark, Sketch, Stamp }
+import ./vector { Vector, resample }
+
+pub type Tool = island | water | stamp(Stamp) | trail | eraser
+
+// Why a gesture left no ink.
+pub type Slip =
+  | no_new_land
+  | no_land_covered
+  | needs_land
+  | needs_water
+  | no_room
+  | nothing_to_erase
+  | bad_trail(Snag)
+
+const dab_spacing = 22 * pace / 10
+const eraser_reach = 17 * pace / 10
+
+// From when the pen goes down until it's lifted.
+pub data Gesture { tool: Tool, dots: List<Dot> } where not dots.is_empty()
+
+// The pen stops at the edge of the sheet, though the pointer may go on.
+pub fn nearest_dot(at: Vector) -> Dot {
+  point = at.point()
+  Point { x: point.x.clamp(0, sheet_width - 1), y: point.y.clamp(0, sheet_height - 1) }
+}
+
+pub fn Gesture.move_to(edit self, dot: Dot) {
+  if not dot.is_within(pace / 2, @dots[@dots.size - 1]) { @dots.push(dot) }
+}
+
+// A quick hand leaves gaps between its dots, which this fills.
+fn Gesture.path(self) -> List<Dot> { resample(@dots.map(Vector.of), 4.0).map(nearest_dot) }
+
+// `ground` and `hunt` are what the sketch has become, and so what the person was looking at.
+pub fn Gesture.ink_in(self, sketch: Sketch, ground: Ground, hunt: Hunt) -> Sketch fails Slip {
+  match @tool {
+    :island =>
+      with_loop(sketch, ground, Loop { fill: :land, dots: @dots }) else fail Slip.no_new_land
+    :water =>
+      with_loop(sketch, ground, Loop { fill: :water, dots: @dots }) else fail Slip.no_land_covered
+    :stamp(stamp) => Sketch { ..sketch, marks: sketch.marks + @dabs(stamp, sketch, ground, hunt) }
+    :trail => @lay_trail(sketch, ground, hunt)
+    :eraser => @erase(sketch, ground, hunt) else fail Slip.nothing_to_erase
+  }
+}
+
+// This is none if the loop would change nothing. Landmarks go if they're drowned or stranded.
+fn with_loop(sketch: Sketch, ground: Ground, outline: Loop) -> Sketch? {
+  loops = sketch.loops + [outline]
+  chart = chart_islands(loops)
+  if chart == ground.chart { return none }
+  marks = sketch.marks.filter(mark => chart.is_land(Cell.under(mark.at)) != mark.stamp.is_afloat)
+  Sketch { ..sketch, loops, marks }
+}
+
+// The marks that this gesture adds. A stamp that doesn't spread is put down where the pen lifts.
+pub fn Gesture.dabs(self, stamp: Stamp, sketch: Sketch, ground: Ground, hunt: Hunt) -> List<Mark>
+    fails Slip {
+  path = if stamp.spreads { @path() } else { [@dots[@dots.size - 1]] }
+  spots = path.filter_map(dot => spot_for(stamp, dot, ground, hunt))
+  if spots.is_empty() {
+    fail if stamp.is_afloat { Slip.needs_water } else { Slip.needs_land }
+  }
+
+  var added = List<Mark>()
+  for spot in spots {
+    if is_near(spot, sketch.marks) or is_near(spot, added) { continue }
+    added.push(Mark { stamp, at: spot })
+  }
+
+  if added.is_empty() { fail Slip.no_room }
+  added
+}
+
+fn is_near(spot: Point, marks: [Mark]) -> Bool {
+  marks.any(mark => mark.at.is_within(dab_spacing, spot))
+}
+
+// A mark has to suit both the coast that's on show and the one that was sketched.
+fn spot_for(stamp: Stamp, dot: Dot, ground: Ground, hunt: Hunt) -> Dot? {
+  cell = Cell.under(dot)
+  if hunt.coast.is_land(cell) == stamp.is_afloat { return none }
+  if stamp.is_afloat {
+    return if ground.chart.is_land(cell) { none } else { dot }
+  }
+
+  try ground.firm_spot(dot, 6, 7.0)
+}
+
+// A stroke that begins on the X carries the trail on from there. Any other replaces it.
+fn Gesture.lay_trail(self, sketch: Sketch, ground: Ground, hunt: Hunt) -> Sketch fails Slip {
+  carries_on = hunt.trail() is some(trail) and trail.chest.is_within(2 * pace, @dots[0])
+  stroke = if carries_on { sketch.stroke + @dots[1..] } else { @dots.list() }
+  _ = plot(stroke, ground, sketch.compass) catch snag { fail Slip.bad_trail(snag) }
+  Sketch { ..sketch, stroke }
+}
+
+// The eraser takes one layer at a time, so that clearing a wood doesn't take the trail through it.
+// Only a tap takes an island.
+fn Gesture.erase(self, sketch: Sketch, ground: Ground, hunt: Hunt) -> Sketch? {
+  path = @path()
+  marks = sketch.marks.filter(mark => not is_rubbed(mark.at, path))
+  if marks.size < sketch.marks.size { return Sketch { ..sketch, marks } }
+  if trail_on_show(sketch, hunt).any(spot => is_rubbed(spot, path)) {
+    return Sketch { ..sketch, stroke: [] }
+  }
+
+  if @dots.size > 1 or not hunt.coast.is_land(Cell.under(@dots[0])) { return none }
+  with_loop(sketch, ground, Loop { fill: :flood, dots: [try ground.firm_spot(@dots[0], 6, 1.0)] })
+}
+
+fn is_rubbed(spot: Point, path: [Point]) -> Bool {
+  path.any(dot => dot.is_within(eraser_reach, spot))
+}
+
+// A stroke that couldn't be made into a trail is shown as it was drawn.
+fn trail_on_show(sketch: Sketch, hunt: Hunt) -> List<Point> {
+  corners = match hunt.trail() {
+    some(trail) => ([trail.start] + trail.legs.map(leg => leg.to())).map(Vector.of)
+    none => sketch.stroke.map(Vector.of)
+  }
+
+  resample(corners, 5.0).map(spot => spot.point())
+}

@@ -1,0 +1,53 @@
+import ./shapes { at, box, dots, island_at }
+
+fn draw(sketch: Sketch, tool: Tool, corners: [(Int, Int)]) -> Sketch fails Slip {
+  ground = Ground(sketch.loops)
+  Gesture { tool, dots: dots(corners) }.ink_in(sketch, ground, Hunt(sketch, ground))
+}
+
+const two_islands = Sketch { loops: [box(10, 10, 50, 50), box(60, 10, 90, 50)], roughness: 0 }
+
+test "a loop that changes nothing is a slip" {
+  expect draw(two_islands, :island, [(5, 5)]) fails Slip.no_new_land
+  expect draw(two_islands, :island, [(20, 20), (30, 20), (30, 30)]) fails Slip.no_new_land
+  expect draw(two_islands, :water, [(20, 55), (30, 55), (30, 65)]) fails Slip.no_land_covered
+}
+
+test "a quick drag leaves a row of trees, and none at sea" {
+  marks = draw(two_islands, :stamp(:woods), [(40, 20), (58, 20)]).marks
+  expect marks.map(mark => mark.at.x) == [400_000, 424_000, 448_000, 472_000]
+}
+
+test "a hut goes where the pen lifts, and not on top of another" {
+  built = draw(two_islands, :stamp(:hut), [(20, 20), (30, 30)])
+  expect built.marks == [Mark { stamp: :hut, at: at(30, 30) }]
+  expect draw(built, :stamp(:well), [(31, 31)]) fails Slip.no_room
+}
+
+test "each stamp needs its own element, and goes when that does" {
+  expect draw(two_islands, :stamp(:hut), [(55, 30)]) fails Slip.needs_land
+  expect draw(two_islands, :stamp(:wreck), [(30, 30)]) fails Slip.needs_water
+
+  both = draw(draw(two_islands, :stamp(:hut), [(30, 30)]), :stamp(:wreck), [(55, 30)])
+  across = [(20, 25), (70, 25), (70, 35), (20, 35)]
+  expect draw(both, :water, across).marks.map(mark => mark.stamp) == [Stamp.wreck]
+  expect draw(both, :island, across).marks.map(mark => mark.stamp) == [Stamp.hut]
+}
+
+test "a stroke from the X carries the trail on, and one from elsewhere replaces it" {
+  first = draw(two_islands, :trail, [(20, 20), (40, 20)])
+  expect draw(first, :trail, [(41, 20), (40, 40)]).stroke == dots([(20, 20), (40, 20), (40, 40)])
+  expect draw(first, :trail, [(44, 20), (40, 40)]).stroke == dots([(44, 20), (40, 40)])
+  expect draw(first, :trail, [(20, 40), (20, 65)]) fails Slip.bad_trail(:ends_at_sea)
+}
+
+test "the eraser takes a landmark, then the trail, and then the island" {
+  full = draw(draw(two_islands, :trail, [(20, 20), (40, 20)]), :stamp(:hut), [(30, 20)])
+  once = draw(full, :eraser, [(30, 20)])
+  expect once == Sketch { ..full, marks: [] }
+  twice = draw(once, :eraser, [(30, 20)])
+  expect twice == two_islands
+  expect draw(twice, :eraser, [(30, 20), (35, 20)]) fails Slip.nothing_to_erase
+  chart = chart_islands(draw(twice, :eraser, [(30, 20)]).loops)
+  expect island_at(chart, 45, 45) == 0 and island_at(chart, 70, 30) == 1
+}
