@@ -1,22 +1,28 @@
-import ./drawing/layout { lay_out }
-import ./drawing/map { TreasureMap }
-import ./rules/example { example }
-import ./rules/ground { Ground }
-import ./rules/hunt { Hunt }
+import widgets/shortcuts
+import widgets/tooltips
+import ./desk
+import ./editor/editor { Editor }
 
-var sketch = example()
+type Shortcut = undo | redo
 
-live hunt = Hunt(@sketch, Ground(@sketch.loops))
+const commands = [
+  shortcuts.Command { id: Shortcut.undo, label: "Undo", keys: "mod+z" },
+  shortcuts.Command { id: Shortcut.redo, label: "Redo", keys: "mod+shift+z" },
+]
 
 view Page() {
-  <main>
-    <TreasureMap
-      hunt={@hunt}
-      marks={@sketch.marks}
-      title="The Lost Gold of Captain Crumb"
-      shows_answer={true}
-      layout={lay_out(@hunt, @sketch.marks, Ground(@sketch.loops))}
-      serial={0}
-    />
-  </main>
+  var listener = shortcuts.Listener()
+
+  <div
+    class="desk dark"
+    on.keydown={match @listener.press(event, commands) {
+      some(:undo) => desk.step_back()
+      some(:redo) => desk.step_forward()
+      none => {}
+    }}
+  >
+    <header class="masthead"><h1>"Treasure Map Ink"</h1></header>
+    <main><Editor/></main>
+    <tooltips.Tooltips/>
+  </div>
 }

@@ -15,6 +15,7 @@ pub view Names(labels: [Label]) {
       is_water = label.kind is :bay | :lake
       <text
         class="name"
+        class.island={is_island}
         transform={moved_to(label.frame.center)}
         font-size={font_size(label.kind)}
         font-style={if is_island { "normal" } else { "italic" }}

@@ -12,6 +12,11 @@ pub const paper_corner = Vector { x: -44.0, y: -66.0 }
 pub const paper_size = size + Vector { x: 88.0, y: 126.0 }
 pub const view_box = "{paper_corner.x} {paper_corner.y} {paper_size.x} {paper_size.y}"
 
+// Where the pointer is on the map, for a handler whose element the paper fills.
+pub fn on_paper(event: PointerEvent) -> Vector {
+  paper_corner + Vector { x: event.x, y: event.y } * (paper_size.x / event.width)
+}
+
 pub const paces_per_square = 5
 pub const square = F64(paces_per_square) * units_per_pace
 

@@ -1,4 +1,5 @@
 // A sketch is all that the parent has put on the paper. Everything else is worked out from it.
+import json { Json }
 import ./compass { Compass }
 import ./point { Point }
 
@@ -38,3 +39,5 @@ pub data Sketch {
   coast_seed: u32 = 0,
   name_seed: u32 = 0,
 }
+
+pub Sketch is Json

@@ -1,0 +1,78 @@
+// The map that's being made, and all that follows from it.
+import json { Json }
+import storage
+import extra/undo
+import ./drawing/layout { lay_out }
+import ./rules/example { example }
+import ./rules/ground { Ground }
+import ./rules/hunt { Hunt }
+import ./rules/pen { Gesture, Slip, Tool }
+import ./rules/sketch { Sketch }
+
+// The title is kept apart, so that typing it doesn't work the hunt out again.
+data Draft is Json { title: Text = "", sketch: Sketch = Sketch {} }
+
+live saved = storage.slot(
+  "treasure-map",
+  Draft { title: "The Lost Gold of Captain Crumb", sketch: example() },
+  // Undo would otherwise wipe out what another tab has drawn.
+  on.outside_change: @history.clear(),
+)
+
+var history = undo.History<Draft>.new(max_steps: 200)
+
+pub var tool = Tool.island
+
+// What went wrong with the last gesture, until the next thing is done.
+pub var slip: Slip? = none
+
+pub live sketch = @saved.value.sketch
+pub live typed_title = @saved.value.title
+pub live title = if @typed_title.is_blank() { "A Treasure Map" } else { @typed_title.trim() }
+
+live loops = @sketch.loops
+pub live ground = Ground(@loops)
+pub live hunt = Hunt(@sketch, @ground)
+pub live layout = lay_out(@hunt, @sketch.marks, @ground)
+pub live directions = @hunt.directions(@sketch.compass)
+
+pub live can_undo = @history.can_undo()
+pub live can_redo = @history.can_redo()
+
+fn save(draft: Draft) {
+  @slip = none
+  if draft == @saved.value { return }
+  @history.record(@saved.value)
+  @saved.set(draft)
+}
+
+fn revise(sketch: Sketch) { save(Draft { ..@saved.value, sketch }) }
+
+pub fn pick_up(tool: Tool) {
+  @tool = tool
+  @slip = none
+}
+
+pub fn finish(gesture: Gesture) {
+  revise(gesture.ink_in(@sketch, @ground, @hunt)) catch slip { @slip = slip }
+}
+
+pub fn start_afresh() {
+  save(Draft {})
+  @tool = :island
+}
+
+pub fn step_back() {
+  var draft = copy @saved.value
+  if @history.undo(edit draft) { restore(draft) }
+}
+
+pub fn step_forward() {
+  var draft = copy @saved.value
+  if @history.redo(edit draft) { restore(draft) }
+}
+
+fn restore(draft: Draft) {
+  @slip = none
+  @saved.set(draft)
+}

@@ -1,0 +1,28 @@
+.editor {
+  display: grid;
+  grid-template-columns: auto minmax(0, calc((100dvh - 8.5rem) * var(--map-shape))) minmax(18rem, 22rem);
+  justify-content: center;
+  align-items: start;
+  gap: 1.1rem;
+}
+
+footer {
+  display: flex;
+  align-items: center;
+  gap: 0.25rem;
+  min-height: 3.2rem;
+  padding-inline: 0.4rem;
+}
+
+footer p {
+  flex: 1;
+  font: italic 1.05rem / 1.2 var(--font-heading);
+}
+
+.slip { color: #ffb199; }
+
+@media (width < 68rem) {
+  .editor { grid-template-columns: minmax(0, 1fr); gap: 0.6rem; }
+  footer { flex-wrap: wrap; justify-content: center; }
+  footer p { flex-basis: 100%; min-height: 2.6rem; margin-top: 0.4rem; text-align: center; }
+}

@@ -1,0 +1,49 @@
+// Ways for page tests to draw on the map and read it back. Positions are in paces.
+import test_tabs { BrowserTab, css, open_tab }
+import ./rules/vector { Vector }
+
+pub fn point_to(tab: BrowserTab, east: Int, south: Int) {
+  tab.point_at(css(".overlay"), F64(east) * 10.0, F64(south) * 10.0)
+}
+
+// Leaves the pen down.
+pub fn begin(tab: BrowserTab, corners: [(Int, Int)]) {
+  for i, (east, south) in corners {
+    point_to(tab, east, south)
+    if i == 0 { tab.pointer_down() }
+  }
+}
+
+pub fn draw(tab: BrowserTab, tool: Str, corners: [(Int, Int)]) {
+  tab.click(tool)
+  begin(tab, corners)
+  tab.pointer_up()
+}
+
+pub fn blank_map() -> BrowserTab {
+  tab = open_tab("/")
+  tab.click("Blank map")
+  tab
+}
+
+// An island that's 80 paces by 50.
+pub fn one_island() -> BrowserTab {
+  tab = blank_map()
+  draw(tab, "Island", [(10, 10), (90, 10), (90, 60), (10, 60)])
+  tab
+}
+
+pub fn status(tab: BrowserTab) -> Text { tab.texts(css(".easel [role=status]")).join("") }
+
+pub fn island_count(tab: BrowserTab) -> Int { tab.count(css(".board .name.island")) }
+
+// Where something is that's drawn with a transform that begins "translate(X Y)".
+pub fn position(tab: BrowserTab, selector: Str) -> Vector {
+  transform = tab.attribute(css(selector), "transform") else panic("it has no transform")
+  vector_from(transform.replace("translate(", "").cut(')').0)
+}
+
+pub fn vector_from(pair: Str) -> Vector {
+  [some(x), some(y)] = pair.words().list().map(word => word.to_float()) else panic("that's no pair")
+  Vector { x, y }
+}
