@@ -3,11 +3,12 @@ import json { Json }
 import storage
 import extra/undo
 import ./drawing/layout { lay_out }
+import ./rules/compass { Compass }
 import ./rules/example { example }
 import ./rules/ground { Ground }
 import ./rules/hunt { Hunt }
 import ./rules/pen { Gesture, Slip, Tool }
-import ./rules/sketch { Sketch }
+import ./rules/sketch { Roughness, Sketch }
 
 // The title is kept apart, so that typing it doesn't work the hunt out again.
 data Draft is Json { title: Text = "", sketch: Sketch = Sketch {} }
@@ -16,10 +17,20 @@ live saved = storage.slot(
   "treasure-map",
   Draft { title: "The Lost Gold of Captain Crumb", sketch: example() },
   // Undo would otherwise wipe out what another tab has drawn.
-  on.outside_change: @history.clear(),
+  on.outside_change: forget_history(),
 )
 
 var history = undo.History<Draft>.new(max_steps: 200)
+
+// A run of changes to one field, such as the letters of a word, is one step to undo.
+type Field = title | roughness
+
+var last_field: Field? = none
+
+// What's picked out on the map, because the pointer is on it in a list.
+pub type Spotlight = leg(Int)
+
+pub var spotlight: Spotlight? = none
 
 pub var tool = Tool.island
 
@@ -39,14 +50,30 @@ pub live directions = @hunt.directions(@sketch.compass)
 pub live can_undo = @history.can_undo()
 pub live can_redo = @history.can_redo()
 
-fn save(draft: Draft) {
+fn save(draft: Draft, field: Field? = none) {
   @slip = none
   if draft == @saved.value { return }
-  @history.record(@saved.value)
+  if field is none or field != @last_field { @history.record(@saved.value) }
+  @last_field = field
   @saved.set(draft)
 }
 
-fn revise(sketch: Sketch) { save(Draft { ..@saved.value, sketch }) }
+fn revise(sketch: Sketch, field: Field? = none) {
+  save(Draft { ..@saved.value, sketch }, field: field)
+}
+
+pub fn retitle(title: Str) { save(Draft { ..@saved.value, title }, field: :title) }
+
+pub fn set_roughness(roughness: Roughness) {
+  revise(Sketch { ..@sketch, roughness }, field: :roughness)
+}
+
+pub fn set_compass(compass: Compass) { revise(Sketch { ..@sketch, compass }) }
+pub fn reshape_coasts() { revise(Sketch { ..@sketch, coast_seed: new_seed() }) }
+
+fn new_seed() -> u32 { u32(Random.below(1 << 32)) }
+
+pub fn spotlight_on(spotlight: Spotlight?) { @spotlight = spotlight }
 
 pub fn pick_up(tool: Tool) {
   @tool = tool
@@ -58,7 +85,7 @@ pub fn finish(gesture: Gesture) {
 }
 
 pub fn start_afresh() {
-  save(Draft {})
+  save(Draft { sketch: Sketch { coast_seed: new_seed(), name_seed: new_seed() } })
   @tool = :island
 }
 
@@ -72,7 +99,13 @@ pub fn step_forward() {
   if @history.redo(edit draft) { restore(draft) }
 }
 
+fn forget_history() {
+  @history.clear()
+  @last_field = none
+}
+
 fn restore(draft: Draft) {
   @slip = none
+  @last_field = none
   @saved.set(draft)
 }

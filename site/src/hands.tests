@@ -47,3 +47,5 @@ pub fn vector_from(pair: Str) -> Vector {
   [some(x), some(y)] = pair.words().list().map(word => word.to_float()) else panic("that's no pair")
   Vector { x, y }
 }
+
+pub fn orders(tab: BrowserTab) -> List<Text> { tab.texts(css(".notes .order")) }

@@ -77,6 +77,7 @@ pub view Board() {
       if desk.hunt.trail() is none {
         <path class="loose-stroke" d={line_through(desk.sketch.stroke.map(Vector.of))}/>
       }
+      if desk.spotlight is some(spotlight) { <Glow spotlight={spotlight}/> }
       if @held is some((_, gesture)) { <WetInk gesture={gesture}/> }
       <path class="nib" transform={moved_to(Vector.of(@nib))} d="M-14 0H-4M4 0H14M0 -14V-4M0 4V14"/>
     </svg>
@@ -94,6 +95,14 @@ table arrow(key: Str) -> Vector? {
   "ArrowUp"    => Vector { y: -1.0 }
   "ArrowDown"  => Vector { y: 1.0 }
   else         => none
+}
+
+view Glow(spotlight: desk.Spotlight) {
+  match spotlight {
+    :leg(index) => if desk.hunt.trail()?.legs.get(index) is some(leg) {
+      <path class="glow" d={line_through([Vector.of(leg.from), Vector.of(leg.to())])}/>
+    }
+  }
 }
 
 // A gesture that isn't finished yet.

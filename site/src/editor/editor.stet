@@ -2,6 +2,8 @@ import icons { Icon }
 import ../desk
 import ./advice { how_to_use, what_went_wrong }
 import ./board { Board }
+import ./clue_list { ClueList }
+import ./settings { Settings }
 import ./toolbox { Toolbox }
 
 pub view Editor() {
@@ -34,5 +36,9 @@ pub view Editor() {
         <button on.click={desk.start_afresh()}><Icon name={icons.file_plus}/>"Blank map"</button>
       </footer>
     </div>
+    <aside>
+      <Settings/>
+      <div class="notes light"><ClueList/></div>
+    </aside>
   </div>
 }

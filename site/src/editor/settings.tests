@@ -1,0 +1,61 @@
+import test_tabs { css, open_tab }
+import ../hands { draw, one_island, orders, position }
+import ../rules/shapes { follow }
+
+with test_tabs
+
+test "the directions say what was drawn, and pointing at one picks out its leg" {
+  tab = one_island()
+  expect tab.texts(css(".snag"))
+    == ["There's no trail yet. Pick Trail, and draw the way to the chest."]
+  draw(tab, "Trail", [(20, 30), (70, 30), (70, 50)])
+  expect orders(tab) == ["Walk 50 paces east", "Walk 20 paces south"]
+  tab.hover(css(".notes .order", text: "Walk 20 paces south"))
+  expect tab.attribute(css(".glow"), "d") == "M700.0 300.0L700.0 500.0"
+}
+
+test "with either compass, the directions lead from the flag that's drawn to the X that's drawn" {
+  tab = open_tab("/")
+  for compass in ["4 points", "8 points"] {
+    tab.click(compass)
+    expect orders(tab).any(order => order.contains("-")) == (compass == "8 points")
+
+    // The picture's numbers are rounded to a hundredth of a pace.
+    expect follow(position(tab, ".board .start"), orders(tab))
+        .distance(position(tab, ".board .chest"))
+      < 0.15
+    expect tab.count(css(".board .leg")) == orders(tab).size
+  }
+}
+
+test "roughening changes the coast and none of the paces" {
+  tab = open_tab("/")
+  before = orders(tab)
+  var coasts = Set.of([tab.attribute(css(".board .land"), "d") else ""])
+  tab.type("Ragged coasts", "10")
+  coasts.add(tab.attribute(css(".board .land"), "d") else "")
+  tab.click("New coasts")
+  coasts.add(tab.attribute(css(".board .land"), "d") else "")
+  expect coasts.size == 3 and orders(tab) == before
+}
+
+test "sinking the chest's end of the island says so, and Undo brings the trail back" {
+  tab = one_island()
+  draw(tab, "Trail", [(20, 30), (70, 30)])
+  draw(tab, "Water", [(55, 2), (98, 2), (98, 68), (55, 68)])
+  expect tab.has_text(css(".snag"), "That trail ends in the water.")
+    and tab.count(css(".board .chest")) == 0
+  tab.click("Undo")
+  expect orders(tab) == ["Walk 50 paces east"]
+}
+
+test "the title goes on the banner, and its typing is one step to undo" {
+  tab = open_tab("/")
+  tab.type("Title", "Ada")
+  tab.type("Title", "Ada's Gold")
+  expect tab.texts(css(".board .title")) == ["Ada's Gold"]
+  tab.type("Title", "  ")
+  expect tab.texts(css(".board .title")) == ["A Treasure Map"]
+  tab.click("Undo")
+  expect tab.value("Title") == "The Lost Gold of Captain Crumb"
+}

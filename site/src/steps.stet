@@ -1,0 +1,18 @@
+// The numbered directions, as they're shown beside the map and on their own sheet.
+import ./rules/directions { Directions }
+
+pub view Steps(directions: Directions, on.point: Int?) {
+  <p class="opening">{directions.opening}</p>
+  <ol class="steps">
+    for i, step in directions.steps key i {
+      <li
+        class.rowed={step.way == :row}
+        on.pointerenter={on.point(i)}
+        on.pointerleave={on.point(none)}
+      >
+        <b class="order">{step.order}</b>{step.hint}
+      </li>
+    }
+  </ol>
+  <p class="ending">"Now dig! The chest is under your feet."</p>
+}
