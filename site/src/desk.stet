@@ -9,6 +9,7 @@ import ./rules/ground { Ground }
 import ./rules/hunt { Hunt }
 import ./rules/pen { Gesture, Slip, Tool }
 import ./rules/sketch { Roughness, Sketch }
+import ./rules/tags { retag }
 
 // The title is kept apart, so that typing it doesn't work the hunt out again.
 data Draft is Json { title: Text = "", sketch: Sketch = Sketch {} }
@@ -28,7 +29,7 @@ type Field = title | roughness
 var last_field: Field? = none
 
 // What's picked out on the map, because the pointer is on it in a list.
-pub type Spotlight = leg(Int)
+pub type Spotlight = leg(Int) | place(Int)
 
 pub var spotlight: Spotlight? = none
 
@@ -70,6 +71,13 @@ pub fn set_roughness(roughness: Roughness) {
 
 pub fn set_compass(compass: Compass) { revise(Sketch { ..@sketch, compass }) }
 pub fn reshape_coasts() { revise(Sketch { ..@sketch, coast_seed: new_seed() }) }
+
+pub fn reinvent_names() { revise(Sketch { ..@sketch, name_seed: new_seed() }) }
+
+pub fn rename(place: Int, name: Str) {
+  tags = retag(@sketch.tags, @hunt.places, place, name, @ground.chart)
+  revise(Sketch { ..@sketch, tags })
+}
 
 fn new_seed() -> u32 { u32(Random.below(1 << 32)) }
 

@@ -29,6 +29,7 @@
 .loose-stroke { stroke: var(--red-ink); stroke-width: 3; opacity: 0.8; }
 .rubbing { stroke: #fff8e4b0; stroke-width: 34; }
 .glow { stroke: #e8541c; stroke-width: 24; opacity: 0.35; }
+.glow.wide { stroke-width: 52; }
 .nib { stroke: var(--red-ink); visibility: hidden; }
 .overlay:focus-visible .nib { visibility: visible; }
 

@@ -5,8 +5,8 @@ import ../drawing/ink { line_through, moved_to }
 import ../drawing/map { TreasureMap }
 import ../drawing/parchment { on_paper, size, view_box }
 import ../drawing/stamps { Marks }
-import ../rules/pen { Gesture, nearest_dot }
-import ../rules/sketch { Dot }
+import ../rules/pen { Gesture }
+import ../rules/sketch { Dot, nearest_dot }
 import ../rules/vector { Vector, units_per_pace }
 
 // What's holding the pen down.
@@ -16,7 +16,7 @@ pub view Board() {
   var held: (Hand, Gesture)? = none
 
   // Where the arrow keys have moved the pen to.
-  var nib = nearest_dot(size / 2.0)
+  var nib = nearest_dot((size / 2.0).point())
 
   fn press(hand: Hand, dot: Dot) { @held = (hand, Gesture { tool: desk.tool, dots: [dot] }) }
 
@@ -38,8 +38,8 @@ pub view Board() {
       if @held is none { press(:keyboard, @nib) } else { lift(:keyboard) }
     } else if arrow(event.key) is some(way) {
       event.prevent_default()
-      @nib =
-        nearest_dot(Vector.of(@nib) + way * units_per_pace * if event.shift { 5.0 } else { 1.0 })
+      stride = units_per_pace * if event.shift { 5.0 } else { 1.0 }
+      @nib = nearest_dot((Vector.of(@nib) + way * stride).point())
       drag(:keyboard, @nib)
     }
   }
@@ -87,7 +87,8 @@ pub view Board() {
   </div>
 }
 
-fn dot_under(event: PointerEvent) -> Dot { nearest_dot(on_paper(event)) }
+// The pen stops at the edge of the sheet, though the pointer may go on.
+fn dot_under(event: PointerEvent) -> Dot { nearest_dot(on_paper(event).point()) }
 
 table arrow(key: Str) -> Vector? {
   "ArrowLeft"  => Vector { x: -1.0 }
@@ -99,6 +100,12 @@ table arrow(key: Str) -> Vector? {
 
 view Glow(spotlight: desk.Spotlight) {
   match spotlight {
+    :place(index) => if desk.hunt.places.get(index) is some(place) {
+      <path
+        class="glow wide"
+        d={place.spots.map(spot => line_through([Vector.of(spot)]) + "h0").join("")}
+      />
+    }
     :leg(index) => if desk.hunt.trail()?.legs.get(index) is some(leg) {
       <path class="glow" d={line_through([Vector.of(leg.from), Vector.of(leg.to())])}/>
     }

@@ -2,7 +2,7 @@ import icons { Icon }
 import ../desk
 import ./advice { how_to_use, what_went_wrong }
 import ./board { Board }
-import ./clue_list { ClueList }
+import ./notes { Notes }
 import ./settings { Settings }
 import ./toolbox { Toolbox }
 
@@ -38,7 +38,7 @@ pub view Editor() {
     </div>
     <aside>
       <Settings/>
-      <div class="notes light"><ClueList/></div>
+      <Notes/>
     </aside>
   </div>
 }

@@ -12,6 +12,7 @@ import ./route { Snag, plot }
 import ./shores { Shore, trace_shores }
 import ./sketch { Sketch }
 import ./survey { survey }
+import ./tags { apply_tags }
 import ./tide { suggest_changes }
 import ./trail { Trail }
 
@@ -47,6 +48,7 @@ pub fn Hunt.new(sketch: Sketch, ground: Ground) -> Hunt {
   shores = trace_shores(coast)
   var places = survey(sketch.marks, shores, coast, ground)
   invent_names(edit places, sketch.name_seed)
+  apply_tags(edit places, sketch.tags, ground.chart)
   clues = if route is :plotted(trail) { choose_clues(trail, places) } else { Clues {} }
   Hunt { route, coast, shores, places, clues }
 }

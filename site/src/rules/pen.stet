@@ -3,9 +3,9 @@ import ./chart { Cell }
 import ./ground { Ground }
 import ./hunt { Hunt }
 import ./islands { chart_islands }
-import ./point { Point, pace, sheet_height, sheet_width }
+import ./point { Point, pace }
 import ./route { Snag, plot }
-import ./sketch { Dot, Loop, Mark, Sketch, Stamp }
+import ./sketch { Dot, Loop, Mark, Sketch, Stamp, nearest_dot }
 import ./vector { Vector, resample }
 
 pub type Tool = island | water | stamp(Stamp) | trail | eraser
@@ -26,18 +26,14 @@ const eraser_reach = 17 * pace / 10
 // From when the pen goes down until it's lifted.
 pub data Gesture { tool: Tool, dots: List<Dot> } where not dots.is_empty()
 
-// The pen stops at the edge of the sheet, though the pointer may go on.
-pub fn nearest_dot(at: Vector) -> Dot {
-  point = at.point()
-  Point { x: point.x.clamp(0, sheet_width - 1), y: point.y.clamp(0, sheet_height - 1) }
-}
-
 pub fn Gesture.move_to(edit self, dot: Dot) {
   if not dot.is_within(pace / 2, @dots[@dots.size - 1]) { @dots.push(dot) }
 }
 
 // A quick hand leaves gaps between its dots, which this fills.
-fn Gesture.path(self) -> List<Dot> { resample(@dots.map(Vector.of), 4.0).map(nearest_dot) }
+fn Gesture.path(self) -> List<Dot> {
+  resample(@dots.map(Vector.of), 4.0).map(at => nearest_dot(at.point()))
+}
 
 // `ground` and `hunt` are what the sketch has become, and so what the person was looking at.
 pub fn Gesture.ink_in(self, sketch: Sketch, ground: Ground, hunt: Hunt) -> Sketch fails Slip {

@@ -1,10 +1,15 @@
 // A sketch is all that the parent has put on the paper. Everything else is worked out from it.
 import json { Json }
 import ./compass { Compass }
-import ./point { Point }
+import ./point { Point, sheet_height, sheet_width }
+import ./tags { Tag }
 
 // A point that the pen can reach.
 pub type Dot = Point where it.is_on_sheet()
+
+pub fn nearest_dot(point: Point) -> Dot {
+  Point { x: point.x.clamp(0, sheet_width - 1), y: point.y.clamp(0, sheet_height - 1) }
+}
 
 // A flood takes the whole of any island that one of its dots is on.
 pub type Fill = land | water | flood
@@ -38,6 +43,7 @@ pub data Sketch {
   roughness: Roughness = 6,
   coast_seed: u32 = 0,
   name_seed: u32 = 0,
+  tags: List<Tag> = [],
 }
 
 pub Sketch is Json

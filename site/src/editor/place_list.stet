@@ -1,0 +1,76 @@
+import icons { Icon }
+import ../desk
+import ../drawing/stamps { StampPicture }
+import ../rules/place { Kind, Place }
+import ../rules/sighting { are_lookalikes, are_namesakes }
+
+pub view PlaceList() {
+  if desk.hunt.places.is_empty() {
+    <p>"There's nothing to name yet. Draw an island."</p>
+  } else {
+    <header>
+      <p>"Type over a name to use your own, such as “the apple tree”."</p>
+      <button class="small" on.click={desk.reinvent_names()}>
+        <Icon name={icons.dices}/>"New names"
+      </button>
+    </header>
+    <ul>
+      for i, place in desk.hunt.places key i { <PlaceRow index={i} place={place}/> }
+    </ul>
+  }
+}
+
+view PlaceRow(index: Int, place: Place) {
+  <li
+    class="place"
+    on.pointerenter={desk.spotlight_on(:place(index))}
+    on.pointerleave={desk.spotlight_on(none)}
+  >
+    <KindPicture kind={place.kind}/>
+    <input
+      aria-label="Name of {place.name}"
+      maxlength="30"
+      value={place.name}
+      on.change={desk.rename(index, value)}
+      on.focus={desk.spotlight_on(:place(index))}
+      on.blur={desk.spotlight_on(none)}
+    />
+    if confusion(index, desk.hunt.places) is some(why) {
+      <small>"Left out of the clues: {why}."</small>
+    }
+  </li>
+}
+
+// Why no clue can name this place, wherever the trail goes.
+fn confusion(index: Int, places: [Place]) -> Text? {
+  place = try places.get(index)
+  if place.kind == :island { return none }
+  for i, other in places {
+    if i == index { continue }
+    if are_lookalikes(place, other) { return "it could be mistaken for {other.name}" }
+    if are_namesakes(place, other) { return "another place has this name" }
+  }
+
+  none
+}
+
+view KindPicture(kind: Kind) {
+  <svg viewBox="-20 -20 40 36" aria-hidden="true">
+    match kind {
+      :stamped(stamp) => <StampPicture stamp={stamp}/>
+      :island => <path
+        class="ground"
+        d="M-15 2L-12 -7L-5 -8L-1 -14L8 -12L9 -6L16 -2L12 7L4 6L-1 12L-10 9Z"
+      />
+      :lake => <path class="water" d="M-14 0Q-12 -11 -2 -9T14 -3T4 8T-14 0Z"/>
+      :bay => {
+        <path class="ground" d="M-15 -13H15V11H-15Z"/>
+        <path class="water" d="M-15 11V6H-8C-14 -12 14 -12 8 6H15V11Z"/>
+      }
+      :headland => {
+        <path class="water" d="M-15 -13H15V11H-15Z"/>
+        <path class="ground" d="M-15 11V6H-9L-4 -2L1 -9L5 1L9 6H15V11Z"/>
+      }
+    }
+  </svg>
+}

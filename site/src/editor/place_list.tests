@@ -1,0 +1,68 @@
+import test_tabs { BrowserTab, css }
+import ../hands { draw, one_island }
+
+with test_tabs
+
+// Landmarks are listed first, in the order that they were put down.
+fn field(row: Int) -> Text { css(".place:nth-child({row}) input") }
+
+fn rename(tab: BrowserTab, row: Int, name: Str) {
+  tab.click("Names")
+  tab.type(field(row), name)
+  tab.press("enter")
+}
+
+fn steps(tab: BrowserTab) -> List<Text> {
+  tab.click("Clues")
+  tab.texts(css(".notes li"))
+}
+
+fn trail_to_a_well() -> BrowserTab {
+  tab = one_island()
+  draw(tab, "Trail", [(30, 35), (60, 35)])
+  draw(tab, "Well", [(60, 30)])
+  rename(tab, 1, "the birdbath")
+  tab
+}
+
+test "a parent's own name is used on the map and in the clues, and outlasts new names" {
+  tab = trail_to_a_well()
+  other = tab.value(field(2))
+  tab.click("New names")
+  expect tab.value(field(2)) != other
+  expect tab.texts(css(".board .name")).has("the birdbath")
+  expect steps(tab) == ["Walk 30 paces east. Stop with the birdbath to the north."]
+}
+
+test "a second well nearby takes the first out of the clues, and the list says why" {
+  tab = trail_to_a_well()
+  draw(tab, "Well", [(66, 26)])
+  expect tab.texts(css(".place small"))
+    .has("Left out of the clues: it could be mistaken for the birdbath.")
+  expect steps(tab) == ["Walk 30 paces east."]
+  draw(tab, "Eraser", [(66, 26)])
+  expect steps(tab) == ["Walk 30 paces east. Stop with the birdbath to the north."]
+}
+
+test "so does giving its name to something else" {
+  tab = trail_to_a_well()
+  rename(tab, 2, "The Birdbath")
+  expect tab.texts(css(".place:first-child small"))
+    == ["Left out of the clues: another place has this name."]
+  expect steps(tab) == ["Walk 30 paces east."]
+}
+
+test "a name that's cleared goes back to the invented one, however often" {
+  tab = trail_to_a_well()
+  for _ in 0..2 {
+    rename(tab, 1, "")
+    expect tab.value(field(1)).ends_with(" Well")
+  }
+}
+
+test "a name that's still being typed is kept when the pen goes down" {
+  tab = trail_to_a_well()
+  tab.type(field(1), "the pond")
+  draw(tab, "Hut", [(20, 20)])
+  expect tab.value(field(1)) == "the pond" and tab.value(field(2)) != "the pond"
+}

@@ -1,0 +1,33 @@
+import ./ground { Ground }
+import ./hunt { Hunt }
+import ./shapes { at, box }
+import ./sketch { Mark, Sketch }
+
+fn names(sketch: Sketch, kind: Kind) -> List<Text> {
+  Hunt(sketch, Ground(sketch.loops)).places
+    .filter(place => place.kind == kind)
+    .map(place => place.name)
+}
+
+const left = box(5, 5, 40, 60)
+
+test "an island keeps its name as it grows, and its neighbor doesn't take it" {
+  tags = [Tag { kind: :island, at: at(22, 22), name: "Home" }]
+  found = names(Sketch { loops: [box(70, 2, 95, 20), left, box(30, 25, 90, 65)], tags }, :island)
+  expect found.size == 2 and found[0] != "Home" and found[1] == "Home"
+}
+
+test "a well that's rubbed out doesn't pass its name to the one beside it" {
+  tags = [Tag { kind: :stamped(:well), at: at(20, 20), name: "the birdbath" }]
+  marks = [Mark { stamp: :well, at: at(23, 20) }, Mark { stamp: :well, at: at(20, 20) }]
+  expect names(Sketch { loops: [left], marks, tags }, :stamped(:well)).find("the birdbath") == 1
+  expect not names(Sketch { loops: [left], marks: marks[..1], tags }, :stamped(:well))
+    .has("the birdbath")
+}
+
+test "renaming replaces the old name, and a blank removes it" {
+  places = [Place { kind: :bay, spots: [at(9, 9)] }]
+  once = retag([], places, 0, "Bath", Chart())
+  expect retag(once, places, 0, " the   sink ", Chart()).map(tag => tag.name) == ["the sink"]
+  expect retag(once, places, 0, "  ", Chart()).is_empty()
+}
