@@ -25,8 +25,13 @@
   align-items: center;
   justify-content: space-between;
   gap: 0.4rem 1.5rem;
-  padding-block: 0.7rem;
+  padding-block: 0.6rem;
 }
+
+.masthead [role="tablist"] { border: none; box-shadow: none; }
+.masthead [role="tab"] { font: 1.15rem var(--font-heading); }
+[role="tab"][aria-selected="true"] { color: #ecc873; box-shadow: inset 0 -2px #ecc873; }
+[role="tabpanel"]:not(.notes) { margin: 0; padding: 0; }
 
 .masthead h1 {
   color: #ecc873;
@@ -37,4 +42,17 @@
   display: block;
   width: 100%;
   height: auto;
+}
+
+@media (width < 46rem) {
+  .desk { padding-inline: 0.5rem; }
+  .masthead { column-gap: 0.5rem; }
+  .masthead h1 { font-size: 1.35rem; }
+  .masthead [role="tablist"] { order: 1; width: 100%; justify-content: space-around; }
+}
+
+@page { size: landscape; margin: 9mm; }
+
+@media print {
+  .desk { display: none; }
 }

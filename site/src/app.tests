@@ -1,6 +1,63 @@
 import test_tabs { css, open_tab }
+import ./hands { draw, one_island, orders, position }
 
-test "the page opens on a map with islands" with test_tabs {
+with test_tabs
+
+test "the hunters' map has the start and every name, and nothing that gives the chest away" {
   tab = open_tab("/")
-  expect (tab.attribute(css(".land"), "d") else "").split('Z').list().size > 4
+  tab.click("Answer")
+  names = tab.texts(css(".preview .name"))
+  expect [".leg", ".leg-number", ".chest"].map(part => tab.count(css(".preview {part}")))
+    == [9, 9, 1]
+  start = position(tab, ".preview .start")
+
+  tab.click("Map")
+  expect [".leg", ".leg-number", ".chest"].all(part => tab.count(css(".preview {part}")) == 0)
+  expect tab.texts(css(".preview .name")) == names and position(tab, ".preview .start") == start
+  expect tab.texts(css(".preview .scale")) == ["0", "5", "10", "15", "20"]
+}
+
+test "the directions sheet adds up the paces on foot and by boat" {
+  tab = one_island()
+  draw(tab, "Trail", [(20, 30), (70, 30), (70, 50)])
+  tab.click("Directions")
+  expect tab.texts(css(".preview .tally")) == ["The way to the chest: 70 paces on foot"]
+
+  tab.click("Draw")
+  draw(tab, "Trail", [(50, 3), (50, 40)])
+  expect orders(tab) == ["Row 8 paces south", "Walk 29 paces south"]
+  tab.click("Directions")
+  expect tab.texts(css(".preview .tally"))
+    == ["The way to the chest: 29 paces on foot and 8 by boat"]
+  expect tab.has_text(css(".preview .opening"), "Begin aboard the ship")
+  tab.click("Map")
+  expect tab.count(css(".preview .ship")) == 1
+}
+
+test "the printout is the three sheets, with the trail on only the last" {
+  tab = open_tab("/")
+  expected = orders(tab)
+  expect not tab.is_visible(css(".printout"))
+  tab.set_printing(true)
+  expect tab.count(css(".leaf")) == 3
+  expect tab.is_visible(css(".printout")) and not tab.is_visible("Treasure Map Ink")
+  expect tab.texts(css(".leaf .order")) == expected
+  expect tab.count(css(".hunters .chest")) == 0 and tab.count(css(".answer .chest")) == 1
+}
+
+test "without a trail, there's only the map to print" {
+  tab = one_island()
+  tab.click("Directions")
+  expect tab.has_text(css(".preview"), "There's no trail yet.") and tab.is_visible("Print the map")
+  tab.set_printing(true)
+  expect tab.count(css(".leaf")) == 1
+}
+
+test "every screen fits a phone" {
+  tab = open_tab("/")
+  tab.resize(360, 740)
+  for name in ["Map", "Directions", "Answer", "Draw", "Names"] {
+    tab.click(name)
+    expect not tab.overflows_horizontally(css("html"))
+  }
 }

@@ -2,12 +2,12 @@
 // painted again at each move.
 import ../desk
 import ../drawing/ink { line_through, moved_to }
-import ../drawing/map { TreasureMap }
 import ../drawing/parchment { on_paper, size, view_box }
 import ../drawing/stamps { Marks }
 import ../rules/pen { Gesture }
 import ../rules/sketch { Dot, nearest_dot }
 import ../rules/vector { Vector, units_per_pace }
+import ../sheets/sheets { MapSheet }
 
 // What's holding the pen down.
 type Hand = pointer(id: Int) | keyboard
@@ -45,14 +45,7 @@ pub view Board() {
   }
 
   <div class="board">
-    <TreasureMap
-      title={desk.title}
-      hunt={desk.hunt}
-      marks={desk.sketch.marks}
-      layout={desk.layout}
-      shows_answer={true}
-      serial={0}
-    />
+    <MapSheet shows_answer={true} serial={0}/>
     <svg
       class="overlay"
       viewBox={view_box}

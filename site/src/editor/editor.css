@@ -29,6 +29,8 @@ aside {
   padding-top: 0.3rem;
 }
 
+aside > :global([role="tablist"]) { flex: none; }
+
 @media (width < 68rem) {
   .editor { grid-template-columns: minmax(0, 1fr); gap: 0.6rem; }
   aside { max-height: none; }
