@@ -34,6 +34,7 @@
 [role="tabpanel"]:not(.notes) { margin: 0; padding: 0; }
 
 .masthead h1 {
+  margin: 0;
   color: #ecc873;
   font: italic 700 1.6rem var(--font-heading);
 }

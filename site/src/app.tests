@@ -53,6 +53,19 @@ test "without a trail, there's only the map to print" {
   expect tab.count(css(".leaf")) == 1
 }
 
+test "each map is saved under its own name, and only the answer has the chest in it" {
+  tab = open_tab("/")
+  for screen in ["Map", "Answer"] {
+    tab.click(screen)
+    tab.click("Save as SVG")
+  }
+
+  files = tab.downloads()
+  expect files.map(file => file.name) == ["treasure-map.svg", "answer-map.svg"]
+  expect files.all(file => file.body.starts_with(`<svg xmlns="http://www.w3.org/2000/svg"`))
+  expect files.map(file => file.body.contains(`class="chest"`)) == [false, true]
+}
+
 test "every screen fits a phone" {
   tab = open_tab("/")
   tab.resize(360, 740)

@@ -16,6 +16,7 @@ footer {
 
 footer p {
   flex: 1;
+  margin: 0;
   font: italic 1.05rem / 1.2 var(--font-heading);
 }
 

@@ -1,4 +1,6 @@
 // A finished sheet on the screen.
+import icons { Icon }
+import browser
 import extra/zoomable { Zoomable }
 import ./sheets { DirectionsSheet, MapSheet }
 
@@ -10,13 +12,22 @@ pub view MapPreview(shows_answer: Bool) {
     <footer>
       <p>
         if shows_answer {
-          "This one is yours. Its numbers match the directions, and X marks the chest."
+          "For you. Its numbers match the directions, and X marks the chest."
         } else {
-          "This one is for the hunters. It shows where to begin, but not the trail or the chest."
+          "For the hunters. It shows the start, but not the trail or the chest."
         }
       </p>
+      <button on.click={save_map(if shows_answer { "answer-map.svg" } else { "treasure-map.svg" })}>
+        <Icon name={icons.download}/>"Save as SVG"
+      </button>
     </footer>
   </div>
+}
+
+// The map carries its own colors, so its markup is a whole picture.
+fn save_map(file_name: Str) {
+  map = document.query_selector(".preview .map") else panic("the button is under a map")
+  Files.download(File([XMLSerializer().serialize_to_string(map)], file_name, type: "image/svg+xml"))
 }
 
 pub view DirectionsPreview() {
