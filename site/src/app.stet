@@ -4,6 +4,7 @@ import widgets/tabs
 import widgets/tooltips
 import ./desk
 import ./editor/editor { Editor }
+import ./play/play { Play }
 import ./sheets/preview { DirectionsPreview, MapPreview }
 import ./sheets/sheets { Printout }
 
@@ -12,6 +13,7 @@ table Screen | label: Str {
   map        | "Map"
   directions | "Directions"
   answer     | "Answer"
+  play       | "Play"
 }
 
 type Shortcut = undo | redo
@@ -47,6 +49,7 @@ view Page() {
             :map => <MapPreview shows_answer={false}/>
             :directions => <DirectionsPreview/>
             :answer => <MapPreview shows_answer={true}/>
+            :play => <Play/>
           }
         </tabs.Panel>
       </main>

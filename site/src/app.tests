@@ -69,7 +69,7 @@ test "each map is saved under its own name, and only the answer has the chest in
 test "every screen fits a phone" {
   tab = open_tab("/")
   tab.resize(360, 740)
-  for name in ["Map", "Directions", "Answer", "Draw", "Names"] {
+  for name in ["Map", "Directions", "Answer", "Play", "Draw", "Names"] {
     tab.click(name)
     expect not tab.overflows_horizontally(css("html"))
   }

@@ -32,3 +32,5 @@ li::before {
 }
 
 .rowed::before { background: var(--sea-ink); }
+.done { opacity: 0.6; }
+.done::before { content: "✓"; background: #4f6b2a; }

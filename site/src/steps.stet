@@ -1,12 +1,14 @@
 // The numbered directions, as they're shown beside the map and on their own sheet.
 import ./rules/directions { Directions }
 
-pub view Steps(directions: Directions, on.point: Int?) {
+// `done` says which steps to tick off.
+pub view Steps(directions: Directions, done: [Bool] = [], on.point: Int?) {
   <p class="opening">{directions.opening}</p>
   <ol class="steps">
     for i, step in directions.steps key i {
       <li
         class.rowed={step.way == :row}
+        class.done={done.get(i) else false}
         on.pointerenter={on.point(i)}
         on.pointerleave={on.point(none)}
       >

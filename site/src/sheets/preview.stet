@@ -1,6 +1,6 @@
 // A finished sheet on the screen.
-import icons { Icon }
 import browser
+import icons { Icon }
 import extra/zoomable { Zoomable }
 import ./sheets { DirectionsSheet, MapSheet }
 

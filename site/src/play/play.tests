@@ -1,0 +1,91 @@
+import test_tabs { BrowserTab, css, open_tab }
+import ../hands { blank_map, orders, position }
+import ../rules/vector { Vector }
+
+with test_tabs
+
+fn go(tab: BrowserTab, paces: Str, heading: Str) {
+  tab.type("Paces", paces)
+  tab.click("Go {heading}")
+}
+
+fn obey(tab: BrowserTab, steps: [Text]) {
+  for order in steps {
+    [_, paces, _, heading] = order.words().list() else panic("an order has four words")
+    go(tab, paces, heading)
+  }
+}
+
+fn news(tab: BrowserTab) -> Text { tab.texts(css(".helm [role=status]")).join("") }
+
+fn playing() -> BrowserTab {
+  tab = open_tab("/")
+  tab.click("Play")
+  tab
+}
+
+test "doing just what the directions say ends on the X, and digs up the chest" {
+  tab = open_tab("/")
+  (compass, buttons) = each(("4 points", 4), ("8 points", 8))
+  tab.click(compass)
+  chest = position(tab, ".board .chest")
+  tab.click("Play")
+  expect tab.count(css(".compass button")) == buttons and tab.count(css(".game .chest")) == 0
+
+  obey(tab, orders(tab))
+  expect position(tab, ".hunter") == chest
+  tab.click("Dig here")
+  expect news(tab) == "Clunk! You found the treasure!" and tab.count(css(".treasure")) == 1
+  expect tab.is_disabled("Dig here") and tab.is_disabled("Go north")
+
+  tab.click("Start over")
+  expect position(tab, ".hunter") == position(tab, ".game .start")
+    and tab.count(css(".treasure")) == 0
+}
+
+test "one pace too many only makes a hole, and going back mends it" {
+  tab = playing()
+  tab.click("Dig here")
+  expect news(tab) == "Nothing but sand. You're cold."
+  obey(tab, orders(tab))
+  go(tab, "1", "west")
+  expect news(tab) == "You went 1 pace west."
+  for _ in 0..2 { tab.click("Dig here") }
+  expect news(tab) == "One gold coin! The chest is very near." and tab.count(css(".hole")) == 2
+  go(tab, "5", "west")
+  tab.click("Dig here")
+  expect news(tab) == "An old boot. You're getting warm."
+
+  for _ in 0..2 { tab.click("Go back") }
+  tab.click("Dig here")
+  expect tab.count(css(".treasure")) == 1
+}
+
+test "a step is ticked off once its end is reached, even in two goes" {
+  tab = playing()
+  go(tab, "10", "north-east")
+  expect tab.count(css(".done")) == 0
+  go(tab, "3", "north-east")
+  expect tab.texts(css(".done .order")) == ["Walk 13 paces north-east"]
+}
+
+test "a count that's missing or too far leaves the hunter where they are" {
+  tab = playing()
+  for count in ["", "0", "2.5", "999"] {
+    go(tab, count, "east")
+    expect news(tab) == "First type a whole number of paces, from 1 to 125."
+  }
+
+  go(tab, "15", "west")
+  expect news(tab) == "That's off the edge of the world! Count again."
+  expect position(tab, ".hunter") == Vector { x: 140.0, y: 440.0 }
+  go(tab, "13", "west")
+  tab.click("Dig here")
+  expect news(tab) == "Splash! You can't dig in the water." and tab.count(css(".hole")) == 0
+}
+
+test "there's no game without a trail" {
+  tab = blank_map()
+  tab.click("Play")
+  expect tab.has_text(css("main"), "There's nothing to hunt for. There's no trail yet.")
+}
