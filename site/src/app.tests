@@ -74,3 +74,8 @@ test "every screen fits a phone" {
     expect not tab.overflows_horizontally(css("html"))
   }
 }
+
+test "random clicking and typing breaks nothing" {
+  set_time_limit(3m)
+  open_tab("/").run_random_steps(60)
+}

@@ -33,7 +33,9 @@ aside {
 aside > :global([role="tablist"]) { flex: none; }
 
 @media (width < 68rem) {
+  /* The board takes every touch, so it has to leave some of the window free to scroll by. */
   .editor { grid-template-columns: minmax(0, 1fr); gap: 0.6rem; }
+  .easel { justify-self: center; width: min(100%, max(24rem, (100dvh - 12rem) * var(--map-shape))); }
   aside { max-height: none; }
   footer { flex-wrap: wrap; justify-content: center; }
   footer p { flex-basis: 100%; min-height: 2.6rem; margin-top: 0.4rem; text-align: center; }

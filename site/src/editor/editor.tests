@@ -86,3 +86,36 @@ test "drawing goes on when the browser can't save" {
   draw(tab, "Well", [(30, 30)])
   expect tab.count(css(".board .well")) == 1
 }
+
+test "a second finger doesn't take the pen from the first" {
+  tab = blank_map()
+  board = css(".overlay")
+  tab.finger_down(board, 100.0, 100.0)
+  tab.finger_move(board, 400.0, 100.0)
+  tab.finger_down(board, 900.0, 600.0, finger: 2)
+  tab.finger_move(board, 800.0, 600.0, finger: 2)
+  tab.finger_up(finger: 2)
+  tab.finger_move(board, 400.0, 400.0)
+  tab.finger_move(board, 100.0, 400.0)
+  expect island_count(tab) == 0
+  tab.finger_up()
+  expect position(tab, ".board .name.island").distance(Vector { x: 250.0, y: 250.0 }) < 10.0
+}
+
+test "a touch that's interrupted leaves no ink, and the next one draws" {
+  tab = blank_map()
+  for is_interrupted in [true, false] {
+    tab.finger_down(css(".overlay"), 100.0, 100.0)
+    tab.finger_move(css(".overlay"), 400.0, 100.0)
+    tab.finger_move(css(".overlay"), 400.0, 400.0)
+    if is_interrupted { tab.cancel_touch() } else { tab.finger_up() }
+    expect island_count(tab) == if is_interrupted { 0 } else { 1 }
+  }
+}
+
+test "a saved map that's damaged gives way to the example" {
+  tab = open_tab("/")
+  tab.store(:local, "treasure-map", `{"sketch":{"stroke":[{"x":-5,"y":99999999999}]}}`)
+  tab.reload()
+  expect island_count(tab) == 4
+}

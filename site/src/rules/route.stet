@@ -30,6 +30,10 @@ pub fn plot(stroke: [Point], ground: Ground, compass: Compass) -> Trail fails Sn
     ground.chart.is_land(Cell.under(result.chest)) and not result.legs.is_empty()
   }
 
+  claim if succeeds {
+    goal_of(stroke, ground) is some(wanted) and result.chest.is_within(pace, wanted)
+  }
+
   first = stroke.first() else fail Snag.not_drawn
   if stroke.all(dot => dot.is_within(3 * pace, first)) { fail Snag.too_short }
   goal = goal_of(stroke, ground) else fail Snag.ends_at_sea
