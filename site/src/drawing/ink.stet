@@ -21,3 +21,21 @@ pub fn line_through(points: [Vector]) -> Text {
 }
 
 pub fn moved_to(point: Vector) -> Text { "translate({pair(point)})" }
+
+// About how wide some writing is, as a multiple of its font size. It's a generous guess, since the
+// typeface depends on the device.
+pub fn ems(text: Str) -> F64 {
+  var width = 0.0
+  for letter in text.chars {
+    width += match letter {
+      ' ' | 'i' | 'l' | 't' | 'f' | 'j' | '\'' | '.' | ',' => 0.32
+      'm' | 'w' | 'A'..='L' | 'N'..='V' | 'X'..='Z' => 0.74
+      '!'..='L' | 'a'..='z' | 'À'..='џ' => 0.54
+      else => 1.0
+    }
+  }
+
+  width
+}
+
+expect ems("little") < ems("normal") < ems("NORMAL") < ems("宝の地図です")

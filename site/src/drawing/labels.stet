@@ -4,6 +4,7 @@ import ../rules/chart { Cell, Chart, Patch }
 import ../rules/hunt { Hunt }
 import ../rules/place { Kind, Place }
 import ../rules/vector { Vector }
+import ./ink { ems }
 import ./room { Frame, Room, over_name }
 
 pub const line_height = 16.0
@@ -59,11 +60,14 @@ fn ways_to_write(name: Str) -> List<List<Text>> {
   [[name], [name[..middle], name[middle + 1..]]]
 }
 
+// An island's name is in spaced capitals.
+fn width_of(line: Str, kind: Kind) -> F64 {
+  font_size(kind) * if kind == :island { 1.12 * ems(line.upper_ascii()) } else { ems(line) }
+}
+
 fn frames_around(place: Place, lines: [Text]) -> List<Frame> {
-  // An island's name is in spaced capitals.
-  letter_width = font_size(place.kind) * if place.kind == :island { 0.82 } else { 0.5 }
-  letters = lines.map(line => line.char_count()).max() else 0
-  half = Vector { x: F64(letters) * letter_width, y: F64(lines.size) * line_height } / 2.0 + 2.5
+  widest = lines.map(line => width_of(line, place.kind).to_int_clamped()).max() else 0
+  half = Vector { x: F64(widest), y: F64(lines.size) * line_height } / 2.0 + 2.5
   body =
     Frame.around(place.spots.map(Vector.of), if place.kind is :stamped(_) { 18.0 } else { 3.0 })
   (rings, gap) = if place.kind == :island { (8, 16.0) } else { (4, 6.0) }

@@ -1,5 +1,5 @@
 import ../rules/vector { Vector }
-import ./ink { green, ink, moved_to, ochre, paper, red_ink, sea_ink }
+import ./ink { ems, green, ink, moved_to, ochre, paper, red_ink, sea_ink }
 import ./parchment { paces_per_square, size, square }
 
 pub view CompassRose(at: Vector) {
@@ -52,7 +52,8 @@ pub view Serpent(at: Vector) {
 
 // A scroll across the top of the border, which grows with its title.
 pub view Banner(title: Str) {
-  live half = max(F64(title.char_count()) * 7.6 + 34.0, 120.0)
+  live font_size = min(28.0, 800.0 / ems(title))
+  live half = max(@font_size * ems(title) / 2.0 + 34.0, 120.0)
 
   <g
     transform="translate({size.x / 2.0} -27)"
@@ -72,7 +73,7 @@ pub view Banner(title: Str) {
       y="5"
       stroke="none"
       fill={ink}
-      font-size="28"
+      font-size={@font_size}
       font-style="italic"
       font-weight="bold"
       text-anchor="middle"

@@ -71,7 +71,7 @@ pub view Aging(serial: Int) {
 
 // Faint squares to count paces by.
 pub view Grid() {
-  <g class="grid" stroke={faded_ink} stroke-width="0.5" opacity="0.28">
+  <g class="grid" stroke={faded_ink} stroke-width="0.5" opacity="0.38">
     for i in 1..(size.x / square).to_int_clamped() { <path d="M{F64(i) * square} 0V{size.y}"/> }
     for i in 1..(size.y / square).to_int_clamped() { <path d="M0 {F64(i) * square}H{size.x}"/> }
   </g>

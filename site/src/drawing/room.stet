@@ -3,7 +3,7 @@ import ../rules/vector { Vector }
 import ./parchment { size }
 
 // How bad it is to write over a picture, over other ink, and over a name.
-pub const over_picture = 1.0
+pub const over_picture = 2.0
 pub const over_ink = 6.0
 pub const over_name = 30.0
 

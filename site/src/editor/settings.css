@@ -12,7 +12,11 @@ label {
 
 input { flex: 1; min-width: 0; }
 
-.choices {
+.setting {
   display: flex;
-  justify-content: space-between;
+  align-items: center;
+  gap: 0.7rem;
 }
+
+.setting label { flex: 1; }
+.setting span { font-size: 0.875rem; }

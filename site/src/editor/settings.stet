@@ -13,17 +13,29 @@ pub view Settings() {
         on.input={desk.retitle(value)}
       />
     </label>
-    <label>
-      "Ragged coasts"
-      <input
-        type="range"
-        min="0"
-        max="10"
-        value={desk.sketch.roughness}
-        on.input={desk.set_roughness(value)}
-      />
-    </label>
-    <div class="choices">
+    <div class="setting">
+      <label>
+        "Ragged coasts"
+        <input
+          type="range"
+          min="0"
+          max="10"
+          value={desk.sketch.roughness}
+          on.input={desk.set_roughness(value)}
+        />
+      </label>
+      <button
+        class="ghost icon small"
+        aria-label="New coasts"
+        data-tip="Roughen the coasts another way"
+        disabled={desk.sketch.roughness == 0}
+        on.click={desk.reshape_coasts()}
+      >
+        <Icon name={icons.dices}/>
+      </button>
+    </div>
+    <div class="setting">
+      <span>"Compass"</span>
       <div class="segmented" role="group" aria-label="Compass">
         <CompassChoice
           compass={:four_points}
@@ -32,13 +44,6 @@ pub view Settings() {
         />
         <CompassChoice compass={:eight_points} label="8 points" tip="North-east and the like too"/>
       </div>
-      <button
-        class="ghost small"
-        disabled={desk.sketch.roughness == 0}
-        on.click={desk.reshape_coasts()}
-      >
-        <Icon name={icons.dices}/>"New coasts"
-      </button>
     </div>
   </div>
 }
