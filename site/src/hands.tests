@@ -49,3 +49,14 @@ pub fn vector_from(pair: Str) -> Vector {
 }
 
 pub fn orders(tab: BrowserTab) -> List<Text> { tab.texts(css(".notes .order")) }
+
+// The lines of a path that's made of straight pieces.
+pub fn lines(tab: BrowserTab, selector: Str) -> List<List<Vector>> {
+  path = tab.attribute(css(selector), "d") else panic("it isn't a path")
+  pieces = path.replace("Z", "")
+    .split('M')
+    .list()
+    .filter(piece => not piece.is_empty())
+    .map(piece => "{piece}")
+  pieces.map(piece => piece.split('L').list().map(vector_from))
+}

@@ -36,7 +36,9 @@ pub view TreasureMap(
     <Marks marks={marks}/>
     <Names labels={layout.labels}/>
     if hunt.trail() is some(trail) {
-      if shows_answer { <DottedTrail trail={trail} numbers={layout.numbers}/> }
+      if shows_answer {
+        <g class="trail"><DottedTrail trail={trail} numbers={layout.numbers}/></g>
+      }
       <Start at={Vector.of(trail.start)} is_ashore={hunt.starts_ashore()}/>
     }
     <Banner title={title}/>

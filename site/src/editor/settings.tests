@@ -1,6 +1,7 @@
 import test_tabs { css, open_tab }
-import ../hands { draw, one_island, orders, position }
-import ../rules/shapes { follow }
+import ../hands { draw, lines, one_island, orders, position }
+import ../rules/shapes { follow, is_inside }
+import ../rules/vector { resample }
 
 with test_tabs
 
@@ -25,6 +26,24 @@ test "with either compass, the directions lead from the flag that's drawn to the
         .distance(position(tab, ".board .chest"))
       < 0.15
     expect tab.count(css(".board .leg")) == orders(tab).size
+  }
+}
+
+test "each leg is drawn where its step says, and on the roughest coast a walk stays on drawn land" {
+  tab = open_tab("/")
+  tab.type("Ragged coasts", "10")
+  land = lines(tab, ".board .land")
+  start = position(tab, ".board .start")
+  steps = orders(tab)
+  for i, order in steps {
+    leg = ".board .trail > g:nth-child({i + 1}) .leg"
+    [[from, to]] = lines(tab, leg) else panic("a leg is one straight line")
+    expect from.distance(follow(start, steps[..i])) < 0.15
+    expect to.distance(follow(start, steps[..i + 1])) < 0.15
+
+    is_walked = order.starts_with("Walk")
+    expect tab.count(css("{leg}.walk")) == if is_walked { 1 } else { 0 }
+    expect resample([from, to], 2.0).all(spot => is_inside(land, spot)) == is_walked
   }
 }
 

@@ -56,3 +56,18 @@ test "following the written words with a real compass ends at the chest" {
   // That's a five-hundredth of a pace.
   expect end.distance(Vector.of(trail.chest)) < 0.02
 }
+
+test "no name in the written hints has a look-alike near it" {
+  sketch = doodle(u32(each(200..220)))
+  hunt = Hunt(sketch, Ground(sketch.loops))
+  directions = hunt.directions(sketch.compass) else panic("every doodle ends on an island")
+  text = directions.opening + directions.steps.map(step => step.hint).join("")
+  named = hunt.places.filter(place => text.contains(" {place.name}"))
+  expect named.size == hunt.clues.places_named().size
+  for place in named {
+    for other in hunt.places.filter(other => other.kind == place.kind and other != place) {
+      gaps = place.spots.flat_map(a => other.spots.map(b => Vector.of(a).distance(Vector.of(b))))
+      expect gaps.all(gap => gap > 120.0)
+    }
+  }
+}
