@@ -17,6 +17,19 @@ test "the hunters' map has the start and every name, and nothing that gives the 
   expect tab.texts(css(".preview .scale")) == ["0", "5", "10", "15", "20"]
 }
 
+test "the rose and the scale agree with the directions" {
+  tab = open_tab("/")
+  for (letter, axis, sign) in [
+    ("N", "y", -1.0), ("E", "x", 1.0), ("S", "y", 1.0), ("W", "x", -1.0),
+  ] {
+    offset = tab.attribute(css(".board .rose text", text: letter), axis)?.to_float() else 0.0
+    expect offset * sign > 40.0
+  }
+
+  // A pace is 10 of the picture's units.
+  expect tab.attribute(css(".board .scale", text: "20"), "x")?.to_float() == 200.0
+}
+
 test "the directions sheet adds up the paces on foot and by boat" {
   tab = one_island()
   draw(tab, "Trail", [(20, 30), (70, 30), (70, 50)])

@@ -40,6 +40,9 @@ test "each leg is drawn where its step says, and on the roughest coast a walk st
     [[from, to]] = lines(tab, leg) else panic("a leg is one straight line")
     expect from.distance(follow(start, steps[..i])) < 0.15
     expect to.distance(follow(start, steps[..i + 1])) < 0.15
+    number = ".board .trail > g:nth-child({steps.size + i + 1})"
+    expect tab.texts(css(number)) == ["{i + 1}"]
+    expect position(tab, number).distance((from + to) / 2.0) < 45.0
 
     is_walked = order.starts_with("Walk")
     expect tab.count(css("{leg}.walk")) == if is_walked { 1 } else { 0 }
