@@ -13,6 +13,17 @@ pub spec fn keeps_islands(sketched: Chart, rough: Chart) -> Bool {
   }
 }
 
+// Each island that was sketched still has some of its own land.
+pub spec fn sinks_no_island(sketched: Chart, rough: Chart) -> Bool {
+  every cell: Cell {
+    if sketched.is_land(cell) {
+      any kept: Cell {
+        sketched.island_at(kept) == sketched.island_at(cell) and rough.is_land(kept)
+      }
+    }
+  }
+}
+
 pub spec fn is_spared(patch: Patch, sketched: Chart, rough: Chart) -> Bool {
   every cell: Cell {
     if patch.has(cell) { rough.island_at(cell) == sketched.island_at(cell) }

@@ -1,17 +1,25 @@
-import ./chart { Cell, Chart, Patch }
+import ./chart { Cell, Chart, Patch, columns, rows, sea }
 import ./field { Field }
 import ./islands { chart_islands }
 import ./point { Point }
 import ./sketch { Loop }
 
 // The islands just as they were sketched, with the measurements that later steps share.
-pub data Ground {
-  chart: Chart,
+pub type Ground {
+  pub readonly chart: Chart,
   // How far each cell is from the sea, and from the land.
-  inland: Field,
-  offshore: Field,
-  // How thick the land is round about. Along the spine of an islet or a neck, it equals `inland`.
-  bulk: Field,
+  pub readonly inland: Field,
+  pub readonly offshore: Field,
+  // How thick the land is round about. Along the spine of an islet or a neck, it equals `inland`,
+  // unless there's thicker land close by.
+  pub readonly bulk: Field,
+  // For each island, the cell that's furthest from the sea.
+  pub readonly hearts: Map<Int, Cell>,
+}
+  claim every cell: Cell { has_heart(@chart.island_at(cell), @hearts, @chart) }
+
+spec fn has_heart(island: Int, hearts: Map<Int, Cell>, chart: Chart) -> Bool {
+  island == sea or (hearts.get(island) is some(heart) and chart.island_at(heart) == island)
 }
 
 pub fn Ground.new(loops: [Loop]) -> Ground {
@@ -19,7 +27,22 @@ pub fn Ground.new(loops: [Loop]) -> Ground {
   inland = Field.distances(cell => not chart.is_land(cell))
   offshore = Field.distances(cell => chart.is_land(cell))
   bulk = inland.peaks(0.7)
-  Ground { chart, inland, offshore, bulk }
+  Ground { chart, inland, offshore, bulk, hearts: find_hearts(chart, inland) }
+}
+
+fn find_hearts(chart: Chart, inland: Field) -> Map<Int, Cell> {
+  claim every cell: Cell { has_heart(chart.island_at(cell), result, chart) }
+
+  var hearts = Map<Int, Cell>()
+  for index in 0..columns * rows {
+    cell = Cell.at(index)
+    island = chart.island_at(cell)
+    if island == sea { continue }
+    edit heart = hearts.get_or_insert(island, cell)
+    if inland.at(cell) > inland.at(heart) { heart = cell }
+  }
+
+  hearts
 }
 
 // How far a cell is from the other side of the shore.

@@ -53,6 +53,12 @@ test "the roughest sea leaves landmarks on the beach standing" {
   expect marks.all(mark => hunt.coast.is_land(Cell.under(mark.at)))
 }
 
+test "the roughest sea leaves an islet that's just off a large island" {
+  loops = [box(10, 5, 70, 65), box(71, 33, 75, 37)]
+  hunt = hunt_for(Sketch { loops, roughness: 10, coast_seed: each(1, 7, 16) })
+  expect hunt.shores.any(shore => shore.island == 2 and shore.area() > 300.0)
+}
+
 test "roughening changes the coast, and not the trail" {
   calm = hunt_for(Sketch { ..example(), roughness: 0 })
   wild = hunt_for(Sketch { ..example(), roughness: 10, coast_seed: 5 })

@@ -1,5 +1,5 @@
 // Finds the places on a map, and leaves them to be named.
-import ./chart { Cell, Chart, columns, rows, sea }
+import ./chart { Cell, Chart }
 import ./ground { Ground }
 import ./place { Kind, Place }
 import ./point { Point, pace }
@@ -63,18 +63,8 @@ fn gather(marks: [Mark]) -> List<Place> {
   places
 }
 
-// An island's spot is the one that's furthest from the sea.
 fn islands(ground: Ground) -> List<Place> {
-  var hearts = Map<Int, Cell>()
-  for index in 0..columns * rows {
-    cell = Cell.at(index)
-    island = ground.chart.island_at(cell)
-    if island == sea { continue }
-    edit heart = hearts.get_or_insert(island, cell)
-    if ground.inland.at(cell) > ground.inland.at(heart) { heart = cell }
-  }
-
-  hearts.values().map(heart => Place { kind: :island, spots: [heart.center()] })
+  ground.hearts.values().map(heart => Place { kind: :island, spots: [heart.center()] })
 }
 
 // What someone standing on the shore has around them.
