@@ -1,5 +1,9 @@
 // Decides which changes to a coast are allowed. Its claims hold whatever changes are suggested.
-import ./chart { Cell, Chart, Patch, sea }
+import ./chart { Cell, Chart, Patch, can_touch, cell_size, sea }
+import ./point { pace }
+
+// New land leaves a pace of water before another island, so that the strait can still be seen.
+const strait = 4
 
 // Asks for a cell to become part of an island, or of the sea.
 pub data Change { cell: Cell, island: Int }
@@ -24,6 +28,22 @@ pub spec fn sinks_no_island(sketched: Chart, rough: Chart) -> Bool {
   }
 }
 
+// Where two islands have less than a pace of water between them, both shores were sketched so.
+pub spec fn keeps_straits(sketched: Chart, rough: Chart) -> Bool {
+  every a: Cell {
+    every b: Cell {
+      if are_within_a_pace(a, b) and not can_touch(rough.island_at(a), rough.island_at(b)) {
+        sketched.is_land(a) and sketched.is_land(b)
+      }
+    }
+  }
+}
+
+spec fn are_within_a_pace(a: Cell, b: Cell) -> Bool {
+  -pace <= (a.column - b.column) * cell_size <= pace
+    and -pace <= (a.row - b.row) * cell_size <= pace
+}
+
 pub spec fn is_spared(patch: Patch, sketched: Chart, rough: Chart) -> Bool {
   every cell: Cell {
     if patch.has(cell) { rough.island_at(cell) == sketched.island_at(cell) }
@@ -32,6 +52,7 @@ pub spec fn is_spared(patch: Patch, sketched: Chart, rough: Chart) -> Bool {
 
 pub fn roughen(sketched: Chart, changes: [Change], spared: [Patch]) -> Chart {
   claim keeps_islands(sketched, result)
+  claim keeps_straits(sketched, result)
   claim every patch in spared { is_spared(patch, sketched, result) }
 
   var rough = copy sketched
@@ -40,7 +61,8 @@ pub fn roughen(sketched: Chart, changes: [Change], spared: [Patch]) -> Chart {
     if change.island == sea {
       rough.sink(change.cell)
     } else if not sketched.is_land(change.cell) {
-      rough.raise(change.cell, change.island)
+      has_room = rough.has_only(change.island, Patch.around(change.cell, strait))
+      if has_room { rough.raise(change.cell, change.island) }
     }
   }
 

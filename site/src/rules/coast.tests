@@ -8,11 +8,12 @@ fn cells_where(is_chosen: fn(Cell) -> Bool) -> List<Cell> {
   List.filled_by(columns * rows, Cell.at).filter(cell => is_chosen(cell))
 }
 
-test "a strait can be narrowed, but not closed" {
-  sketched = chart_islands([box(10, 10, 20, 20), box(21, 10, 30, 20)])
-  bridge = [80, 81, 82, 83].map(column => Change { cell: Cell { column, row: 60 }, island: 1 })
+test "a strait can be narrowed, but not to less than a pace" {
+  (east_shore, silted) = each((21, 0), (22, 4))
+  sketched = chart_islands([box(10, 10, 20, 20), box(east_shore, 10, 30, 20)])
+  bridge = List.filled_by(8, i => Change { cell: Cell { column: 80 + i, row: 60 }, island: 1 })
   rough = roughen(sketched, bridge, [])
-  expect bridge.map(change => rough.island_at(change.cell)) == [1, 1, 1, 0]
+  expect bridge.filter(change => rough.island_at(change.cell) == 1) == bridge[..silted]
 }
 
 test "a flood takes everything but what's spared" {

@@ -25,6 +25,22 @@ pub fn doodle(seed: u32) -> Sketch {
   }
 }
 
+// Islands of all sizes, with narrow straits between them. There's no trail or landmark to spare.
+pub fn archipelago(seed: u32) -> Sketch {
+  var rng = random.new(seed)
+  var loops = List.filled_by(3, _ => blob(edit rng, :land, 150.0 + 150.0 * rng.float()))
+  loops += List.filled_by(40, _ => blob(edit rng, :land, 12.0 + 30.0 * rng.float()))
+  loops += List.filled_by(6, _ => channel(edit rng, 3.0 + 25.0 * rng.float()))
+  Sketch { loops, roughness: rng.between(7, 10), coast_seed: seed }
+}
+
+fn channel(edit rng: Rng, width: F64) -> Loop {
+  from = anywhere(edit rng)
+  to = anywhere(edit rng)
+  aside = Vector { x: from.y - to.y, y: to.x - from.x }.unit() * width
+  Loop { fill: :water, dots: [from, to, to + aside, from + aside].map(dot) }
+}
+
 // A trail ends here, which is usually right on the shore.
 fn nearest_land(loops: [Loop], to: Dot) -> Vector {
   chart = chart_islands(loops)

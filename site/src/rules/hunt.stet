@@ -1,7 +1,7 @@
 // Works out the whole hunt from a sketch.
 import ./chart { Cell, Chart, Patch }
 import ./clues { Clues, are_sound, choose_clues }
-import ./coast { keeps_islands, roughen, sinks_no_island }
+import ./coast { keeps_islands, keeps_straits, roughen, sinks_no_island }
 import ./compass { Compass }
 import ./directions { Directions, write_directions }
 import ./footprints { footprints, keeps_feet_dry, spared_trail_stays_dry }
@@ -31,6 +31,7 @@ pub type Hunt {
 // `ground` is made from the sketch's loops. It's passed in since it changes far less often.
 pub fn Hunt.new(sketch: Sketch, ground: Ground) -> Hunt {
   claim keeps_islands(ground.chart, result.coast)
+  claim keeps_straits(ground.chart, result.coast)
   claim sinks_no_island(ground.chart, result.coast)
 
   // The trail is plotted before the coast is roughened, so roughening never changes a pace.

@@ -1,5 +1,6 @@
-import ./doodles { doodle }
+import ./doodles { archipelago, doodle }
 import ./example { example }
+import ./outlines { check_islands_drawn }
 import ./point { pace }
 import ./shapes { box, dots, is_inside }
 import ./sketch { Mark }
@@ -57,6 +58,20 @@ test "the roughest sea leaves an islet that's just off a large island" {
   loops = [box(10, 5, 70, 65), box(71, 33, 75, 37)]
   hunt = hunt_for(Sketch { loops, roughness: 10, coast_seed: each(1, 7, 16) })
   expect hunt.shores.any(shore => shore.island == 2 and shore.area() > 300.0)
+}
+
+test "on a crowded map, every island is still drawn, and apart from the others" {
+  sketch = archipelago(u32(each(0..60)))
+  ground = Ground(sketch.loops)
+  check_islands_drawn(Hunt(sketch, ground).shores.map(shore => shore.points), ground.chart)
+}
+
+test "silt from both shores leaves a strait open" {
+  sketch = Sketch { loops: [box(10, 5, 40, 65), box(42, 5, 75, 65)], roughness: 10 }
+  check_islands_drawn(
+    hunt_for(sketch).shores.map(shore => shore.points),
+    Ground(sketch.loops).chart,
+  )
 }
 
 test "roughening changes the coast, and not the trail" {

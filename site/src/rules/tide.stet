@@ -15,8 +15,8 @@ const furthest_silt = 12.0
 // The tide stops this far short of what's spared, so that the shore has no square corners there.
 const elbow_room = 4.0
 
-// Silt keeps this many cells from another island, so that the strait can still be seen.
-const strait = 5
+// Silt goes to the island that's within this many cells, if there's only one.
+const silt_reach = 5
 
 // The tide works outward from the shore a cell at a time, so it leaves no stray puddles inland.
 pub fn suggest_changes(
@@ -81,7 +81,7 @@ fn distances_from(patches: [Patch]) -> Field {
 }
 
 fn only_island_near(ground: Ground, cell: Cell) -> Int? {
-  near = Patch.around(cell, strait)
+  near = Patch.around(cell, silt_reach)
   for row in near.top..=near.bottom {
     for column in near.left..=near.right {
       island = ground.chart.island_at(Cell { column, row })
