@@ -1,5 +1,7 @@
 // Decides which changes to a coast are allowed. Its claims hold whatever changes are suggested.
 import ./chart { Cell, Chart, Patch, can_touch, cell_size, sea }
+import ./ground { Ground }
+import ./islands { is_one_piece }
 import ./point { pace }
 
 // New land leaves a pace of water before another island, so that the strait can still be seen.
@@ -81,4 +83,21 @@ pub proof fn islands_stay_apart(sketched: Chart, rough: Chart, walk: [Cell]) {
   }
 
   if walk.size > 1 { islands_stay_apart(sketched, rough, walk[1..]) }
+}
+
+// The same, with no mention of the islands' numbers: if there's a dry way between two spots of
+// sketched land, they were on one piece of land in the sketch.
+pub proof fn joins_no_separate_land(ground: Ground, rough: Chart, walk: [Cell]) {
+  require keeps_islands(ground.chart, rough)
+  require walk.size > 0 and every cell in walk { rough.is_land(cell) }
+  require every i in 1..walk.size { walk[i - 1].touches(walk[i]) }
+  require ground.chart.is_land(walk[0]) and ground.chart.is_land(walk[walk.size - 1])
+  claim any piece: List<Cell> {
+    is_one_piece(piece)
+      and piece.has(walk[0])
+      and piece.has(walk[walk.size - 1])
+      and every cell in piece { ground.chart.is_land(cell) }
+  }
+
+  islands_stay_apart(ground.chart, rough, walk)
 }

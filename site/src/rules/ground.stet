@@ -1,6 +1,6 @@
 import ./chart { Cell, Chart, Patch, columns, rows, sea }
 import ./field { Field }
-import ./islands { chart_islands }
+import ./islands { chart_islands, has_whole_islands }
 import ./point { Point }
 import ./sketch { Loop }
 
@@ -16,6 +16,7 @@ pub type Ground {
   // For each island, the cell that's furthest from the sea.
   pub readonly hearts: Map<Int, Cell>,
 }
+  claim has_whole_islands(@chart)
   claim every cell: Cell { has_heart(@chart.island_at(cell), @hearts, @chart) }
 
 spec fn has_heart(island: Int, hearts: Map<Int, Cell>, chart: Chart) -> Bool {

@@ -22,6 +22,17 @@ test "water cuts an island in two, and later land mends it" {
   expect island_at(chart_islands(loops), 49, 15) == 1
 }
 
+test "loops that meet only at a corner are one island, and an island in a lake is another" {
+  chart = chart_islands([
+    box(10, 10, 20, 20),
+    box(20, 20, 50, 50),
+    box(25, 25, 45, 45, fill: :water),
+    box(30, 30, 40, 40),
+  ])
+
+  expect [island_at(chart, 15, 15), island_at(chart, 22, 22), island_at(chart, 35, 35)] == [1, 1, 2]
+}
+
 test "going round twice leaves no hole" {
   twice = dots([(10, 10), (40, 10), (40, 40), (10, 40), (15, 15), (35, 15), (35, 35), (15, 35)])
   expect island_at(chart_islands([Loop { fill: :land, dots: twice }]), 25, 25) == 1
