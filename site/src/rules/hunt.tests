@@ -26,7 +26,7 @@ fn check_follows_stroke(trail: Trail, sketch: Sketch) {
   }
 }
 
-test "any stroke that ends on land becomes a trail, which stays inside the drawn shores" {
+test "on 60 careless sketches, the trail follows the stroke, and its walks stay on drawn land" {
   sketch = doodle(u32(each(0..60)))
   hunt = hunt_for(sketch)
   :plotted(trail) = hunt.route else panic("every doodle ends on an island")

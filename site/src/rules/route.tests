@@ -37,6 +37,21 @@ test "a strait is rowed" {
     == ["walk 14 east", "row 17 east", "walk 19 east"]
 }
 
+test "a strait is crossed in one boat, with no doubling back, however near to it the trail starts" {
+  ground = Ground([box(10, 10, 40, 60), box(each(41, 42, 43), 10, 80, 60)])
+  for east in 30..=40 {
+    for compass in Compass.all {
+      trail = plot(dots([(east, 30), (70, 30)]), ground, compass)
+      expect trail.legs.count(leg => leg.way == :row) == 1
+      expect trail.legs.all(leg => leg.heading.dx > 0)
+    }
+  }
+}
+
+test "a start that's moved up the beach doesn't go back to where the pen went down" {
+  expect legs([(41, 30), (70, 30)], [box(42, 10, 80, 60)]) == ["walk 27 east"]
+}
+
 test "a stroke that clips an inlet walks round it" {
   found = legs([(10, 30), (60, 30)], [box(5, 10, 70, 40), box(33, 29, 36, 50, fill: :water)])
   expect found.size > 1 and found.all(leg => leg.starts_with("walk"))

@@ -21,7 +21,6 @@ const miss_cost = 15.0
 const furthest_stray = 6.0
 const shore_room = 2.5
 
-const trails_per_station = 6
 const stations_per_pace = 3
 
 // The last station is repeated, which leaves room for a few more legs to close in on it.
@@ -30,11 +29,28 @@ const spare_stations = 8
 // The end of one trail so far. `previous` is the place in `Search.corners` of the corner before it.
 data Corner { at: Point, cost: F64, previous: Int, leg: (Move, Way)? }
 
+// How a leg ends, and how many such trails a station keeps. If they all competed, those that dither
+// on the beach, and have yet to pay for a boat, would crowd out every one that crosses the water.
+table Berth | places: Int {
+  on_foot   | 6
+  launching | 1
+  afloat    | 2
+  landing   | 1
+}
+
+table berth_between(way: Way, way_ahead: Way) -> Berth {
+  :walk | :walk => :on_foot
+  :walk | :row  => :launching
+  :row  | :row  => :afloat
+  :row  | :walk => :landing
+}
+
 type Search {
   stations: List<Vector>,
   goal: Point,
   corners: List<Corner> = [],
-  waiting: List<List<Corner>>,
+  // By station, and then by berth.
+  waiting: List<List<List<Corner>>>,
   best: Corner? = none,
 }
 
@@ -46,19 +62,29 @@ pub fn simplify(
   ground: Ground,
   compass: Compass,
 ) -> List<Move>? {
-  stations = resample(([start] + stroke + [goal]).map(Vector.of), units_per_pace)
-  var search = Search { stations, goal, waiting: List.filled(stations.size + spare_stations, []) }
-  search.offer(0, Corner { at: start, cost: 0.0, previous: 0, leg: none })
+  stations = stations_along(start, stroke, goal)
+  waiting = List.filled(stations.size + spare_stations, Berth.all.map(_ => List<Corner>()))
+  var search = Search { stations, goal, waiting }
+  search.offer(0, Corner { at: start, cost: 0.0, previous: 0, leg: none }, :on_foot)
 
   headings = compass.headings()
   for station in 0..search.waiting.size {
-    for corner in search.waiting[station].take() {
+    for corner in search.waiting[station].take().flatten() {
       search.corners.push(corner)
       for heading in headings { search.try_legs(station, heading, ground) }
     }
   }
 
   search.moves_to(try search.best)
+}
+
+// If the start was moved up the beach, the way that the stroke goes, the trail doesn't go back for
+// the few paces that it skipped.
+fn stations_along(start: Point, stroke: [Point], goal: Point) -> List<Vector> {
+  line = resample((stroke + [goal]).map(Vector.of), units_per_pace)
+  nearest = line[..min(line.size, 4)].find_min_by(at => at.point().squared_distance(start))
+    else panic("the goal is on the line")
+  [Vector.of(start)] + line[min(nearest + 1, line.size - 1)..]
 }
 
 // Tries legs of each length from the newest corner, until they stray or go between land and water.
@@ -69,9 +95,10 @@ fn Search.try_legs(edit self, first_station: Int, heading: Heading, ground: Grou
   if from.leg is some((move, last_way)) and move.heading == heading and last_way == way { return }
 
   var cost = from.cost + leg_cost + if way == :row { boat_cost } else { 0.0 }
-  var station = first_station, at = from.at, paces = 0
-  while way_of(at, heading, ground) == way {
+  var station = first_station, at = from.at, paces = 0, way_ahead = way
+  while way_ahead == way {
     at = advance(at, heading, 1)
+    way_ahead = way_of(at, heading, ground)
     paces += 1
     reached = @nearest_station(station, at)
     if not at.is_on_sheet() or (paces > 1 and @stray(reached, at) > furthest_stray) { return }
@@ -82,7 +109,8 @@ fn Search.try_legs(edit self, first_station: Int, heading: Heading, ground: Grou
 
     leg = (Move { heading, paces }, way)
     corner = Corner { at, cost: cost + short_leg_cost / F64(paces * paces), previous, leg }
-    @offer(max(station, first_station + 1), corner)
+    berth = berth_between(way, way_ahead)
+    @offer(max(station, first_station + 1), corner, berth)
     if station >= @stations.size - stations_per_pace { @try_finishing(corner, ground) }
   }
 }
@@ -119,16 +147,16 @@ fn Search.nearest_station(self, station: Int, at: Point) -> Int {
 }
 
 // Keeps a corner if it's among the cheapest at its station, and the cheapest at its own spot.
-fn Search.offer(edit self, station: Int, corner: Corner) {
+fn Search.offer(edit self, station: Int, corner: Corner, berth: Berth) {
   if station >= @waiting.size { return }
-  edit rivals = @waiting[station]
+  edit rivals = @waiting[station][Int(berth)]
   if rivals.find_where(rival => rival.at.is_within(pace / 2, corner.at)) is some(twin) {
     if rivals[twin].cost <= corner.cost { return }
     rivals.remove(twin)
   }
 
   rivals.insert(rivals.partition_point(rival => rival.cost <= corner.cost), corner)
-  rivals.truncate(trails_per_station)
+  rivals.truncate(berth.places)
 }
 
 fn Search.try_finishing(edit self, corner: Corner, ground: Ground) {
