@@ -47,9 +47,20 @@ pub fn Patch.has(self, cell: Cell) -> Bool {
 }
 
 pub fn Patch.cells(self) -> List<Cell> {
+  claim every cell: Cell { result.has(cell) == @has(cell) }
+
   var cells = List<Cell>()
-  for row in @top..=@bottom {
-    for column in @left..=@right { cells.push(Cell { column, row }) }
+  for row in @top..@bottom + 1 {
+    invariant every cell: Cell { cells.has(cell) == (@has(cell) and cell.row < row) }
+
+    for column in @left..@right + 1 {
+      invariant every cell: Cell {
+        is_done = cell.row < row or (cell.row == row and cell.column < column)
+        cells.has(cell) == (@has(cell) and is_done)
+      }
+
+      cells.push(Cell { column, row })
+    }
   }
 
   cells

@@ -52,6 +52,11 @@ pub fn Ground.shore_distance(self, cell: Cell) -> F64 { max(@inland.at(cell), @o
 // The best place to stand within `reach` cells of a point. That's the nearest that's `room` from
 // the sea, or failing that the furthest inland. It's none if there's only water.
 pub fn Ground.firm_spot(self, point: Point, reach: Int, room: F64) -> Point? {
+  require reach >= 0
+  spec within_reach = Patch.around(Cell.under(point), reach)
+  claim if result is some(spot) { within_reach.has(Cell.under(spot)) }
+  claim if result is none { @chart.has_only(sea, within_reach) }
+
   if @inland.at(Cell.under(point)) >= room { return point }
 
   near = Patch.around(Cell.under(point), reach).cells().filter(cell => @chart.is_land(cell))

@@ -8,7 +8,7 @@ import ./footprints { footprints, keeps_feet_dry, spared_trail_stays_dry }
 import ./ground { Ground }
 import ./names { invent_names }
 import ./place { Place }
-import ./route { Snag, plot }
+import ./route { Snag, is_deserved, plot }
 import ./shores { Shore, trace_shores }
 import ./sketch { Sketch }
 import ./survey { survey }
@@ -30,6 +30,7 @@ pub type Hunt {
 
 // `ground` is made from the sketch's loops. It's passed in since it changes far less often.
 pub fn Hunt.new(sketch: Sketch, ground: Ground) -> Hunt {
+  claim if result.route is :snagged(snag) { is_deserved(snag, sketch.stroke, ground.chart) }
   claim keeps_islands(ground.chart, result.coast)
   claim keeps_straits(ground.chart, result.coast)
   claim sinks_no_island(ground.chart, result.coast)

@@ -1,9 +1,10 @@
 // Makes a trail from the stroke that the parent drew, or says why it can't.
-import ./chart { Cell }
+import ./chart { Cell, Chart, Patch, sea }
 import ./compass { Compass }
 import ./ground { Ground }
 import ./point { Point, pace }
 import ./simplify { simplify }
+import ./stairs { is_nearest_stop, stairs }
 import ./trail { Trail }
 
 pub type Snag = not_drawn | too_short | ends_at_sea | no_way_through
@@ -13,12 +14,36 @@ const nudge = 6
 const chest_reach = 10
 const beach = 15.0
 
+// A stroke is refused only for a reason that's true of it.
+pub spec fn is_deserved(snag: Snag, stroke: [Point], chart: Chart) -> Bool {
+  end = stroke.last() else return snag == :not_drawn
+  match snag {
+    :not_drawn => false
+    :too_short => every dot in stroke { dot.is_within(3 * pace, stroke[0]) }
+    :ends_at_sea => chart.has_only(sea, Patch.around(Cell.under(end), 10))
+    :no_way_through => not is_up_the_beach(end, chart)
+  }
+}
+
+// There's land for a pace and a quarter all round.
+fn is_up_the_beach(spot: Point, chart: Chart) -> Bool {
+  claim result == every cell: Cell {
+    middle = Cell.under(spot)
+    is_near = (cell.column - middle.column).abs() <= 5 and (cell.row - middle.row).abs() <= 5
+    if is_near { chart.is_land(cell) }
+  }
+
+  chart.is_dry(Patch.around(Cell.under(spot), 5))
+}
+
 // Where the chest should be: where the pen lifted, or a little inland if that's on the shore.
 pub fn goal_of(stroke: [Point], ground: Ground) -> Point? {
-  ashore = try ground.firm_spot(try stroke.last(), chest_reach, beach)
+  end = try stroke.last()
+  if is_up_the_beach(end, ground.chart) { return end }
+  ashore = try ground.firm_spot(end, chest_reach, beach)
 
   // If that barely reached the land, a second move takes it up the beach.
-  ground.firm_spot(ashore, nudge, beach)
+  ground.firm_spot(ashore, nudge, beach) else ashore
 }
 
 pub fn plot(stroke: [Point], ground: Ground, compass: Compass) -> Trail fails Snag {
@@ -34,17 +59,42 @@ pub fn plot(stroke: [Point], ground: Ground, compass: Compass) -> Trail fails Sn
     goal_of(stroke, ground) is some(wanted) and result.chest.is_within(pace, wanted)
   }
 
+  claim if fails snag { is_deserved(snag, stroke, ground.chart) }
+
   first = stroke.first() else fail Snag.not_drawn
   if stroke.all(dot => dot.is_within(3 * pace, first)) { fail Snag.too_short }
   goal = goal_of(stroke, ground) else fail Snag.ends_at_sea
 
   // A trail may start at sea, aboard a ship.
   start = ground.firm_spot(first, nudge, beach) else first
-  moves = simplify(start, stroke, goal, ground, compass) else fail Snag.no_way_through
 
   // The search isn't proved, so what it finds is checked.
-  trail = Trail(start, moves, ground.chart)
-  is_buried = trail.chest.is_within(pace, goal) and ground.chart.is_land(Cell.under(trail.chest))
-  if moves.is_empty() or not is_buried { fail Snag.no_way_through }
-  trail
+  if simplify(start, stroke, goal, ground, compass) is some(moves) {
+    found = Trail(start, moves, ground.chart)
+    if buries_at(goal, found, ground.chart) { return found }
+  }
+
+  by_stairs(start, stroke, goal, ground.chart) else fail Snag.no_way_through
+}
+
+fn by_stairs(start: Point, stroke: [Point], goal: Point, chart: Chart) -> Trail? {
+  claim if is_up_the_beach(goal, chart) { result is not none }
+
+  trail = Trail(start, stairs(start, stroke, goal, chart).moves, chart)
+  prove is_nearest_stop(trail.chest, goal)
+  proof nearest_stop_is_near(trail.chest, goal)
+  if buries_at(goal, trail, chart) { trail } else { none }
+}
+
+fn buries_at(goal: Point, trail: Trail, chart: Chart) -> Bool {
+  not trail.legs.is_empty()
+    and trail.chest.is_within(pace, goal)
+    and chart.is_land(Cell.under(trail.chest))
+}
+
+proof fn nearest_stop_is_near(stop: Point, goal: Point) {
+  require is_nearest_stop(stop, goal)
+  claim stop.is_within(pace, goal)
+  claim (Cell.under(stop).column - Cell.under(goal).column).abs() <= 2
+  claim (Cell.under(stop).row - Cell.under(goal).row).abs() <= 2
 }

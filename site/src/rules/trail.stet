@@ -46,6 +46,11 @@ spec fn is_reached(chest: Point, start: Point, legs: [Leg]) -> Bool {
     and chest.y == start.y + legs.sum(leg => leg.paces * leg.heading.dy)
 }
 
+pub spec fn leads_to(end: Point, start: Point, moves: [Move]) -> Bool {
+  end.x == start.x + moves.sum(move => move.paces * move.heading.dx)
+    and end.y == start.y + moves.sum(move => move.paces * move.heading.dy)
+}
+
 pub type Trail {
   pub readonly start: Point,
   pub readonly legs: List<Leg>,
@@ -61,6 +66,7 @@ pub type Trail {
 // The chest is buried where the moves end. A leg is walked if it's dry all the way, or else rowed.
 pub fn Trail.new(start: Point, moves: [Move], chart: Chart) -> Trail {
   claim result.start == start and result.legs.size == moves.size
+  claim leads_to(result.chest, start, moves)
   claim every i, leg in result.legs {
     leg.heading == moves[i].heading and leg.paces == moves[i].paces
   }
