@@ -46,7 +46,7 @@ live loops = @sketch.loops
 pub live ground = Ground(@loops)
 pub live hunt = Hunt(@sketch, @ground)
 pub live layout = lay_out(@hunt, @sketch.marks, @ground)
-pub live directions = @hunt.directions(@sketch.compass)
+pub live directions = @hunt.directions()
 
 pub live can_undo = @history.can_undo()
 pub live can_redo = @history.can_redo()

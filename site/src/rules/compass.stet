@@ -22,6 +22,8 @@ claim every heading: Heading {
 pub type Compass = four_points | eight_points
 
 pub fn Compass.has(self, heading: Heading) -> Bool {
+  claim result == (self == :eight_points or heading is :north | :east | :south | :west)
+
   self == :eight_points or heading.dx == 0 or heading.dy == 0
 }
 

@@ -10,7 +10,7 @@ fn mark(stamp: Stamp, east: Int, south: Int) -> Mark { Mark { stamp, at: at(east
 // The directions' lines, with each invented name replaced by the kind of thing that it names.
 fn lines_for(sketch: Sketch) -> List<Text> {
   hunt = Hunt(sketch, Ground(sketch.loops))
-  directions = hunt.directions(sketch.compass) else panic("there's a trail")
+  directions = hunt.directions() else panic("there's a trail")
   var lines = [directions.opening] + directions.steps.map(step => step.order + step.hint)
   for place in hunt.places {
     if place.kind is :stamped(stamp) {
@@ -50,7 +50,7 @@ test "following the written words with a real compass ends at the chest" {
   sketch = doodle(u32(each(100..140)))
   hunt = Hunt(sketch, Ground(sketch.loops))
   trail = hunt.trail() else panic("every doodle ends on an island")
-  directions = hunt.directions(sketch.compass) else panic("there's a trail")
+  directions = hunt.directions() else panic("there's a trail")
   end = follow(Vector.of(trail.start), directions.steps.map(step => step.order))
 
   // That's a five-hundredth of a pace.
@@ -60,7 +60,7 @@ test "following the written words with a real compass ends at the chest" {
 test "no name in the written hints has a look-alike near it" {
   sketch = doodle(u32(each(200..220)))
   hunt = Hunt(sketch, Ground(sketch.loops))
-  directions = hunt.directions(sketch.compass) else panic("every doodle ends on an island")
+  directions = hunt.directions() else panic("every doodle ends on an island")
   text = directions.opening + directions.steps.map(step => step.hint).join("")
   named = hunt.places.filter(place => text.contains(" {place.name}"))
   expect named.size == hunt.clues.places_named().size

@@ -8,7 +8,7 @@ import ./footprints { footprints, keeps_feet_dry, spared_trail_stays_dry }
 import ./ground { Ground }
 import ./names { invent_names }
 import ./place { Place }
-import ./route { Snag, is_deserved, plot }
+import ./route { Snag, has_ends_of, is_deserved, plot }
 import ./shores { Shore, trace_shores }
 import ./sketch { Sketch }
 import ./survey { survey }
@@ -19,6 +19,7 @@ import ./trail { Trail }
 pub type Route = plotted(Trail) | snagged(Snag)
 
 pub type Hunt {
+  pub readonly compass: Compass,
   pub readonly route: Route,
   pub readonly coast: Chart,
   pub readonly shores: List<Shore>,
@@ -27,9 +28,17 @@ pub type Hunt {
 }
   claim if @route is :plotted(trail) { keeps_feet_dry(trail, @coast) }
   claim if @route is :plotted(trail) { are_sound(@clues, trail, @places) }
+  claim if @route is :plotted(trail) {
+    every leg in trail.legs { @compass.has(leg.heading) }
+  }
 
 // `ground` is made from the sketch's loops. It's passed in since it changes far less often.
 pub fn Hunt.new(sketch: Sketch, ground: Ground) -> Hunt {
+  claim result.compass == sketch.compass
+  claim if result.route is :plotted(trail) { has_ends_of(sketch.stroke, trail, ground.chart) }
+
+  // Nothing else in the sketch, such as its roughness, has a say in the paces.
+  claim if result.route is :plotted(trail) { trail == plot(sketch.stroke, ground, sketch.compass) }
   claim if result.route is :snagged(snag) { is_deserved(snag, sketch.stroke, ground.chart) }
   claim keeps_islands(ground.chart, result.coast)
   claim keeps_straits(ground.chart, result.coast)
@@ -54,7 +63,7 @@ pub fn Hunt.new(sketch: Sketch, ground: Ground) -> Hunt {
   invent_names(edit places, sketch.name_seed)
   apply_tags(edit places, sketch.tags, ground.chart)
   clues = if route is :plotted(trail) { choose_clues(trail, places) } else { Clues {} }
-  Hunt { route, coast, shores, places, clues }
+  Hunt { compass: sketch.compass, route, coast, shores, places, clues }
 }
 
 pub fn Hunt.trail(self) -> read Trail? {
@@ -65,6 +74,6 @@ pub fn Hunt.starts_ashore(self) -> Bool {
   @trail() is some(trail) and @coast.is_land(Cell.under(trail.start))
 }
 
-pub fn Hunt.directions(self, compass: Compass) -> Directions? {
-  write_directions(try @trail(), @clues, @places, compass, @starts_ashore())
+pub fn Hunt.directions(self) -> Directions? {
+  write_directions(try @trail(), @clues, @places, @compass, @starts_ashore())
 }

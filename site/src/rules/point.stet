@@ -15,6 +15,10 @@ pub fn Point.squared_distance(self, other: Point) -> Int {
 }
 
 pub fn Point.is_within(self, ticks: Int, other: Point) -> Bool {
+  claim if result and ticks >= 0 {
+    (@x - other.x).abs() <= ticks and (@y - other.y).abs() <= ticks
+  }
+
   @squared_distance(other) <= ticks * ticks
 }
 

@@ -14,6 +14,19 @@ const nudge = 6
 const chest_reach = 10
 const beach = 15.0
 
+// The trail begins about where the pen went down, and ends about where it lifted.
+pub spec fn has_ends_of(stroke: [Point], trail: Trail, chart: Chart) -> Bool {
+  end = stroke.last() else return false
+  not trail.legs.is_empty()
+    and is_within_square(2, trail.start, stroke[0])
+    and is_within_square(6, trail.chest, end)
+    and if is_up_the_beach(end, chart) { trail.chest.is_within(pace, end) }
+}
+
+spec fn is_within_square(paces: Int, a: Point, b: Point) -> Bool {
+  (a.x - b.x).abs() <= paces * pace and (a.y - b.y).abs() <= paces * pace
+}
+
 // A stroke is refused only for a reason that's true of it.
 pub spec fn is_deserved(snag: Snag, stroke: [Point], chart: Chart) -> Bool {
   end = stroke.last() else return snag == :not_drawn
@@ -59,6 +72,11 @@ pub fn plot(stroke: [Point], ground: Ground, compass: Compass) -> Trail fails Sn
     goal_of(stroke, ground) is some(wanted) and result.chest.is_within(pace, wanted)
   }
 
+  claim if succeeds { has_ends_of(stroke, result, ground.chart) }
+  claim if succeeds {
+    every leg in result.legs { compass.has(leg.heading) }
+  }
+
   claim if fails snag { is_deserved(snag, stroke, ground.chart) }
 
   first = stroke.first() else fail Snag.not_drawn
@@ -71,7 +89,8 @@ pub fn plot(stroke: [Point], ground: Ground, compass: Compass) -> Trail fails Sn
   // The search isn't proved, so what it finds is checked.
   if simplify(start, stroke, goal, ground, compass) is some(moves) {
     found = Trail(start, moves, ground.chart)
-    if buries_at(goal, found, ground.chart) { return found }
+    keeps_to_compass = found.legs.all(leg => compass.has(leg.heading))
+    if keeps_to_compass and buries_at(goal, found, ground.chart) { return found }
   }
 
   by_stairs(start, stroke, goal, ground.chart) else fail Snag.no_way_through

@@ -1,5 +1,5 @@
 import ./shapes { at, box, dots }
-import ./sketch { Loop }
+import ./sketch { Loop, nearest_dot }
 
 fn legs(corners: [(Int, Int)], loops: [Loop], compass: Compass = :eight_points) -> List<Text> {
   plot(dots(corners), Ground(loops), compass).legs
@@ -73,4 +73,10 @@ test "a stroke that can't be a trail says why" {
   expect legs([(10, 30), (12, 31)], island) fails Snag.too_short
   expect legs([(10, 30), (30, 30)], island) fails Snag.ends_at_sea
   expect legs([(10, 30), (30, 30)], []) fails Snag.ends_at_sea
+}
+
+test "a spit that's narrower than a pace can be out of reach" {
+  corners = [(204_000, 100_000), (207_000, 100_000), (207_000, 500_000), (204_000, 500_000)]
+  spit = Loop { fill: :land, dots: corners.map(((x, y)) => nearest_dot(Point { x, y })) }
+  expect legs([(10, 30), (20, 30)], [spit], compass: :four_points) fails Snag.no_way_through
 }
