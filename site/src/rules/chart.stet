@@ -109,6 +109,20 @@ pub fn Chart.is_dry(self, patch: Patch) -> Bool {
   true
 }
 
+pub fn Chart.is_all_sea(self, patch: Patch) -> Bool {
+  claim result == every cell: Cell {
+    if patch.has(cell) { not @is_land(cell) }
+  }
+
+  for row in patch.top..=patch.bottom {
+    for column in patch.left..=patch.right {
+      if @is_land(Cell { column, row }) { return false }
+    }
+  }
+
+  true
+}
+
 // Whether the patch has no land but this island's.
 pub fn Chart.has_only(self, island: Int, patch: Patch) -> Bool {
   claim result == every cell: Cell {

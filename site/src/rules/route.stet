@@ -1,5 +1,5 @@
 // Makes a trail from the stroke that the parent drew, or says why it can't.
-import ./chart { Cell, Chart, Patch, sea }
+import ./chart { Cell, Chart, Patch }
 import ./compass { Compass }
 import ./ground { Ground }
 import ./point { Point, pace }
@@ -33,7 +33,7 @@ pub spec fn is_deserved(snag: Snag, stroke: [Point], chart: Chart) -> Bool {
   match snag {
     :not_drawn => false
     :too_short => every dot in stroke { dot.is_within(3 * pace, stroke[0]) }
-    :ends_at_sea => chart.has_only(sea, Patch.around(Cell.under(end), 10))
+    :ends_at_sea => chart.is_all_sea(Patch.around(Cell.under(end), 10))
     :no_way_through => not is_up_the_beach(end, chart)
   }
 }
