@@ -34,6 +34,16 @@ pub fn archipelago(seed: u32) -> Sketch {
   Sketch { loops, roughness: rng.between(7, 10), coast_seed: seed }
 }
 
+// A few quick straight lines, from anywhere to anywhere.
+pub fn dash(edit rng: Rng) -> List<Dot> {
+  var dots: List<Dot> = [dot(anywhere(edit rng))]
+  for i in 0..rng.between(1, 4) {
+    dots.push(dot(Vector.of(dots[i]) + toward(2.0 * pi * rng.float()) * 250.0 * rng.float()))
+  }
+
+  dots
+}
+
 fn channel(edit rng: Rng, width: F64) -> Loop {
   from = anywhere(edit rng)
   to = anywhere(edit rng)

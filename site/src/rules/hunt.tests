@@ -1,8 +1,9 @@
-import ./doodles { archipelago, doodle }
+import random
+import ./doodles { archipelago, dash, doodle }
 import ./example { example }
 import ./outlines { check_islands_drawn }
 import ./point { pace }
-import ./shapes { box, dots, is_inside }
+import ./shapes { box, dots, is_crossed, is_inside }
 import ./sketch { Mark }
 import ./vector { Vector, resample }
 
@@ -12,18 +13,22 @@ fn hunt_for(sketch: Sketch) -> Hunt { Hunt(sketch, Ground(sketch.loops)) }
 fn check_drawn_shores(hunt: Hunt, trail: Trail) {
   lines = hunt.shores.map(shore => shore.points)
   expect is_inside(lines, Vector.of(trail.chest))
-  for leg in trail.legs.filter(leg => leg.way == :walk) {
-    expect resample([Vector.of(leg.from), Vector.of(leg.to())], 2.0)
-      .all(spot => is_inside(lines, spot))
+  for leg in trail.legs {
+    (from, to) = (Vector.of(leg.from), Vector.of(leg.to()))
+    is_on_land = is_inside(lines, from) and not is_crossed(lines, from, to)
+    expect is_on_land == (leg.way == :walk)
   }
 }
 
 fn check_follows_stroke(trail: Trail, sketch: Sketch) {
-  expect trail.chest.is_within(5 * pace, sketch.stroke[sketch.stroke.size - 1])
-  for leg in trail.legs {
-    expect sketch.compass.has(leg.heading) and leg.to().is_on_sheet()
-    expect sketch.stroke.any(dot => dot.is_within(8 * pace, leg.to()))
-  }
+  drawn = resample(sketch.stroke.map(Vector.of), 10.0)
+  corners = ([trail.start] + trail.legs.map(leg => leg.to())).map(Vector.of)
+  paced = resample(corners, 10.0) + corners
+  expect trail.legs.all(leg => sketch.compass.has(leg.heading) and leg.to().is_on_sheet())
+
+  // The trail neither strays from the stroke nor leaves part of it out.
+  expect paced.all(spot => drawn.any(dot => dot.distance(spot) <= 80.0))
+  expect drawn.all(dot => paced.any(spot => dot.distance(spot) <= 80.0))
 }
 
 test "on 60 careless sketches, the trail follows the stroke, and its walks stay on drawn land" {
@@ -32,6 +37,30 @@ test "on 60 careless sketches, the trail follows the stroke, and its walks stay 
   :plotted(trail) = hunt.route else panic("every doodle ends on an island")
   check_drawn_shores(hunt, trail)
   check_follows_stroke(trail, sketch)
+  expect trail.chest.is_within(5 * pace, sketch.stroke[sketch.stroke.size - 1])
+}
+
+test "of 3,000 quick strokes among islands, no trail walks on drawn water or rows only on land" {
+  set_time_limit(2m)
+  seed = u32(each(0..50))
+  var rng = random.new(seed), trails = 0
+  islands = Sketch { loops: archipelago(seed).loops, roughness: 0 }
+  ground = Ground(islands.loops)
+  calm = Hunt(islands, ground)
+  for i in 0..60 {
+    sketch = Sketch { stroke: dash(edit rng), compass: Compass.all[i % 2] }
+    trail = plot(sketch.stroke, ground, sketch.compass) catch _ { continue }
+    check_drawn_shores(calm, trail)
+    check_follows_stroke(trail, sketch)
+    trails += 1
+
+    // From out at sea, the chest has further to go.
+    end = sketch.stroke[sketch.stroke.size - 1]
+    to_shore = (ground.offshore.at(Cell.under(end)) * 1000.0).to_int_clamped()
+    expect trail.chest.is_within(5 * pace + to_shore, end)
+  }
+
+  expect trails >= 10
 }
 
 test "the roughest sea spares a trail along the very edge of the beach" {

@@ -3,6 +3,7 @@ import ./chart { Cell, Chart, Patch }
 import ./compass { Compass }
 import ./ground { Ground }
 import ./point { Point, pace }
+import ./shores { is_drawn_as_land }
 import ./simplify { simplify }
 import ./stairs { is_nearest_stop, stairs }
 import ./trail { Trail }
@@ -108,7 +109,7 @@ fn by_stairs(start: Point, stroke: [Point], goal: Point, chart: Chart) -> Trail?
 fn buries_at(goal: Point, trail: Trail, chart: Chart) -> Bool {
   not trail.legs.is_empty()
     and trail.chest.is_within(pace, goal)
-    and chart.is_land(Cell.under(trail.chest))
+    and is_drawn_as_land(trail.chest, chart)
 }
 
 proof fn nearest_stop_is_near(stop: Point, goal: Point) {

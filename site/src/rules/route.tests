@@ -1,3 +1,5 @@
+import random
+import ./doodles { archipelago, dash }
 import ./shapes { at, box, dots }
 import ./sketch { Loop, nearest_dot }
 
@@ -75,8 +77,24 @@ test "a stroke that can't be a trail says why" {
   expect legs([(10, 30), (30, 30)], []) fails Snag.ends_at_sea
 }
 
-test "a spit that's narrower than a pace can be out of reach" {
-  corners = [(204_000, 100_000), (207_000, 100_000), (207_000, 500_000), (204_000, 500_000)]
+test "a spit that's narrower than a pace is out of reach if the paces miss it, or end on its shoreline" {
+  west = each(204_000, 200_000)
+  corners = [(west, 100_000), (207_000, 100_000), (207_000, 500_000), (west, 500_000)]
   spit = Loop { fill: :land, dots: corners.map(((x, y)) => nearest_dot(Point { x, y })) }
   expect legs([(10, 30), (20, 30)], [spit], compass: :four_points) fails Snag.no_way_through
+}
+
+// The stairs would hide a search that had stopped working.
+test "the search itself finds a way for quick strokes that end up the beach" {
+  set_time_limit(2m)
+  seed = u32(each(100..130))
+  var rng = random.new(seed)
+  ground = Ground(archipelago(seed).loops)
+  for i in 0..100 {
+    stroke = dash(edit rng)
+    end = stroke[stroke.size - 1]
+    if not is_up_the_beach(end, ground.chart) or end.is_within(3 * pace, stroke[0]) { continue }
+    start = ground.firm_spot(stroke[0], nudge, beach) else stroke[0]
+    expect simplify(start, stroke, end, ground, Compass.all[i % 2]) is not none
+  }
 }

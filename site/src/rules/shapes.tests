@@ -30,6 +30,23 @@ pub fn is_inside(lines: [List<Vector>], point: Vector) -> Bool {
   is_odd
 }
 
+// Whether the straight way between two points crosses any of these closed lines.
+pub fn is_crossed(lines: [List<Vector>], from: Vector, to: Vector) -> Bool {
+  for line in lines {
+    for i, a in line {
+      b = line[(i + 1) % line.size]
+      if is_right_of(a, from, to) == is_right_of(b, from, to) { continue }
+      if is_right_of(from, a, b) != is_right_of(to, a, b) { return true }
+    }
+  }
+
+  false
+}
+
+fn is_right_of(point: Vector, from: Vector, to: Vector) -> Bool {
+  (to.x - from.x) * (point.y - from.y) > (to.y - from.y) * (point.x - from.x)
+}
+
 // Does what orders such as "Walk 3 paces north-east" say, by trigonometry of its own.
 pub fn follow(start: Vector, orders: [Text]) -> Vector {
   points = [

@@ -1,5 +1,7 @@
 // Traces the line between land and sea.
-import ./chart { Cell, Chart, columns, rows }
+import ./chart { Cell, Chart, Patch, cell_size, columns, rows }
+import ./compass { Heading }
+import ./point { Point }
 import ./vector { Vector }
 
 // A closed line with the land on its right. It goes clockwise round an island, and the other way
@@ -37,6 +39,43 @@ pub fn trace_shores(chart: Chart) -> List<Shore> {
   }
 
   shores
+}
+
+// Whether some of this pace is sure to be drawn as water. No shore comes between the centers of two
+// sea cells that are side by side, so this looks wherever the pace is in line with cells' centers.
+pub fn crosses_water(from: Point, heading: Heading, chart: Chart) -> Bool {
+  (east, south) = (heading.dx.sign(), heading.dy.sign())
+  for (start, change) in [(from.x, heading.dx), (from.y, heading.dy)] {
+    first = (change.sign() * (cell_size / 2 - start)).floor_mod(cell_size)
+    for ticks in first..change.abs() by cell_size {
+      spot = Point { x: from.x + ticks * east, y: from.y + ticks * south }
+      if chart.is_all_sea(centers_around(spot)) { return true }
+    }
+  }
+
+  false
+}
+
+// The drawn shore cuts the corners of cells, so it's not enough to be on a cell of land.
+pub fn is_drawn_as_land(spot: Point, chart: Chart) -> Bool {
+  claim if result { chart.is_land(Cell.under(spot)) }
+  claim if chart.is_dry(Patch.around(Cell.under(spot), 1)) { result }
+
+  proof dry_patch_has_land(chart, centers_around(spot), Cell.under(spot))
+  chart.is_dry(centers_around(spot))
+}
+
+proof fn dry_patch_has_land(chart: Chart, patch: Patch, cell: Cell) {
+  claim if chart.is_dry(patch) and patch.has(cell) { chart.is_land(cell) }
+}
+
+// The one, two or four cells whose centers a spot is among.
+fn centers_around(spot: Point) -> Patch {
+  claim result.has(Cell.under(spot))
+
+  first = Cell.under(Point { x: spot.x - cell_size / 2, y: spot.y - cell_size / 2 })
+  last = Cell.under(Point { x: spot.x + cell_size / 2 - 1, y: spot.y + cell_size / 2 - 1 })
+  Patch { left: first.column, top: first.row, right: last.column, bottom: last.row }
 }
 
 // The side of a land cell that faces water, which is `east` and `south` cells away.

@@ -7,6 +7,7 @@ import ./chart { Cell }
 import ./compass { Compass, Heading }
 import ./ground { Ground }
 import ./point { Point, pace }
+import ./shores { crosses_water, is_drawn_as_land }
 import ./trail { Move, Way, advance, footing }
 import ./vector { Vector, resample, units_per_pace }
 
@@ -96,7 +97,9 @@ fn Search.try_legs(edit self, first_station: Int, heading: Heading, ground: Grou
 
   var cost = from.cost + leg_cost + if way == :row { boat_cost } else { 0.0 }
   var station = first_station, at = from.at, paces = 0, way_ahead = way
+  var is_aground = way == :row
   while way_ahead == way {
+    is_aground = is_aground and not crosses_water(at, heading, ground.chart)
     at = advance(at, heading, 1)
     way_ahead = way_of(at, heading, ground)
     paces += 1
@@ -106,6 +109,9 @@ fn Search.try_legs(edit self, first_station: Int, heading: Heading, ground: Grou
     cost += shore_cost(at, way, ground)
     for passed in min(station + 1, reached)..=reached { cost += @stray(passed, at).powi(2) }
     station = reached
+
+    // The very edge of the land is too wet to walk, but that's no reason to row along it.
+    if is_aground { continue }
 
     leg = (Move { heading, paces }, way)
     corner = Corner { at, cost: cost + short_leg_cost / F64(paces * paces), previous, leg }
@@ -160,7 +166,7 @@ fn Search.offer(edit self, station: Int, corner: Corner, berth: Berth) {
 }
 
 fn Search.try_finishing(edit self, corner: Corner, ground: Ground) {
-  if not corner.at.is_within(pace, @goal) or not ground.chart.is_land(Cell.under(corner.at)) {
+  if not corner.at.is_within(pace, @goal) or not is_drawn_as_land(corner.at, ground.chart) {
     return
   }
 
