@@ -57,13 +57,24 @@ fn passing(leg: Leg, clue: Clue, places: [Place]) -> Text {
     return if is_spread { ", through {name}" } else { ", right past {name}" }
   }
 
+  ", passing {name} on your {side_of(spot, seen.from, leg.heading).name}"
+}
+
+type Side = left | right
+
+fn side_of(spot: Point, hunter: Point, facing: Heading) -> Side {
+  // The right hand points two of the compass's eight points clockwise.
+  claim (result == :right) == (Heading.all[(Int(facing) + 2) % 8].agreement(hunter, spot) > 0)
+
   // South is down the sheet, so this is positive for what's on the right.
-  turn = leg.heading.dx * (spot.y - seen.from.y) - leg.heading.dy * (spot.x - seen.from.x)
-  ", passing {name} on your {if turn > 0 { "right" } else { "left" }}"
+  turn = facing.dx * (spot.y - hunter.y) - facing.dy * (spot.x - hunter.x)
+  if turn > 0 { :right } else { :left }
 }
 
 // This is none for a landmark that's close by.
 fn bearing_to(seen: Sighting, places: [Place], compass: Compass) -> Heading? {
+  claim if result is some(heading) { compass.has(heading) }
+
   spot = spot_seen(seen, places)
   if spot.is_within(arms_reach, seen.from) { none } else { compass.bearing(seen.from, spot) }
 }

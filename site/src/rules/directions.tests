@@ -40,6 +40,34 @@ test "each landmark is put on the side, and at the bearing, where it really is" 
   ]
 }
 
+test "left and right are the hunter's own on a diagonal leg" {
+  sketch = Sketch {
+    loops: [box(2, 2, 98, 68)],
+    stroke: dots([(20, 50), (50, 20), (80, 50)]),
+    marks: [mark(:well, 37, 37), mark(:tower, 46, 16), mark(:hut, 67, 33), mark(:cave, 84, 54)],
+  }
+
+  expect lines_for(sketch) == [
+    "Begin at the red flag.",
+    "Walk 42 paces north-east, passing Well on your right. Stop with Tower to the north-west.",
+    "Walk 42 paces south-east, passing Hut on your left. Look south-east to see Cave.",
+  ]
+}
+
+test "with four points, a landmark that lies between two gets the nearer" {
+  sketch = Sketch {
+    loops: [box(2, 2, 98, 68)],
+    stroke: dots([(20, 30), (50, 30)]),
+    marks: [mark(:hut, 16, 35), mark(:tower, 55, 26)],
+    compass: :four_points,
+  }
+
+  expect lines_for(sketch) == [
+    "Begin at the red flag, with Hut to the south.",
+    "Walk 30 paces east. Stop with Tower to the east.",
+  ]
+}
+
 test "a hunt that starts at sea rows ashore" {
   sketch = Sketch { loops: [box(40, 10, 90, 60)], stroke: dots([(10, 35), (60, 35)]), roughness: 0 }
   expect lines_for(sketch)

@@ -1,0 +1,111 @@
+// Reads the written hints as a hunter would, by pacing out the orders and looking around.
+import ./chart { Cell }
+import ./compass { Compass }
+import ./doodles { doodle }
+import ./ground { Ground }
+import ./hunt { Hunt }
+import ./place { Place }
+import ./shapes { follow }
+import ./sketch { Sketch }
+import ./vector { Vector, resample }
+
+const four_points: List<Text> = ["north", "east", "south", "west"]
+const diagonals: List<Text> = ["north-east", "south-east", "south-west", "north-west"]
+
+// Pacing by trigonometry is this far from the map's whole numbers at most. A pace is 10.
+const slack = 0.05
+
+test "every written side and bearing is true, on every heading and with either compass" {
+  set_time_limit(2m)
+  compass = each(Compass.four_points, Compass.eight_points)
+  points = if compass == :four_points { four_points } else { four_points + diagonals }
+  var sides = Set<Text>(), sights = Set<Text>()
+  for seed in 300..500 {
+    sketch = Sketch { ..doodle(u32(seed)), compass }
+    hunt = Hunt(sketch, Ground(sketch.loops))
+    trail = hunt.trail() else panic("every doodle ends on an island")
+    directions = hunt.directions() else panic("there's a trail")
+
+    var here = Vector.of(trail.start)
+    if directions.opening.cut(',').1 is some(sight) {
+      sights.add(check_sight(sight, here, points, hunt.places))
+    }
+
+    for step in directions.steps {
+      stop = follow(here, [step.order])
+      (on_the_way, some(sight)) = step.hint.cut('.') else panic("an order is a sentence")
+      if not sight.is_empty() { sights.add(check_sight(sight, stop, points, hunt.places)) }
+      if on_the_way.ends_with("go ashore") { expect hunt.coast.is_land(Cell.under(stop.point())) }
+      passing = on_the_way.replace(", and go ashore", "")
+      if not passing.is_empty() and check_passing(passing, here, stop, hunt.places) is some(side) {
+        sides.add("{step.order.words().list()[3]} {side}")
+      }
+
+      here = stop
+    }
+  }
+
+  // Both sides came up on each heading, and four wordings of each bearing and two of "close by".
+  expect sides.size == 2 * points.size
+  expect sights.size == 4 * points.size + 2
+}
+
+// Returns the wording, without the place's name.
+fn check_sight(text: Str, here: Vector, points: [Text], places: [Place]) -> Text {
+  place = named_in(text, places)
+  wording = text.replace(place.name, "*")
+  looks = shortest_looks([here], place)
+  check_unmistakable(place, here, places)
+  if wording.ends_with(" close by *.") {
+    expect looks.all(look => look.length() <= 20.0 + slack)
+    return wording
+  }
+
+  [point] = points.filter(word => wording.replace(".", " ").contains(" {word} "))
+    else panic("a bearing is one point of the chosen compass")
+  toward = follow(Vector {}, ["Walk 1 pace {point}"]).unit()
+  widest = (180.0 / F64(points.size) + 0.2).to_radians()
+  expect looks.any(
+    look => look.length() <= 80.0 + slack and look.unit().dot(toward) >= widest.cos()
+  )
+  wording
+}
+
+// Returns the side, if the text gives one.
+fn check_passing(text: Str, from: Vector, to: Vector, places: [Place]) -> Text? {
+  place = named_in(text, places)
+  looks = shortest_looks(resample([from, to], 10.0), place)
+  side = text.strip_prefix(", passing {place.name} on your ") else {
+    expect text == ", through {place.name}" or text == ", right past {place.name}"
+    expect looks.all(look => look.length() <= 10.0 + slack)
+    return none
+  }
+
+  expect looks.any(look => {
+    clockwise = (degrees_from_north(look) - degrees_from_north(to - from)).floor_mod(360.0)
+    look.length() <= 50.0 + slack and side == if clockwise < 180.0 { "right" } else { "left" }
+  })
+
+  "{side}"
+}
+
+fn check_unmistakable(place: Place, here: Vector, places: [Place]) {
+  for other in places.filter(other => other.kind == place.kind and other != place) {
+    expect other.spots.all(spot => Vector.of(spot).distance(here) > 120.0 - slack)
+  }
+}
+
+fn named_in(text: Str, places: [Place]) -> Place {
+  places.filter(place => text.contains(" {place.name}")).max_by(place => place.name.size)
+    else panic("a hint names a place")
+}
+
+// From these standpoints to the place, where they're nearest. There's more than one in a tie.
+fn shortest_looks(standpoints: [Vector], place: Place) -> List<Vector> {
+  looks = standpoints.flat_map(here => place.spots.map(spot => Vector.of(spot) - here))
+  var shortest = F64.infinity()
+  for look in looks { shortest = min(shortest, look.length()) }
+  looks.filter(look => look.length() <= shortest + slack / 2.0)
+}
+
+fn degrees_from_north(look: Vector) -> F64 { look.x.atan2(-look.y).to_degrees() }
