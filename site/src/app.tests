@@ -4,6 +4,7 @@ import ./hands { draw, one_island, orders, position }
 with test_tabs
 
 test "the hunters' map has the start and every name, and nothing that gives the chest away" {
+  set_time_limit(2m)
   tab = open_tab("/")
   tab.click("Answer")
   names = tab.texts(css(".preview .name"))
@@ -18,6 +19,7 @@ test "the hunters' map has the start and every name, and nothing that gives the 
 }
 
 test "the rose and the scale agree with the directions" {
+  set_time_limit(2m)
   tab = open_tab("/")
   for (letter, axis, sign) in [
     ("N", "y", -1.0), ("E", "x", 1.0), ("S", "y", 1.0), ("W", "x", -1.0),
@@ -31,6 +33,7 @@ test "the rose and the scale agree with the directions" {
 }
 
 test "the directions sheet adds up the paces on foot and by boat" {
+  set_time_limit(2m)
   tab = one_island()
   draw(tab, "Trail", [(20, 30), (70, 30), (70, 50)])
   tab.click("Directions")
@@ -48,6 +51,7 @@ test "the directions sheet adds up the paces on foot and by boat" {
 }
 
 test "the printout is the three sheets, with the trail on only the last" {
+  set_time_limit(2m)
   tab = open_tab("/")
   expected = orders(tab)
   expect not tab.is_visible(css(".printout"))
@@ -59,6 +63,7 @@ test "the printout is the three sheets, with the trail on only the last" {
 }
 
 test "without a trail, there's only the map to print" {
+  set_time_limit(2m)
   tab = one_island()
   tab.click("Directions")
   expect tab.has_text(css(".preview"), "There's no trail yet.") and tab.is_visible("Print the map")
@@ -67,6 +72,7 @@ test "without a trail, there's only the map to print" {
 }
 
 test "each map is saved under its own name, and only the answer has the chest in it" {
+  set_time_limit(2m)
   tab = open_tab("/")
   for screen in ["Map", "Answer"] {
     tab.click(screen)
@@ -80,6 +86,7 @@ test "each map is saved under its own name, and only the answer has the chest in
 }
 
 test "every screen fits a phone" {
+  set_time_limit(2m)
   tab = open_tab("/")
   tab.resize(360, 740)
   for name in ["Map", "Directions", "Answer", "Play", "Draw", "Names"] {

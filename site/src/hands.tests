@@ -1,5 +1,8 @@
 // Ways for page tests to draw on the map and read it back. Positions are in paces.
-import test_tabs { BrowserTab, css, open_tab }
+import json
+import test_tabs { BrowserTab, css, open_blank_tab, open_tab }
+import ./rules/shapes { box }
+import ./rules/sketch { Sketch }
 import ./rules/vector { Vector }
 
 pub fn point_to(tab: BrowserTab, east: Int, south: Int) {
@@ -26,12 +29,16 @@ pub fn blank_map() -> BrowserTab {
   tab
 }
 
-// An island that's 80 paces by 50.
-pub fn one_island() -> BrowserTab {
-  tab = blank_map()
-  draw(tab, "Island", [(10, 10), (90, 10), (90, 60), (10, 60)])
+// Opens the page on a sketch that's been saved, which is far quicker than drawing it.
+pub fn open_sketch(sketch: Sketch) -> BrowserTab {
+  tab = open_blank_tab()
+  tab.store(:local, "treasure-map", `{"sketch":` + json.encode(sketch) + "}")
+  tab.visit("/")
   tab
 }
+
+// An island that's 80 paces by 50.
+pub fn one_island() -> BrowserTab { open_sketch(Sketch { loops: [box(10, 10, 90, 60)] }) }
 
 pub fn status(tab: BrowserTab) -> Text { tab.texts(css(".easel [role=status]")).join("") }
 

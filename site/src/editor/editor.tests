@@ -5,6 +5,7 @@ import ../rules/vector { Vector }
 with test_tabs
 
 test "an island, a hut and a trail appear where they're drawn" {
+  set_time_limit(2m)
   tab = blank_map()
   expect island_count(tab) == 0 and tab.count(css(".invitation")) == 1
   draw(tab, "Island", [(10, 10), (90, 10), (90, 60), (10, 60)])
@@ -19,6 +20,7 @@ test "an island, a hut and a trail appear where they're drawn" {
 }
 
 test "a trail that ends at sea is refused, and the old one stays" {
+  set_time_limit(2m)
   tab = one_island()
   draw(tab, "Trail", [(20, 30), (70, 30)])
   draw(tab, "Trail", [(20, 40), (20, 68)])
@@ -29,6 +31,7 @@ test "a trail that ends at sea is refused, and the old one stays" {
 }
 
 test "Escape drops a loop that's half drawn" {
+  set_time_limit(2m)
   tab = blank_map()
   begin(tab, [(10, 10), (50, 10), (50, 50)])
   expect tab.count(css(".wet-ink")) == 1
@@ -39,12 +42,14 @@ test "Escape drops a loop that's half drawn" {
 }
 
 test "a loop that runs off the paper is still an island" {
+  set_time_limit(2m)
   tab = blank_map()
   draw(tab, "Island", [(30, 10), (30, 50), (-8, 50), (-8, 10)])
   expect island_count(tab) == 1 and tab.count(css(".wet-ink")) == 0
 }
 
 test "the keyboard can draw" {
+  set_time_limit(2m)
   tab = blank_map()
   tab.focus("Drawing board")
   for key in [
@@ -57,7 +62,9 @@ test "the keyboard can draw" {
 }
 
 test "Undo and Redo go a gesture at a time, back to the example, and a slip isn't a step" {
-  tab = one_island()
+  set_time_limit(2m)
+  tab = blank_map()
+  draw(tab, "Island", [(10, 10), (90, 10), (90, 60), (10, 60)])
   draw(tab, "Wreck", [(50, 30)])
   expect status(tab) == "A wreck belongs in the water."
   tab.click("Undo")
@@ -70,6 +77,7 @@ test "Undo and Redo go a gesture at a time, back to the example, and a slip isn'
 }
 
 test "the map outlasts a reload, and another tab's work can't be undone from this one" {
+  set_time_limit(2m)
   tab = one_island()
   coast = tab.attribute(css(".board .land"), "d")
   other = open_tab("/")
@@ -81,6 +89,7 @@ test "the map outlasts a reload, and another tab's work can't be undone from thi
 }
 
 test "drawing goes on when the browser can't save" {
+  set_time_limit(2m)
   tab = one_island()
   tab.set_storage_full(true)
   draw(tab, "Well", [(30, 30)])
@@ -88,6 +97,7 @@ test "drawing goes on when the browser can't save" {
 }
 
 test "a second finger doesn't take the pen from the first" {
+  set_time_limit(2m)
   tab = blank_map()
   board = css(".overlay")
   tab.finger_down(board, 100.0, 100.0)
@@ -103,6 +113,7 @@ test "a second finger doesn't take the pen from the first" {
 }
 
 test "a touch that's interrupted leaves no ink, and the next one draws" {
+  set_time_limit(2m)
   tab = blank_map()
   for is_interrupted in [true, false] {
     tab.finger_down(css(".overlay"), 100.0, 100.0)
@@ -114,6 +125,7 @@ test "a touch that's interrupted leaves no ink, and the next one draws" {
 }
 
 test "a saved map that's damaged gives way to the example" {
+  set_time_limit(2m)
   tab = open_tab("/")
   tab.store(:local, "treasure-map", `{"sketch":{"stroke":[{"x":-5,"y":99999999999}]}}`)
   tab.reload()

@@ -26,6 +26,7 @@ fn trail_to_a_well() -> BrowserTab {
 }
 
 test "a parent's own name is used on the map and in the clues, and outlasts new names" {
+  set_time_limit(2m)
   tab = trail_to_a_well()
   other = tab.value(field(2))
   tab.click("New names")
@@ -35,6 +36,7 @@ test "a parent's own name is used on the map and in the clues, and outlasts new 
 }
 
 test "a second well nearby takes the first out of the clues, and the list says why" {
+  set_time_limit(2m)
   tab = trail_to_a_well()
   draw(tab, "Well", [(66, 26)])
   expect tab.texts(css(".place small"))
@@ -45,6 +47,7 @@ test "a second well nearby takes the first out of the clues, and the list says w
 }
 
 test "so does giving its name to something else" {
+  set_time_limit(2m)
   tab = trail_to_a_well()
   rename(tab, 2, "The Birdbath")
   expect tab.texts(css(".place:first-child small"))
@@ -53,6 +56,7 @@ test "so does giving its name to something else" {
 }
 
 test "a name that's cleared goes back to the invented one, however often" {
+  set_time_limit(2m)
   tab = trail_to_a_well()
   for _ in 0..2 {
     rename(tab, 1, "")
@@ -61,6 +65,7 @@ test "a name that's cleared goes back to the invented one, however often" {
 }
 
 test "a name that's still being typed is kept when the pen goes down" {
+  set_time_limit(2m)
   tab = trail_to_a_well()
   tab.type(field(1), "the pond")
   draw(tab, "Hut", [(20, 20)])

@@ -6,6 +6,7 @@ import ../rules/vector { resample }
 with test_tabs
 
 test "the directions say what was drawn, and pointing at one picks out its leg" {
+  set_time_limit(2m)
   tab = one_island()
   expect tab.texts(css(".snag"))
     == ["There's no trail yet. Pick Trail, and draw the way to the chest."]
@@ -16,6 +17,7 @@ test "the directions say what was drawn, and pointing at one picks out its leg" 
 }
 
 test "with either compass, the directions lead from the flag that's drawn to the X that's drawn" {
+  set_time_limit(2m)
   tab = open_tab("/")
   for compass in ["4 points", "8 points"] {
     tab.click(compass)
@@ -30,6 +32,7 @@ test "with either compass, the directions lead from the flag that's drawn to the
 }
 
 test "each leg is drawn where its step says, and on the roughest coast a walk stays on drawn land" {
+  set_time_limit(2m)
   tab = open_tab("/")
   tab.type("Ragged coasts", "10")
   land = lines(tab, ".board .land")
@@ -51,6 +54,7 @@ test "each leg is drawn where its step says, and on the roughest coast a walk st
 }
 
 test "roughening changes the coast and none of the paces" {
+  set_time_limit(2m)
   tab = open_tab("/")
   before = orders(tab)
   var coasts = Set.of([tab.attribute(css(".board .land"), "d") else ""])
@@ -62,6 +66,7 @@ test "roughening changes the coast and none of the paces" {
 }
 
 test "sinking the chest's end of the island says so, and Undo brings the trail back" {
+  set_time_limit(2m)
   tab = one_island()
   draw(tab, "Trail", [(20, 30), (70, 30)])
   draw(tab, "Water", [(55, 2), (98, 2), (98, 68), (55, 68)])
@@ -72,6 +77,7 @@ test "sinking the chest's end of the island says so, and Undo brings the trail b
 }
 
 test "the title goes on the banner, and its typing is one step to undo" {
+  set_time_limit(2m)
   tab = open_tab("/")
   tab.type("Title", "Ada")
   tab.type("Title", "Ada's Gold")

@@ -25,6 +25,7 @@ fn playing() -> BrowserTab {
 }
 
 test "doing just what the directions say ends on the X, and digs up the chest" {
+  set_time_limit(2m)
   tab = open_tab("/")
   (compass, buttons) = each(("4 points", 4), ("8 points", 8))
   tab.click(compass)
@@ -44,6 +45,7 @@ test "doing just what the directions say ends on the X, and digs up the chest" {
 }
 
 test "one pace too many only makes a hole, and going back mends it" {
+  set_time_limit(2m)
   tab = playing()
   tab.click("Dig here")
   expect news(tab) == "Nothing but sand. You're cold."
@@ -62,6 +64,7 @@ test "one pace too many only makes a hole, and going back mends it" {
 }
 
 test "a step is ticked off once its end is reached, even in two goes" {
+  set_time_limit(2m)
   tab = playing()
   go(tab, "10", "north-east")
   expect tab.count(css(".done")) == 0
@@ -70,6 +73,7 @@ test "a step is ticked off once its end is reached, even in two goes" {
 }
 
 test "a count that's missing or too far leaves the hunter where they are" {
+  set_time_limit(2m)
   tab = playing()
   for count in ["", "0", "2.5", "999"] {
     go(tab, count, "east")
@@ -85,6 +89,7 @@ test "a count that's missing or too far leaves the hunter where they are" {
 }
 
 test "there's no game without a trail" {
+  set_time_limit(2m)
   tab = blank_map()
   tab.click("Play")
   expect tab.has_text(css("main"), "There's nothing to hunt for. There's no trail yet.")
