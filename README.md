@@ -28,7 +28,8 @@ One map is kept in the browser between visits.
 
 ## The rules that it keeps
 
-The proofs cover calls that return. They don't show that the code never panics.
+The proofs cover calls that return. They don't show that the code never panics. They stop at
+the numbers and the cells: what's drawn, and the wording, are only tested.
 
 ### Following the directions ends exactly at the chest
 
@@ -38,11 +39,19 @@ on the shore or just off it, the chest first moves a few paces inland.
 
 - **Proved:** every leg is a whole number of paces, the legs join up, and adding them to the start
   gives exactly the chest. A pace is the same length on all eight headings, to one part in 10,000.
-- **Checked on every call:** the search for legs isn't proved, so a trail is refused unless it ends on
-  land and within a pace of the chest's spot.
-- **Only tested:** that the search finds a trail, that it keeps near your stroke and uses only the
-  compass you chose, and that the words and the drawing match the legs. Tests follow the written
-  words with trigonometry of their own.
+- **Proved:** the trail starts within 2 paces, across and down, of where the pen went down, and ends
+  within 6 of where it lifted. If there's land for a pace and a quarter all round that spot, the chest
+  is within one pace of it. With 4 points, every leg goes north, east, south or west.
+- **Proved:** a stroke is refused only if it never gets more than 3 paces from its start, or ends with
+  less land round it than that. It's said to end in the water only if no land is within 2½ paces.
+- **Checked on every call:** the search for legs isn't proved, so its trail is used only if it keeps
+  to the compass and ends on land by the chest's spot. Otherwise the page makes plain stairs of short
+  legs, which are proved to get there if the pen lifted that far inland.
+- **Only tested:** that the search seldom needs the stairs, that a stroke which ends nearer the shore
+  gets a trail, that the middle of the trail keeps within 8 paces of your stroke, and that the words
+  and the drawing match the legs. Tests follow the written words with trigonometry of their own.
+- **Only tested:** that each rowing leg from the search crosses drawn water. The stairs don't promise
+  that, and would row along the very edge of a beach.
 
 ### A clue names only a landmark that can't be confused with another nearby
 
@@ -50,8 +59,10 @@ on the shore or just off it, the chest first moves a few paces inland.
   seen from. Nothing else of its kind is within 12 paces of either it or that spot, and nothing else
   on the map has its name, even in another case. So the nearest thing of that kind is the one that's
   meant. The end of a leg goes without a landmark only if none there qualifies.
-- **Only tested:** finding the bays, headlands, lakes and woods, and putting the chosen landmarks into
-  words, with "left", "right" and a bearing.
+- **Proved:** the functions that work out a side and a bearing give the hunter's own left or right, and
+  the nearest point that the chosen compass has.
+- **Only tested:** finding the bays, headlands, lakes and woods, and putting the chosen landmarks,
+  sides and bearings into words. A test paces out 200 sketches with each compass, and checks every hint.
 
 A cove that's too slight to be recognized, or too near a bigger one, has no name and doesn't count as
 a look-alike. Clues never name islands. The Names list says which places have a look-alike or a
@@ -61,11 +72,19 @@ namesake.
 
 Land is kept as cells a quarter of a pace wide, so loops that come about that close are one island.
 
-- **Proved,** whatever changes the roughening suggests: there's no dry way from one sketched island to
-  another, even across a corner. Every spot on a walking leg is on land, and so is the chest.
-- **Only tested:** turning loops into cells, that the shore is drawn along those cells, that the coast
-  does get rougher, that landmarks are left standing, and that roughening changes no paces. It can
-  change which bays and headlands there are, and so which ones the clues mention.
+- **Proved,** whatever changes the roughening suggests: there's no dry way between two pieces of land
+  that were separate in the sketch's cells, even across a corner. New land leaves a pace of water
+  before any other island. No island sinks whole. Every spot on a walking leg is on land, and so is
+  the chest.
+- **Proved:** a trail's paces depend only on the stroke, the sketched land and the compass, so
+  roughening changes none.
+- **Only tested:** turning loops into cells, that the coast does get rougher, and that landmarks are
+  left standing. So is the drawn shore. Tests read it back on 60 crowded maps, to see that each island
+  keeps at least a square pace and is apart from the rest, and under the trails from 3,000 strokes, to
+  see that the walks and the chest are inside it.
+
+Roughening can shrink an islet a good deal, or cut a narrow neck that the trail doesn't use. It can
+also change which bays and headlands there are, and so which ones the clues mention.
 
 ## The code
 
