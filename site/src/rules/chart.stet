@@ -51,16 +51,7 @@ pub fn Patch.cells(self) -> List<Cell> {
 
   var cells = List<Cell>()
   for row in @top..@bottom + 1 {
-    invariant every cell: Cell { cells.has(cell) == (@has(cell) and cell.row < row) }
-
-    for column in @left..@right + 1 {
-      invariant every cell: Cell {
-        is_done = cell.row < row or (cell.row == row and cell.column < column)
-        cells.has(cell) == (@has(cell) and is_done)
-      }
-
-      cells.push(Cell { column, row })
-    }
+    for column in @left..@right + 1 { cells.push(Cell { column, row }) }
   }
 
   cells

@@ -177,13 +177,11 @@ fn take_neighbors(edit uncharted: List<Bool>, edit cells: List<Cell>, middle: Ce
 
   for row in middle.row - 1..middle.row + 2 {
     invariant uncharted.size == columns * rows and only_loses(old uncharted, uncharted)
-    invariant has_grown_from(middle, old cells, cells, old uncharted)
     invariant every near: Cell {
       if middle.touches(near) and near.row < row { not is_inked(uncharted, near) }
     }
 
     for column in middle.column - 1..middle.column + 2 {
-      invariant uncharted.size == columns * rows and only_loses(old uncharted, uncharted)
       invariant has_grown_from(middle, old cells, cells, old uncharted)
       invariant every near: Cell {
         is_done = near.row < row or (near.row == row and near.column < column)

@@ -101,7 +101,6 @@ fn by_stairs(start: Point, stroke: [Point], goal: Point, chart: Chart) -> Trail?
   claim if is_up_the_beach(goal, chart) { result is not none }
 
   trail = Trail(start, stairs(start, stroke, goal, chart).moves, chart)
-  prove is_nearest_stop(trail.chest, goal)
   proof nearest_stop_is_near(trail.chest, goal)
   if buries_at(goal, trail, chart) { trail } else { none }
 }
