@@ -71,6 +71,14 @@ pub fn roughen(sketched: Chart, changes: [Change], spared: [Patch]) -> Chart {
   rough
 }
 
+pub proof fn spared_hearts_stay_dry(ground: Ground, rough: Chart) {
+  require every _, heart in ground.hearts {
+    rough.island_at(heart) == ground.chart.island_at(heart)
+  }
+
+  claim sinks_no_island(ground.chart, rough)
+}
+
 // However far someone wanders on the rough map with dry feet, they can't get from one sketched
 // island to another.
 pub proof fn islands_stay_apart(sketched: Chart, rough: Chart, walk: [Cell]) {

@@ -1,7 +1,7 @@
 // Works out the whole hunt from a sketch.
 import ./chart { Cell, Chart, Patch }
 import ./clues { Clues, are_sound, choose_clues }
-import ./coast { keeps_islands, keeps_straits, roughen, sinks_no_island }
+import ./coast { keeps_islands, keeps_straits, roughen, sinks_no_island, spared_hearts_stay_dry }
 import ./compass { Compass }
 import ./directions { Directions, write_directions }
 import ./footprints { footprints, keeps_feet_dry, spared_trail_stays_dry }
@@ -54,6 +54,7 @@ pub fn Hunt.new(sketch: Sketch, ground: Ground) -> Hunt {
   for _, heart in ground.hearts { spared.push(Patch.around(heart, 3)) }
   changes = suggest_changes(ground, sketch.roughness, sketch.coast_seed, spared)
   coast = roughen(ground.chart, changes, spared)
+  proof spared_hearts_stay_dry(ground, coast)  // Without this step, the proof takes a long search.
   if route is :plotted(trail) {
     proof spared_trail_stays_dry(trail, spared, ground.chart, coast)
   }
