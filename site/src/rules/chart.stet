@@ -86,6 +86,11 @@ pub fn Chart.island_at(self, cell: Cell) -> Int { look_up(@islands, cell) }
 
 pub fn Chart.is_land(self, cell: Cell) -> Bool { @island_at(cell) != sea }
 
+// What's moved from a spot on an island is still on that island.
+pub spec fn Chart.keeps_to_island(self, from: Point, to: Point) -> Bool {
+  if @is_land(Cell.under(from)) { @island_at(Cell.under(to)) == @island_at(Cell.under(from)) }
+}
+
 pub fn Chart.is_dry(self, patch: Patch) -> Bool {
   claim result == every cell: Cell {
     if patch.has(cell) { @is_land(cell) }

@@ -55,6 +55,7 @@ pub fn Ground.firm_spot(self, point: Point, reach: Int, room: F64) -> Point? {
   require reach >= 0
   spec within_reach = Patch.around(Cell.under(point), reach)
   claim if result is some(spot) { within_reach.has(Cell.under(spot)) }
+  claim if result is some(spot) { @chart.keeps_to_island(point, spot) }
   claim if result is none { @chart.is_all_sea(within_reach) }
 
   if @inland.at(Cell.under(point)) >= room { return point }

@@ -15,12 +15,15 @@ const nudge = 6
 const chest_reach = 10
 const beach = 15.0
 
-// The trail begins about where the pen went down, and ends about where it lifted.
+// The trail begins about where the pen went down, and ends about where it lifted. Neither end
+// leaves the island that it was put on.
 pub spec fn has_ends_of(stroke: [Point], trail: Trail, chart: Chart) -> Bool {
   end = stroke.last() else return false
   not trail.legs.is_empty()
     and is_within_square(2, trail.start, stroke[0])
     and is_within_square(6, trail.chest, end)
+    and chart.keeps_to_island(stroke[0], trail.start)
+    and chart.keeps_to_island(end, trail.chest)
     and if is_up_the_beach(end, chart) { trail.chest.is_within(pace, end) }
 }
 
