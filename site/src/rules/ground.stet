@@ -49,8 +49,9 @@ fn find_hearts(chart: Chart, inland: Field) -> Map<Int, Cell> {
 // How far a cell is from the other side of the shore.
 pub fn Ground.shore_distance(self, cell: Cell) -> F64 { max(@inland.at(cell), @offshore.at(cell)) }
 
-// The best place to stand within `reach` cells of a point. That's the nearest that's `room` from
-// the sea, or failing that the furthest inland. It's none if there's only water.
+// The best place to stand within `reach` cells of a point, on the island that's nearest to it.
+// That's the nearest spot that's `room` from the sea, or failing that the furthest inland. It's
+// none if there's only water.
 pub fn Ground.firm_spot(self, point: Point, reach: Int, room: F64) -> Point? {
   require reach >= 0
   spec within_reach = Patch.around(Cell.under(point), reach)
@@ -58,12 +59,16 @@ pub fn Ground.firm_spot(self, point: Point, reach: Int, room: F64) -> Point? {
   claim if result is some(spot) { @chart.keeps_to_island(point, spot) }
   claim if result is none { @chart.is_all_sea(within_reach) }
 
-  if @inland.at(Cell.under(point)) >= room { return point }
+  here = Cell.under(point)
+  if @inland.at(here) >= room { return point }
 
-  near = Patch.around(Cell.under(point), reach).cells().filter(cell => @chart.is_land(cell))
-  best = try near.min_by(cell => {
+  land = Patch.around(here, reach).cells().filter(cell => @chart.is_land(cell))
+  landfall = try land.min_by(cell => cell.center().squared_distance(point))
+  island = @chart.island_at(if @chart.is_land(here) { here } else { landfall })
+  near = land.filter(cell => @chart.island_at(cell) == island)
+  best = near.min_by(cell => {
     (-min(@inland.at(cell), room).to_int_clamped(), cell.center().squared_distance(point))
-  })
+  }) else panic("that island is within reach")
 
   best.center()
 }

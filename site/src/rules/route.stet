@@ -3,8 +3,7 @@ import ./chart { Cell, Chart, Patch }
 import ./compass { Compass }
 import ./ground { Ground }
 import ./point { Point, pace }
-import ./shores { is_drawn_as_land }
-import ./simplify { simplify }
+import ./simplify { can_bury, simplify }
 import ./stairs { is_nearest_stop, stairs }
 import ./trail { Trail }
 
@@ -105,13 +104,12 @@ fn by_stairs(start: Point, stroke: [Point], goal: Point, chart: Chart) -> Trail?
 
   trail = Trail(start, stairs(start, stroke, goal, chart).moves, chart)
   proof nearest_stop_is_near(trail.chest, goal)
+  proof beach_is_one_island(chart, Cell.under(goal), Cell.under(trail.chest))
   if buries_at(goal, trail, chart) { trail } else { none }
 }
 
 fn buries_at(goal: Point, trail: Trail, chart: Chart) -> Bool {
-  not trail.legs.is_empty()
-    and trail.chest.is_within(pace, goal)
-    and is_drawn_as_land(trail.chest, chart)
+  not trail.legs.is_empty() and can_bury(trail.chest, goal, chart)
 }
 
 proof fn nearest_stop_is_near(stop: Point, goal: Point) {
@@ -119,4 +117,14 @@ proof fn nearest_stop_is_near(stop: Point, goal: Point) {
   claim stop.is_within(pace, goal)
   claim (Cell.under(stop).column - Cell.under(goal).column).abs() <= 2
   claim (Cell.under(stop).row - Cell.under(goal).row).abs() <= 2
+}
+
+proof fn beach_is_one_island(chart: Chart, middle: Cell, cell: Cell) {
+  require Patch.around(middle, 2).has(cell)
+  claim if chart.is_dry(Patch.around(middle, 5)) {
+    chart.island_at(cell) == chart.island_at(middle)
+  }
+
+  between = Cell { column: (middle.column + cell.column) / 2, row: (middle.row + cell.row) / 2 }
+  prove middle.touches(between) and between.touches(cell)
 }

@@ -75,6 +75,12 @@ test "a chest that's dropped on a sandbar isn't buried on the island across the 
   expect 51 * pace < plot(stroke, ground, :eight_points).chest.x < 52 * pace
 }
 
+test "a chest that's dropped just off a sandbar goes ashore on it" {
+  ground = Ground([box(10, 10, 50, 60), box(51, 20, 52, 40)])
+  stroke = [Point { x: 205_000, y: 300_000 }, Point { x: 509_000, y: 300_000 }]
+  expect 51 * pace < plot(stroke, ground, :eight_points).chest.x < 52 * pace
+}
+
 test "a stroke that can't be a trail says why" {
   island = [box(5, 20, 25, 40)]
   expect legs([], island) fails Snag.not_drawn

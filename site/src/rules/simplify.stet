@@ -3,7 +3,7 @@
 // The stroke is cut into stations a pace apart. For each station in turn, the search takes the
 // cheapest few trails that have got that far, and tries another leg on every heading. A leg costs
 // something, and so does straying from the stroke, skirting the shore or taking to a boat.
-import ./chart { Cell }
+import ./chart { Cell, Chart }
 import ./compass { Compass, Heading }
 import ./ground { Ground }
 import ./point { Point, pace }
@@ -55,7 +55,15 @@ type Search {
   best: Corner? = none,
 }
 
-// Moves from `start` to land that's within a pace of `goal`, by way of `stroke`.
+// Whether this spot will do for a chest that's wanted at `goal`. A strait can be narrower than a
+// pace, so being near isn't enough.
+pub fn can_bury(spot: Point, goal: Point, chart: Chart) -> Bool {
+  spot.is_within(pace, goal)
+    and is_drawn_as_land(spot, chart)
+    and chart.island_at(Cell.under(spot)) == chart.island_at(Cell.under(goal))
+}
+
+// Moves from `start`, by way of `stroke`, to where a chest can be buried near `goal`.
 pub fn simplify(
   start: Point,
   stroke: [Point],
@@ -166,9 +174,7 @@ fn Search.offer(edit self, station: Int, corner: Corner, berth: Berth) {
 }
 
 fn Search.try_finishing(edit self, corner: Corner, ground: Ground) {
-  if not corner.at.is_within(pace, @goal) or not is_drawn_as_land(corner.at, ground.chart) {
-    return
-  }
+  if not can_bury(corner.at, @goal, ground.chart) { return }
 
   cost = corner.cost + miss_cost * @stray(@stations.size, corner.at).powi(2)
   if cost < (@best?.cost else F64.infinity()) { @best = Corner { ..corner, cost } }
