@@ -2,9 +2,9 @@ import random
 import ./doodles { archipelago, dash, doodle }
 import ./example { example }
 import ./outlines { check_islands_drawn }
-import ./point { pace }
+import ./point { Point, pace }
 import ./shapes { box, dots, is_crossed, is_inside }
-import ./sketch { Mark }
+import ./sketch { Loop, Mark, nearest_dot }
 import ./vector { Vector, resample }
 
 fn hunt_for(sketch: Sketch) -> Hunt { Hunt(sketch, Ground(sketch.loops)) }
@@ -61,6 +61,19 @@ test "of 3,000 quick strokes among islands, no trail walks on drawn water or row
   }
 
   expect trails >= 10
+}
+
+// The search finds no way along this one, so the trail is made of stairs.
+test "along a narrow causeway, the hunters row only where there's water" {
+  corners = [(200_000, 302_027), (700_000, 362_687), (700_000, 374_526), (200_000, 313_866)]
+  causeway = Loop { fill: :land, dots: corners.map(((x, y)) => nearest_dot(Point { x, y })) }
+  hunt = hunt_for(Sketch {
+    loops: [box(10, 10, 30, 60), causeway, box(68, 10, 90, 60)],
+    stroke: [Point { x: 228_011, y: 306_095 }, Point { x: 555_000, y: 356_105 }],
+    compass: :four_points,
+  })
+
+  check_drawn_shores(hunt, hunt.trail() else panic("the stroke ends on land"))
 }
 
 test "the roughest sea spares a trail along the very edge of the beach" {
