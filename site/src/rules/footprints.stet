@@ -11,6 +11,13 @@ pub spec fn keeps_feet_dry(trail: Trail, coast: Chart) -> Bool {
   }
 }
 
+// Nobody is told to row a leg that's all on land.
+pub spec fn rows_only_on_water(trail: Trail, coast: Chart) -> Bool {
+  every leg in trail.legs {
+    if leg.way == :row { not is_on_land(leg, coast) }
+  }
+}
+
 spec fn is_on_land(leg: Leg, coast: Chart) -> Bool {
   every pace in 0..leg.paces {
     every spot: Point {

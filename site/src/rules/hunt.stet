@@ -4,7 +4,7 @@ import ./clues { Clues, are_sound, choose_clues }
 import ./coast { keeps_islands, keeps_straits, roughen, sinks_no_island, spared_hearts_stay_dry }
 import ./compass { Compass }
 import ./directions { Directions, write_directions }
-import ./footprints { footprints, keeps_feet_dry, spared_trail_stays_dry }
+import ./footprints { footprints, keeps_feet_dry, rows_only_on_water, spared_trail_stays_dry }
 import ./ground { Ground }
 import ./names { invent_names }
 import ./place { Place }
@@ -27,6 +27,7 @@ pub type Hunt {
   pub readonly clues: Clues,
 }
   claim if @route is :plotted(trail) { keeps_feet_dry(trail, @coast) }
+  claim if @route is :plotted(trail) { rows_only_on_water(trail, @coast) }
   claim if @route is :plotted(trail) { are_sound(@clues, trail, @places) }
   claim if @route is :plotted(trail) {
     every leg in trail.legs { @compass.has(leg.heading) }

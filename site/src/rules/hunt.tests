@@ -1,23 +1,16 @@
 import random
 import ./doodles { archipelago, dash, doodle }
 import ./example { example }
-import ./outlines { check_islands_drawn }
+import ./outlines { check_islands_drawn, check_trail_drawn }
 import ./point { Point, pace }
-import ./shapes { box, dots, is_crossed, is_inside }
+import ./shapes { box, dots }
 import ./sketch { Loop, Mark, nearest_dot }
 import ./vector { Vector, resample }
 
 fn hunt_for(sketch: Sketch) -> Hunt { Hunt(sketch, Ground(sketch.loops)) }
 
-// The proofs are about cells. This looks at the line that's drawn.
 fn check_drawn_shores(hunt: Hunt, trail: Trail) {
-  lines = hunt.shores.map(shore => shore.points)
-  expect is_inside(lines, Vector.of(trail.chest))
-  for leg in trail.legs {
-    (from, to) = (Vector.of(leg.from), Vector.of(leg.to()))
-    is_on_land = is_inside(lines, from) and not is_crossed(lines, from, to)
-    expect is_on_land == (leg.way == :walk)
-  }
+  check_trail_drawn(hunt.shores.map(shore => shore.points), trail)
 }
 
 fn check_follows_stroke(trail: Trail, sketch: Sketch) {

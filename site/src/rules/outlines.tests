@@ -1,6 +1,18 @@
-// Reads islands back from the shores that are drawn, without being told whose each line is.
+// Reads islands and trails back from the shores that are drawn, without being told whose each line is.
 import ./chart { Cell, Chart, Patch, columns, rows, sea }
+import ./shapes { is_crossed, is_inside }
+import ./trail { Trail }
 import ./vector { Vector }
+
+// The proofs are about cells. This looks at the line that's drawn.
+pub fn check_trail_drawn(lines: [List<Vector>], trail: Trail) {
+  expect is_inside(lines, Vector.of(trail.chest))
+  for leg in trail.legs {
+    (from, to) = (Vector.of(leg.from), Vector.of(leg.to()))
+    is_on_land = is_inside(lines, from) and not is_crossed(lines, from, to)
+    expect is_on_land == (leg.way == :walk)
+  }
+}
 
 // Each sketched island is still there to be seen, and no outline goes round land of two.
 pub fn check_islands_drawn(lines: [List<Vector>], sketched: Chart) {

@@ -1,6 +1,8 @@
 import random
 import ./doodles { archipelago, dash }
+import ./outlines { check_trail_drawn }
 import ./shapes { at, box, dots }
+import ./shores { trace_shores }
 import ./sketch { Loop, nearest_dot }
 
 fn legs(corners: [(Int, Int)], loops: [Loop], compass: Compass = :eight_points) -> List<Text> {
@@ -109,4 +111,21 @@ test "the search itself finds a way for quick strokes that end up the beach" {
     start = ground.firm_spot(stroke[0], nudge, beach) else stroke[0]
     expect simplify(start, stroke, end, ground, Compass.all[i % 2]) is not none
   }
+}
+
+// The search would hide stairs that had stopped working.
+test "stairs for quick strokes among islands walk on drawn land, and row only across drawn water" {
+  set_time_limit(2m)
+  seed = u32(each(130..150))
+  var rng = random.new(seed), trails = 0
+  ground = Ground(archipelago(seed).loops)
+  lines = trace_shores(ground.chart).map(shore => shore.points)
+  for _ in 0..50 {
+    stroke = dash(edit rng)
+    goal = goal_of(stroke, ground) else continue
+    check_trail_drawn(lines, by_stairs(stroke[0], stroke, goal, ground.chart) else continue)
+    trails += 1
+  }
+
+  expect trails >= 10
 }
