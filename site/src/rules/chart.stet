@@ -105,6 +105,10 @@ pub fn Chart.is_dry(self, patch: Patch) -> Bool {
   true
 }
 
+pub proof fn dry_patch_has_land(chart: Chart, patch: Patch, cell: Cell) {
+  claim if chart.is_dry(patch) and patch.has(cell) { chart.is_land(cell) }
+}
+
 pub fn Chart.is_all_sea(self, patch: Patch) -> Bool {
   claim result == every cell: Cell {
     if patch.has(cell) { not @is_land(cell) }

@@ -1,8 +1,9 @@
-// Which parts of the chart a trail needs, and why sparing those keeps it dry.
+// Which parts of the chart a trail needs, and why sparing those keeps its walks dry and its rows
+// wet.
 import ./chart { Cell, Chart, Patch }
 import ./coast { is_spared }
 import ./point { Point }
-import ./trail { Leg, Trail, is_between }
+import ./trail { Leg, Trail, is_between, is_on_land }
 
 // No spot on a walking leg is in the sea, even between two steps, and nor is the chest.
 pub spec fn keeps_feet_dry(trail: Trail, coast: Chart) -> Bool {
@@ -15,14 +16,6 @@ pub spec fn keeps_feet_dry(trail: Trail, coast: Chart) -> Bool {
 pub spec fn rows_only_on_water(trail: Trail, coast: Chart) -> Bool {
   every leg in trail.legs {
     if leg.way == :row { not is_on_land(leg, coast) }
-  }
-}
-
-spec fn is_on_land(leg: Leg, coast: Chart) -> Bool {
-  every pace in 0..leg.paces {
-    every spot: Point {
-      if is_between(spot, leg.after(pace), leg.after(pace + 1)) { coast.is_land(Cell.under(spot)) }
-    }
   }
 }
 
@@ -45,44 +38,45 @@ pub spec fn covers(patches: [Patch], trail: Trail) -> Bool {
   }
 }
 
-pub proof fn spared_trail_stays_dry(trail: Trail, spared: [Patch], sketched: Chart, rough: Chart) {
+pub proof fn spared_trail_is_unchanged(
+  trail: Trail,
+  spared: [Patch],
+  sketched: Chart,
+  rough: Chart,
+) {
   require sketched.is_land(Cell.under(trail.chest))
-  require every leg in trail.legs {
-    if leg.way == :walk { leg.is_dry(sketched) }
-  }
-
+  require every leg in trail.legs { (leg.way == :walk) == is_on_land(leg, sketched) }
   require covers(spared, trail) and every patch in spared { is_spared(patch, sketched, rough) }
   claim keeps_feet_dry(trail, rough)
+  claim rows_only_on_water(trail, rough)
 
-  spared_cell_stays_dry(Cell.under(trail.chest), digging_room(trail), sketched, rough)
-  prove every leg in trail.legs {
-    if leg.way == :walk { is_on_land(leg, rough) }
-  } by {
-    if leg.way == :walk { spared_leg_stays_dry(leg, sketched, rough) }
+  spared_cell_is_unchanged(Cell.under(trail.chest), digging_room(trail), sketched, rough)
+  prove every leg in trail.legs { is_on_land(leg, rough) == is_on_land(leg, sketched) } by {
+    spared_leg_is_unchanged(leg, sketched, rough)
   }
 }
 
-proof fn spared_leg_stays_dry(leg: Leg, sketched: Chart, rough: Chart) {
-  require leg.is_dry(sketched)
+proof fn spared_leg_is_unchanged(leg: Leg, sketched: Chart, rough: Chart) {
   require every pace in 0..leg.paces {
     leg.footing(pace) returns _ and is_spared(leg.footing(pace), sketched, rough)
   }
 
-  claim is_on_land(leg, rough)
+  claim is_on_land(leg, rough) == is_on_land(leg, sketched)
 
   prove every pace in 0..leg.paces {
     every spot: Point {
-      if is_between(spot, leg.after(pace), leg.after(pace + 1)) { rough.is_land(Cell.under(spot)) }
+      if is_between(spot, leg.after(pace), leg.after(pace + 1)) {
+        rough.is_land(Cell.under(spot)) == sketched.is_land(Cell.under(spot))
+      }
     }
   } by {
     if is_between(spot, leg.after(pace), leg.after(pace + 1)) {
-      spared_cell_stays_dry(Cell.under(spot), leg.footing(pace), sketched, rough)
+      spared_cell_is_unchanged(Cell.under(spot), leg.footing(pace), sketched, rough)
     }
   }
 }
 
-proof fn spared_cell_stays_dry(cell: Cell, patch: Patch, sketched: Chart, rough: Chart) {
+proof fn spared_cell_is_unchanged(cell: Cell, patch: Patch, sketched: Chart, rough: Chart) {
   require patch.has(cell) and is_spared(patch, sketched, rough)
-  require sketched.is_land(cell) or sketched.is_dry(patch)
-  claim rough.is_land(cell)
+  claim rough.is_land(cell) == sketched.is_land(cell)
 }

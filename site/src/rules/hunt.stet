@@ -4,7 +4,7 @@ import ./clues { Clues, are_sound, choose_clues }
 import ./coast { keeps_islands, keeps_straits, roughen, sinks_no_island, spared_hearts_stay_dry }
 import ./compass { Compass }
 import ./directions { Directions, write_directions }
-import ./footprints { footprints, keeps_feet_dry, rows_only_on_water, spared_trail_stays_dry }
+import ./footprints { footprints, keeps_feet_dry, rows_only_on_water, spared_trail_is_unchanged }
 import ./ground { Ground }
 import ./names { invent_names }
 import ./place { Place }
@@ -57,7 +57,7 @@ pub fn Hunt.new(sketch: Sketch, ground: Ground) -> Hunt {
   coast = roughen(ground.chart, changes, spared)
   proof spared_hearts_stay_dry(ground, coast)  // Without this step, the proof takes a long search.
   if route is :plotted(trail) {
-    proof spared_trail_stays_dry(trail, spared, ground.chart, coast)
+    proof spared_trail_is_unchanged(trail, spared, ground.chart, coast)
   }
 
   shores = trace_shores(coast)

@@ -1,4 +1,5 @@
-// Reads islands and trails back from the shores that are drawn, without being told whose each line is.
+// Reads islands and trails back from the shores that are drawn, without being told whose each line
+// is.
 import ./chart { Cell, Chart, Patch, columns, rows, sea }
 import ./shapes { is_crossed, is_inside }
 import ./trail { Trail }

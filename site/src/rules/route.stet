@@ -5,7 +5,7 @@ import ./ground { Ground }
 import ./point { Point, pace }
 import ./simplify { can_bury, simplify }
 import ./stairs { is_nearest_stop, stairs }
-import ./trail { Trail }
+import ./trail { Trail, is_on_land }
 
 pub type Snag = not_drawn | too_short | ends_at_sea | no_way_through
 
@@ -64,7 +64,7 @@ pub fn goal_of(stroke: [Point], ground: Ground) -> Point? {
 
 pub fn plot(stroke: [Point], ground: Ground, compass: Compass) -> Trail fails Snag {
   claim if succeeds {
-    every leg in result.legs { (leg.way == :walk) == leg.is_dry(ground.chart) }
+    every leg in result.legs { (leg.way == :walk) == is_on_land(leg, ground.chart) }
   }
 
   claim if succeeds {
@@ -102,7 +102,10 @@ pub fn plot(stroke: [Point], ground: Ground, compass: Compass) -> Trail fails Sn
 fn by_stairs(start: Point, stroke: [Point], goal: Point, chart: Chart) -> Trail? {
   claim if is_up_the_beach(goal, chart) { result is not none }
 
-  trail = Trail(start, stairs(start, stroke, goal, chart).moves, chart)
+  // A pace is a whole number of cells, so stairs from the center of one keep in line with the
+  // centers. Those are drawn just as they're charted, and the edge of a cell may not be.
+  center = Cell.under(start).center()
+  trail = Trail(center, stairs(center, stroke, goal, chart).moves, chart)
   proof nearest_stop_is_near(trail.chest, goal)
   proof beach_is_one_island(chart, Cell.under(goal), Cell.under(trail.chest))
   if buries_at(goal, trail, chart) { trail } else { none }

@@ -91,11 +91,22 @@ test "a stroke that can't be a trail says why" {
   expect legs([(10, 30), (30, 30)], []) fails Snag.ends_at_sea
 }
 
-test "a spit that's narrower than a pace is out of reach if the paces miss it, or end on its shoreline" {
-  west = each(204_000, 200_000)
+fn spit(west: Int) -> Loop {
   corners = [(west, 100_000), (207_000, 100_000), (207_000, 500_000), (west, 500_000)]
-  spit = Loop { fill: :land, dots: corners.map(((x, y)) => nearest_dot(Point { x, y })) }
-  expect legs([(10, 30), (20, 30)], [spit], compass: :four_points) fails Snag.no_way_through
+  Loop { fill: :land, dots: corners.map(((x, y)) => nearest_dot(Point { x, y })) }
+}
+
+test "a spit that's narrower than a pace is out of reach if the paces miss it" {
+  expect legs(
+    [(10, 30), (20, 30)],
+    [spit(204_000)],
+    compass: :four_points,
+  ) fails Snag.no_way_through
+}
+
+test "a chest isn't buried on the very shoreline of a spit" {
+  chest = plot(dots([(10, 30), (20, 30)]), Ground([spit(200_000)]), :four_points).chest
+  expect chest == Point { x: 201_250, y: 301_250 }
 }
 
 // The stairs would hide a search that had stopped working.

@@ -1,5 +1,5 @@
 // Traces the line between land and sea.
-import ./chart { Cell, Chart, Patch, cell_size, columns, rows }
+import ./chart { Cell, Chart, Patch, cell_size, columns, dry_patch_has_land, rows }
 import ./compass { Heading }
 import ./point { Point }
 import ./vector { Vector }
@@ -63,10 +63,6 @@ pub fn is_drawn_as_land(spot: Point, chart: Chart) -> Bool {
 
   proof dry_patch_has_land(chart, centers_around(spot), Cell.under(spot))
   chart.is_dry(centers_around(spot))
-}
-
-proof fn dry_patch_has_land(chart: Chart, patch: Patch, cell: Cell) {
-  claim if chart.is_dry(patch) and patch.has(cell) { chart.is_land(cell) }
 }
 
 // The one, two or four cells whose centers a spot is among.

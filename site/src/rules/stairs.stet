@@ -3,7 +3,7 @@
 import ./chart { Chart }
 import ./compass { Heading }
 import ./point { Point, pace, sheet_height, sheet_width }
-import ./trail { Move, advance, footing, leads_to }
+import ./trail { Move, advance, is_pace_dry, leads_to }
 import ./vector { Vector, resample, units_per_pace }
 
 const paces_per_stair = 5.0
@@ -71,9 +71,9 @@ fn Stairs.go(edit self, heading: Heading, paces: Int, chart: Chart) {
     invariant @end.x == old @end.x + (paces - left) * heading.dx
     invariant @end.y == old @end.y + (paces - left) * heading.dy
 
-    is_dry = is_pace_dry(@end, heading, chart)
+    is_dry = is_dry_ahead(@end, heading, chart)
     var run = 1
-    while run < left and is_pace_dry(advance(@end, heading, run), heading, chart) == is_dry {
+    while run < left and is_dry_ahead(advance(@end, heading, run), heading, chart) == is_dry {
       run += 1
     }
 
@@ -83,6 +83,6 @@ fn Stairs.go(edit self, heading: Heading, paces: Int, chart: Chart) {
   }
 }
 
-fn is_pace_dry(from: Point, heading: Heading, chart: Chart) -> Bool {
-  chart.is_dry(footing(from, advance(from, heading, 1)))
+fn is_dry_ahead(from: Point, heading: Heading, chart: Chart) -> Bool {
+  is_pace_dry(from, advance(from, heading, 1), chart)
 }

@@ -17,7 +17,7 @@ test "stairs follow the stroke, five paces of it at a time" {
 
 test "stairs row only where it's wet" {
   expect legs([(20, 30), (25, 30)], [box(5, 20, 22, 40), box(23, 20, 70, 40)])
-    == ["walk 1 east", "row 3 east", "walk 1 east"]
+    == ["walk 1 east", "row 2 east", "walk 2 east"]
 }
 
 test "stairs don't follow a stroke on past the goal" {

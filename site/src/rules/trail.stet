@@ -1,5 +1,5 @@
 // A trail is what the directions say: a start, and then legs of whole paces along compass headings.
-import ./chart { Cell, Chart, Patch }
+import ./chart { Cell, Chart, Patch, cell_size, dry_patch_has_land }
 import ./compass { Heading }
 import ./point { Point }
 
@@ -16,16 +16,62 @@ pub fn advance(from: Point, heading: Heading, paces: Int) -> Point {
 pub fn Leg.after(self, paces: Int) -> Point { advance(@from, @heading, paces) }
 pub fn Leg.to(self) -> Point { @after(@paces) }
 
-// The cells that one pace passes over, and one more all round, which leaves room for the shore's
-// ink.
-pub fn footing(from: Point, to: Point) -> Patch {
+// The cells that one pace passes over.
+fn track(from: Point, to: Point) -> Patch {
   claim every spot: Point {
     if is_between(spot, from, to) { result.has(Cell.under(spot)) }
   }
 
   first = Cell.under(Point { x: min(from.x, to.x), y: min(from.y, to.y) })
   last = Cell.under(Point { x: max(from.x, to.x), y: max(from.y, to.y) })
-  Patch { left: first.column - 1, top: first.row - 1, right: last.column + 1, bottom: last.row + 1 }
+  Patch { left: first.column, top: first.row, right: last.column, bottom: last.row }
+}
+
+// Those cells and one more all round, which leaves room for the shore's ink.
+pub fn footing(from: Point, to: Point) -> Patch {
+  claim every spot: Point {
+    if is_between(spot, from, to) { result.has(Cell.under(spot)) }
+  }
+
+  Patch { left, top, right, bottom } = track(from, to)
+  Patch { left: left - 1, top: top - 1, right: right + 1, bottom: bottom + 1 }
+}
+
+pub fn is_pace_dry(from: Point, to: Point, chart: Chart) -> Bool {
+  claim result == is_land_between(from, to, chart)
+
+  prove every cell: Cell {
+    if track(from, to).has(cell) {
+      any spot: Point { is_between(spot, from, to) and Cell.under(spot) == cell }
+    }
+  } by {
+    if track(from, to).has(cell) { track_is_passed_over(cell, from, to) }
+  }
+
+  prove every spot: Point {
+    if is_between(spot, from, to) and chart.is_dry(track(from, to)) {
+      chart.is_land(Cell.under(spot))
+    }
+  } by {
+    dry_patch_has_land(chart, track(from, to), Cell.under(spot))
+  }
+
+  chart.is_dry(track(from, to))
+}
+
+proof fn track_is_passed_over(cell: Cell, from: Point, to: Point) {
+  require track(from, to).has(cell)
+  claim any spot: Point { is_between(spot, from, to) and Cell.under(spot) == cell }
+
+  x = max(cell.column * cell_size, min(from.x, to.x))
+  y = max(cell.row * cell_size, min(from.y, to.y))
+  prove is_between(Point { x, y }, from, to) and Cell.under(Point { x, y }) == cell
+}
+
+pub spec fn is_land_between(from: Point, to: Point, chart: Chart) -> Bool {
+  every spot: Point {
+    if is_between(spot, from, to) { chart.is_land(Cell.under(spot)) }
+  }
 }
 
 pub spec fn is_between(spot: Point, a: Point, b: Point) -> Bool {
@@ -34,10 +80,14 @@ pub spec fn is_between(spot: Point, a: Point, b: Point) -> Bool {
 
 pub fn Leg.footing(self, pace: Int) -> Patch { footing(@after(pace), @after(pace + 1)) }
 
-pub fn Leg.is_dry(self, chart: Chart) -> Bool {
-  claim result == every pace in 0..@paces { chart.is_dry(@footing(pace)) }
+pub spec fn is_on_land(leg: Leg, chart: Chart) -> Bool {
+  every pace in 0..leg.paces { is_land_between(leg.after(pace), leg.after(pace + 1), chart) }
+}
 
-  @paces.all_below(pace => chart.is_dry(@footing(pace)))
+pub fn Leg.is_dry(self, chart: Chart) -> Bool {
+  claim result == is_on_land(self, chart)
+
+  @paces.all_below(pace => is_pace_dry(@after(pace), @after(pace + 1), chart))
 }
 
 // Where someone ends up who does just what the legs say, without looking at the map.
@@ -71,7 +121,7 @@ pub fn Trail.new(start: Point, moves: [Move], chart: Chart) -> Trail {
     leg.heading == moves[i].heading and leg.paces == moves[i].paces
   }
 
-  claim every leg in result.legs { (leg.way == :walk) == leg.is_dry(chart) }
+  claim every leg in result.legs { (leg.way == :walk) == is_on_land(leg, chart) }
 
   var legs = List<Leg>(), here = start
   for move in moves {
