@@ -68,6 +68,20 @@ test "with four points, a landmark that lies between two gets the nearer" {
   ]
 }
 
+test "a clue names neither of two coves that are side by side" {
+  coves = [box(40, 15, 45, 28, fill: :water), box(50, 15, 55, 28, fill: :water)]
+  stroke = dots([(48, 50), (48, 31)])
+  expect lines_for(Sketch { loops: [box(10, 20, 90, 60)] + coves, stroke, roughness: 0 })
+    == ["Begin at the red flag.", "Walk 19 paces north."]
+}
+
+test "a clue doesn't name a lake that has a pond of much the same size beside it" {
+  ponds = [box(40, 30, 43, 34, fill: :water), box(48, 30, 51, 33, fill: :water)]
+  stroke = dots([(46, 50), (46, 32)])
+  expect lines_for(Sketch { loops: [box(10, 10, 90, 60)] + ponds, stroke, roughness: 0 })
+    == ["Begin at the red flag.", "Walk 18 paces north."]
+}
+
 test "a hunt that starts at sea rows ashore" {
   sketch = Sketch { loops: [box(40, 10, 90, 60)], stroke: dots([(10, 35), (60, 35)]), roughness: 0 }
   expect lines_for(sketch)
