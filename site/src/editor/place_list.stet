@@ -2,7 +2,7 @@ import icons { Icon }
 import ../desk
 import ../drawing/stamps { StampPicture }
 import ../rules/place { Kind, Place }
-import ../rules/sighting { are_lookalikes, are_namesakes }
+import ../rules/sighting { are_lookalikes, are_namesakes, has_double_nearby }
 
 pub view PlaceList() {
   if desk.hunt.places.is_empty() {
@@ -51,7 +51,7 @@ fn confusion(index: Int, places: [Place]) -> Text? {
     if are_namesakes(place, other) { return "another place has this name" }
   }
 
-  none
+  if has_double_nearby(place) { "there's one like it nearby that has no name" } else { none }
 }
 
 view KindPicture(kind: Kind) {

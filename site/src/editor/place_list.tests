@@ -1,5 +1,7 @@
 import test_tabs { BrowserTab, css }
-import ../hands { draw, one_island }
+import ../hands { draw, one_island, open_sketch }
+import ../rules/shapes { box }
+import ../rules/sketch { Sketch }
 
 with test_tabs
 
@@ -53,6 +55,15 @@ test "so does giving its name to something else" {
   expect tab.texts(css(".place:first-child small"))
     == ["Left out of the clues: another place has this name."]
   expect steps(tab) == ["Walk 30 paces east."]
+}
+
+test "the list says when a lake is left out for a pond that has no name" {
+  set_time_limit(2m)
+  ponds = [box(40, 30, 43, 34, fill: :water), box(48, 30, 51, 33, fill: :water)]
+  tab = open_sketch(Sketch { loops: [box(10, 10, 90, 60)] + ponds, roughness: 0 })
+  tab.click("Names")
+  expect tab.texts(css(".place small"))
+    == ["Left out of the clues: there's one like it nearby that has no name."]
 }
 
 test "a name that's cleared goes back to the invented one, however often" {

@@ -4,7 +4,13 @@ import ./sketch { Stamp }
 pub type Kind = stamped(Stamp) | bay | headland | lake | island
 
 // Something on the map that has a name. A wood or a lake has many spots, and a hut has one.
-pub data Place { kind: Kind, spots: List<Point>, name: Text = "" } where not spots.is_empty()
+pub data Place {
+  kind: Kind,
+  spots: List<Point>,
+  name: Text = "",
+  // The spots of the coves, capes or ponds that look like this one, and have no name of their own.
+  doubles: List<Point> = [],
+} where not spots.is_empty()
 
 pub fn Place.nearest_spot(self, to: Point) -> Point {
   @spots.min_by(spot => spot.squared_distance(to)) else panic("a place has a spot")

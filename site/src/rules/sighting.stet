@@ -11,21 +11,22 @@ pub const doubt = 12 * pace
 pub data Sighting { place: Size, from: Point }
 
 // The rule, as a hunter would put it: it's in plain sight, nothing else on the map has its name,
-// and nothing else of its kind is near either me or it.
+// and nothing else of its kind, with a name or without, is near either me or it.
 pub spec fn is_unmistakable(sighting: Sighting, places: [Place]) -> Bool {
   named = places.get(sighting.place) else return false
   named.kind != :island
     and (any spot in named.spots { is_within_paces(8, spot, sighting.from) })
+    and is_well_clear(named.doubles, named, sighting.from)
     and every i, other in places {
       if i != sighting.place {
         unicode.name_key(other.name) != unicode.name_key(named.name)
-          and if other.kind == named.kind { is_well_clear(other, named, sighting.from) }
+          and if other.kind == named.kind { is_well_clear(other.spots, named, sighting.from) }
       }
     }
 }
 
-spec fn is_well_clear(other: Place, named: Place, hunter: Point) -> Bool {
-  every spot in other.spots {
+spec fn is_well_clear(spots: [Point], named: Place, hunter: Point) -> Bool {
+  every spot in spots {
     not is_within_paces(12, spot, hunter)
       and every own in named.spots { not is_within_paces(12, spot, own) }
   }
@@ -43,6 +44,10 @@ pub fn are_lookalikes(a: Place, b: Place) -> Bool {
   a.kind == b.kind and a.spots.any(spot => b.is_within(doubt, spot))
 }
 
+pub fn has_double_nearby(place: Place) -> Bool {
+  place.doubles.any(spot => place.is_within(doubt, spot))
+}
+
 pub fn are_namesakes(a: Place, b: Place) -> Bool {
   unicode.name_key(a.name) == unicode.name_key(b.name)
 }
@@ -53,6 +58,10 @@ pub fn may_name(sighting: Sighting, places: [Place]) -> Bool {
 
   named = places[sighting.place]
   if named.kind == :island or not named.is_within(sight, sighting.from) { return false }
+  if has_double_nearby(named) or named.doubles.any(spot => spot.is_within(doubt, sighting.from)) {
+    return false
+  }
+
   for i, other in places {
     if i == sighting.place { continue }
     if other.kind == named.kind and other.is_within(doubt, sighting.from) { return false }

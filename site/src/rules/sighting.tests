@@ -26,6 +26,12 @@ test "so does one near the hunter, on the other side" {
   expect names_seen([well, place(:well, "Twin", [(7, 20)])]) == ["Wishing Well"]
 }
 
+test "so does one that has no name, in either place" {
+  for (east, seen) in [(37, 0), (38, 1), (8, 0), (7, 1)] {
+    expect names_seen([Place { ..well, doubles: [at(east, 20)] }]).size == seen
+  }
+}
+
 test "two woods are as near as their nearest trees" {
   long = place(:woods, "Long", [(22, 20), (26, 20), (30, 20), (34, 20)])
   expect names_seen([long, place(:woods, "Next", [(49, 20), (45, 20)])]).is_empty()

@@ -24,21 +24,49 @@ const most_for_headland = 0.33
 // headlands.
 const least_prominence = 0.05
 
-// Two that are any closer are ripples in the same bay or headland.
+// Of two that are any closer, only the more striking has a name.
 const feature_gap = 150.0
+
+// Two that are closer than this are the same one.
+const same_feature = 20.0
+
+// One that has no name is still a double of one that has, if it's this big beside it.
+const least_likeness = 2.0 / 3.0
+
+// A lake, a bay or a headland. Its size is only for comparing with others of its kind.
+data Feature { kind: Kind, spots: List<Point>, size: F64, has_name: Bool }
 
 // The parent's own landmarks come first, so that their names don't shift with the coast.
 pub fn survey(marks: [Mark], shores: [Shore], coast: Chart, ground: Ground) -> List<Place> {
-  var places = gather(marks) + islands(ground)
+  var features = List<Feature>()
   for shore in shores {
-    if shore.area() <= -smallest_lake {
-      places.push(Place { kind: :lake, spots: resample(shore.points, 12.0).map(at => at.point()) })
-    } else if shore.area() >= smallest_with_bays {
-      places += bays_and_headlands(shore, coast)
+    if shore.area() < 0.0 {
+      features.push(lake(shore))
+    } else {
+      features += bays_and_headlands(shore, coast)
     }
   }
 
+  var places = gather(marks) + islands(ground)
+  for feature in features.filter(feature => feature.has_name) {
+    doubles = features.filter(other => other.is_double_of(feature)).flat_map(other => other.spots)
+    places.push(Place { kind: feature.kind, spots: feature.spots, doubles })
+  }
+
   places
+}
+
+fn Feature.is_double_of(self, named: Feature) -> Bool {
+  not @has_name and @kind == named.kind and @size >= least_likeness * named.size
+}
+
+fn lake(shore: Shore) -> Feature {
+  Feature {
+    kind: :lake,
+    spots: resample(shore.points, 12.0).map(at => at.point()),
+    size: shore.area().abs().sqrt(),
+    has_name: shore.area().abs() >= smallest_lake,
+  }
 }
 
 fn gather(marks: [Mark]) -> List<Place> {
@@ -88,20 +116,57 @@ fn look_out(at: Vector, island: Int, coast: Chart) -> Lookout {
   Lookout { at, land_share: F64(land) / F64(all), seaward: seaward.unit() }
 }
 
-fn bays_and_headlands(shore: Shore, coast: Chart) -> List<Place> {
+fn bays_and_headlands(shore: Shore, coast: Chart) -> List<Feature> {
   lookouts = resample(shore.points, 8.0).map(at => look_out(at, shore.island, coast))
   usual_share = lookouts.sum(lookout => lookout.land_share) / F64(lookouts.size)
   exposed = min(most_for_headland, usual_share - least_prominence)
-
-  // A bay's spot is out on its water, and a headland's is at its tip.
   bays = most_striking(lookouts.filter(lookout => lookout.land_share >= least_for_bay))
   headlands = most_striking(lookouts.filter(lookout => lookout.land_share <= exposed))
-  bays.map(bay => Place { kind: :bay, spots: [(bay.at + bay.seaward * 14.0).point()] })
-    + headlands.map(tip => Place { kind: :headland, spots: [tip.at.point()] })
+  named = if shore.area() >= smallest_with_bays { bays + headlands } else { [] }
+
+  var features = named.map(lookout => lookout.feature(true))
+  for i, lookout in lookouts {
+    is_named = named.any(other => other.at.distance(lookout.at) < same_feature)
+    if not is_named and is_peak(lookouts, i) { features.push(lookout.feature(false)) }
+  }
+
+  features
+}
+
+// This is positive in a bay, negative on a headland, and zero on a straight shore.
+fn Lookout.bend(self) -> F64 { @land_share - 0.5 }
+
+// A bay's spot is out on its water, and a headland's is at its tip.
+fn Lookout.feature(self, has_name: Bool) -> Feature {
+  (kind, spot) = if @bend() > 0.0 {
+    (Kind.bay, @at + @seaward * 14.0)
+  } else {
+    (Kind.headland, @at)
+  }
+
+  Feature { kind, spots: [spot.point()], size: @bend().abs(), has_name }
+}
+
+// Whether this is the head of a cove, or the tip of a cape, in its own right. Going either way, the
+// shore has to lose half of its bend before it bends any more.
+fn is_peak(lookouts: [Lookout], index: Int) -> Bool {
+  bend = lookouts[index].bend()
+  bend != 0.0 and [1, -1].all(way => {
+    for steps in 1..lookouts.size {
+      other = (index + way * steps).floor_mod(lookouts.size)
+      part = lookouts[other].bend() / bend
+      if part <= 0.5 { return true }
+
+      // In a tie, the first is the peak, as it's the one that would be named.
+      if part > 1.0 or (part == 1.0 and other < index) { return false }
+    }
+
+    false
+  })
 }
 
 fn most_striking(take lookouts: List<Lookout>) -> List<Lookout> {
-  lookouts.sort_with((a, b) => (a.land_share - 0.5).abs() > (b.land_share - 0.5).abs())
+  lookouts.sort_with((a, b) => a.bend().abs() > b.bend().abs())
   var chosen = List<Lookout>()
   for lookout in lookouts {
     if chosen.all(other => other.at.distance(lookout.at) >= feature_gap) { chosen.push(lookout) }
