@@ -1,4 +1,6 @@
+import ./place { Kind }
 import ./shapes { at, box, dots, island_at }
+import ./tags { retag }
 
 fn draw(sketch: Sketch, tool: Tool, corners: [(Int, Int)]) -> Sketch fails Slip {
   ground = Ground(sketch.loops)
@@ -50,4 +52,33 @@ test "the eraser takes a landmark, then the trail, and then the island" {
   expect draw(twice, :eraser, [(30, 20), (35, 20)]) fails Slip.nothing_to_erase
   chart = chart_islands(draw(twice, :eraser, [(30, 20)]).loops)
   expect island_at(chart, 45, 45) == 0 and island_at(chart, 70, 30) == 1
+}
+
+// Calls the first place of this kind "Home".
+fn with_home(sketch: Sketch, kind: Kind) -> Sketch {
+  ground = Ground(sketch.loops)
+  places = Hunt(sketch, ground).places
+  index = places.find_where(place => place.kind == kind) else panic("there's one to name")
+  Sketch { ..sketch, tags: retag(sketch.tags, places, index, "Home", ground.chart) }
+}
+
+fn homes(sketch: Sketch) -> List<Kind> {
+  Hunt(sketch, Ground(sketch.loops)).places
+    .filter(place => place.name == "Home")
+    .map(place => place.kind)
+}
+
+test "an island keeps its name when a lake is carved in the middle of it" {
+  carved = draw(with_home(two_islands, :island), :water, [(25, 25), (35, 25), (35, 35), (25, 35)])
+  expect homes(carved) == [Kind.island]
+}
+
+test "a wood keeps its name when its first trees are rubbed out" {
+  wood = with_home(draw(two_islands, :stamp(:woods), [(15, 20), (45, 20)]), :stamped(:woods))
+  expect homes(draw(wood, :eraser, [(15, 20), (22, 20)])) == [Kind.stamped(:woods)]
+}
+
+test "a lake keeps its name when it's made bigger" {
+  lake = with_home(draw(two_islands, :water, [(27, 27), (33, 27), (33, 33), (27, 33)]), :lake)
+  expect homes(draw(lake, :water, [(18, 18), (42, 18), (42, 42), (18, 42)])) == [Kind.lake]
 }
