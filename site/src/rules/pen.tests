@@ -1,3 +1,4 @@
+import random { Rng }
 import ./place { Kind }
 import ./shapes { at, box, dots, island_at }
 import ./tags { retag }
@@ -81,4 +82,39 @@ test "a wood keeps its name when its first trees are rubbed out" {
 test "a lake keeps its name when it's made bigger" {
   lake = with_home(draw(two_islands, :water, [(27, 27), (33, 27), (33, 33), (27, 33)]), :lake)
   expect homes(draw(lake, :water, [(18, 18), (42, 18), (42, 42), (18, 42)])) == [Kind.lake]
+}
+
+// A square of up to 20 paces, which stays clear of the island's own shore.
+fn scribble(edit rng: Rng) -> List<(Int, Int)> {
+  (east, south, half) = (rng.between(38, 62), rng.between(25, 45), rng.between(3, 10))
+  [(-1, -1), (1, -1), (1, 1), (-1, 1)].map(((x, y)) => (east + x * half, south + y * half))
+}
+
+test "whatever is drawn over a place, it keeps its name so long as it's the only one of its kind" {
+  set_time_limit(2m)
+  kind = each(Kind.island, Kind.lake, Kind.stamped(:woods))
+  var rng = random.new(1), changes = 0
+  for _ in 0..15 {
+    var sketch = Sketch { loops: [box(15, 3, 85, 67)], roughness: rng.between(0, 10) }
+    if kind == :lake {
+      sketch = draw(sketch, :water, [(40, 27), (60, 27), (60, 43), (40, 43)])
+    }
+
+    if kind is :stamped(stamp) { sketch = draw(sketch, :stamp(stamp), [(45, 35), (75, 35)]) }
+    sketch = with_home(sketch, kind)
+
+    for _ in 0..5 {
+      tool = [Tool.island, Tool.water, Tool.eraser][rng.below(3)]
+      sketch = draw(sketch, tool, scribble(edit rng)) catch _ { continue }
+      sketch.roughness = rng.between(0, 10)
+      places = Hunt(sketch, Ground(sketch.loops)).places.filter(place => place.kind == kind)
+
+      // If it's been cut in two or has a new neighbor, either might have the name.
+      if places.size != 1 { break }
+      expect places[0].name == "Home"
+      changes += 1
+    }
+  }
+
+  expect changes >= 10
 }
