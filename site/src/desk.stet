@@ -75,7 +75,7 @@ pub fn reshape_coasts() { revise(Sketch { ..@sketch, coast_seed: new_seed() }) }
 pub fn reinvent_names() { revise(Sketch { ..@sketch, name_seed: new_seed() }) }
 
 pub fn rename(place: Int, name: Str) {
-  tags = retag(@sketch.tags, @hunt.places, place, name, @ground.chart)
+  tags = retag(@sketch.tags, @hunt.places, place, name, @ground)
   revise(Sketch { ..@sketch, tags })
 }
 

@@ -2,10 +2,10 @@
 import ./chart { Cell }
 import ./ground { Ground }
 import ./hunt { Hunt }
-import ./islands { chart_islands }
 import ./point { Point, pace }
 import ./route { Snag, plot }
 import ./sketch { Dot, Loop, Mark, Sketch, Stamp, nearest_dot }
+import ./tags { move_tags }
 import ./vector { Vector, resample }
 
 pub type Tool = island | water | stamp(Stamp) | trail | eraser
@@ -39,9 +39,9 @@ fn Gesture.path(self) -> List<Dot> {
 pub fn Gesture.ink_in(self, sketch: Sketch, ground: Ground, hunt: Hunt) -> Sketch fails Slip {
   match @tool {
     :island =>
-      with_loop(sketch, ground, Loop { fill: :land, dots: @dots }) else fail Slip.no_new_land
-    :water =>
-      with_loop(sketch, ground, Loop { fill: :water, dots: @dots }) else fail Slip.no_land_covered
+      with_loop(sketch, ground, hunt, Loop { fill: :land, dots: @dots }) else fail Slip.no_new_land
+    :water => with_loop(sketch, ground, hunt, Loop { fill: :water, dots: @dots })
+      else fail Slip.no_land_covered
     :stamp(stamp) => Sketch { ..sketch, marks: sketch.marks + @dabs(stamp, sketch, ground, hunt) }
     :trail => @lay_trail(sketch, ground, hunt)
     :eraser => @erase(sketch, ground, hunt) else fail Slip.nothing_to_erase
@@ -49,12 +49,14 @@ pub fn Gesture.ink_in(self, sketch: Sketch, ground: Ground, hunt: Hunt) -> Sketc
 }
 
 // This is none if the loop would change nothing. Landmarks go if they're drowned or stranded.
-fn with_loop(sketch: Sketch, ground: Ground, outline: Loop) -> Sketch? {
+fn with_loop(sketch: Sketch, ground: Ground, hunt: Hunt, outline: Loop) -> Sketch? {
   loops = sketch.loops + [outline]
-  chart = chart_islands(loops)
-  if chart == ground.chart { return none }
-  marks = sketch.marks.filter(mark => chart.is_land(Cell.under(mark.at)) != mark.stamp.is_afloat)
-  Sketch { ..sketch, loops, marks }
+  after = Ground(loops)
+  if after.chart == ground.chart { return none }
+  marks =
+    sketch.marks.filter(mark => after.chart.is_land(Cell.under(mark.at)) != mark.stamp.is_afloat)
+  tags = move_tags(sketch.tags, hunt.places, ground.chart, after, marks)
+  Sketch { ..sketch, loops, marks, tags }
 }
 
 // The marks that this gesture adds. A stamp that doesn't spread is put down where the pen lifts.
@@ -104,13 +106,20 @@ fn Gesture.lay_trail(self, sketch: Sketch, ground: Ground, hunt: Hunt) -> Sketch
 fn Gesture.erase(self, sketch: Sketch, ground: Ground, hunt: Hunt) -> Sketch? {
   path = @path()
   marks = sketch.marks.filter(mark => not is_rubbed(mark.at, path))
-  if marks.size < sketch.marks.size { return Sketch { ..sketch, marks } }
+  if marks.size < sketch.marks.size {
+    tags = move_tags(sketch.tags, hunt.places, ground.chart, ground, marks)
+    return Sketch { ..sketch, marks, tags }
+  }
+
   if trail_on_show(sketch, hunt).any(spot => is_rubbed(spot, path)) {
     return Sketch { ..sketch, stroke: [] }
   }
 
   if @dots.size > 1 or not hunt.coast.is_land(Cell.under(@dots[0])) { return none }
-  with_loop(sketch, ground, Loop { fill: :flood, dots: [try ground.firm_spot(@dots[0], 6, 1.0)] })
+  with_loop(sketch, ground, hunt, Loop {
+    fill: :flood,
+    dots: [try ground.firm_spot(@dots[0], 6, 1.0)],
+  })
 }
 
 fn is_rubbed(spot: Point, path: [Point]) -> Bool {

@@ -1,4 +1,5 @@
 import random { Rng }
+import ./islands { chart_islands }
 import ./place { Kind }
 import ./shapes { at, box, dots, island_at }
 import ./tags { retag }
@@ -60,7 +61,7 @@ fn with_home(sketch: Sketch, kind: Kind) -> Sketch {
   ground = Ground(sketch.loops)
   places = Hunt(sketch, ground).places
   index = places.find_where(place => place.kind == kind) else panic("there's one to name")
-  Sketch { ..sketch, tags: retag(sketch.tags, places, index, "Home", ground.chart) }
+  Sketch { ..sketch, tags: retag(sketch.tags, places, index, "Home", ground) }
 }
 
 fn homes(sketch: Sketch) -> List<Kind> {

@@ -19,3 +19,16 @@ pub fn Place.nearest_spot(self, to: Point) -> Point {
 pub fn Place.is_within(self, ticks: Int, point: Point) -> Bool {
   @spots.any(spot => spot.is_within(ticks, point))
 }
+
+// Whether a point is inside the ring that the spots make, as a lake's do.
+pub fn Place.surrounds(self, point: Point) -> Bool {
+  var is_inside = false
+  for i, from in @spots {
+    to = @spots[(i + 1) % @spots.size]
+    if (from.y <= point.y) == (to.y <= point.y) { continue }
+    x = from.x + (to.x - from.x) * (point.y - from.y) / (to.y - from.y)
+    if point.x < x { is_inside = not is_inside }
+  }
+
+  is_inside
+}
