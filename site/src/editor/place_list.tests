@@ -82,3 +82,16 @@ test "a name that's still being typed is kept when the pen goes down" {
   draw(tab, "Hut", [(20, 20)])
   expect tab.value(field(1)) == "the pond" and tab.value(field(2)) != "the pond"
 }
+
+// Unlike a mouse, a finger that drags on the board leaves the focus in the field.
+test "a name that's still being typed is kept when a finger draws" {
+  set_time_limit(2m)
+  tab = one_island()
+  tab.click("Hut")
+  tab.click("Names")
+  tab.type(field(1), "Home")
+  tab.finger_down(css(".overlay"), 300.0, 300.0)
+  tab.finger_move(css(".overlay"), 400.0, 300.0)
+  tab.finger_up()
+  expect tab.value(field(1)) != "Home" and tab.value(field(2)) == "Home"
+}
