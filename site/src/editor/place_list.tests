@@ -95,3 +95,16 @@ test "a name that's still being typed is kept when a finger draws" {
   tab.finger_up()
   expect tab.value(field(1)) != "Home" and tab.value(field(2)) == "Home"
 }
+
+test "whatever is typed is on the map and saved a key at a time, with no need to leave the field" {
+  set_time_limit(2m)
+  tab = one_island()
+  tab.click("Names")
+  (target, lettering) = each(("Title", ".title"), (field(1), ".name"))
+  tab.type(target, "a")
+  for key in ["space", "b", "space", "c"] { tab.press(key) }
+  expect tab.value(target) == "a b c"
+  expect tab.texts(css(".board {lettering}")).has("a b c")
+  tab.reload()
+  expect tab.texts(css(".board {lettering}")).has("a b c")
+}
