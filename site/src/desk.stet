@@ -24,7 +24,7 @@ live saved = storage.slot(
 var history = undo.History<Draft>.new(max_steps: 200)
 
 // A run of changes to one field, such as the letters of a word, is one step to undo.
-type Field = title | roughness
+type Field = title | roughness | name(place: Int)
 
 var last_field: Field? = none
 
@@ -76,7 +76,7 @@ pub fn reinvent_names() { revise(Sketch { ..@sketch, name_seed: new_seed() }) }
 
 pub fn rename(place: Int, name: Str) {
   tags = retag(@sketch.tags, @hunt.places, place, name, @ground)
-  revise(Sketch { ..@sketch, tags })
+  revise(Sketch { ..@sketch, tags }, field: :name(place))
 }
 
 fn new_seed() -> u32 { u32(Random.below(1 << 32)) }

@@ -15,12 +15,18 @@ pub view PlaceList() {
       </button>
     </header>
     <ul>
-      for i, place in desk.hunt.places key i { <PlaceRow index={i} place={place}/> }
+      // A row follows its place, since a new landmark can push it down the list as it's typed in.
+      for i, place in desk.hunt.places key (place.kind, place.spots[0]) {
+        <PlaceRow index={i} place={place}/>
+      }
     </ul>
   }
 }
 
 view PlaceRow(index: Int, place: Place) {
+  // The name that's saved is tidied, which would get in the way of typing a space or starting over.
+  var typed: Text? = none
+
   <li
     class="place"
     on.pointerenter={desk.spotlight_on(:place(index))}
@@ -30,10 +36,17 @@ view PlaceRow(index: Int, place: Place) {
     <input
       aria-label="Name of {place.name}"
       maxlength="30"
-      value={place.name}
-      on.change={desk.rename(index, value)}
+      value={@typed else place.name}
+      on.input={
+        @typed = value
+        desk.rename(index, value)
+      }
+      on.change={@typed = none}
       on.focus={desk.spotlight_on(:place(index))}
-      on.blur={desk.spotlight_on(none)}
+      on.blur={
+        @typed = none
+        desk.spotlight_on(none)
+      }
     />
     if confusion(index, desk.hunt.places) is some(why) {
       <small>"Left out of the clues: {why}."</small>

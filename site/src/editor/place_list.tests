@@ -94,6 +94,8 @@ test "a name that's still being typed is kept when a finger draws" {
   tab.finger_move(css(".overlay"), 400.0, 300.0)
   tab.finger_up()
   expect tab.value(field(1)) != "Home" and tab.value(field(2)) == "Home"
+  tab.press("s")
+  expect tab.texts(css(".board .name.island")) == ["Homes"]
 }
 
 test "whatever is typed is on the map and saved a key at a time, with no need to leave the field" {
@@ -107,4 +109,14 @@ test "whatever is typed is on the map and saved a key at a time, with no need to
   expect tab.texts(css(".board {lettering}")).has("a b c")
   tab.reload()
   expect tab.texts(css(".board {lettering}")).has("a b c")
+}
+
+test "typing a name is one step to undo" {
+  set_time_limit(2m)
+  tab = one_island()
+  tab.click("Names")
+  invented = tab.value(field(1))
+  tab.type(field(1), "Home")
+  tab.click("Undo")
+  expect tab.value(field(1)) == invented and tab.is_disabled("Undo")
 }
