@@ -44,7 +44,11 @@ pub live title = if @typed_title.is_blank() { "A Treasure Map" } else { @typed_t
 
 live loops = @sketch.loops
 pub live ground = Ground(@loops)
-pub live hunt = Hunt(@sketch, @ground)
+
+// The parent's names go on last, so that typing one doesn't roughen the coasts again.
+live untagged_sketch = Sketch { ..@sketch, tags: [] }
+live untagged_hunt = Hunt(@untagged_sketch, @ground)
+pub live hunt = @untagged_hunt.with_tags(@sketch.tags, @ground)
 pub live layout = lay_out(@hunt, @sketch.marks, @ground)
 pub live directions = @hunt.directions()
 

@@ -12,7 +12,7 @@ import ./route { Snag, has_ends_of, is_deserved, plot }
 import ./shores { Shore, trace_shores }
 import ./sketch { Sketch }
 import ./survey { survey }
-import ./tags { apply_tags }
+import ./tags { Tag, apply_tags }
 import ./tide { suggest_changes }
 import ./trail { Trail }
 
@@ -63,9 +63,23 @@ pub fn Hunt.new(sketch: Sketch, ground: Ground) -> Hunt {
   shores = trace_shores(coast)
   var places = survey(sketch.marks, shores, coast, ground)
   invent_names(edit places, sketch.name_seed)
-  apply_tags(edit places, sketch.tags, ground.chart)
-  clues = if route is :plotted(trail) { choose_clues(trail, places) } else { Clues {} }
-  Hunt { compass: sketch.compass, route, coast, shores, places, clues }
+  clues = clues_for(route, places)
+  Hunt { compass: sketch.compass, route, coast, shores, places, clues }.with_tags(
+    sketch.tags, ground,
+  )
+}
+
+// The same hunt, with a parent's own names.
+pub fn Hunt.with_tags(self, tags: [Tag], ground: Ground) -> Hunt {
+  claim identical(result, Hunt { ..self, places: result.places, clues: result.clues })
+
+  var places = copy @places
+  apply_tags(edit places, tags, ground.chart)
+  Hunt { ..self, clues: clues_for(@route, places), places }
+}
+
+fn clues_for(route: Route, places: [Place]) -> Clues {
+  if route is :plotted(trail) { choose_clues(trail, places) } else { Clues {} }
 }
 
 pub fn Hunt.trail(self) -> read Trail? {
