@@ -38,6 +38,10 @@ test "each stamp needs its own element, and goes when that does" {
   expect draw(both, :island, across).marks.map(mark => mark.stamp) == [Stamp.hut]
 }
 
+test "a wreck can be sunk in a cove that the roughening made" {
+  expect draw(Sketch { ..two_islands, roughness: 10 }, :stamp(:wreck), [(20, 12)]).marks.size == 1
+}
+
 test "a stroke from the X carries the trail on, and one from elsewhere replaces it" {
   first = draw(two_islands, :trail, [(20, 20), (40, 20)])
   expect draw(first, :trail, [(41, 20), (40, 40)]).stroke == dots([(20, 20), (40, 20), (40, 40)])
