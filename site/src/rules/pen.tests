@@ -1,4 +1,5 @@
 import random { Rng }
+import ./doodles { archipelago }
 import ./islands { chart_islands }
 import ./place { Kind }
 import ./shapes { at, box, dots, island_at }
@@ -40,6 +41,27 @@ test "each stamp needs its own element, and goes when that does" {
 
 test "a wreck can be sunk in a cove that the roughening made" {
   expect draw(Sketch { ..two_islands, roughness: 10 }, :stamp(:wreck), [(20, 12)]).marks.size == 1
+}
+
+test "a stamp is taken wherever the map shows its element, and is then drawn in it close by" {
+  set_time_limit(2m)
+  seed = u32(each(0..10))
+  var rng = random.new(seed)
+  sketch = archipelago(seed)
+  ground = Ground(sketch.loops)
+  hunt = Hunt(sketch, ground)
+  var marks = List<Mark>()
+  for _ in 0..300 {
+    dot = nearest_dot(Point { x: rng.below(100 * pace), y: rng.below(70 * pace) })
+    stamp = if hunt.coast.is_land(Cell.under(dot)) { Stamp.hut } else { Stamp.wreck }
+    [mark] = Gesture { tool: :stamp(stamp), dots: [dot] }.ink_in(sketch, ground, hunt).marks
+      else panic("a tap makes one mark")
+    expect mark.at.is_within(6 * pace, dot)
+    marks.push(mark)
+  }
+
+  coast = Hunt(Sketch { ..sketch, marks }, ground).coast
+  expect marks.all(mark => coast.is_land(Cell.under(mark.at)) == (mark.stamp == :hut))
 }
 
 test "a stroke from the X carries the trail on, and one from elsewhere replaces it" {
