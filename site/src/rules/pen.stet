@@ -1,5 +1,5 @@
 // What a movement of the pen does to the sketch.
-import ./chart { Cell }
+import ./chart { Cell, Patch }
 import ./ground { Ground }
 import ./hunt { Hunt }
 import ./point { Point, pace }
@@ -22,6 +22,9 @@ pub type Slip =
 
 const dab_spacing = 22 * pace / 10
 const eraser_reach = 17 * pace / 10
+
+// This is in cells, and is further than the tide ever bites.
+const wreck_reach = 24
 
 // From when the pen goes down until it's lifted.
 pub data Gesture { tool: Tool, dots: List<Dot> } where not dots.is_empty()
@@ -82,15 +85,17 @@ fn is_near(spot: Point, marks: [Mark]) -> Bool {
   marks.any(mark => mark.at.is_within(dab_spacing, spot))
 }
 
-// A mark has to suit both the coast that's on show and the one that was sketched.
+// A mark has to suit the coast that's on show. Roughening spares a mark, so it also has to suit the
+// coast that was sketched, and moves if it doesn't.
 fn spot_for(stamp: Stamp, dot: Dot, ground: Ground, hunt: Hunt) -> Dot? {
   cell = Cell.under(dot)
   if hunt.coast.is_land(cell) == stamp.is_afloat { return none }
-  if stamp.is_afloat {
-    return if ground.chart.is_land(cell) { none } else { dot }
-  }
+  if not stamp.is_afloat { return try ground.firm_spot(dot, 6, 7.0) }
+  if not ground.chart.is_land(cell) { return dot }
 
-  try ground.firm_spot(dot, 6, 7.0)
+  water = Patch.around(cell, wreck_reach).cells().filter(near => not ground.chart.is_land(near))
+  nearest = water.min_by(near => near.center().squared_distance(dot)) else panic("the sea is near")
+  nearest_dot(nearest.center())
 }
 
 // A stroke that begins on the X carries the trail on from there. Any other replaces it.
