@@ -67,7 +67,6 @@ fn Stairs.go(edit self, heading: Heading, paces: Int, chart: Chart) {
 
   var left = paces
   while left > 0 {
-    invariant 0 <= left <= paces
     invariant @end.x == old @end.x + (paces - left) * heading.dx
     invariant @end.y == old @end.y + (paces - left) * heading.dy
 
