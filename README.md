@@ -11,12 +11,34 @@ It's written in Stet, whose pages are experimental. It has been tried only in Ch
     stet prove          # proves the claims
     stet release        # writes the site to site/dist
 
+## Questions for the owner
+
+The spec doesn't settle these. Each says what the page does today, and then the alternative.
+
+1. **Should roughening be allowed to split an island?** It can cut a narrow neck that the trail
+   doesn't use, and does on about one careless sketch in eight. The pieces share a name, and the
+   eraser takes them all. Forbidding it would leave necks smoother.
+2. **Should a parent's name keep a bay on the map?** If roughening removes a bay or a headland, or
+   moves it over 5 paces, its name is hidden until it's back. **New coasts** hides about half of
+   the example's. The coast round a renamed one could be spared instead.
+3. **Should a saved map be frozen?** Only the sketch is saved, so a new version of the page can give
+   it different legs, coasts or clues. Print its three sheets together. Saving the hunt too would let
+   one sheet be printed again later.
+4. **May a rowing leg run along the beach?** Each crosses some water, but about one trail in 400
+   rows 5 or more paces on the very edge of the land. Walking those would take more legs.
+5. **What should a hint say on a lake?** It gives the side or bearing of the nearest shore, as in
+   "Stop with Lake Plunder to the south", even to hunters who are afloat on it. It could say "on".
+6. **May the hunters' map hint at the trail?** It has the answer map's coast and lettering, so the
+   coast is unbitten where the trail walks, and names keep clear of the trail and the X. Lettering
+   it separately would hide the second, but the two maps would no longer match.
+
 ## Using it
 
 The page opens on an example. Change that, or press **Blank map**.
 
 1. Draw loops with **Island**, and carve bays, lakes and straits with **Water**.
-2. Dab in landmarks. Under **Names** you can call one "the apple tree", to match a real garden.
+2. Dab in landmarks. Under **Names** you can call one "the apple tree", to match a real garden. An
+   island, a lake or a wood keeps your name as you redraw it.
 3. Draw the **Trail** from the start to the chest. Where it crosses water, the hunters row.
 4. **Print all three**, or save either map as SVG. **Play** lets someone follow the directions on
    the screen, and dig.
@@ -34,39 +56,45 @@ the numbers and the cells: what's drawn, and the wording, are only tested.
 ### Following the directions ends exactly at the chest
 
 A diagonal pace is as long as any other, so whole paces can't reach every spot. The page therefore
-buries the chest where the paces end, which is within a pace of where you lifted the pen. If that was
-on the shore or just off it, the chest first moves a few paces inland.
+buries the chest where the paces end, which is within a pace of the stroke's end. If that's on the
+shore or just off it, the chest first moves a few paces inland, on the nearest island. The pen is
+read every half pace, so a stroke can end that far from where you lifted it.
 
 - **Proved:** every leg is a whole number of paces, the legs join up, and adding them to the start
   gives exactly the chest. A pace is the same length on all eight headings, to one part in 10,000.
-- **Proved:** the trail starts within 2 paces, across and down, of where the pen went down, and ends
-  within 6 of where it lifted. If there's land for a pace and a quarter all round that spot, the chest
-  is within one pace of it. With 4 points, every leg goes north, east, south or west.
+- **Proved:** the trail starts within 2 paces, across and down, of the stroke's start, and ends within
+  6 of its end. If there's land for a pace and a quarter all round that spot, the chest is within one
+  pace of it. An end that's on sketched land stays on that island. With 4 points, every leg goes
+  north, east, south or west.
+- **Proved:** a leg is rowed only if it passes over a cell of water, even once the coast is roughened.
+  For a diagonal pace, that's any cell of the square that it cuts across.
 - **Proved:** a stroke is refused only if it never gets more than 3 paces from its start, or ends with
   less land round it than that. It's said to end in the water only if no land is within 2½ paces.
 - **Checked on every call:** the search for legs isn't proved, so its trail is used only if it keeps
-  to the compass and ends on land by the chest's spot. Otherwise the page makes plain stairs of short
-  legs, which are proved to get there if the pen lifted that far inland.
+  to the compass and ends by the chest's spot, on its island. Otherwise the page makes plain stairs
+  of short legs, which are proved to get there if the stroke ends that far inland.
 - **Only tested:** that the search seldom needs the stairs, that a stroke which ends nearer the shore
   gets a trail, that the middle of the trail keeps within 8 paces of your stroke, and that the words
   and the drawing match the legs. Tests follow the written words with trigonometry of their own.
-- **Only tested:** that each rowing leg from the search crosses drawn water. The stairs don't promise
-  that, and would row along the very edge of a beach.
+- **Only tested:** that each rowing leg crosses drawn water, whether it's from the search or the
+  stairs, and that a stroke which ends just offshore goes to the nearest island.
 
 ### A clue names only a landmark that can't be confused with another nearby
 
 - **Proved:** a landmark that's chosen for a clue is within 8 paces of the spot on the trail that it's
-  seen from. Nothing else of its kind is within 12 paces of either it or that spot, and nothing else
-  on the map has its name, even in another case. So the nearest thing of that kind is the one that's
-  meant. The end of a leg goes without a landmark only if none there qualifies.
+  seen from. No look-alike that was found is within 12 paces of either it or that spot, and nothing
+  else on the map has its name, even in another case. So the nearest of them is the one that's meant.
+  The end of a leg goes without a landmark only if none there qualifies.
 - **Proved:** the functions that work out a side and a bearing give the hunter's own left or right, and
   the nearest point that the chosen compass has.
-- **Only tested:** finding the bays, headlands, lakes and woods, and putting the chosen landmarks,
-  sides and bearings into words. A test paces out 200 sketches with each compass, and checks every hint.
+- **Only tested:** finding the bays, headlands, lakes and woods, and their look-alikes. A test draws
+  120 pairs of twins, and sees that no clue could name either.
+- **Only tested:** putting the chosen landmarks, sides and bearings into words. A test paces out 200
+  sketches with each compass, and checks every hint.
 
-A cove that's too slight to be recognized, or too near a bigger one, has no name and doesn't count as
-a look-alike. Clues never name islands. The Names list says which places have a look-alike or a
-namesake.
+A look-alike is any named place of the same kind. A cove, cape or pond that has no name counts too,
+if it bends two thirds as sharply, or is two thirds as wide. Clues never name islands. The Names list
+says which places have a look-alike or a namesake.
 
 ### Roughening never joins two islands or puts a walking leg in the sea
 
@@ -83,8 +111,9 @@ Land is kept as cells a quarter of a pace wide, so loops that come about that cl
   keeps at least a square pace and is apart from the rest, and under the trails from 3,000 strokes, to
   see that the walks and the chest are inside it.
 
-Roughening can shrink an islet a good deal, or cut a narrow neck that the trail doesn't use. It can
-also change which bays and headlands there are, and so which ones the clues mention.
+Roughening can shrink an islet a good deal. It can also change which bays and headlands there are, and
+so which ones the clues mention. A wreck that's put where the sea has bitten into the land moves out
+to the water that was sketched.
 
 ## The code
 
@@ -97,5 +126,5 @@ also change which bays and headlands there are, and so which ones the clues ment
 
 The page uses Stet's look, icons, tabs, tooltips, shortcuts, undo and zoomable. The drawing board and
 the Play map aren't zoomable: a drag on the board has to draw, and Play's map is steered by buttons.
-There's no toast or "Are you sure?" dialog, since advice belongs under the map, and every change to
-the map can be undone until the page is closed or another tab changes it.
+There's no toast or "Are you sure?" dialog, since advice belongs under the map, and the last 200
+changes can be undone until the page is closed or another tab changes it.
