@@ -64,9 +64,8 @@ pub fn Hunt.new(sketch: Sketch, ground: Ground) -> Hunt {
   var places = survey(sketch.marks, shores, coast, ground)
   invent_names(edit places, sketch.name_seed)
   clues = clues_for(route, places)
-  Hunt { compass: sketch.compass, route, coast, shores, places, clues }.with_tags(
-    sketch.tags, ground,
-  )
+  untagged = Hunt { compass: sketch.compass, route, coast, shores, places, clues }
+  untagged.with_tags(sketch.tags, ground)
 }
 
 // The same hunt, with a parent's own names.

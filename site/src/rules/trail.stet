@@ -40,6 +40,7 @@ pub fn footing(from: Point, to: Point) -> Patch {
 pub fn is_pace_dry(from: Point, to: Point, chart: Chart) -> Bool {
   claim result == is_land_between(from, to, chart)
 
+  // The track has just the cells that the pace's spots are on, no more and no fewer.
   prove every cell: Cell {
     if track(from, to).has(cell) {
       any spot: Point { is_between(spot, from, to) and Cell.under(spot) == cell }
