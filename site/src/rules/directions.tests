@@ -2,7 +2,8 @@ import ./doodles { doodle }
 import ./ground { Ground }
 import ./hunt { Hunt }
 import ./shapes { at, box, dots, follow }
-import ./sketch { Mark, Sketch, Stamp }
+import ./sketch { Dot, Loop, Mark, Sketch, Stamp }
+import ./tags { retag }
 import ./vector { Vector }
 
 fn mark(stamp: Stamp, east: Int, south: Int) -> Mark { Mark { stamp, at: at(east, south) } }
@@ -112,4 +113,59 @@ test "no name in the written hints has a look-alike near it" {
       expect gaps.all(gap => gap > 120.0)
     }
   }
+}
+
+const pond = [box(40, 25, 60, 45, fill: :water)]
+
+// The directions on an island whose first lake is called "the pond".
+fn lines_by(lake: [Loop], stroke: [Dot], marks: [Mark] = []) -> List<Text> {
+  sketch = Sketch { loops: [box(10, 10, 90, 60)] + lake, stroke, marks, roughness: 0 }
+  ground = Ground(sketch.loops)
+  places = Hunt(sketch, ground).places
+  index = places.find_where(place => place.kind == :lake) else panic("there's a lake")
+  lines_for(Sketch { ..sketch, tags: retag([], places, index, "the pond", ground) })
+}
+
+test "hunters who turn on a lake are told to stop on it" {
+  expect lines_by(pond, dots([(20, 30), (45, 30), (45, 55)]))[1..] == [
+    "Walk 19 paces east. Stop close by the pond.",
+    "Row 6 paces east. Stop on the pond.",
+    "Row 16 paces south, and go ashore. Stop close by the pond.",
+    "Walk 9 paces south.",
+  ]
+}
+
+test "a hunt that starts on a lake begins on it" {
+  expect lines_by(pond, dots([(45, 30), (45, 55)]))[0] == "Begin aboard the ship, on the pond."
+}
+
+test "hunters who are just off a lake's shore are on it, and not close by it" {
+  stroke: List<Dot> = [
+    Point { x: 200_000, y: 265_000 },
+    Point { x: 500_000, y: 265_000 },
+    at(50, 55),
+  ]
+  expect lines_by(pond, stroke)[2] == "Row 11 paces east. Stop on the pond."
+}
+
+test "hunters who row past a jetty go across the lake" {
+  lake = [box(20, 20, 80, 50, fill: :water), box(48, 15, 52, 29)]
+  expect lines_by(lake, dots([(35, 33), (65, 33), (65, 55)]))[1]
+    == "Row 30 paces east, across the pond."
+}
+
+test "hunters who row from shore to shore go across the lake, even if a pace falls on the beach" {
+  stroke: List<Dot> = [
+    Point { x: each(200_000, 201_000, 205_000, 209_000), y: 350_000 },
+    at(80, 35),
+  ]
+  lines = lines_by(pond, stroke, marks: [mark(:hut, 38, 35), mark(:well, 62, 35)])
+  expect lines[2].contains(" paces east, across the pond, and go ashore.")
+}
+
+test "hunters on land are told where the lake is, even from an islet in it" {
+  expect lines_by(pond, dots([(20, 22), (80, 22)]))[1..]
+    == ["Walk 60 paces east, passing the pond on your right."]
+  expect lines_by(pond + [box(44, 32, 50, 38)], dots([(20, 35), (46, 35)])).last()
+    == "Row 6 paces east, and go ashore. Look west to see the pond."
 }
