@@ -4,6 +4,7 @@ import math { pi }
 import random { Rng }
 import ./chart { Cell, columns, rows }
 import ./islands { chart_islands }
+import ./shapes { box }
 import ./sketch { Dot, Fill, Loop, Mark, Sketch, Stamp }
 import ./vector { Vector }
 
@@ -34,6 +35,30 @@ pub fn archipelago(seed: u32) -> Sketch {
   Sketch { loops, roughness: rng.between(7, 10), coast_seed: seed }
 }
 
+// A ragged lake with islets in it, one of which has a pond. The trail criss-crosses it, and there
+// are enough landmarks that the lake is often named in passing.
+pub fn lakeland(seed: u32) -> Sketch {
+  var rng = random.new(seed)
+  middle = Vector { x: 500.0, y: 350.0 }
+  islet = near(edit rng, middle, 60.0)
+  Sketch {
+    loops: [
+      box(5, 5, 95, 65),
+      blob_at(edit rng, :water, middle, 100.0 + 80.0 * rng.float()),
+      blob_at(edit rng, :land, near(edit rng, middle, 150.0), 30.0),
+      blob_at(edit rng, :land, islet, 60.0),
+      blob_at(edit rng, :water, islet, 10.0 + 10.0 * rng.float()),
+    ],
+    stroke: [near(edit rng, middle, 180.0), islet].map(dot)
+      + List.filled_by(3, _ => dot(near(edit rng, middle, 250.0)))
+      + [dot(Vector { x: 150.0, y: 350.0 })],
+    marks: Stamp.all.map(stamp => Mark { stamp, at: dot(near(edit rng, middle, 250.0)) }),
+    roughness: rng.between(0, 10),
+    coast_seed: seed,
+    compass: if rng.chance(0.5) { :four_points } else { :eight_points },
+  }
+}
+
 // A few quick straight lines, from anywhere to anywhere.
 pub fn dash(edit rng: Rng) -> List<Dot> {
   var dots: List<Dot> = [dot(anywhere(edit rng))]
@@ -62,12 +87,20 @@ fn nearest_land(loops: [Loop], to: Dot) -> Vector {
 fn anywhere(edit rng: Rng) -> Vector { Vector { x: 1000.0 * rng.float(), y: 700.0 * rng.float() } }
 fn toward(angle: F64) -> Vector { Vector { x: angle.cos(), y: angle.sin() } }
 
+fn near(edit rng: Rng, middle: Vector, reach: F64) -> Vector {
+  middle + toward(2.0 * pi * rng.float()) * reach * rng.float().sqrt()
+}
+
 fn dot(at: Vector) -> Dot {
   Vector { x: at.x.clamp(0.0, 999.0), y: at.y.clamp(0.0, 699.0) }.point()
 }
 
 fn blob(edit rng: Rng, fill: Fill, radius: F64) -> Loop {
   center = anywhere(edit rng)
+  blob_at(edit rng, fill, center, radius)
+}
+
+fn blob_at(edit rng: Rng, fill: Fill, center: Vector, radius: F64) -> Loop {
   dots =
     List.filled_by(14, i => dot(center + toward(F64(i) * pi / 7.0) * radius * (0.5 + rng.float())))
   Loop { fill, dots }

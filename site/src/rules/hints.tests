@@ -1,11 +1,11 @@
 // Reads the written hints as a hunter would, by pacing out the orders and looking around.
 import ./chart { Cell }
 import ./compass { Compass }
-import ./doodles { doodle }
+import ./doodles { doodle, lakeland }
 import ./ground { Ground }
 import ./hunt { Hunt }
 import ./place { Place }
-import ./shapes { follow }
+import ./shapes { follow, is_crossed, is_inside }
 import ./sketch { Sketch }
 import ./vector { Vector, resample }
 
@@ -18,36 +18,106 @@ const slack = 0.05
 test "every written side and bearing is true, on every heading and with either compass" {
   set_time_limit(2m)
   compass = each(Compass.four_points, Compass.eight_points)
-  points = if compass == :four_points { four_points } else { four_points + diagonals }
-  var sides = Set<Text>(), sights = Set<Text>()
+  var met = Wordings {}
   for seed in 300..500 {
-    sketch = Sketch { ..doodle(u32(seed)), compass }
-    hunt = Hunt(sketch, Ground(sketch.loops))
-    trail = hunt.trail() else panic("every doodle ends on an island")
-    directions = hunt.directions() else panic("there's a trail")
-
-    var here = Vector.of(trail.start)
-    if directions.opening.cut(',').1 is some(sight) {
-      sights.add(check_sight(sight, here, points, hunt.places))
-    }
-
-    for step in directions.steps {
-      stop = follow(here, [step.order])
-      (on_the_way, some(sight)) = step.hint.cut('.') else panic("an order is a sentence")
-      if not sight.is_empty() { sights.add(check_sight(sight, stop, points, hunt.places)) }
-      if on_the_way.ends_with("go ashore") { expect hunt.coast.is_land(Cell.under(stop.point())) }
-      passing = on_the_way.replace(", and go ashore", "")
-      if not passing.is_empty() and check_passing(passing, here, stop, hunt.places) is some(side) {
-        sides.add("{step.order.words().list()[3]} {side}")
-      }
-
-      here = stop
-    }
+    check_hints(Sketch { ..doodle(u32(seed)), compass }, edit met)
   }
 
   // Both sides came up on each heading, and four wordings of each bearing and two of "close by".
-  expect sides.size == 2 * points.size
-  expect sights.size == 4 * points.size + 2
+  expect met.sides.size == 2 * points_of(compass).size
+  expect met.sights.size == 4 * points_of(compass).size + 2
+}
+
+test "a hint puts hunters on a lake just when the map does, among islets and their own ponds" {
+  set_time_limit(2m)
+  var met = Wordings {}
+  for seed in 0..150 { check_hints(lakeland(u32(seed)), edit met) }
+  expect met.afloat.size == 3 and met.afloat.all((_, times) => times >= 10)
+}
+
+// What's been read so far, without the places' names.
+data Wordings {
+  sides: Set<Text> = Set(),
+  sights: Set<Text> = Set(),
+  afloat: Map<Text, Int> = Map(),
+}
+
+fn points_of(compass: Compass) -> List<Text> {
+  if compass == :four_points { four_points } else { four_points + diagonals }
+}
+
+fn check_hints(sketch: Sketch, edit met: Wordings) {
+  hunt = Hunt(sketch, Ground(sketch.loops))
+  points = points_of(sketch.compass)
+  trail = hunt.trail() else panic("every doodle ends on an island")
+  directions = hunt.directions() else panic("there's a trail")
+
+  var here = Vector.of(trail.start)
+  if directions.opening.cut(',').1 is some(sight)
+      and not check_afloat(
+        directions.opening,
+        "Begin aboard the ship, on *.",
+        here,
+        here,
+        hunt,
+        edit met,
+      ) {
+    met.sights.add(check_sight(sight, here, points, hunt.places))
+  }
+
+  for step in directions.steps {
+    stop = follow(here, [step.order])
+    (on_the_way, some(sight)) = step.hint.cut('.') else panic("an order is a sentence")
+    if not sight.is_empty() and not check_afloat(sight, " Stop on *.", stop, stop, hunt, edit met) {
+      met.sights.add(check_sight(sight, stop, points, hunt.places))
+    }
+
+    if on_the_way.ends_with("go ashore") { expect hunt.coast.is_land(Cell.under(stop.point())) }
+    passing = on_the_way.replace(", and go ashore", "")
+    if not passing.is_empty()
+        and not check_afloat(passing, ", across *", here, stop, hunt, edit met)
+        and check_passing(passing, here, stop, hunt.places) is some(side) {
+      met.sides.add("{step.order.words().list()[3]} {side}")
+    }
+
+    here = stop
+  }
+}
+
+// A text has this wording just if it names a lake that the hunters are on, anywhere from one spot
+// to the other. Returns whether they are.
+fn check_afloat(
+  text: Str,
+  wording: Str,
+  from: Vector,
+  to: Vector,
+  hunt: Hunt,
+  edit met: Wordings,
+) -> Bool {
+  place = named_in(text, hunt.places)
+  edges = if place.kind == :lake {
+    edges_of(place, hunt.shores.map(shore => shore.points))
+  } else {
+    []
+  }
+
+  is_afloat = is_inside(edges, from) or is_crossed(edges, from, to)
+  expect (text.replace(place.name, "*") == wording) == is_afloat
+  if is_afloat { met.afloat.get_or_insert(wording, 0) += 1 }
+  if is_afloat and from == to { check_unmistakable(place, from, hunt.places) }
+  is_afloat
+}
+
+// Of the lines that are drawn, the lake's own and those that are just one deeper inside it.
+fn edges_of(lake: Place, lines: [List<Vector>]) -> List<List<Vector>> {
+  own = lines.first_where(line => line[0].point() == lake.spots[0]) else panic("a lake is drawn")
+  [own] + lines.filter(line => {
+    line != own and is_inside([own], line[0]) and depth(line, lines) == depth(own, lines) + 1
+  })
+}
+
+fn depth(line: List<Vector>, lines: [List<Vector>]) -> Int {
+  lines.count(other => other != line and is_inside([other], line[0]))
 }
 
 // Returns the wording, without the place's name.
