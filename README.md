@@ -26,9 +26,7 @@ The spec doesn't settle these. Each says what the page does today, and then the 
    one sheet be printed again later.
 4. **May a rowing leg run along the beach?** Each crosses some water, but about one trail in 400
    rows 5 or more paces on the very edge of the land. Walking those would take more legs.
-5. **What should a hint say on a lake?** It gives the side or bearing of the nearest shore, as in
-   "Stop with Lake Plunder to the south", even to hunters who are afloat on it. It could say "on".
-6. **May the hunters' map hint at the trail?** It has the answer map's coast and lettering, so the
+5. **May the hunters' map hint at the trail?** It has the answer map's coast and lettering, so the
    coast is unbitten where the trail walks, and names keep clear of the trail and the X. Lettering
    it separately would hide the second, but the two maps would no longer match.
 
@@ -95,6 +93,16 @@ read every half pace, so a stroke can end that far from where you lifted it.
 A look-alike is any named place of the same kind. A cove, cape or pond that has no name counts too,
 if it bends two thirds as sharply, or is two thirds as wide. Clues never name islands. The Names list
 says which places have a look-alike or a namesake.
+
+### Hunters who are afloat on a lake are never told that it lies in some direction, or close by
+
+They're afloat where the map shows that lake's water. A hint that names it there reads "Begin aboard
+the ship, on NAME" or "Stop on NAME". A hint in passing is read for the whole leg, so it's "across
+NAME" if any part of the leg is on that water. On land, even on an islet, a lake is like any other
+landmark.
+
+- **Only tested:** a test paces out 200 trails among lakes, islets and ponds on islets, and checks
+  every hint against the drawn shores.
 
 ### Roughening never joins two islands or puts a walking leg in the sea
 

@@ -51,6 +51,10 @@ fn spot_seen(seen: Sighting, places: [Place]) -> Point {
 fn passing(leg: Leg, clue: Clue, places: [Place]) -> Text {
   seen = clue.passed else return ""
   name = places[seen.place].name
+
+  // This hint is read for the whole leg, though its nearest pace to a lake may be on the beach.
+  if places[seen.place].has_water_between(leg.from, leg.to()) { return ", across {name}" }
+
   spot = spot_seen(seen, places)
   if spot.is_within(arms_reach / 2, seen.from) {
     is_spread = places[seen.place].kind is :stamped(stamp) and stamp.spreads
@@ -71,26 +75,33 @@ fn side_of(spot: Point, hunter: Point, facing: Heading) -> Side {
   if turn > 0 { :right } else { :left }
 }
 
-// This is none for a landmark that's close by.
-fn bearing_to(seen: Sighting, places: [Place], compass: Compass) -> Heading? {
-  claim if result is some(heading) { compass.has(heading) }
+// Where a landmark lies, for hunters who have stopped.
+type Lie = under_the_boat | close_by | toward(Heading)
 
+fn lie_of(seen: Sighting, places: [Place], compass: Compass) -> Lie {
+  claim if result is :toward(heading) { compass.has(heading) }
+
+  if places[seen.place].has_water_at(seen.from) { return :under_the_boat }
   spot = spot_seen(seen, places)
-  if spot.is_within(arms_reach, seen.from) { none } else { compass.bearing(seen.from, spot) }
+  if spot.is_within(arms_reach, seen.from) { return :close_by }
+  :toward(compass.bearing(seen.from, spot))
 }
 
 fn whereabouts(seen: Sighting, places: [Place], compass: Compass) -> Text {
   name = places[seen.place].name
-  heading = bearing_to(seen, places, compass) else return "close by {name}"
-  "with {name} to the {heading.words}"
+  match lie_of(seen, places, compass) {
+    :under_the_boat => "on {name}"
+    :close_by => "close by {name}"
+    :toward(heading) => "with {name} to the {heading.words}"
+  }
 }
 
 // The wording changes from step to step, so that the sheet doesn't drone.
 fn arrival(seen: Sighting, places: [Place], compass: Compass, step: Int) -> Text {
   name = places[seen.place].name
-  match (bearing_to(seen, places, compass), step % 3) {
-    (some(heading), 1) => "Look {heading.words} to see {name}."
-    (some(heading), 2) => "To the {heading.words} you will spy {name}."
+  match (lie_of(seen, places, compass), step % 3) {
+    (:toward(heading), 1) => "Look {heading.words} to see {name}."
+    (:toward(heading), 2) => "To the {heading.words} you will spy {name}."
     else => "Stop {whereabouts(seen, places, compass)}."
   }
 }

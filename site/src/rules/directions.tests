@@ -155,11 +155,8 @@ test "hunters who row past a jetty go across the lake" {
 }
 
 test "hunters who row from shore to shore go across the lake, even if a pace falls on the beach" {
-  stroke: List<Dot> = [
-    Point { x: each(200_000, 201_000, 205_000, 209_000), y: 350_000 },
-    at(80, 35),
-  ]
-  lines = lines_by(pond, stroke, marks: [mark(:hut, 38, 35), mark(:well, 62, 35)])
+  stroke: List<Dot> = [Point { x: each(200_000, 201_000, 209_000), y: 350_000 }, at(80, 35)]
+  lines = lines_by(pond, stroke, marks: [mark(:hut, 39, 35), mark(:well, 61, 35)])
   expect lines[2].contains(" paces east, across the pond, and go ashore.")
 }
 

@@ -31,7 +31,7 @@ test "every written side and bearing is true, on every heading and with either c
 test "a hint puts hunters on a lake just when the map does, among islets and their own ponds" {
   set_time_limit(2m)
   var met = Wordings {}
-  for seed in 0..150 { check_hints(lakeland(u32(seed)), edit met) }
+  for seed in 0..200 { check_hints(lakeland(u32(seed)), edit met) }
   expect met.afloat.size == 3 and met.afloat.all((_, times) => times >= 10)
 }
 

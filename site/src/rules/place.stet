@@ -1,4 +1,5 @@
 import ./point { Point }
+import ./ring { Ring, encloses, is_crossed }
 import ./sketch { Stamp }
 
 pub type Kind = stamped(Stamp) | bay | headland | lake | island
@@ -10,6 +11,8 @@ pub data Place {
   name: Text = "",
   // The spots of the coves, capes or ponds that look like this one, and have no name of their own.
   doubles: List<Point> = [],
+  // The edges of a lake's water, as they're drawn: its own shore, and those of its islets.
+  banks: List<Ring> = [],
 } where not spots.is_empty()
 
 pub fn Place.nearest_spot(self, to: Point) -> Point {
@@ -21,14 +24,13 @@ pub fn Place.is_within(self, ticks: Int, point: Point) -> Bool {
 }
 
 // Whether a point is inside the ring that the spots make, as a lake's do.
-pub fn Place.surrounds(self, point: Point) -> Bool {
-  var is_inside = false
-  for i, from in @spots {
-    to = @spots[(i + 1) % @spots.size]
-    if (from.y <= point.y) == (to.y <= point.y) { continue }
-    x = from.x + (to.x - from.x) * (point.y - from.y) / (to.y - from.y)
-    if point.x < x { is_inside = not is_inside }
-  }
+pub fn Place.surrounds(self, point: Point) -> Bool { encloses(@spots, point) }
 
-  is_inside
+// Whether the map shows this lake's water at a spot.
+pub fn Place.has_water_at(self, spot: Point) -> Bool {
+  @banks.count(bank => encloses(bank, spot)) % 2 == 1
+}
+
+pub fn Place.has_water_between(self, from: Point, to: Point) -> Bool {
+  @has_water_at(from) or @banks.any(bank => is_crossed(bank, from, to))
 }

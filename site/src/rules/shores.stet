@@ -2,6 +2,7 @@
 import ./chart { Cell, Chart, Patch, cell_size, columns, dry_patch_has_land, rows }
 import ./compass { Heading }
 import ./point { Point }
+import ./ring { Ring }
 import ./vector { Vector }
 
 // A closed line with the land on its right. It goes clockwise round an island, and the other way
@@ -18,6 +19,8 @@ pub fn Shore.area(self) -> F64 {
 
   twice / 2.0
 }
+
+pub fn Shore.ring(self) -> Ring { @points.map(at => at.point()) }
 
 pub fn trace_shores(chart: Chart) -> List<Shore> {
   var shores = List<Shore>(), is_traced = List.filled(columns * rows, false)

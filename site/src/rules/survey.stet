@@ -3,6 +3,7 @@ import ./chart { Cell, Chart }
 import ./ground { Ground }
 import ./place { Kind, Place }
 import ./point { Point, pace }
+import ./ring { Ring, encloses }
 import ./shores { Shore }
 import ./sketch { Mark }
 import ./vector { Vector, resample }
@@ -34,14 +35,14 @@ const same_feature = 20.0
 const least_likeness = 2.0 / 3.0
 
 // A lake, a bay or a headland. Its size is only for comparing with others of its kind.
-data Feature { kind: Kind, spots: List<Point>, size: F64, has_name: Bool }
+data Feature { kind: Kind, spots: List<Point>, size: F64, has_name: Bool, banks: List<Ring> = [] }
 
 // The parent's own landmarks come first, so that their names don't shift with the coast.
 pub fn survey(marks: [Mark], shores: [Shore], coast: Chart, ground: Ground) -> List<Place> {
   var features = List<Feature>()
   for shore in shores {
     if shore.area() < 0.0 {
-      features.push(lake(shore))
+      features.push(lake(shore, shores))
     } else {
       features += bays_and_headlands(shore, coast)
     }
@@ -50,7 +51,7 @@ pub fn survey(marks: [Mark], shores: [Shore], coast: Chart, ground: Ground) -> L
   var places = gather(marks) + islands(ground)
   for feature in features.filter(feature => feature.has_name) {
     doubles = features.filter(other => other.is_double_of(feature)).flat_map(other => other.spots)
-    places.push(Place { kind: feature.kind, spots: feature.spots, doubles })
+    places.push(Place { kind: feature.kind, spots: feature.spots, doubles, banks: feature.banks })
   }
 
   places
@@ -60,13 +61,23 @@ fn Feature.is_double_of(self, named: Feature) -> Bool {
   not @has_name and @kind == named.kind and @size >= least_likeness * named.size
 }
 
-fn lake(shore: Shore) -> Feature {
+fn lake(shore: Shore, shores: [Shore]) -> Feature {
   Feature {
     kind: :lake,
     spots: resample(shore.points, 12.0).map(at => at.point()),
     size: shore.area().abs().sqrt(),
     has_name: shore.area().abs() >= smallest_lake,
+    banks: banks_of(shore, shores),
   }
+}
+
+// A pond on an islet is another water, so its shore is left out.
+fn banks_of(lake: Shore, shores: [Shore]) -> List<Ring> {
+  own = lake.ring()
+  inside = shores
+    .filter(shore => shore != lake and encloses(own, shore.points[0].point()))
+    .map(shore => shore.ring())
+  [own] + inside.filter(ring => inside.all(other => other == ring or not encloses(other, ring[0])))
 }
 
 fn gather(marks: [Mark]) -> List<Place> {
