@@ -1,7 +1,8 @@
-import test_tabs { BrowserTab, css }
+import test_tabs { BrowserTab, css, in_row, open_tab }
 import ../hands { draw, one_island, open_sketch }
-import ../rules/shapes { box }
+import ../rules/shapes { at, box }
 import ../rules/sketch { Sketch }
+import ../rules/tags { Tag }
 
 with test_tabs
 
@@ -119,4 +120,111 @@ test "typing a name is one step to undo" {
   tab.type(field(1), "Home")
   tab.click("Undo")
   expect tab.value(field(1)) == invented and tab.is_disabled("Undo")
+}
+
+fn retype(tab: BrowserTab, old_name: Str, name: Str) {
+  tab.type("Name of {old_name}", name)
+  tab.press("enter")
+}
+
+fn waiting(tab: BrowserTab) -> List<Text> { tab.texts(css(".waiting span")) }
+
+// The example, with the cove that was renamed smoothed away.
+fn lost_sandpit() -> BrowserTab {
+  tab = open_tab("/")
+  tab.click("Names")
+  retype(tab, "Moonrise Cove", "the sandpit")
+  tab.type("Ragged coasts", "0")
+  tab
+}
+
+test "a name whose cove has gone waits at the top of the list, and on no sheet, until it's back" {
+  set_time_limit(2m)
+  tab = lost_sandpit()
+  for _ in 0..2 {
+    expect tab.texts(css(".place:first-child > :not(svg)"))
+      == ["the sandpit", "Not on the map just now.", "Forget"]
+    tab.reload()
+    tab.click("Names")
+  }
+
+  for screen in ["Map", "Directions", "Answer"] {
+    tab.click(screen)
+    expect not tab.has_text(css(".preview"), "sandpit")
+  }
+
+  tab.click("Draw")
+  tab.click("Names")
+  tab.type("Ragged coasts", "6")
+  expect waiting(tab).is_empty() and tab.value("Name of the sandpit") == "the sandpit"
+  expect tab.count("Name of Moonrise Cove") == 0
+  tab.click("Map")
+  expect tab.has_text(css(".preview"), "sandpit")
+}
+
+test "a waiting name can be forgotten for good, which is one step to undo" {
+  set_time_limit(2m)
+  tab = lost_sandpit()
+  tab.click(in_row("the sandpit", css("button")))
+  expect waiting(tab).is_empty()
+  tab.click("Undo")
+  expect waiting(tab) == ["the sandpit"] and tab.value("Ragged coasts") == "0"
+  tab.click(in_row("the sandpit", css("button")))
+  tab.type("Ragged coasts", "6")
+  expect waiting(tab).is_empty() and tab.value("Name of Moonrise Cove") == "Moonrise Cove"
+}
+
+test "a waiting name is nobody's namesake" {
+  set_time_limit(2m)
+  tab = lost_sandpit()
+  before = tab.texts(css(".place small"))
+  rename(tab, 2, "the sandpit")
+  expect waiting(tab) == ["the sandpit"] and tab.texts(css(".place small")) == before
+  expect steps(tab).any(step => step.contains("the sandpit"))
+}
+
+test "a headland's name waits even when the last island is rubbed out" {
+  set_time_limit(2m)
+  tab = open_sketch(Sketch { loops: [box(10, 10, 90, 60)], roughness: 0 })
+  rename(tab, 2, "the gatepost")
+  draw(tab, "Eraser", [(50, 35)])
+  expect waiting(tab) == ["the gatepost"] and tab.count(css(".place")) == 1
+}
+
+// Two names that were given to different headlands, and now fall on the north-west corner.
+fn two_names_on_one_place() -> BrowserTab {
+  tags = [
+    Tag { kind: :headland, at: at(12, 10), name: "older" },
+    Tag { kind: :headland, at: at(10, 12), name: "newer" },
+  ]
+
+  tab = open_sketch(Sketch { loops: [box(10, 10, 90, 60)], roughness: 0, tags })
+  tab.click("Names")
+  tab
+}
+
+test "of two names on one place, the older waits, even while the newer is rubbed out and retyped" {
+  set_time_limit(2m)
+  tab = two_names_on_one_place()
+  expect waiting(tab) == ["older"]
+  retype(tab, "newer", "ab")
+  expect waiting(tab) == ["older"]
+  for key in ["backspace", "backspace", "space", "c", "d", "enter"] { tab.press(key) }
+  expect waiting(tab) == ["older"] and tab.value("Name of cd") == "cd"
+}
+
+test "the older name takes the place when the newer is cleared, and can then be typed over" {
+  set_time_limit(2m)
+  tab = two_names_on_one_place()
+  retype(tab, "newer", "")
+  expect waiting(tab).is_empty() and tab.value("Name of older") == "older"
+  retype(tab, "older", "newest")
+  expect waiting(tab).is_empty() and tab.value("Name of newest") == "newest"
+}
+
+test "forgetting the older of two names on one place leaves the newer" {
+  set_time_limit(2m)
+  tab = two_names_on_one_place()
+  tab.click(in_row("older", css("button")))
+  expect waiting(tab).is_empty() and tab.value("Name of newer") == "newer"
 }
