@@ -1,3 +1,4 @@
+import random
 import test_tabs { BrowserTab, css, in_row, open_tab }
 import ../hands { draw, one_island, open_sketch }
 import ../rules/shapes { at, box }
@@ -227,4 +228,48 @@ test "forgetting the older of two names on one place leaves the newer" {
   tab = two_names_on_one_place()
   tab.click(in_row("older", css("button")))
   expect waiting(tab).is_empty() and tab.value("Name of newer") == "newer"
+}
+
+// What's in the fields of the bays and headlands. A parent's names here start with "#".
+fn coastal_names(tab: BrowserTab) -> List<Text> {
+  first = waiting(tab).size + 1
+  List.filled_by(tab.count(css(".place input")), i => tab.value(field(first + i))).filter(name => {
+    name.starts_with("#")
+      or name.words().list().any(word => word is "Bay" | "Cove" | "Cape" | "Point" | "Head")
+  })
+}
+
+test "whatever happens to the coasts, each name that's given is listed once, until it's dropped" {
+  set_time_limit(3m)
+  var rng = random.new(each(0..3)), given = List<Text>(), most_waiting = 0
+  tab = open_tab("/")
+  tab.click("Names")
+  for round in 0..6 {
+    for i, old_name in coastal_names(tab) {
+      if not rng.chance(0.4) { continue }
+      name = "#{round}.{i}"
+
+      // The field is emptied first, as it is by someone who holds down Backspace.
+      tab.type("Name of {old_name}", "")
+      tab.paste(css(".place input:focus"), name)
+      tab.press("enter")
+      given = given.filter(other => other != old_name) + [name]
+    }
+
+    tab.type("Ragged coasts", "{rng.between(0, 10)}")
+    if not tab.is_disabled("New coasts") and rng.chance(0.5) { tab.click("New coasts") }
+    if not waiting(tab).is_empty() and rng.chance(0.5) {
+      name = waiting(tab)[rng.below(waiting(tab).size)]
+      tab.click(in_row(name, css("button")))
+      given.retain(other => other != name)
+    }
+
+    borne = coastal_names(tab).filter(name => name.starts_with("#"))
+    expect borne.all(name => given.has(name))
+    expect waiting(tab) == given.filter(name => not borne.has(name))
+    expect tab.texts(css(".board .name")).all(name => not waiting(tab).has(name))
+    most_waiting = max(most_waiting, waiting(tab).size)
+  }
+
+  expect most_waiting >= 5
 }
