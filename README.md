@@ -18,15 +18,12 @@ The spec doesn't settle these. Each says what the page does today, and then the 
 1. **Should roughening be allowed to split an island?** It can cut a narrow neck that the trail
    doesn't use, and does on about one careless sketch in eight. The pieces share a name, and the
    eraser takes them all. Forbidding it would leave necks smoother.
-2. **Should a parent's name keep a bay on the map?** If roughening removes a bay or a headland, or
-   moves it over 5 paces, its name is hidden until it's back. **New coasts** hides about half of
-   the example's. The coast round a renamed one could be spared instead.
-3. **Should a saved map be frozen?** Only the sketch is saved, so a new version of the page can give
+2. **Should a saved map be frozen?** Only the sketch is saved, so a new version of the page can give
    it different legs, coasts or clues. Print its three sheets together. Saving the hunt too would let
    one sheet be printed again later.
-4. **May a rowing leg run along the beach?** Each crosses some water, but about one trail in 400
+3. **May a rowing leg run along the beach?** Each crosses some water, but about one trail in 400
    rows 5 or more paces on the very edge of the land. Walking those would take more legs.
-5. **May the hunters' map hint at the trail?** It has the answer map's coast and lettering, so the
+4. **May the hunters' map hint at the trail?** It has the answer map's coast and lettering, so the
    coast is unbitten where the trail walks, and names keep clear of the trail and the X. Lettering
    it separately would hide the second, but the two maps would no longer match.
 
@@ -103,6 +100,19 @@ landmark.
 
 - **Only tested:** a test paces out 200 trails among lakes, islets and ponds on islets, and checks
   every hint against the drawn shores.
+
+### A name that you gave to a bay or a headland is on the map or in the Names list
+
+It stays until you type over it, forget it, undo it or start a blank map. If its place goes, or moves
+over 5 paces, the name waits at the top of the list until the place is back, and **Forget** drops it.
+A waiting name is on no sheet and in no clue, and is nobody's namesake. Of two names that fall on one
+place, the newer wins and the older waits. Clear the newer, and the older has the place.
+
+- **Proved:** each such name is borne by a place or is waiting. A name waits only if no place bears
+  it, and they wait in the order that they were given. Renaming a place drops no such name but the one
+  that it bears.
+- **Only tested:** finding the place that a name falls on, the rows of the list, Forget, Undo and
+  saving. A test renames, roughens and forgets at random, and reads the list back.
 
 ### Roughening never joins two islands or puts a walking leg in the sea
 

@@ -78,9 +78,15 @@ pub fn reshape_coasts() { revise(Sketch { ..@sketch, coast_seed: new_seed() }) }
 
 pub fn reinvent_names() { revise(Sketch { ..@sketch, name_seed: new_seed() }) }
 
-pub fn rename(place: Int, name: Str) {
-  tags = retag(@sketch.tags, @hunt.places, place, name, @ground)
+pub fn rename(place: Int, name: Str, was_blank: Bool) {
+  tags = retag(@sketch.tags, @hunt.places, place, name, @ground, was_blank: was_blank)
   revise(Sketch { ..@sketch, tags }, field: :name(place))
+}
+
+pub fn forget_name(index: Int) {
+  var tags = copy @sketch.tags
+  tags.remove(index)
+  revise(Sketch { ..@sketch, tags })
 }
 
 fn new_seed() -> u32 { u32(Random.below(1 << 32)) }

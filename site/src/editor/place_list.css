@@ -6,7 +6,7 @@ header {
   font-style: italic;
 }
 
-header button { flex: none; font-family: var(--font-sans); font-style: normal; }
+button { flex: none; font-family: var(--font-sans); font-style: normal; }
 ul { margin: 0; padding: 0; list-style: none; }
 
 .place {
@@ -27,6 +27,10 @@ ul { margin: 0; padding: 0; list-style: none; }
 }
 
 .place small { grid-column: 2; color: var(--red-ink); }
+.waiting { grid-template-columns: 1.9rem minmax(0, 1fr) auto; margin-bottom: 0.4rem; }
+.waiting svg { grid-row: 1 / 3; opacity: 0.5; }
+.waiting span { overflow-wrap: anywhere; }
+.waiting button { grid-area: 1 / 3 / 3; }
 .ground, .water { stroke: var(--ink); stroke-width: 1.2; }
 .ground { fill: #e8c986; }
 .water { fill: #a9bfae; }

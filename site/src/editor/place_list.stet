@@ -1,8 +1,10 @@
 import icons { Icon }
+import unicode
 import ../desk
 import ../drawing/stamps { StampPicture }
 import ../rules/place { Kind, Place }
 import ../rules/sighting { are_lookalikes, are_namesakes, has_double_nearby }
+import ../rules/tags { Waiting }
 
 pub view PlaceList() {
   if desk.hunt.places.is_empty() {
@@ -14,13 +16,30 @@ pub view PlaceList() {
         <Icon name={icons.dices}/>"New names"
       </button>
     </header>
-    <ul>
-      // A row follows its place, since a new landmark can push it down the list as it's typed in.
-      for i, place in desk.hunt.places key (place.kind, place.spots[0]) {
-        <PlaceRow index={i} place={place}/>
-      }
-    </ul>
   }
+  <ul>
+    for waiting in desk.hunt.waiting { <WaitingRow waiting={waiting}/> }
+
+    // A row follows its place, since a new landmark can push it down the list as it's typed in.
+    for i, place in desk.hunt.places key (place.kind, place.spots[0]) {
+      <PlaceRow index={i} place={place}/>
+    }
+  </ul>
+}
+
+view WaitingRow(waiting: Waiting) {
+  <li class="place waiting">
+    <KindPicture kind={waiting.tag.kind}/>
+    <span>{waiting.tag.name}</span>
+    <small>"Not on the map just now."</small>
+    <button
+      class="small"
+      aria-label="Forget {waiting.tag.name}"
+      on.click={desk.forget_name(waiting.index)}
+    >
+      "Forget"
+    </button>
+  </li>
 }
 
 view PlaceRow(index: Int, place: Place) {
@@ -38,8 +57,9 @@ view PlaceRow(index: Int, place: Place) {
       maxlength="30"
       value={@typed else place.name}
       on.input={
+        was_blank = @typed is some(text) and unicode.trim(text).is_empty()
         @typed = value
-        desk.rename(index, value)
+        desk.rename(index, value, was_blank)
       }
       on.change={@typed = none}
       on.focus={desk.spotlight_on(:place(index))}

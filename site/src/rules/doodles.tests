@@ -52,7 +52,10 @@ pub fn lakeland(seed: u32) -> Sketch {
     stroke: [near(edit rng, middle, 180.0), islet].map(dot)
       + List.filled_by(3, _ => dot(near(edit rng, middle, 250.0)))
       + [dot(Vector { x: 150.0, y: 350.0 })],
-    marks: List.filled_by(30, i => Mark { stamp: Stamp.all[i % Stamp.all.size], at: dot(near(edit rng, middle, 250.0)) }),
+    marks: List.filled_by(30, i => Mark {
+      stamp: Stamp.all[i % Stamp.all.size],
+      at: dot(near(edit rng, middle, 250.0)),
+    }),
     roughness: rng.between(0, 10),
     coast_seed: seed,
     compass: if rng.chance(0.5) { :four_points } else { :eight_points },

@@ -12,7 +12,7 @@ import ./route { Snag, has_ends_of, is_deserved, plot }
 import ./shores { Shore, trace_shores }
 import ./sketch { Sketch }
 import ./survey { survey }
-import ./tags { Tag, apply_tags }
+import ./tags { Tag, Waiting, apply_tags }
 import ./tide { suggest_changes }
 import ./trail { Trail }
 
@@ -25,6 +25,7 @@ pub type Hunt {
   pub readonly shores: List<Shore>,
   pub readonly places: List<Place>,
   pub readonly clues: Clues,
+  pub readonly waiting: List<Waiting> = [],
 }
   claim if @route is :plotted(trail) { keeps_feet_dry(trail, @coast) }
   claim if @route is :plotted(trail) { rows_only_on_water(trail, @coast) }
@@ -70,11 +71,16 @@ pub fn Hunt.new(sketch: Sketch, ground: Ground) -> Hunt {
 
 // The same hunt, with a parent's own names.
 pub fn Hunt.with_tags(self, tags: [Tag], ground: Ground) -> Hunt {
-  claim identical(result, Hunt { ..self, places: result.places, clues: result.clues })
+  claim identical(result, Hunt {
+    ..self,
+    places: result.places,
+    clues: result.clues,
+    waiting: result.waiting,
+  })
 
   var places = copy @places
-  apply_tags(edit places, tags, ground.chart)
-  Hunt { ..self, clues: clues_for(@route, places), places }
+  waiting = apply_tags(edit places, tags, ground.chart)
+  Hunt { ..self, clues: clues_for(@route, places), places, waiting }
 }
 
 fn clues_for(route: Route, places: [Place]) -> Clues {
