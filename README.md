@@ -66,8 +66,9 @@ read every half pace, so a stroke can end that far from where you lifted it.
 - **Proved:** a stroke is refused only if it never gets more than 3 paces from its start, or ends with
   less land round it than that. It's said to end in the water only if no land is within 2½ paces.
 - **Checked on every call:** the search for legs isn't proved, so its trail is used only if it keeps
-  to the compass and ends by the chest's spot, on its island. Otherwise the page makes plain stairs
-  of short legs, which are proved to get there if the stroke ends that far inland.
+  to the compass, walks clear of the water, and ends by the chest's spot, on its island. Otherwise the
+  page makes plain stairs of short legs, which are proved to get there if the stroke ends that far
+  inland.
 - **Only tested:** that the search seldom needs the stairs, that a stroke which ends nearer the shore
   gets a trail, that the middle of the trail keeps within 8 paces of your stroke, and that the words
   and the drawing match the legs. Tests follow the written words with trigonometry of their own.
@@ -132,6 +133,15 @@ Land is kept as cells a quarter of a pace wide, so loops that come about that cl
 Roughening can shrink an islet a good deal. It can also change which bays and headlands there are, and
 so which ones the clues mention. A wreck that's put where the sea has bitten into the land moves out
 to the water that was sketched.
+
+### Every walking leg keeps a cell, a quarter of a pace, from the sketched water
+
+Only the fallback stairs may walk closer, and they still stay on land.
+
+- **Checked on every call:** the search's trail is used only if it keeps that far away. It's proved
+  that any trail but the stairs has land in the cell under each spot of a walk, and in all eight round
+  it.
+- **Only tested:** that the search keeps that far away by itself, so the check never forces the stairs.
 
 ## The code
 

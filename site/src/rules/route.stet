@@ -5,7 +5,7 @@ import ./ground { Ground }
 import ./point { Point, pace }
 import ./simplify { can_bury, simplify }
 import ./stairs { is_nearest_stop, stairs }
-import ./trail { Trail, is_on_land }
+import ./trail { Trail, is_clear_of_water, is_on_land }
 
 pub type Snag = not_drawn | too_short | ends_at_sea | no_way_through
 
@@ -39,6 +39,18 @@ pub spec fn is_deserved(snag: Snag, stroke: [Point], chart: Chart) -> Bool {
     :ends_at_sea => chart.is_all_sea(Patch.around(Cell.under(end), 10))
     :no_way_through => not is_up_the_beach(end, chart)
   }
+}
+
+// Every walking leg keeps a cell, which is a quarter of a pace, from the water.
+spec fn walks_clear_of_water(trail: Trail, chart: Chart) -> Bool {
+  every leg in trail.legs {
+    if leg.way == :walk { is_clear_of_water(leg, chart) }
+  }
+}
+
+spec fn is_stairs(trail: Trail, stroke: [Point], ground: Ground) -> Bool {
+  goal = goal_of(stroke, ground) else return false
+  any start: Point { by_stairs(start, stroke, goal, ground.chart) == trail }
 }
 
 // There's land for a pace and a quarter all round.
@@ -80,6 +92,10 @@ pub fn plot(stroke: [Point], ground: Ground, compass: Compass) -> Trail fails Sn
     every leg in result.legs { compass.has(leg.heading) }
   }
 
+  claim if succeeds {
+    walks_clear_of_water(result, ground.chart) or is_stairs(result, stroke, ground)
+  }
+
   claim if fails snag { is_deserved(snag, stroke, ground.chart) }
 
   first = stroke.first() else fail Snag.not_drawn
@@ -93,7 +109,8 @@ pub fn plot(stroke: [Point], ground: Ground, compass: Compass) -> Trail fails Sn
   if simplify(start, stroke, goal, ground, compass) is some(moves) {
     found = Trail(start, moves, ground.chart)
     keeps_to_compass = found.legs.all(leg => compass.has(leg.heading))
-    if keeps_to_compass and buries_at(goal, found, ground.chart) { return found }
+    keeps_clear = found.legs.all(leg => leg.way == :row or leg.has_dry_footing(ground.chart))
+    if keeps_to_compass and keeps_clear and buries_at(goal, found, ground.chart) { return found }
   }
 
   by_stairs(start, stroke, goal, ground.chart) else fail Snag.no_way_through

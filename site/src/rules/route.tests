@@ -4,6 +4,7 @@ import ./outlines { check_trail_drawn }
 import ./shapes { at, box, dots }
 import ./shores { trace_shores }
 import ./sketch { Loop, nearest_dot }
+import ./vector { Vector, resample }
 
 fn legs(corners: [(Int, Int)], loops: [Loop], compass: Compass = :eight_points) -> List<Text> {
   plot(dots(corners), Ground(loops), compass).legs
@@ -122,6 +123,46 @@ test "the search itself finds a way for quick strokes that end up the beach" {
     start = ground.firm_spot(stroke[0], nudge, beach) else stroke[0]
     expect simplify(start, stroke, end, ground, Compass.all[i % 2]) is not none
   }
+}
+
+test "a trail that hugs the shore is walked a quarter of a pace from it" {
+  stroke = [
+    at(20, 20),
+    Point { x: 200_000, y: 101_000 },
+    Point { x: 800_000, y: 101_000 },
+    at(80, 20),
+  ]
+  trail = plot(stroke, Ground([box(10, 10, 90, 60)]), :eight_points)
+  expect trail.legs.all(leg => leg.way == :walk and min(leg.from.y, leg.to().y) >= 102_500)
+  expect trail.legs.any(leg => leg.paces > 50 and leg.from.y < 12 * pace)
+}
+
+// Whether there's land this far from a spot, on every side and at every corner.
+fn has_land_around(spot: Point, ticks: Int, chart: Chart) -> Bool {
+  [-ticks, 0, ticks].all(east => [-ticks, 0, ticks].all(south => {
+    chart.is_land(Cell.under(Point { x: spot.x + east, y: spot.y + south }))
+  }))
+}
+
+// The stairs would hide a search that had started to walk too near.
+test "the search itself keeps every walk a quarter of a pace from the water" {
+  set_time_limit(2m)
+  seed = u32(each(150..170))
+  var rng = random.new(seed), close_calls = 0
+  ground = Ground(archipelago(seed).loops)
+  for i in 0..50 {
+    stroke = dash(edit rng)
+    goal = goal_of(stroke, ground) else continue
+    moves = simplify(stroke[0], stroke, goal, ground, Compass.all[i % 2]) else continue
+    for leg in Trail(stroke[0], moves, ground.chart).legs.filter(leg => leg.way == :walk) {
+      spots = resample([leg.from, leg.to()].map(Vector.of), 0.5).map(spot => spot.point())
+      expect spots.all(spot => has_land_around(spot, pace / 4, ground.chart))
+      expect leg.has_dry_footing(ground.chart)
+      if not spots.all(spot => has_land_around(spot, pace / 2, ground.chart)) { close_calls += 1 }
+    }
+  }
+
+  expect close_calls > 0
 }
 
 // The search would hide stairs that had stopped working.

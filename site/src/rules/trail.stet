@@ -91,6 +91,23 @@ pub fn Leg.is_dry(self, chart: Chart) -> Bool {
   @paces.all_below(pace => is_pace_dry(@after(pace), @after(pace + 1), chart))
 }
 
+// There's a whole cell of land between any spot on the leg and the water, even across a corner.
+pub spec fn is_clear_of_water(leg: Leg, chart: Chart) -> Bool {
+  every pace in 0..leg.paces {
+    every spot: Point {
+      if is_between(spot, leg.after(pace), leg.after(pace + 1)) {
+        every cell: Cell { if cell.touches(Cell.under(spot)) { chart.is_land(cell) } }
+      }
+    }
+  }
+}
+
+pub fn Leg.has_dry_footing(self, chart: Chart) -> Bool {
+  claim if result { is_clear_of_water(self, chart) }
+
+  @paces.all_below(pace => chart.is_dry(@footing(pace)))
+}
+
 // Where someone ends up who does just what the legs say, without looking at the map.
 spec fn is_reached(chest: Point, start: Point, legs: [Leg]) -> Bool {
   chest.x == start.x + legs.sum(leg => leg.paces * leg.heading.dx)
