@@ -11,22 +11,6 @@ It's written in Stet, whose pages are experimental. It has been tried only in Ch
     stet prove          # proves the claims
     stet release        # writes the site to site/dist
 
-## Questions for the owner
-
-The spec doesn't settle these. Each says what the page does today, and then the alternative.
-
-1. **Should roughening be allowed to split an island?** It can cut a narrow neck that the trail
-   doesn't use, and does on about one careless sketch in eight. The pieces share a name, and the
-   eraser takes them all. Forbidding it would leave necks smoother.
-2. **Should a saved map be frozen?** Only the sketch is saved, so a new version of the page can give
-   it different legs, coasts or clues. Print its three sheets together. Saving the hunt too would let
-   one sheet be printed again later.
-3. **May a rowing leg run along the beach?** Each crosses some water, but about one trail in 400
-   rows 5 or more paces on the very edge of the land. Walking those would take more legs.
-4. **May the hunters' map hint at the trail?** It has the answer map's coast and lettering, so the
-   coast is unbitten where the trail walks, and names keep clear of the trail and the X. Lettering
-   it separately would hide the second, but the two maps would no longer match.
-
 ## Using it
 
 The page opens on an example. Change that, or press **Blank map**.
@@ -142,6 +126,17 @@ Only the fallback stairs may walk closer, and they still stay on land.
   that any trail but the stairs has land in the cell under each spot of a walk, and in all eight round
   it.
 - **Only tested:** that the search keeps that far away by itself, so the check never forces the stairs.
+
+## Limits
+
+- **Roughening may cut a narrow neck that the trail doesn't use,** and does on about one careless
+  sketch in eight. The pieces share a name, and the eraser takes them all.
+- **A saved map isn't frozen.** Only the sketch is saved, so a new version of the page can give it
+  different legs, coasts or clues. Print its three sheets together.
+- **A rowing leg may run along a beach,** so long as it crosses water. About one trail in 400 rows 5 or
+  more paces on the very edge of the land.
+- **The hunters' map has the answer map's coast and lettering,** which faintly hint at the trail. The
+  coast is unbitten where the trail walks, and names keep clear of the trail and the X.
 
 ## The code
 
