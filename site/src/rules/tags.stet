@@ -82,7 +82,6 @@ pub fn apply_tags(edit places: List<Place>, tags: [Tag], sketched: Chart) -> Lis
   borne_by = bearers(tags, places, sketched)
   var waiting = List<Waiting>()
   for index, tag in tags {
-    invariant places.size == old places.size
     invariant every i in 0..index {
       match borne_by[i] {
         some(place) => places[place].name == tags[i].name
