@@ -62,12 +62,13 @@ fn Feature.is_double_of(self, named: Feature) -> Bool {
 }
 
 fn lake(shore: Shore, shores: [Shore]) -> Feature {
+  has_name = shore.area().abs() >= smallest_lake
   Feature {
     kind: :lake,
     spots: resample(shore.points, 12.0).map(at => at.point()),
     size: shore.area().abs().sqrt(),
-    has_name: shore.area().abs() >= smallest_lake,
-    banks: banks_of(shore, shores),
+    has_name,
+    banks: if has_name { banks_of(shore, shores) } else { [] },
   }
 }
 
