@@ -96,7 +96,9 @@ pub spec fn is_clear_of_water(leg: Leg, chart: Chart) -> Bool {
   every pace in 0..leg.paces {
     every spot: Point {
       if is_between(spot, leg.after(pace), leg.after(pace + 1)) {
-        every cell: Cell { if cell.touches(Cell.under(spot)) { chart.is_land(cell) } }
+        every cell: Cell {
+          if cell.touches(Cell.under(spot)) { chart.is_land(cell) }
+        }
       }
     }
   }
