@@ -18,8 +18,9 @@ The page opens on an example. Change that, or press **Blank map**.
 1. Draw loops with **Island**, and carve bays, lakes and straits with **Water**.
 2. Dab in landmarks. Under **Names** you can call one "the apple tree", to match a real garden. An
    island, a lake or a wood keeps your name as you redraw it.
-3. Draw the **Trail** from the start to the chest. Where it crosses water, the hunters row.
-4. **Print all three**, or save either map as SVG. **Play** lets someone follow the directions on
+3. Draw a **Keep out** loop round anywhere that children mustn't go. A straight stroke is a fence.
+4. Draw the **Trail** from the start to the chest. Where it crosses water, the hunters row.
+5. **Print all three**, or save either map as SVG. **Play** lets someone follow the directions on
    the screen, and dig.
 
 The map is 100 paces by 70. For a small garden, make a pace one heel-to-toe step. For young children,
@@ -58,6 +59,17 @@ read every half pace, so a stroke can end that far from where you lifted it.
   and the drawing match the legs. Tests follow the written words with trigonometry of their own.
 - **Only tested:** that each rowing leg crosses drawn water, whether it's from the search or the
   stairs, and that a stroke which ends just offshore goes to the nearest island.
+
+### No leg comes within half a pace of a Keep out patch
+
+A patch is a loop and all that it goes round, on land or water. Loops that touch are one patch, which
+is a landmark. In Play, a move that would touch a patch isn't made.
+
+A trail that's already clear of the patches stays as it is. Any other goes round them, within 8 paces
+of your stroke, and takes no boat just for that. If it can't, there's no trail until the way is clear.
+With either compass, a stroke whose ends are 3 paces from any shore or patch is never blocked if it
+keeps 2 paces from every patch. Nor is it blocked by a patch up to 10 paces across that has 4 paces of
+open land, or of open water, all round it.
 
 ### A clue names only a landmark that can't be confused with another nearby
 
@@ -107,8 +119,8 @@ Land is kept as cells a quarter of a pace wide, so loops that come about that cl
   that were separate in the sketch's cells, even across a corner. New land leaves a pace of water
   before any other island. No island sinks whole. Every spot on a walking leg is on land, and so is
   the chest.
-- **Proved:** a trail's paces depend only on the stroke, the sketched land and the compass, so
-  roughening changes none.
+- **Proved:** a trail's paces depend only on the stroke, the sketched land, the patches and the
+  compass, so roughening changes none.
 - **Only tested:** turning loops into cells, that the coast does get rougher, and that landmarks are
   left standing. So is the drawn shore. Tests read it back on 60 crowded maps, to see that each island
   keeps at least a square pace and is apart from the rest, and under the trails from 3,000 strokes, to
