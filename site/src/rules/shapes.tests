@@ -1,5 +1,6 @@
 // Shapes for other tests to sketch with. They're measured in paces.
 import ./chart { Cell, Chart }
+import ./cordon { Cordon }
 import ./point { Point, pace }
 import ./sketch { Dot, Fill, Loop }
 import ./vector { Vector }
@@ -10,6 +11,35 @@ pub fn dots(corners: [(Int, Int)]) -> List<Dot> { corners.map(((east, south)) =>
 
 pub fn box(left: Int, top: Int, right: Int, bottom: Int, fill: Fill = :land) -> Loop {
   Loop { fill, dots: dots([(left, top), (right, top), (right, bottom), (left, bottom)]) }
+}
+
+pub fn cordon(corners: [(Int, Int)]) -> Cordon { Cordon { dots: dots(corners) } }
+
+pub fn bed(left: Int, top: Int, right: Int, bottom: Int) -> Cordon {
+  Cordon { dots: box(left, top, right, bottom).dots }
+}
+
+// How near the straight way between two points comes to any of these, in a picture's units. It's
+// for cordons that don't cross themselves.
+pub fn gap_to(cordons: [Cordon], from: Vector, to: Vector) -> F64 {
+  var least = F64.infinity()
+  for outline in cordons.map(each => each.dots.map(Vector.of)) {
+    if is_inside([outline], from) or is_crossed([outline], from, to) { return 0.0 }
+    for i, a in outline {
+      b = outline[(i + 1) % outline.size]
+      least = min(least, min(distance_to(from, a, b), distance_to(to, a, b)))
+      least = min(least, distance_to(a, from, to))
+    }
+  }
+
+  least
+}
+
+// From a point to the straight line between two others.
+pub fn distance_to(point: Vector, a: Vector, b: Vector) -> F64 {
+  if (point - a).dot(b - a) <= 0.0 { return point.distance(a) }
+  if (point - b).dot(a - b) <= 0.0 { return point.distance(b) }
+  ((b.x - a.x) * (point.y - a.y) - (b.y - a.y) * (point.x - a.x)).abs() / a.distance(b)
 }
 
 pub fn island_at(chart: Chart, east: Int, south: Int) -> Int {
