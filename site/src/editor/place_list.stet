@@ -1,6 +1,7 @@
 import icons { Icon }
 import unicode
 import ../desk
+import ../drawing/keep_out { KeepOutPicture }
 import ../drawing/stamps { StampPicture }
 import ../rules/place { Kind, Place }
 import ../rules/sighting { are_lookalikes, are_namesakes, has_double_nearby }
@@ -95,6 +96,7 @@ view KindPicture(kind: Kind) {
         class="ground"
         d="M-15 2L-12 -7L-5 -8L-1 -14L8 -12L9 -6L16 -2L12 7L4 6L-1 12L-10 9Z"
       />
+      :keep_out => <KeepOutPicture/>
       :lake => <path class="water" d="M-14 0Q-12 -11 -2 -9T14 -3T4 8T-14 0Z"/>
       :bay => {
         <path class="ground" d="M-15 -13H15V11H-15Z"/>

@@ -30,8 +30,30 @@ pub fn Cordon.bars(self, spot: Point) -> Bool {
 }
 
 // Whether it bars any spot on the line.
-pub fn Cordon.blocks(self, line: Line) -> Bool {
-  @bars(line.from) or @dots.size.any_below(i => @edge(i).meets(line))
+pub fn Cordon.blocks(self, line: Line) -> Bool { @bars(line.from) or @is_crossed_by(line) }
+
+fn Cordon.is_crossed_by(self, line: Line) -> Bool {
+  @dots.size.any_below(i => @edge(i).meets(line))
+}
+
+pub fn Cordon.touches(self, other: Cordon) -> Bool {
+  // Most are far apart, and a hand's loop has hundreds of edges.
+  bounds = other.bounds()
+  if @bounds().is_beyond(0, bounds) { return false }
+  @bars(other.dots[0])
+    or other.bars(@dots[0])
+    or @edges().any(edge => not edge.is_beyond(0, bounds) and other.is_crossed_by(edge))
+}
+
+// The diagonal of the smallest upright rectangle that holds it.
+fn Cordon.bounds(self) -> Line {
+  var low: Point = @dots[0], high: Point = @dots[0]
+  for dot in @dots {
+    low = Point { x: min(low.x, dot.x), y: min(low.y, dot.y) }
+    high = Point { x: max(high.x, dot.x), y: max(high.y, dot.y) }
+  }
+
+  Line { from: low, to: high }
 }
 
 // The line starts outside, and every spot on it is over `ticks` from every spot on the outline.

@@ -1,5 +1,5 @@
 import random
-import ./shapes { at, bed, cordon, gap_to }
+import ./shapes { at, bed, gap_to, rope }
 import ./sketch { nearest_dot }
 import ./vector { Vector }
 
@@ -16,13 +16,13 @@ test "a cordon bars its outline and its inside, and not a tick more" {
 
 test "going round twice, or in a figure of eight, leaves no hole" {
   corners = [(10, 10), (20, 10), (20, 20), (10, 20)]
-  expect cordon(corners[..] + corners).bars(at(15, 15))
-  eight = cordon([(10, 10), (30, 20), (30, 10), (10, 20)])
+  expect rope(corners[..] + corners).bars(at(15, 15))
+  eight = rope([(10, 10), (30, 20), (30, 10), (10, 20)])
   expect eight.bars(at(12, 15)) and eight.bars(at(28, 15)) and not eight.bars(at(20, 11))
 }
 
 test "a fence blocks what crosses it, touches it or runs along it" {
-  fence = cordon([(50, 10), (50, 20)])
+  fence = rope([(50, 10), (50, 20)])
   expect fence.blocks(line((40, 15), (60, 15))) and fence.blocks(line((40, 15), (50, 15)))
   expect fence.blocks(line((45, 25), (55, 15))) and fence.blocks(line((50, 5), (50, 25)))
   expect not fence.blocks(line((50, 21), (50, 25))) and not fence.blocks(line((46, 25), (56, 15)))

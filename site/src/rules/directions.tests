@@ -1,9 +1,10 @@
+import ./cordon { Cordon }
 import ./doodles { doodle }
 import ./ground { Ground }
 import ./hunt { Hunt }
-import ./shapes { at, box, dots, follow }
+import ./shapes { at, bed, box, dots, follow, rope }
 import ./sketch { Dot, Loop, Mark, Sketch, Stamp }
-import ./tags { retag }
+import ./tags { Tag, retag }
 import ./vector { Vector }
 
 fn mark(stamp: Stamp, east: Int, south: Int) -> Mark { Mark { stamp, at: at(east, south) } }
@@ -165,4 +166,29 @@ test "hunters on land are told where the lake is, even from an islet in it" {
     == ["Walk 60 paces east, passing the pond on your right."]
   expect lines_by(pond + [box(44, 32, 50, 38)], dots([(20, 35), (46, 35)])).last()
     == "Row 6 paces east, and go ashore. Look west to see the pond."
+}
+
+// The steps of a walk from (20, 35) to (80, 35), where the first patch is "the flower bed".
+fn steps_past(cordons: [Cordon]) -> List<Text> {
+  lines_for(Sketch {
+    loops: [box(10, 10, 90, 60)],
+    cordons,
+    stroke: dots([(20, 35), (80, 35)]),
+    tags: [Tag { kind: :keep_out, at: cordons[0].dots[0], name: "the flower bed" }],
+    roughness: 0,
+  })[1..]
+}
+
+test "a patch is passed, seen and mistaken by its edge, however far off its corners are" {
+  passing = "Walk 60 paces east, passing the flower bed on your right."
+  expect steps_past([rope([(30, 55), (50, 40), (70, 55)])]) == [passing]
+  expect steps_past([rope([(30, 55), (50, 41), (70, 55)])]) == ["Walk 60 paces east."]
+  expect steps_past([rope([(88, 12), (88, 57)])])
+    == ["Walk 60 paces east. Stop with the flower bed to the east."]
+  expect steps_past([bed(45, 38, 55, 42), rope([(20, 54), (80, 54)])]) == ["Walk 60 paces east."]
+  expect steps_past([bed(45, 38, 55, 42), rope([(20, 55), (80, 55)])]) == [passing]
+}
+
+test "hunters go right past a patch, and never through it" {
+  expect steps_past([bed(45, 36, 55, 42)]) == ["Walk 60 paces east, right past the flower bed."]
 }

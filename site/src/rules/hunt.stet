@@ -62,7 +62,7 @@ pub fn Hunt.new(sketch: Sketch, ground: Ground) -> Hunt {
   }
 
   shores = trace_shores(coast)
-  var places = survey(sketch.marks, shores, coast, ground)
+  var places = survey(sketch.marks, sketch.cordons, shores, coast, ground)
   invent_names(edit places, sketch.name_seed)
   clues = clues_for(route, places)
   untagged = Hunt { compass: sketch.compass, route, coast, shores, places, clues }

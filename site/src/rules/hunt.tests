@@ -3,7 +3,7 @@ import ./doodles { archipelago, dash, doodle }
 import ./example { example }
 import ./outlines { check_islands_drawn, check_trail_drawn }
 import ./point { Point, pace }
-import ./shapes { box, dots }
+import ./shapes { bed, box, dots }
 import ./sketch { Loop, Mark, nearest_dot }
 import ./vector { Vector, resample }
 
@@ -113,4 +113,13 @@ test "roughening changes the coast, and not the trail" {
   calm = hunt_for(Sketch { ..example(), roughness: 0 })
   wild = hunt_for(Sketch { ..example(), roughness: 10, coast_seed: 5 })
   expect calm.route is :plotted(_) and calm.route == wild.route and calm.coast != wild.coast
+}
+
+test "a patch across a shore changes no coast, and no other place's name" {
+  sketch = Sketch { ..example(), roughness: 10, name_seed: u32(each(0..5)) }
+  (before, after) =
+    (hunt_for(sketch), hunt_for(Sketch { ..sketch, cordons: [bed(38, 54, 55, 66)] }))
+  expect after.coast == before.coast and after.route == before.route
+  expect after.places.filter(place => place.kind != :keep_out) == before.places
+  expect after.places.size == before.places.size + 1
 }

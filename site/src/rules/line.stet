@@ -20,7 +20,7 @@ fn Line.is_straddled_by(self, other: Line) -> Bool {
 }
 
 // Whether it's all over this far to the north, east, south or west of the other.
-fn Line.is_beyond(self, ticks: Int, other: Line) -> Bool {
+pub fn Line.is_beyond(self, ticks: Int, other: Line) -> Bool {
   min(@from.x, @to.x) - max(other.from.x, other.to.x) > ticks
     or min(other.from.x, other.to.x) - max(@from.x, @to.x) > ticks
     or min(@from.y, @to.y) - max(other.from.y, other.to.y) > ticks

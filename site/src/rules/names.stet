@@ -13,6 +13,14 @@ const words = """
   .list()
   .map(word => "{word}")
 
+// Keep out patches have words of their own, so that drawing one doesn't take another place's name.
+const grim_words = """
+  Adder Nettle Scorpion Wolfsbane Hemlock Viper Hornet Gloom Dread Banshee Brimstone Nightshade
+  Thistle Tarantula Crossbones Doom Ghoul Python Wasp Spider
+  """.words()
+  .list()
+  .map(word => "{word}")
+
 const beginnings = [
   "Bar", "Cor", "Dun", "Fen", "Gal", "Hob", "Kil", "Lor", "Mar", "Pen", "Sal", "Tor", "Zan",
 ]
@@ -35,6 +43,7 @@ table forms(kind: Kind) -> Str {
   :headland        => "Cape *|* Point|* Head"
   :lake            => "Lake *|* Lagoon"
   :island          => "* Island|* Isle"
+  :keep_out        => "* Patch|* Peril"
 }
 
 // A name depends on roughly where its place is, so most names last while the map is being drawn.
@@ -45,11 +54,13 @@ pub fn invent_names(edit places: List<Place>, seed: u32) {
     spot = place.spots[0]
     var rng = random.stream(seed, spot.y / (8 * pace) * 100 + spot.x / (8 * pace))
     form = pick(edit rng, forms(place.kind).split('|').list())
-    var word = if rng.chance(0.8) { pick(edit rng, words) } else { coin_word(edit rng) }
+    is_grim = place.kind == :keep_out
+    stock = if is_grim { grim_words[..] } else { words[..] }
+    var word = if is_grim or rng.chance(0.8) { pick(edit rng, stock) } else { coin_word(edit rng) }
     var tries = 0
     while used.has(word) {
       tries += 1
-      word = if tries < 4 { pick(edit rng, words) } else { coin_word(edit rng, tries / 8) }
+      word = if tries < 4 { pick(edit rng, stock) } else { coin_word(edit rng, tries / 8) }
     }
 
     place.name = form.replace("*", word)

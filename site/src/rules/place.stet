@@ -1,8 +1,9 @@
+import ./cordon { Cordon }
 import ./point { Point }
 import ./ring { Ring, encloses, is_crossed }
 import ./sketch { Stamp }
 
-pub type Kind = stamped(Stamp) | bay | headland | lake | island
+pub type Kind = stamped(Stamp) | bay | headland | lake | island | keep_out
 
 // Something on the map that has a name. A wood or a lake has many spots, and a hut has one.
 pub data Place {
@@ -13,6 +14,8 @@ pub data Place {
   doubles: List<Point> = [],
   // The edges of a lake's water, as they're drawn: its own shore, and those of its islets.
   banks: List<Ring> = [],
+  // The loops that make up a Keep out patch. Its spots are along their outlines.
+  cordons: List<Cordon> = [],
 } where not spots.is_empty()
 
 pub fn Place.nearest_spot(self, to: Point) -> Point {
@@ -25,6 +28,8 @@ pub fn Place.is_within(self, ticks: Int, point: Point) -> Bool {
 
 // Whether a point is inside the ring that the spots make, as a lake's do.
 pub fn Place.surrounds(self, point: Point) -> Bool { encloses(@spots, point) }
+
+pub fn Place.bars(self, spot: Point) -> Bool { @cordons.any(cordon => cordon.bars(spot)) }
 
 // Whether the map shows this lake's water at a spot.
 pub fn Place.has_water_at(self, spot: Point) -> Bool {

@@ -13,7 +13,7 @@ pub fn box(left: Int, top: Int, right: Int, bottom: Int, fill: Fill = :land) -> 
   Loop { fill, dots: dots([(left, top), (right, top), (right, bottom), (left, bottom)]) }
 }
 
-pub fn cordon(corners: [(Int, Int)]) -> Cordon { Cordon { dots: dots(corners) } }
+pub fn rope(corners: [(Int, Int)]) -> Cordon { Cordon { dots: dots(corners) } }
 
 pub fn bed(left: Int, top: Int, right: Int, bottom: Int) -> Cordon {
   Cordon { dots: box(left, top, right, bottom).dots }

@@ -1,6 +1,7 @@
 // A sketch is all that the parent has put on the paper. Everything else is worked out from it.
 import json { Json }
 import ./compass { Compass }
+import ./cordon { Cordon }
 import ./point { Point, sheet_height, sheet_width }
 import ./tags { Tag }
 
@@ -37,6 +38,7 @@ pub type Roughness = Int where 0 <= it <= 10
 pub data Sketch {
   loops: List<Loop> = [],
   marks: List<Mark> = [],
+  cordons: List<Cordon> = [],
   // The way to the chest, as it was drawn.
   stroke: List<Dot> = [],
   compass: Compass = :eight_points,

@@ -1,5 +1,6 @@
 // Finds the places on a map, and leaves them to be named.
 import ./chart { Cell, Chart }
+import ./cordon { Cordon }
 import ./ground { Ground }
 import ./place { Kind, Place }
 import ./point { Point, pace }
@@ -10,6 +11,9 @@ import ./vector { Vector, resample }
 
 // Dabs that are this close are parts of one wood, or one heap of rocks.
 const dab_reach = 45 * pace / 10
+
+// Clues measure to a Keep out patch from its corners, and from spots this close along its edges.
+const edge_spacing = pace / 2
 
 // These are in a picture's units. Anything smaller is a puddle or a skerry.
 const smallest_lake = 900.0
@@ -38,7 +42,13 @@ const least_likeness = 2.0 / 3.0
 data Feature { kind: Kind, spots: List<Point>, size: F64, has_name: Bool, banks: List<Ring> = [] }
 
 // The parent's own landmarks come first, so that their names don't shift with the coast.
-pub fn survey(marks: [Mark], shores: [Shore], coast: Chart, ground: Ground) -> List<Place> {
+pub fn survey(
+  marks: [Mark],
+  cordons: [Cordon],
+  shores: [Shore],
+  coast: Chart,
+  ground: Ground,
+) -> List<Place> {
   var features = List<Feature>()
   for shore in shores {
     if shore.area() < 0.0 {
@@ -48,7 +58,7 @@ pub fn survey(marks: [Mark], shores: [Shore], coast: Chart, ground: Ground) -> L
     }
   }
 
-  var places = gather(marks) + islands(ground)
+  var places = gather(marks) + keep_outs(cordons) + islands(ground)
   for feature in features.filter(feature => feature.has_name) {
     doubles = features.filter(other => other.is_double_of(feature)).flat_map(other => other.spots)
     places.push(Place { kind: feature.kind, spots: feature.spots, doubles, banks: feature.banks })
@@ -98,6 +108,29 @@ fn gather(marks: [Mark]) -> List<Place> {
     }
 
     places.push(Place { kind: :stamped(mark.stamp), spots })
+  }
+
+  places
+}
+
+// A patch starts with its oldest loop, so it keeps its row and its invented name as it grows.
+fn keep_outs(cordons: [Cordon]) -> List<Place> {
+  var places = List<Place>(), is_taken = List.filled(cordons.size, false)
+  for first, cordon in cordons {
+    if is_taken[first] { continue }
+    var joined: List<Cordon> = [cordon], done = 0
+    while done < joined.size {
+      for i in first + 1..cordons.size {
+        if is_taken[i] or not cordons[i].touches(joined[done]) { continue }
+        is_taken[i] = true
+        joined.push(cordons[i])
+      }
+
+      done += 1
+    }
+
+    spots = joined.flat_map(each => each.edges()).flat_map(edge => edge.spots(edge_spacing))
+    places.push(Place { kind: :keep_out, spots, cordons: joined })
   }
 
   places

@@ -1,11 +1,11 @@
 import math { pi }
-import ./shapes { at, box, dots }
+import ./shapes { at, bed, box, dots, rope }
 import ./shores { trace_shores }
 import ./sketch { Dot, Loop, Stamp }
 
 fn found(kind: Kind, loops: [Loop], marks: [Mark] = []) -> List<Place> {
   ground = Ground(loops)
-  survey(marks, trace_shores(ground.chart), ground.chart, ground)
+  survey(marks, [], trace_shores(ground.chart), ground.chart, ground)
     .filter(place => place.kind == kind)
 }
 
@@ -60,4 +60,17 @@ test "a chain of dabs is one wood, in whatever order they were made" {
 
 test "two huts side by side are still two huts" {
   expect found(:stamped(:hut), [], marks: dabs(:hut, [(10, 10), (13, 10)])).size == 2
+}
+
+test "loops that cross, touch or nest are one patch, even by way of a later one" {
+  groups: List<List<Cordon>> = [
+    [bed(10, 10, 20, 20), bed(21, 10, 30, 20)],
+    [bed(10, 10, 20, 20), bed(20, 20, 30, 30)],
+    [bed(10, 10, 20, 20), bed(12, 12, 14, 14)],
+    [bed(12, 12, 14, 14), bed(10, 10, 20, 20)],
+    [rope([(10, 15), (20, 15)]), rope([(15, 10), (15, 20)])],
+    [rope([(10, 10), (20, 20)]), rope([(11, 10), (21, 20)])],
+    [bed(10, 10, 20, 20), bed(30, 10, 40, 20), rope([(15, 15), (35, 15)])],
+  ]
+  expect groups.map(cordons => keep_outs(cordons).size) == [2, 1, 1, 1, 1, 2, 1]
 }

@@ -26,6 +26,7 @@ fn Tag.fits(self, place: Place, sketched: Chart) -> Bool {
   place.kind == @kind and match @kind {
     :island => is_on_island(place, @at, sketched)
     :stamped(stamp) => place.is_within(if stamp.spreads { drift } else { pace }, @at)
+    :keep_out => place.bars(@at)
     else => place.is_within(drift, @at) or @is_afloat_on(place)
   }
 }
@@ -168,6 +169,7 @@ fn remains(place: Place, spot: Point, before: Chart, after: Chart, marks: [Mark]
     :island => is_on_island(place, spot, before) and after.is_land(Cell.under(spot))
     :lake => is_water_of(place, spot, after)
     :stamped(_) => marks.any(mark => mark.at == spot)
+    :keep_out => true
     // These have no body to follow, so their names stay where they were put.
     :bay | :headland => true
   }

@@ -1,6 +1,6 @@
 import ./ground { Ground }
 import ./hunt { Hunt }
-import ./shapes { at, box }
+import ./shapes { at, bed, box }
 import ./sketch { Mark, Sketch }
 
 fn names(sketch: Sketch, kind: Kind) -> List<Text> {
@@ -30,4 +30,19 @@ test "renaming replaces the old name, and a blank removes it" {
   once = retag([], places, 0, "Bath", Ground([]))
   expect retag(once, places, 0, " the   sink ", Ground([])).map(tag => tag.name) == ["the sink"]
   expect retag(once, places, 0, "  ", Ground([])).is_empty()
+}
+
+test "a patch keeps its name inside a larger loop, and of two that are joined, the newer name wins" {
+  cordons = [bed(10, 10, 14, 14), bed(16, 10, 20, 14)]
+  tags = [
+    Tag { kind: :keep_out, at: at(16, 10), name: "the shed" },
+    Tag { kind: :keep_out, at: at(10, 10), name: "the roses" },
+  ]
+
+  expect names(Sketch { cordons, tags }, :keep_out) == ["the roses", "the shed"]
+  expect names(Sketch { cordons: [cordons[1], bed(1, 1, 40, 40)], tags: tags[..1] }, :keep_out)
+    == ["the shed"]
+  joined = cordons[..] + [bed(13, 11, 17, 12)]
+  expect names(Sketch { cordons: joined, tags }, :keep_out) == ["the roses"]
+  expect names(Sketch { cordons: joined, tags: tags.reversed() }, :keep_out) == ["the shed"]
 }
