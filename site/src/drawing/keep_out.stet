@@ -1,5 +1,56 @@
 // Keep out patches, which are hatched and have a skull.
-import ./ink { ink, paper }
+import ../rules/cordon { Cordon }
+import ../rules/vector { Vector }
+import ./ink { ink, line_through, moved_to, paper }
+
+// The hatching reaches this far past an outline, so that a fence has some. With its rim, that's
+// still short of the half pace that a trail keeps.
+const spread = 3.0
+const rim = 1.4
+
+// Nothing is painted between the lines, so the coast still shows. They go both ways, since a fence
+// could otherwise lie along them.
+pub view KeepOuts(cordons: [Cordon], skulls: [Vector], serial: Int) {
+  live outlines = cordons.map(cordon => line_through(cordon.dots.map(Vector.of)) + "Z")
+
+  <g class="keep-out" stroke-linejoin="round" stroke-linecap="round">
+    <defs>
+      <pattern id="hatch-{serial}" width="9" height="9" patternUnits="userSpaceOnUse">
+        <path d="M0 0L9 9M9 0L0 9" stroke={ink} stroke-width="0.7"/>
+      </pattern>
+      // This rubs out the rim wherever it's inside another loop, so that a patch has just one.
+      <mask
+        id="outside-{serial}"
+        maskUnits="userSpaceOnUse"
+        x="-10"
+        y="-10"
+        width="110%"
+        height="110%"
+      >
+        <rect x="-10" y="-10" width="110%" height="110%" fill="white"/>
+        <g fill="black" stroke="black" stroke-width={2.0 * spread}>
+          for i, outline in @outlines key i { <path d={outline}/> }
+        </g>
+      </mask>
+    </defs>
+    <g
+      class="hatching"
+      fill="url(#hatch-{serial})"
+      stroke="url(#hatch-{serial})"
+      stroke-width={2.0 * spread}
+    >
+      for i, outline in @outlines key i { <path d={outline}/> }
+    </g>
+    <path
+      d={@outlines.join("")}
+      fill="none"
+      stroke={ink}
+      stroke-width={2.0 * (spread + rim)}
+      mask="url(#outside-{serial})"
+    />
+    for i, at in skulls key i { <g class="skull" transform={moved_to(at)}><Skull/></g> }
+  </g>
+}
 
 // A small patch, for a button or a list. It's drawn around the origin.
 pub view KeepOutPicture() {

@@ -107,7 +107,8 @@ fn distance_cost(frame: Frame, place: Place) -> F64 {
   6.0 * beyond.length() + 0.6 * spot.distance(frame.center)
 }
 
-// A name shouldn't straddle the shore, and belongs on the water if it names part of the coast.
+// A name shouldn't straddle the shore, and belongs on the water if it names part of the coast. A Keep
+// out patch may be on either.
 fn terrain_cost(frame: Frame, kind: Kind, coast: Chart) -> F64 {
   var on_land = 0
   for south in [-0.9, 0.9] {
@@ -119,5 +120,6 @@ fn terrain_cost(frame: Frame, kind: Kind, coast: Chart) -> F64 {
 
   at_sea = 14 - on_land
   is_watery = kind is :bay | :headland | :lake | :stamped(:wreck)
-  F64(40 * min(on_land, at_sea) + 14 * if is_watery { on_land } else { at_sea })
+  misplaced = if kind == :keep_out { 0 } else if is_watery { on_land } else { at_sea }
+  F64(40 * min(on_land, at_sea) + 14 * misplaced)
 }

@@ -2,14 +2,22 @@
 import ../rules/chart { Cell }
 import ../rules/ground { Ground }
 import ../rules/hunt { Hunt }
+import ../rules/place { Place }
 import ../rules/sketch { Mark }
 import ../rules/trail { Leg, Trail }
 import ../rules/vector { Vector }
 import ./labels { Label, label_places }
 import ./room { Frame, Room, over_ink, over_picture }
+import ./skulls { place_skull }
 
-// `numbers` has a spot for each leg's number.
-pub data Layout { labels: List<Label>, numbers: List<Vector>, rose: Vector, serpent: Vector? }
+// `numbers` has a spot for each leg's number, and `skulls` has one for each Keep out patch.
+pub data Layout {
+  labels: List<Label>,
+  numbers: List<Vector>,
+  skulls: List<Vector>,
+  rose: Vector,
+  serpent: Vector?,
+}
 
 pub fn lay_out(hunt: Hunt, marks: [Mark], ground: Ground) -> Layout {
   var room = Room()
@@ -17,23 +25,30 @@ pub fn lay_out(hunt: Hunt, marks: [Mark], ground: Ground) -> Layout {
     room.occupy(Frame.square(Vector.of(mark.at), 17.0), over_picture)
   }
 
-  numbers = if hunt.trail() is some(trail) { number_legs(edit room, trail) } else { [] }
+  if hunt.trail() is some(trail) { occupy_trail(edit room, trail) }
+  patches = hunt.places.filter(place => place.kind == :keep_out)
+  skulls = patches.map(patch => place_skull(edit room, patch, hunt.places))
+  numbers = if hunt.trail() is some(trail) {
+    trail.legs.map(leg => number_leg(edit room, leg))
+  } else {
+    []
+  }
 
-  rose = open_water(room, ground, 66.0)
+  rose = open_water(room, ground, patches, 66.0)
   room.occupy(rose, over_ink)
   labels = label_places(edit room, hunt)
-  serpent = open_water(room, ground, 52.0)
-  has_room =
-    room.crowding(serpent) == 0.0 and ground.offshore.at(Cell.under(serpent.center.point())) > 60.0
+  serpent = open_water(room, ground, patches, 52.0)
+  has_room = room.crowding(serpent) == 0.0 and sea_room(serpent.center, ground, patches) > 60.0
   Layout {
     labels,
     numbers,
+    skulls,
     rose: rose.center,
     serpent: if has_room { serpent.center } else { none },
   }
 }
 
-fn number_legs(edit room: Room, trail: Trail) -> List<Vector> {
+fn occupy_trail(edit room: Room, trail: Trail) {
   room.occupy(Frame.square(Vector.of(trail.start) + Vector { x: 4.0, y: -18.0 }, 24.0), over_ink)
   room.occupy(Frame.square(Vector.of(trail.chest), 17.0), over_ink)
   for leg in trail.legs {
@@ -41,8 +56,6 @@ fn number_legs(edit room: Room, trail: Trail) -> List<Vector> {
       room.occupy(Frame.square(Vector.of(leg.after(paces)), 5.0), over_ink)
     }
   }
-
-  trail.legs.map(leg => number_leg(edit room, leg))
 }
 
 fn number_leg(edit room: Room, leg: Leg) -> Vector {
@@ -61,13 +74,25 @@ fn number_leg(edit room: Room, leg: Leg) -> Vector {
 }
 
 // Somewhere clear of the land if that can be had, and the nearer to a corner the better.
-fn open_water(room: Room, ground: Ground, radius: F64) -> Frame {
+fn open_water(room: Room, ground: Ground, patches: [Place], radius: F64) -> Frame {
   choices = List.filled_by(21 * 15, i => {
     Frame.square(Vector { x: F64(i % 21), y: F64(i / 21) } * 50.0, radius + 6.0).on_sheet()
   })
 
   room.choose(choices, choice => {
-    aground = max(radius + 10.0 - ground.offshore.at(Cell.under(choice.center.point())), 0.0)
+    aground = max(radius + 10.0 - sea_room(choice.center, ground, patches), 0.0)
     60.0 * aground - choice.center.distance(Vector { x: 480.0, y: 330.0 })
   })
+}
+
+// How far a spot is from the nearest land or Keep out patch.
+fn sea_room(at: Vector, ground: Ground, patches: [Place]) -> F64 {
+  spot = at.point()
+  var least = ground.offshore.at(Cell.under(spot))
+  for patch in patches {
+    if least == 0.0 or patch.bars(spot) { return 0.0 }
+    least = min(least, Vector.of(patch.nearest_spot(spot)).distance(at))
+  }
+
+  least
 }

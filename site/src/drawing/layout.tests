@@ -1,5 +1,6 @@
 import ../rules/doodles { doodle }
 import ../rules/example { example }
+import ../rules/shapes { at, bed, box }
 import ../rules/sketch { Sketch }
 
 fn laid_out(sketch: Sketch) -> (Hunt, Layout) {
@@ -26,4 +27,24 @@ test "however crowded the map is, each name in a clue is written on the sheet, b
     expect label.frame == label.frame.on_sheet()
     expect label.frame.shared_area(Frame.around(place.spots.map(Vector.of), 40.0)) > 0.0
   }
+}
+
+test "a skull stands aside from the hut that its patch goes round" {
+  half = each(1, 2, 3, 6)
+  (_, layout) = laid_out(Sketch {
+    loops: [box(10, 10, 90, 60)],
+    marks: [Mark { stamp: :hut, at: at(50, 30) }],
+    cordons: [bed(50 - half, 30 - half, 50 + half, 30 + half)],
+  })
+
+  [skull] = layout.skulls else panic("there's one patch")
+  expect 24.0 < skull.distance(Vector { x: 500.0, y: 300.0 }) < 45.0
+}
+
+test "the compass rose moves out of a patch in the sea" {
+  (_, before) = laid_out(example())
+  (east, south) = (before.rose.point().x / 10_000, before.rose.point().y / 10_000)
+  (_, after) =
+    laid_out(Sketch { ..example(), cordons: [bed(east - 5, south - 5, east + 5, south + 5)] })
+  expect after.rose.distance(before.rose) > 120.0
 }

@@ -2,6 +2,7 @@ import ../rules/hunt { Hunt }
 import ../rules/sketch { Mark }
 import ../rules/vector { Vector }
 import ./ink { typeface }
+import ./keep_out { KeepOuts }
 import ./land { SeaAndLand }
 import ./layout { Layout }
 import ./lettering { Names }
@@ -33,6 +34,9 @@ pub view TreasureMap(
     <Border/>
     <CompassRose at={layout.rose}/>
     if layout.serpent is some(at) { <Serpent at={at}/> }
+    if not hunt.cordons.is_empty() {
+      <KeepOuts cordons={hunt.cordons} skulls={layout.skulls} serial={serial}/>
+    }
     <Marks marks={marks}/>
     <Names labels={layout.labels}/>
     if hunt.trail() is some(trail) {

@@ -8,8 +8,9 @@ pub table how_to_use(tool: Tool) -> Str {
   :stamp(:woods | :rocks | :hills) => "Dab or drag on the land. Dabs that touch become one landmark."
   :stamp(:wreck)                   => "Tap the water to sink a ship there."
   :stamp(_)                        => "Tap the land to put it there."
+  :keep_out                        => "Draw a loop round somewhere that the hunters mustn't go. A straight stroke makes a fence."
   :trail                           => "Draw the way from the start to the chest. Begin on the X to carry a trail on."
-  :eraser                          => "Rub out landmarks or the trail. Tap bare land to remove its whole island."
+  :eraser                          => "Rub out landmarks, the trail or a Keep out patch. Tap bare land to remove its whole island."
 }
 
 pub table what_went_wrong(slip: Slip) -> Str {
@@ -18,6 +19,7 @@ pub table what_went_wrong(slip: Slip) -> Str {
   :needs_land       => "That would sink. Put it on an island."
   :needs_water      => "A wreck belongs in the water."
   :no_room          => "There's something there already."
+  :only_a_tap       => "A tap keeps nobody out. Hold and drag a loop, or a straight stroke for a fence."
   :nothing_to_erase => "There's nothing there to rub out."
   :bad_trail(snag)  => how_to_mend(snag)
 }

@@ -17,7 +17,7 @@
   outline: none;
 }
 
-.new-land, .new-water, .loose-stroke, .rubbing, .glow, .nib {
+.new-land, .new-water, .new-patch, .loose-stroke, .rubbing, .glow, .nib {
   fill: none;
   stroke-width: 2.5;
   stroke-linecap: round;
@@ -26,6 +26,7 @@
 
 .new-land { fill: #f3e2b6b0; stroke: var(--ink); }
 .new-water { fill: #9db8a8b0; stroke: var(--sea-ink); }
+.new-patch { fill: #43290f40; stroke: var(--ink); }
 .loose-stroke { stroke: var(--red-ink); stroke-width: 3; opacity: 0.8; }
 .rubbing { stroke: #fff8e4b0; stroke-width: 34; }
 .glow { stroke: #e8541c; stroke-width: 24; opacity: 0.35; }

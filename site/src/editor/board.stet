@@ -113,6 +113,7 @@ view WetInk(gesture: Gesture) {
     match gesture.tool {
       :island => <path class="new-land" d={@line}/>
       :water => <path class="new-water" d={@line}/>
+      :keep_out => <path class="new-patch" d="{@line}Z"/>
       :trail => <path class="loose-stroke" d={@line}/>
       :eraser => <path class="rubbing" d="{@line}h0"/>
       :stamp(stamp) => <Marks

@@ -1,4 +1,5 @@
 import ../desk
+import ../drawing/keep_out { KeepOutPicture }
 import ../drawing/stamps { StampPicture }
 import ../rules/pen { Tool }
 import ../rules/sketch { Stamp }
@@ -11,6 +12,7 @@ pub view Toolbox() {
     </Group>
     <Group title="2. Landmarks">
       for stamp in Stamp.all { <ToolButton tool={:stamp(stamp)} label={stamp.label}/> }
+      <ToolButton tool={:keep_out} label="Keep out"/>
     </Group>
     <Group title="3. The way">
       <ToolButton tool={:trail} label="Trail"/>
@@ -39,6 +41,7 @@ view ToolButton(tool: Tool, label: Str) {
           d="M-16 -9q4 -5 8 0t8 0t8 0t8 0M-16 -1q4 -5 8 0t8 0t8 0t8 0M-16 7q4 -5 8 0t8 0t8 0t8 0"
         />
         :stamp(stamp) => <StampPicture stamp={stamp}/>
+        :keep_out => <KeepOutPicture/>
         :trail => {
           <path class="dots" d="M-15 10Q-14 -2 -6 3T4 -1"/>
           <path class="cross" d="M6 -14L16 -4M16 -14L6 -4"/>

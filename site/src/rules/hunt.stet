@@ -3,6 +3,7 @@ import ./chart { Cell, Chart, Patch }
 import ./clues { Clues, are_sound, choose_clues }
 import ./coast { keeps_islands, keeps_straits, roughen, sinks_no_island, spared_hearts_stay_dry }
 import ./compass { Compass }
+import ./cordon { Cordon }
 import ./directions { Directions, write_directions }
 import ./footprints { footprints, keeps_feet_dry, rows_only_on_water, spared_trail_is_unchanged }
 import ./ground { Ground }
@@ -20,6 +21,7 @@ pub type Route = plotted(Trail) | snagged(Snag)
 
 pub type Hunt {
   pub readonly compass: Compass,
+  pub readonly cordons: List<Cordon>,
   pub readonly route: Route,
   pub readonly coast: Chart,
   pub readonly shores: List<Shore>,
@@ -36,7 +38,7 @@ pub type Hunt {
 
 // `ground` is made from the sketch's loops. It's passed in since it changes far less often.
 pub fn Hunt.new(sketch: Sketch, ground: Ground) -> Hunt {
-  claim result.compass == sketch.compass
+  claim result.compass == sketch.compass and result.cordons == sketch.cordons
   claim if result.route is :plotted(trail) { has_ends_of(sketch.stroke, trail, ground.chart) }
 
   // Nothing else in the sketch, such as its roughness, has a say in the paces.
@@ -65,7 +67,16 @@ pub fn Hunt.new(sketch: Sketch, ground: Ground) -> Hunt {
   var places = survey(sketch.marks, sketch.cordons, shores, coast, ground)
   invent_names(edit places, sketch.name_seed)
   clues = clues_for(route, places)
-  untagged = Hunt { compass: sketch.compass, route, coast, shores, places, clues }
+  untagged = Hunt {
+    compass: sketch.compass,
+    cordons: sketch.cordons,
+    route,
+    coast,
+    shores,
+    places,
+    clues,
+  }
+
   untagged.with_tags(sketch.tags, ground)
 }
 

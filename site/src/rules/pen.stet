@@ -1,14 +1,16 @@
 // What a movement of the pen does to the sketch.
 import ./chart { Cell, Patch }
+import ./cordon { Cordon }
 import ./ground { Ground }
 import ./hunt { Hunt }
+import ./place { Place }
 import ./point { Point, pace }
 import ./route { Snag, plot }
 import ./sketch { Dot, Loop, Mark, Sketch, Stamp, nearest_dot }
 import ./tags { move_tags }
 import ./vector { Vector, resample }
 
-pub type Tool = island | water | stamp(Stamp) | trail | eraser
+pub type Tool = island | water | stamp(Stamp) | keep_out | trail | eraser
 
 // Why a gesture left no ink.
 pub type Slip =
@@ -17,6 +19,7 @@ pub type Slip =
   | needs_land
   | needs_water
   | no_room
+  | only_a_tap
   | nothing_to_erase
   | bad_trail(Snag)
 
@@ -46,6 +49,7 @@ pub fn Gesture.ink_in(self, sketch: Sketch, ground: Ground, hunt: Hunt) -> Sketc
     :water => with_loop(sketch, ground, hunt, Loop { fill: :water, dots: @dots })
       else fail Slip.no_land_covered
     :stamp(stamp) => Sketch { ..sketch, marks: sketch.marks + @dabs(stamp, sketch, ground, hunt) }
+    :keep_out => @rope_off(sketch)
     :trail => @lay_trail(sketch, ground, hunt)
     :eraser => @erase(sketch, ground, hunt) else fail Slip.nothing_to_erase
   }
@@ -98,6 +102,11 @@ fn spot_for(stamp: Stamp, dot: Dot, ground: Ground, hunt: Hunt) -> Dot? {
   nearest_dot(nearest.center())
 }
 
+fn Gesture.rope_off(self, sketch: Sketch) -> Sketch fails Slip {
+  if @dots.size < 2 { fail Slip.only_a_tap }
+  Sketch { ..sketch, cordons: sketch.cordons + [Cordon { dots: @dots }] }
+}
+
 // A stroke that begins on the X carries the trail on from there. Any other replaces it.
 fn Gesture.lay_trail(self, sketch: Sketch, ground: Ground, hunt: Hunt) -> Sketch fails Slip {
   carries_on = hunt.trail() is some(trail) and trail.chest.is_within(2 * pace, @dots[0])
@@ -120,6 +129,9 @@ fn Gesture.erase(self, sketch: Sketch, ground: Ground, hunt: Hunt) -> Sketch? {
     return Sketch { ..sketch, stroke: [] }
   }
 
+  patches = hunt.places.filter(place => is_rubbed_patch(place, path))
+  if not patches.is_empty() { return without(patches, sketch) }
+
   if @dots.size > 1 or not hunt.coast.is_land(Cell.under(@dots[0])) { return none }
   with_loop(sketch, ground, hunt, Loop {
     fill: :flood,
@@ -129,6 +141,22 @@ fn Gesture.erase(self, sketch: Sketch, ground: Ground, hunt: Hunt) -> Sketch? {
 
 fn is_rubbed(spot: Point, path: [Point]) -> Bool {
   path.any(dot => dot.is_within(eraser_reach, spot))
+}
+
+fn is_rubbed_patch(place: Place, path: [Point]) -> Bool {
+  place.kind == :keep_out
+    and (place.bars(path[0]) or place.spots.any(spot => is_rubbed(spot, path)))
+}
+
+// Their names go too, or one would turn up on whatever patch was next drawn there.
+fn without(patches: [Place], sketch: Sketch) -> Sketch {
+  Sketch {
+    ..sketch,
+    cordons: sketch.cordons.filter(cordon => not patches.any(patch => patch.cordons.has(cordon))),
+    tags: sketch.tags.filter(
+      tag => tag.kind != :keep_out or not patches.any(patch => patch.bars(tag.at))
+    ),
+  }
 }
 
 // A stroke that couldn't be made into a trail is shown as it was drawn.

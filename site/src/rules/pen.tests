@@ -2,7 +2,7 @@ import random { Rng }
 import ./doodles { archipelago }
 import ./islands { chart_islands }
 import ./place { Kind }
-import ./shapes { at, box, dots, island_at }
+import ./shapes { at, bed, box, dots, island_at }
 import ./tags { retag }
 
 fn draw(sketch: Sketch, tool: Tool, corners: [(Int, Int)]) -> Sketch fails Slip {
@@ -82,6 +82,25 @@ test "the eraser takes a landmark, then the trail, and then the island" {
   expect island_at(chart, 45, 45) == 0 and island_at(chart, 70, 30) == 1
 }
 
+test "a Keep out loop goes on land or water and moves no coast, and a tap is a slip" {
+  fenced = draw(two_islands, :keep_out, [(45, 20), (55, 20), (55, 30), (45, 30)])
+  expect fenced == Sketch { ..two_islands, cordons: [bed(45, 20, 55, 30)] }
+  expect draw(fenced, :water, [(40, 15), (56, 15), (56, 35), (40, 35)]).cordons == fenced.cordons
+  expect draw(fenced, :eraser, [(20, 20)]).cordons == fenced.cordons
+  expect draw(two_islands, :keep_out, [(20, 20)]) fails Slip.only_a_tap
+}
+
+test "the eraser takes a whole patch, after a landmark and the trail, and before the island" {
+  apart = Sketch { ..two_islands, cordons: [bed(70, 20, 80, 30)] }
+  patched = Sketch { ..apart, cordons: apart.cordons + [bed(25, 21, 35, 30), bed(30, 28, 45, 45)] }
+  full = draw(draw(patched, :trail, [(20, 20), (40, 20)]), :stamp(:hut), [(30, 21)])
+  once = draw(full, :eraser, [(30, 21)])
+  expect once == Sketch { ..full, marks: [] }
+  expect draw(once, :eraser, [(30, 21)]) == patched
+  for tap in [(30, 21), (38, 38), (46, 40)] { expect draw(patched, :eraser, [tap]) == apart }
+  expect draw(patched, :eraser, [(15, 25), (48, 25)]) == apart
+}
+
 // Calls the first place of this kind "Home".
 fn with_home(sketch: Sketch, kind: Kind) -> Sketch {
   ground = Ground(sketch.loops)
@@ -109,6 +128,13 @@ test "a wood keeps its name when its first trees are rubbed out" {
 test "a lake keeps its name when it's made bigger" {
   lake = with_home(draw(two_islands, :water, [(27, 27), (33, 27), (33, 33), (27, 33)]), :lake)
   expect homes(draw(lake, :water, [(18, 18), (42, 18), (42, 42), (18, 42)])) == [Kind.lake]
+}
+
+test "a patch keeps its name as it's enlarged, and takes it along when it's rubbed out" {
+  named = with_home(Sketch { ..two_islands, cordons: [bed(20, 20, 25, 25)] }, :keep_out)
+  around = [(15, 15), (40, 15), (40, 40), (15, 40)]
+  expect homes(draw(named, :keep_out, around)) == [Kind.keep_out]
+  expect homes(draw(draw(named, :eraser, [(22, 22)]), :keep_out, around)).is_empty()
 }
 
 // A square of up to 20 paces, which stays clear of the island's own shore.

@@ -35,6 +35,7 @@ pub view DirectionsSheet() {
       <p class="small-print">
         "Keep every pace the same length, whichever way you face. A square on the map is {paces_per_square} paces wide."
         if directions.steps.any(step => step.way == :row) { " One pull on the oars is one pace." }
+        if not desk.hunt.cordons.is_empty() { " Keep out of the hatched ground." }
       </p>
     } else if desk.hunt.route is :snagged(snag) {
       <p class="snag">{how_to_mend(snag)}</p>

@@ -1,0 +1,88 @@
+import test_tabs { BrowserTab, css, open_tab }
+import ./hands { draw, island_count, open_sketch, position, status }
+import ./rules/shapes { box, dots }
+import ./rules/sketch { Sketch }
+import ./rules/vector { Vector }
+
+with test_tabs
+
+const warning = "Keep out of the hatched ground."
+
+// An island, and a trail that goes "Walk 60 paces east."
+fn garden() -> BrowserTab {
+  stroke = dots([(20, 35), (80, 35)])
+  open_sketch(Sketch { loops: [box(10, 10, 90, 60)], stroke, roughness: 0 })
+}
+
+fn rope_off(tab: BrowserTab, left: Int, top: Int, right: Int, bottom: Int) {
+  draw(tab, "Keep out", [(left, top), (right, top), (right, bottom), (left, bottom)])
+}
+
+fn steps(tab: BrowserTab) -> List<Text> {
+  tab.click("Clues")
+  tab.texts(css(".notes li"))
+}
+
+fn patch_count(tab: BrowserTab) -> Int { tab.count(css(".board .skull")) }
+
+test "the keyboard can draw a fence, and a tap only gets advice" {
+  set_time_limit(2m)
+  tab = garden()
+  draw(tab, "Keep out", [(30, 20)])
+  expect status(tab).starts_with("A tap keeps nobody out.") and tab.is_disabled("Undo")
+  tab.focus("Drawing board")
+  for key in ["shift+up", "space", "shift+up", "shift+up", "space"] { tab.press(key) }
+  expect position(tab, ".board .skull") == Vector { x: 500.0, y: 250.0 }
+  tab.click("Undo")
+  expect patch_count(tab) == 0 and island_count(tab) == 1
+}
+
+test "a patch is a landmark, which may have a look-alike, and keeps its name when they're joined" {
+  set_time_limit(2m)
+  tab = garden()
+  rope_off(tab, 45, 38, 55, 42)
+  tab.click("Names")
+  first_name = css(".place:first-child input")
+  expect tab.texts(css(".board .name")).has(tab.value(first_name))
+  tab.type(first_name, "the flower bed")
+  passing: List<Text> = ["Walk 60 paces east, passing the flower bed on your right."]
+  expect steps(tab) == passing
+
+  rope_off(tab, 60, 38, 64, 42)
+  expect steps(tab) == ["Walk 60 paces east."] and patch_count(tab) == 2
+  tab.click("Names")
+  other = tab.value(css(".place:nth-child(2) input"))
+  expect tab.texts(css(".place small")) == [
+    "Left out of the clues: it could be mistaken for {other}.",
+    "Left out of the clues: it could be mistaken for the flower bed.",
+  ]
+
+  rope_off(tab, 53, 39, 62, 41)
+  tab.reload()
+  expect steps(tab) == passing and patch_count(tab) == 1
+}
+
+test "a patch is on both maps, in their pictures and in Play, and in the small print" {
+  set_time_limit(2m)
+  tab = open_tab("/")
+  before = steps(tab)
+  tab.click("Directions")
+  expect not tab.has_text(css(".preview .small-print"), warning)
+  expect tab.count(css(".keep-out")) == 0
+
+  tab.click("Draw")
+  rope_off(tab, 42, 52, 50, 58)
+  expect steps(tab) == before
+  tab.click("Directions")
+  expect tab.has_text(css(".preview .small-print"), warning)
+  for screen in ["Map", "Answer"] {
+    tab.click(screen)
+    expect position(tab, ".preview .skull") == Vector { x: 460.0, y: 550.0 }
+    tab.click("Save as SVG")
+  }
+
+  parts = [`id="hatch-1"`, `url(#hatch-1)`, `d="M420.0 520.0L500.0 520.0`, `class="skull"`]
+  expect tab.downloads().map(file => parts.all(part => file.body.contains(part))) == [true, true]
+  tab.click("Play")
+  expect tab.count(css(".game .hatching path")) == 1 and tab.count(css(".game .skull")) == 1
+}
