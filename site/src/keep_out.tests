@@ -1,5 +1,5 @@
 import test_tabs { BrowserTab, css, open_tab }
-import ./hands { draw, island_count, open_sketch, position, status }
+import ./hands { draw, island_count, lines, open_sketch, position, status }
 import ./rules/shapes { box, dots }
 import ./rules/sketch { Sketch }
 import ./rules/vector { Vector }
@@ -85,4 +85,36 @@ test "a patch is on both maps, in their pictures and in Play, and in the small p
   expect tab.downloads().map(file => parts.all(part => file.body.contains(part))) == [true, true]
   tab.click("Play")
   expect tab.count(css(".game .hatching path")) == 1 and tab.count(css(".game .skull")) == 1
+}
+
+test "a fence blocks the trail and keeps the stroke, until it's rubbed out" {
+  set_time_limit(2m)
+  tab = garden()
+  draw(tab, "Keep out", [(50, 12), (50, 58)])
+  expect lines(tab, ".board .loose-stroke") == [dots([(20, 35), (80, 35)]).map(Vector.of)]
+  tab.reload()
+  for screen in ["Directions", "Play", "Draw"] {
+    tab.click(screen)
+    expect tab.has_text(
+      css("main .snag"),
+      "A Keep out patch blocks that trail. Draw a way round it.",
+    )
+  }
+
+  draw(tab, "Eraser", [(50, 20)])
+  expect patch_count(tab) == 0 and island_count(tab) == 1 and steps(tab) == ["Walk 60 paces east."]
+  tab.click("Undo")
+  expect patch_count(tab) == 1 and steps(tab).is_empty()
+}
+
+test "a stroke that starts or ends in a patch is refused, and the old trail stays" {
+  set_time_limit(2m)
+  tab = garden()
+  rope_off(tab, 70, 45, 80, 55)
+  draw(tab, "Trail", [(20, 50), (75, 50)])
+  expect status(tab) == "That trail ends in a Keep out patch. End it outside."
+  expect steps(tab) == ["Walk 60 paces east."]
+  draw(tab, "Trail", [(75, 50), (20, 50)])
+  expect status(tab) == "That trail starts in a Keep out patch. Start it outside."
+  expect steps(tab) == ["Walk 60 paces east."]
 }

@@ -4,12 +4,13 @@ import ./clues { Clues, are_sound, choose_clues }
 import ./coast { keeps_islands, keeps_straits, roughen, sinks_no_island, spared_hearts_stay_dry }
 import ./compass { Compass }
 import ./cordon { Cordon }
+import ./detour { keeps_out, plot_around }
 import ./directions { Directions, write_directions }
 import ./footprints { footprints, keeps_feet_dry, rows_only_on_water, spared_trail_is_unchanged }
 import ./ground { Ground }
 import ./names { invent_names }
 import ./place { Place }
-import ./route { Snag, has_ends_of, is_deserved, plot }
+import ./route { Snag, has_ends_of, is_deserved }
 import ./shores { Shore, trace_shores }
 import ./sketch { Sketch }
 import ./survey { survey }
@@ -30,6 +31,7 @@ pub type Hunt {
   pub readonly waiting: List<Waiting> = [],
 }
   claim if @route is :plotted(trail) { keeps_feet_dry(trail, @coast) }
+  claim if @route is :plotted(trail) { keeps_out(trail, @cordons) }
   claim if @route is :plotted(trail) { rows_only_on_water(trail, @coast) }
   claim if @route is :plotted(trail) { are_sound(@clues, trail, @places) }
   claim if @route is :plotted(trail) {
@@ -42,14 +44,14 @@ pub fn Hunt.new(sketch: Sketch, ground: Ground) -> Hunt {
   claim if result.route is :plotted(trail) { has_ends_of(sketch.stroke, trail, ground.chart) }
 
   // Nothing else in the sketch, such as its roughness, has a say in the paces.
-  claim if result.route is :plotted(trail) { trail == plot(sketch.stroke, ground, sketch.compass) }
-  claim if result.route is :snagged(snag) { is_deserved(snag, sketch.stroke, ground.chart) }
+  claim if result.route is :plotted(trail) { trail == plot_around(sketch.cordons, sketch.stroke, ground, sketch.compass) }
+  claim if result.route is :snagged(snag) { is_deserved(snag, sketch.stroke, sketch.cordons, ground.chart) }
   claim keeps_islands(ground.chart, result.coast)
   claim keeps_straits(ground.chart, result.coast)
   claim sinks_no_island(ground.chart, result.coast)
 
   // The trail is plotted before the coast is roughened, so roughening never changes a pace.
-  route = Route.plotted(plot(sketch.stroke, ground, sketch.compass)) catch snag {
+  route = Route.plotted(plot_around(sketch.cordons, sketch.stroke, ground, sketch.compass)) catch snag {
     Route.snagged(snag)
   }
 

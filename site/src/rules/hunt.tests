@@ -3,6 +3,7 @@ import ./doodles { archipelago, dash, doodle }
 import ./example { example }
 import ./outlines { check_islands_drawn, check_trail_drawn }
 import ./point { Point, pace }
+import ./route { plot }
 import ./shapes { bed, box, dots }
 import ./sketch { Loop, Mark, nearest_dot }
 import ./vector { Vector, resample }

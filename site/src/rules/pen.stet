@@ -1,11 +1,12 @@
 // What a movement of the pen does to the sketch.
 import ./chart { Cell, Patch }
 import ./cordon { Cordon }
+import ./detour { plot_around }
 import ./ground { Ground }
 import ./hunt { Hunt }
 import ./place { Place }
 import ./point { Point, pace }
-import ./route { Snag, plot }
+import ./route { Snag }
 import ./sketch { Dot, Loop, Mark, Sketch, Stamp, nearest_dot }
 import ./tags { move_tags }
 import ./vector { Vector, resample }
@@ -111,7 +112,7 @@ fn Gesture.rope_off(self, sketch: Sketch) -> Sketch fails Slip {
 fn Gesture.lay_trail(self, sketch: Sketch, ground: Ground, hunt: Hunt) -> Sketch fails Slip {
   carries_on = hunt.trail() is some(trail) and trail.chest.is_within(2 * pace, @dots[0])
   stroke = if carries_on { sketch.stroke + @dots[1..] } else { @dots.list() }
-  _ = plot(stroke, ground, sketch.compass) catch snag { fail Slip.bad_trail(snag) }
+  _ = plot_around(sketch.cordons, stroke, ground, sketch.compass) catch snag { fail Slip.bad_trail(snag) }
   Sketch { ..sketch, stroke }
 }
 

@@ -1,4 +1,4 @@
-import ./cordon { Cordon }
+import ./cordon { Cordon, is_barred }
 import ./point { Point }
 import ./ring { Ring, encloses, is_crossed }
 import ./sketch { Stamp }
@@ -29,7 +29,7 @@ pub fn Place.is_within(self, ticks: Int, point: Point) -> Bool {
 // Whether a point is inside the ring that the spots make, as a lake's do.
 pub fn Place.surrounds(self, point: Point) -> Bool { encloses(@spots, point) }
 
-pub fn Place.bars(self, spot: Point) -> Bool { @cordons.any(cordon => cordon.bars(spot)) }
+pub fn Place.bars(self, spot: Point) -> Bool { is_barred(spot, @cordons) }
 
 // Whether the map shows this lake's water at a spot.
 pub fn Place.has_water_at(self, spot: Point) -> Bool {

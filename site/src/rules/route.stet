@@ -1,13 +1,14 @@
 // Makes a trail from the stroke that the parent drew, or says why it can't.
 import ./chart { Cell, Chart, Patch }
 import ./compass { Compass }
+import ./cordon { Cordon, is_barred }
 import ./ground { Ground }
 import ./point { Point, pace }
 import ./simplify { can_bury, simplify }
 import ./stairs { is_nearest_stop, stairs }
 import ./trail { Trail, is_clear_of_water, is_on_land }
 
-pub type Snag = not_drawn | too_short | ends_at_sea | no_way_through
+pub type Snag = not_drawn | too_short | ends_at_sea | no_way_through | starts_in_patch | ends_in_patch | blocked
 
 // The trail's ends move up to this many cells, to be this far from the sea.
 const nudge = 6
@@ -31,13 +32,16 @@ spec fn is_within_square(paces: Int, a: Point, b: Point) -> Bool {
 }
 
 // A stroke is refused only for a reason that's true of it.
-pub spec fn is_deserved(snag: Snag, stroke: [Point], chart: Chart) -> Bool {
+pub spec fn is_deserved(snag: Snag, stroke: [Point], cordons: [Cordon], chart: Chart) -> Bool {
   end = stroke.last() else return snag == :not_drawn
   match snag {
     :not_drawn => false
     :too_short => every dot in stroke { dot.is_within(3 * pace, stroke[0]) }
     :ends_at_sea => chart.is_all_sea(Patch.around(Cell.under(end), 10))
     :no_way_through => not is_up_the_beach(end, chart)
+    :starts_in_patch => is_barred(stroke[0], cordons)
+    :ends_in_patch => not is_barred(stroke[0], cordons) and is_barred(end, cordons)
+    :blocked => not (cordons.is_empty() or is_barred(stroke[0], cordons) or is_barred(end, cordons))
   }
 }
 
@@ -74,6 +78,7 @@ pub fn goal_of(stroke: [Point], ground: Ground) -> Point? {
   ground.firm_spot(ashore, nudge, beach) else ashore
 }
 
+// The trail that there would be with no Keep out patches.
 pub fn plot(stroke: [Point], ground: Ground, compass: Compass) -> Trail fails Snag {
   claim if succeeds {
     every leg in result.legs { (leg.way == :walk) == is_on_land(leg, ground.chart) }
@@ -96,7 +101,7 @@ pub fn plot(stroke: [Point], ground: Ground, compass: Compass) -> Trail fails Sn
     walks_clear_of_water(result, ground.chart) or is_stairs(result, stroke, ground)
   }
 
-  claim if fails snag { is_deserved(snag, stroke, ground.chart) }
+  claim if fails snag { is_deserved(snag, stroke, [], ground.chart) }
 
   first = stroke.first() else fail Snag.not_drawn
   if stroke.all(dot => dot.is_within(3 * pace, first)) { fail Snag.too_short }
