@@ -4,22 +4,22 @@ import ../editor/advice { how_to_mend }
 import ../rules/chart { Cell }
 import ../rules/compass { Heading }
 import ../rules/directions { Directions }
-import ../rules/hunter { Hunter, Warmth }
+import ../rules/hunter { Halt, Hunter, Warmth }
 import ../rules/trail { Move, Trail }
 import ../sheets/sheets { MapSheet }
 import ../steps { Steps }
 import ./tracks { Tracks }
 
-type News = setting_out | no_count | off_the_map | went(Move) | dug(Warmth) | dug_at_sea
+type News = setting_out | no_count | halted(Halt) | went(Move) | dug(Warmth) | dug_at_sea
 
 // No leg is longer than the sheet's diagonal.
 type Count = Int where 1 <= it <= 125, "Count from 1 to 125 paces."
 
 pub view Play() {
   if desk.hunt.trail() is some(trail) and desk.directions is some(directions) {
-    // The game starts over if another tab moves the start or the chest.
+    // The game starts over if another tab moves the start or the chest, or changes the patches.
     <Game
-      key="{trail.start.x} {trail.start.y} {trail.chest.x} {trail.chest.y}"
+      key="{trail.start.x} {trail.start.y} {trail.chest.x} {trail.chest.y} {desk.hunt.cordons.size}"
       trail={trail}
       directions={directions}
     />
@@ -42,7 +42,8 @@ view Game(trail: Trail, directions: Directions) {
     }
 
     move = Move { heading, paces }
-    @news = if @hunter.go(move) { :went(move) } else { :off_the_map }
+    @news = :went(move)
+    @hunter.go(move, desk.hunt.cordons) catch halt { @news = :halted(halt) }
   }
 
   fn dig() {
@@ -109,13 +110,14 @@ fn initials(heading: Heading) -> Text {
 }
 
 table report(news: News) -> Text {
-  :setting_out => "Type how many paces, then press a direction."
-  :no_count    => "First type a whole number of paces, from 1 to 125."
-  :off_the_map => "That's off the edge of the world! Count again."
-  :went(move)  => "You went {move.paces.with_noun("pace")} {move.heading.words}."
-  :dug_at_sea  => "Splash! You can't dig in the water."
-  :dug(:cold)  => "Nothing but sand. You're cold."
-  :dug(:warm)  => "An old boot. You're getting warm."
-  :dug(:hot)   => "One gold coin! The chest is very near."
-  :dug(:found) => "Clunk! You found the treasure!"
+  :setting_out          => "Type how many paces, then press a direction."
+  :no_count             => "First type a whole number of paces, from 1 to 125."
+  :halted(:keep_out)    => "Keep out! Find another way."
+  :halted(:off_the_map) => "That's off the edge of the world! Count again."
+  :went(move)           => "You went {move.paces.with_noun("pace")} {move.heading.words}."
+  :dug_at_sea           => "Splash! You can't dig in the water."
+  :dug(:cold)           => "Nothing but sand. You're cold."
+  :dug(:warm)           => "An old boot. You're getting warm."
+  :dug(:hot)            => "One gold coin! The chest is very near."
+  :dug(:found)          => "Clunk! You found the treasure!"
 }

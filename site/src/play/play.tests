@@ -1,5 +1,8 @@
 import test_tabs { BrowserTab, css, open_tab }
-import ../hands { blank_map, orders, position }
+import ../hands { blank_map, open_sketch, orders, position }
+import ../rules/cordon { Cordon }
+import ../rules/shapes { bed, box, dots, rope }
+import ../rules/sketch { Sketch }
 import ../rules/vector { Vector }
 
 with test_tabs
@@ -93,4 +96,26 @@ test "there's no game without a trail" {
   tab = blank_map()
   tab.click("Play")
   expect tab.has_text(css("main"), "There's nothing to hunt for. There's no trail yet.")
+}
+
+fn playing_among(cordons: [Cordon]) -> BrowserTab {
+  stroke = dots([(20, 35), (80, 35)])
+  tab = open_sketch(Sketch { loops: [box(10, 10, 90, 60)], cordons, stroke, roughness: 0 })
+  tab.click("Play")
+  tab
+}
+
+test "a move that would enter, cross or touch a patch isn't made" {
+  set_time_limit(2m)
+  tab = playing_among([bed(10, 25, 30, 30), rope([(12, 45), (28, 45)])])
+  for (paces, heading) in [
+    ("7", "north"), ("20", "north"), ("99", "north"), ("10", "south"), ("11", "south"),
+  ] {
+    go(tab, paces, heading)
+    expect news(tab) == "Keep out! Find another way."
+    expect position(tab, ".hunter") == Vector { x: 200.0, y: 350.0 }
+  }
+
+  go(tab, "7", "north-east")
+  expect news(tab) == "You went 7 paces north-east."
 }

@@ -1,8 +1,13 @@
 // A hunter who's following the directions on the screen.
+import ./cordon { Cordon }
+import ./line { Line }
 import ./point { Point, pace }
 import ./trail { Move, advance }
 
 pub type Warmth = found | hot | warm | cold
+
+// Why a move isn't made.
+pub type Halt = keep_out | off_the_map
 
 pub data Hunter { start: Point, moves: List<Move> = [], holes: List<Point> = [] }
 
@@ -15,11 +20,11 @@ pub fn Hunter.corners(self) -> List<Point> {
 
 pub fn Hunter.position(self) -> Point { @corners()[@moves.size] }
 
-// Returns false, and stays put, if that would be off the edge of the map.
-pub fn Hunter.go(edit self, move: Move) -> Bool {
-  if not advance(@position(), move.heading, move.paces).is_on_sheet() { return false }
+pub fn Hunter.go(edit self, move: Move, cordons: [Cordon]) fails Halt {
+  line = Line { from: @position(), to: advance(@position(), move.heading, move.paces) }
+  if cordons.any(cordon => cordon.blocks(line)) { fail Halt.keep_out }
+  if not line.to.is_on_sheet() { fail Halt.off_the_map }
   @moves.push(move)
-  true
 }
 
 pub fn Hunter.dig(edit self, chest: Point) -> Warmth {
