@@ -14,7 +14,7 @@ import ./vector { Vector, resample, units_per_pace }
 // The unit of cost is one pace that's taken a pace away from the stroke.
 const leg_cost = 30.0
 const short_leg_cost = 24.0
-const boat_cost = 50.0
+pub const boat_cost = 50.0
 const dragged_boat_cost = 12.0
 const miss_cost = 15.0
 
@@ -129,7 +129,7 @@ fn Search.try_legs(edit self, first_station: Int, heading: Heading, ground: Grou
   }
 }
 
-fn way_of(from: Point, heading: Heading, ground: Ground) -> Way {
+pub fn way_of(from: Point, heading: Heading, ground: Ground) -> Way {
   is_far_inland = ground.inland.at(Cell.under(from)) > 2.0 * units_per_pace
   if is_far_inland or ground.chart.is_dry(footing(from, advance(from, heading, 1))) {
     :walk
@@ -138,7 +138,7 @@ fn way_of(from: Point, heading: Heading, ground: Ground) -> Way {
   }
 }
 
-fn shore_cost(at: Point, way: Way, ground: Ground) -> F64 {
+pub fn shore_cost(at: Point, way: Way, ground: Ground) -> F64 {
   cell = Cell.under(at)
   if way == :row and ground.chart.is_land(cell) { return dragged_boat_cost }
   2.0 * max(shore_room - ground.shore_distance(cell) / units_per_pace, 0.0).powi(2)

@@ -1,0 +1,204 @@
+// Finds a way round the Keep out patches a pace at a time, without caring how often it turns.
+//
+// Unlike the search for legs, this drops nothing that might get through. It's Dijkstra's algorithm,
+// over where the scout stands and which station of the stroke is abreast of them.
+import ./chart { Cell, columns, rows }
+import ./compass { Heading }
+import ./course { Course, range }
+import ./ground { Ground }
+import ./point { Point }
+import ./shores { crosses_water }
+import ./simplify { boat_cost, can_bury, shore_cost, way_of }
+import ./trail { Move, Way, advance }
+import ./vector { Vector, units_per_pace }
+
+// The unit of cost is that of the search for legs. These two outweigh all else.
+const moved_flag_cost = 100_000.0
+const new_boat_cost = 100_000_000.0
+
+// A boat that's this many paces from the stroke is still going the way that was drawn.
+const as_drawn = 2.0
+
+// One of the scout's paces ended here. The stroke that it stands for is within `stray` paces.
+pub data Waypoint { at: Point, way: Way, stray: F64 }
+
+// `starts` are the spots that the flag may have, and the first is where it belongs. With
+// `may_add_boats`, the scout may row wherever the stroke keeps away from the patches.
+pub data Orders { starts: List<Point>, goal: Point, headings: List<Heading>, may_add_boats: Bool }
+
+data Step {
+  at: Point,
+  station: Int = 0,
+  way: Way = :walk,
+  // The last crossing for which a boat was taken. Each has only one.
+  crossing: Int = 0,
+  cost: F64,
+  has_moved: Bool = false,
+  // How it was reached from `Scout.steps[previous]`. With no move, only the station has changed.
+  previous: Int? = none,
+  move: Move? = none,
+  stray: F64 = 0.0,
+}
+
+type Scout { steps: List<Step> = [], waiting: Heap<Step> = Heap(), cheapest: Map<Int, F64> = Map() }
+
+fn is_cheaper(a: Step, b: Step) -> Bool { a.cost < b.cost }
+
+pub fn scout(course: Course, orders: Orders, ground: Ground) -> List<Waypoint>? {
+  var search = Scout {}
+  for at in orders.starts {
+    moved = Vector.of(at).distance(Vector.of(orders.starts[0])) / units_per_pace
+    search.offer(
+      Step { at, cost: moved_flag_cost * moved, stray: course.stray(0, Vector.of(at)) },
+      course,
+    )
+  }
+
+  last = course.stations.size - 1
+  while search.waiting.pop(is_cheaper) is some(step) {
+    if search.cheapest.get(step.key(course)) != step.cost { continue }
+    search.steps.push(step)
+    if step.station == last
+        and step.has_moved
+        and can_bury(step.at, orders.goal, ground.chart)
+        and course.is_in_sight(last, step.at) {
+      return search.waypoints()
+    }
+
+    for heading in orders.headings { search.try_move(heading, course, orders, ground) }
+    for onward in [1, -1] { search.try_next_bend(onward, course) }
+  }
+
+  none
+}
+
+// Steps with the same key have much the same ways open to them, so only the cheapest is kept.
+fn Step.key(self, course: Course) -> Int {
+  state = if @way == :row { 0 } else if @has_boat_ready(course) { 1 } else { 2 }
+  (@station * columns * rows + Cell.under(@at).index()) * 3 + state
+}
+
+fn Step.has_boat_ready(self, course: Course) -> Bool {
+  course.ferries[@station] is some(ferry) and ferry.crossing > @crossing
+}
+
+fn Scout.offer(edit self, step: Step, course: Course) {
+  edit cheapest = @cheapest.get_or_insert(step.key(course), F64.infinity())
+  if step.cost >= cheapest { return }
+  cheapest = step.cost
+  @waiting.push(step, is_cheaper)
+}
+
+// A move is one pace. The very edge of the land is too wet to walk, and a leg that's rowed has to
+// cross water, so a boat's move goes on over any such paces before and after that.
+fn Scout.try_move(edit self, heading: Heading, course: Course, orders: Orders, ground: Ground) {
+  var step = Step {
+    ..@steps[@steps.size - 1],
+    previous: @steps.size - 1,
+    has_moved: true,
+    stray: 0.0,
+  }
+
+  way = way_of(step.at, heading, ground)
+  var paces = 0, is_aground = way == :row
+  loop {
+    if way == :row and crosses_water(step.at, heading, ground.chart) {
+      if not is_aground { return }
+      is_aground = false
+    }
+
+    if not step.take_pace(heading, course) { return }
+    if way == :row and not step.take_boat(course, orders) { return }
+    paces += 1
+    step.way = way
+    step.move = Move { heading, paces }
+    step.cost += 1.0 + shore_cost(step.at, way, ground)
+    if not is_aground { @offer(step, course) }
+    if way == :walk or way_of(step.at, heading, ground) == :walk { return }
+  }
+}
+
+// Returns false if the pace is too near a patch, or too far from the stroke.
+fn Step.take_pace(edit self, heading: Heading, course: Course) -> Bool {
+  (from, left) = (@at, @station)
+  @at = advance(from, heading, 1)
+  @slide(1, course)
+  if @station == left { @slide(-1, course) }
+  if @station == left { @keep_up(course) }
+
+  // If both ends of the pace are in range of one station, so is all of it.
+  here = Vector.of(@at)
+  course.stray(@station, here) <= range
+    and (course.stray(left, here) <= range or course.stray(@station, Vector.of(from)) <= range)
+    and course.fences.allow(from, @at)
+}
+
+// Goes along the stations for as long as they get nearer.
+fn Step.slide(edit self, onward: Int, course: Course) {
+  here = Vector.of(@at)
+  while 0 <= @station + onward < course.stations.size
+      and course.stray(@station + onward, here) < course.stray(@station, here) {
+    @station += onward
+    @keep_up(course)
+  }
+}
+
+// Each station is paid for as it's reached, so it's dear to leave out part of the stroke.
+fn Step.keep_up(edit self, course: Course) {
+  stray = course.stray(@station, Vector.of(@at))
+  @cost += stray * stray
+  @stray = max(@stray, stray)
+}
+
+// Returns false if the pace that was just taken would be rowed only to get round a patch.
+fn Step.take_boat(edit self, course: Course, orders: Orders) -> Bool {
+  here = Vector.of(@at)
+  if course.ferries[@station] is some(ferry)
+      and course.stray(ferry.station, here) <= range
+      and (@way == :row or @has_boat_ready(course)) {
+    if @way == :walk {
+      @crossing = ferry.crossing
+      @cost += boat_cost
+    }
+
+    return true
+  }
+
+  @cost += new_boat_cost
+  orders.may_add_boats and course.stray(@station, here) <= as_drawn and course.is_open_at(@station)
+}
+
+// If the stroke turns away and comes back without getting out of range, the scout may wait for it.
+fn Scout.try_next_bend(edit self, onward: Int, course: Course) {
+  var step = Step { ..@steps[@steps.size - 1], previous: @steps.size - 1, move: none, stray: 0.0 }
+  while 0 <= step.station + onward < course.stations.size {
+    step.station += onward
+    step.keep_up(course)
+    if step.stray > range { return }
+    furthest = step.station
+    step.slide(onward, course)
+    if step.station != furthest { break }
+  }
+
+  @offer(step, course)
+}
+
+// The way to the newest step.
+fn Scout.waypoints(self) -> List<Waypoint> {
+  var found = List<Waypoint>(), step = @steps[@steps.size - 1], stray = 0.0
+  loop {
+    stray = max(stray, step.stray)
+    if step.move is some(move) {
+      for back in 0..move.paces {
+        found.push(Waypoint { at: advance(step.at, move.heading, -back), way: step.way, stray })
+      }
+
+      stray = 0.0
+    }
+
+    step = @steps[step.previous else break]
+  }
+
+  found.push(Waypoint { at: step.at, way: :walk, stray })
+  found.reversed()
+}
