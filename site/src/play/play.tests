@@ -119,3 +119,14 @@ test "a move that would enter, cross or touch a patch isn't made" {
   go(tab, "7", "north-east")
   expect news(tab) == "You went 7 paces north-east."
 }
+
+test "the straight way to the chest is barred, and the written way round finds it" {
+  set_time_limit(2m)
+  tab = playing_among([bed(48, 34, 52, 38)])
+  go(tab, "60", "east")
+  expect news(tab) == "Keep out! Find another way."
+  expect position(tab, ".hunter") == position(tab, ".game .start")
+  obey(tab, orders(tab))
+  tab.click("Dig here")
+  expect news(tab) == "Clunk! You found the treasure!"
+}

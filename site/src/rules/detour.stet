@@ -1,11 +1,20 @@
 // Keeps the trail out of the Keep out patches, or says why it can't.
+import ./chart { Cell, Chart, Patch }
 import ./compass { Compass }
 import ./cordon { Cordon, clearance, is_barred, stays_outside }
+import ./course { Course }
 import ./ground { Ground }
+import ./guide { Guide }
 import ./line { Line }
 import ./point { Point, pace }
-import ./route { Snag, plot }
-import ./trail { Trail }
+import ./route { Snag, goal_of, plot, start_of, will_do }
+import ./scout { Orders, scout }
+import ./simplify { straighten }
+import ./trail { Move, Trail }
+
+// To line its paces up with a gap, or to get clear of a patch, the flag moves up to this many
+// cells.
+const shuffle = 5
 
 // No leg, walked or rowed, starts in a patch or comes within half a pace of its outline.
 pub spec fn keeps_out(trail: Trail, cordons: [Cordon]) -> Bool {
@@ -37,5 +46,57 @@ pub fn plot_around(cordons: [Cordon], stroke: [Point], ground: Ground, compass: 
   if is_clear(plain, cordons) { return plain }
   if is_barred(stroke[0], cordons) { fail Snag.starts_in_patch }
   if is_barred(stroke[stroke.size - 1], cordons) { fail Snag.ends_in_patch }
+
+  goal = goal_of(stroke, ground) else panic("the plain trail has a chest")
+  course = Course(stroke, plain, cordons, ground.chart)
+  (start, moves) = go_round(course, stroke[0], goal, ground, compass) else fail Snag.blocked
+
+  // The searches aren't proved, so what they find is checked.
+  found = Trail(start, moves, ground.chart)
+  if may_start(start, stroke[0], ground.chart)
+      and will_do(found, goal, ground.chart, compass)
+      and is_clear(found, cordons) {
+    return found
+  }
+
   fail Snag.blocked
+}
+
+fn may_start(flag: Point, first: Point, chart: Chart) -> Bool {
+  (from, to) = (Cell.under(first), Cell.under(flag))
+  (flag.x - first.x).abs() <= 2 * pace
+    and (flag.y - first.y).abs() <= 2 * pace
+    and (not chart.is_land(from) or chart.island_at(to) == chart.island_at(from))
+}
+
+// Returns where the flag goes, and the moves from there.
+fn go_round(
+  take course: Course,
+  first: Point,
+  goal: Point,
+  ground: Ground,
+  compass: Compass,
+) -> (Point, List<Move>)? {
+  wanted = start_of(first, ground)
+  nearby = Patch.around(Cell.under(wanted), shuffle).cells().map(cell => cell.center())
+  starts = ([wanted] + nearby.sorted_by(spot => spot.squared_distance(wanted))).filter(spot => {
+    may_start(spot, first, ground.chart)
+      and ground.chart.is_land(Cell.under(spot)) == ground.chart.is_land(Cell.under(wanted))
+      and course.fences.allow(spot, spot)
+      and course.is_in_sight(0, spot)
+  })
+
+  // From one spot, four headings reach few others, so the first try is quick. It's nearly always
+  // enough.
+  quick = Orders {
+    starts: [try starts.first()],
+    goal,
+    headings: Compass.four_points.headings(),
+    may_add_boats: false,
+  }
+
+  thorough = Orders { starts, goal, headings: compass.headings(), may_add_boats: true }
+  waypoints = scout(course, quick, ground) else try scout(course, thorough, ground)
+  start = copy waypoints[0].at
+  (start, try straighten(Guide { waypoints, course }, goal, ground, compass))
 }

@@ -44,14 +44,22 @@ pub fn Hunt.new(sketch: Sketch, ground: Ground) -> Hunt {
   claim if result.route is :plotted(trail) { has_ends_of(sketch.stroke, trail, ground.chart) }
 
   // Nothing else in the sketch, such as its roughness, has a say in the paces.
-  claim if result.route is :plotted(trail) { trail == plot_around(sketch.cordons, sketch.stroke, ground, sketch.compass) }
-  claim if result.route is :snagged(snag) { is_deserved(snag, sketch.stroke, sketch.cordons, ground.chart) }
+  claim if result.route is :plotted(trail) {
+    trail == plot_around(sketch.cordons, sketch.stroke, ground, sketch.compass)
+  }
+
+  claim if result.route is :snagged(snag) {
+    is_deserved(snag, sketch.stroke, sketch.cordons, ground.chart)
+  }
+
   claim keeps_islands(ground.chart, result.coast)
   claim keeps_straits(ground.chart, result.coast)
   claim sinks_no_island(ground.chart, result.coast)
 
   // The trail is plotted before the coast is roughened, so roughening never changes a pace.
-  route = Route.plotted(plot_around(sketch.cordons, sketch.stroke, ground, sketch.compass)) catch snag {
+  route = Route.plotted(
+    plot_around(sketch.cordons, sketch.stroke, ground, sketch.compass)
+  ) catch snag {
     Route.snagged(snag)
   }
 

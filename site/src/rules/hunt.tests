@@ -124,3 +124,18 @@ test "a patch across a shore changes no coast, and no other place's name" {
   expect after.places.filter(place => place.kind != :keep_out) == before.places
   expect after.places.size == before.places.size + 1
 }
+
+test "roughening changes no pace of a way round a patch" {
+  lake = each(List<Loop>(), [box(40, 25, 60, 45, fill: :water)])
+  sketch = Sketch {
+    loops: [box(10, 10, 90, 60)][..] + lake,
+    cordons: [bed(48, 34, 52, 38)],
+    stroke: dots([(20, 35), (80, 35)]),
+    compass: each(Compass.four_points, Compass.eight_points),
+    roughness: 0,
+  }
+
+  (calm, wild) = (hunt_for(sketch), hunt_for(Sketch { ..sketch, roughness: 10 }))
+  expect calm.route == wild.route
+  check_drawn_shores(wild, wild.trail() else panic("there's a way round"))
+}

@@ -8,7 +8,14 @@ import ./simplify { can_bury, simplify }
 import ./stairs { is_nearest_stop, stairs }
 import ./trail { Trail, is_clear_of_water, is_on_land }
 
-pub type Snag = not_drawn | too_short | ends_at_sea | no_way_through | starts_in_patch | ends_in_patch | blocked
+pub type Snag =
+  | not_drawn
+  | too_short
+  | ends_at_sea
+  | no_way_through
+  | starts_in_patch
+  | ends_in_patch
+  | blocked
 
 // The trail's ends move up to this many cells, to be this far from the sea.
 const nudge = 6
@@ -68,6 +75,11 @@ fn is_up_the_beach(spot: Point, chart: Chart) -> Bool {
   chart.is_dry(Patch.around(Cell.under(spot), 5))
 }
 
+// Where the flag should be. A trail may start at sea, aboard a ship.
+pub fn start_of(first: Point, ground: Ground) -> Point {
+  ground.firm_spot(first, nudge, beach) else first
+}
+
 // Where the chest should be: where the pen lifted, or a little inland if that's on the shore.
 pub fn goal_of(stroke: [Point], ground: Ground) -> Point? {
   end = try stroke.last()
@@ -107,18 +119,21 @@ pub fn plot(stroke: [Point], ground: Ground, compass: Compass) -> Trail fails Sn
   if stroke.all(dot => dot.is_within(3 * pace, first)) { fail Snag.too_short }
   goal = goal_of(stroke, ground) else fail Snag.ends_at_sea
 
-  // A trail may start at sea, aboard a ship.
-  start = ground.firm_spot(first, nudge, beach) else first
+  start = start_of(first, ground)
 
   // The search isn't proved, so what it finds is checked.
   if simplify(start, stroke, goal, ground, compass) is some(moves) {
     found = Trail(start, moves, ground.chart)
-    keeps_to_compass = found.legs.all(leg => compass.has(leg.heading))
-    keeps_clear = found.legs.all(leg => leg.way == :row or leg.has_dry_footing(ground.chart))
-    if keeps_to_compass and keeps_clear and buries_at(goal, found, ground.chart) { return found }
+    if will_do(found, goal, ground.chart, compass) { return found }
   }
 
   by_stairs(start, stroke, goal, ground.chart) else fail Snag.no_way_through
+}
+
+pub fn will_do(trail: Trail, goal: Point, chart: Chart, compass: Compass) -> Bool {
+  keeps_to_compass = trail.legs.all(leg => compass.has(leg.heading))
+  keeps_clear = trail.legs.all(leg => leg.way == :row or leg.has_dry_footing(chart))
+  keeps_to_compass and keeps_clear and buries_at(goal, trail, chart)
 }
 
 fn by_stairs(start: Point, stroke: [Point], goal: Point, chart: Chart) -> Trail? {

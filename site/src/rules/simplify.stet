@@ -6,6 +6,7 @@
 import ./chart { Cell, Chart }
 import ./compass { Compass, Heading }
 import ./ground { Ground }
+import ./guide { Guide }
 import ./point { Point, pace }
 import ./shores { crosses_water, is_drawn_as_land }
 import ./trail { Move, Way, advance, footing }
@@ -32,11 +33,13 @@ data Corner { at: Point, cost: F64, previous: Int, leg: (Move, Way)? }
 
 // How a leg ends, and how many such trails a station keeps. If they all competed, those that dither
 // on the beach, and have yet to pay for a boat, would crowd out every one that crosses the water.
+// A place is also kept for a trail that's exactly on a scout's way, since that's sure to get through.
 table Berth | places: Int {
   on_foot   | 6
   launching | 1
   afloat    | 2
   landing   | 1
+  guided    | 1
 }
 
 table berth_between(way: Way, way_ahead: Way) -> Berth {
@@ -49,6 +52,7 @@ table berth_between(way: Way, way_ahead: Way) -> Berth {
 type Search {
   stations: List<Vector>,
   goal: Point,
+  guide: Guide?,
   corners: List<Corner> = [],
   // By station, and then by berth.
   waiting: List<List<List<Corner>>>,
@@ -71,9 +75,26 @@ pub fn simplify(
   ground: Ground,
   compass: Compass,
 ) -> List<Move>? {
-  stations = stations_along(start, stroke, goal)
+  find_legs(start, stations_along(start, stroke, goal), goal, none, ground, compass)
+}
+
+// The same, from the start of a scout's way round the Keep out patches, and by way of that.
+pub fn straighten(take guide: Guide, goal: Point, ground: Ground, compass: Compass) -> List<Move>? {
+  start = copy guide.waypoints[0].at
+  stations = guide.waypoints.map(waypoint => Vector.of(waypoint.at)) + [Vector.of(goal)]
+  find_legs(start, stations, goal, guide, ground, compass)
+}
+
+fn find_legs(
+  start: Point,
+  take stations: List<Vector>,
+  goal: Point,
+  take guide: Guide?,
+  ground: Ground,
+  compass: Compass,
+) -> List<Move>? {
   waiting = List.filled(stations.size + spare_stations, Berth.all.map(_ => List<Corner>()))
-  var search = Search { stations, goal, waiting }
+  var search = Search { stations, goal, guide, waiting }
   search.offer(0, Corner { at: start, cost: 0.0, previous: 0, leg: none }, :on_foot)
 
   headings = compass.headings()
@@ -114,8 +135,13 @@ fn Search.try_legs(edit self, first_station: Int, heading: Heading, ground: Grou
     reached = @nearest_station(station, at)
     if not at.is_on_sheet() or (paces > 1 and @stray(reached, at) > furthest_stray) { return }
 
+    first_passed = min(station + 1, reached)
+    if @guide is some(guide) and not guide.allows(advance(at, heading, -1), at, way, first_passed, reached) {
+      return
+    }
+
     cost += shore_cost(at, way, ground)
-    for passed in min(station + 1, reached)..=reached { cost += @stray(passed, at).powi(2) }
+    for passed in first_passed..=reached { cost += @stray(passed, at).powi(2) }
     station = reached
 
     // The very edge of the land is too wet to walk, but that's no reason to row along it.
@@ -123,7 +149,8 @@ fn Search.try_legs(edit self, first_station: Int, heading: Heading, ground: Grou
 
     leg = (Move { heading, paces }, way)
     corner = Corner { at, cost: cost + short_leg_cost / F64(paces * paces), previous, leg }
-    berth = berth_between(way, way_ahead)
+    is_guided = station > first_station and @guide is some(guide) and guide.passes(station, at)
+    berth = if is_guided { Berth.guided } else { berth_between(way, way_ahead) }
     @offer(max(station, first_station + 1), corner, berth)
     if station >= @stations.size - stations_per_pace { @try_finishing(corner, ground) }
   }
@@ -175,6 +202,7 @@ fn Search.offer(edit self, station: Int, corner: Corner, berth: Berth) {
 
 fn Search.try_finishing(edit self, corner: Corner, ground: Ground) {
   if not can_bury(corner.at, @goal, ground.chart) { return }
+  if @guide is some(guide) and not guide.may_end_at(corner.at) { return }
 
   cost = corner.cost + miss_cost * @stray(@stations.size, corner.at).powi(2)
   if cost < (@best?.cost else F64.infinity()) { @best = Corner { ..corner, cost } }
