@@ -107,8 +107,8 @@ fn distance_cost(frame: Frame, place: Place) -> F64 {
   6.0 * beyond.length() + 0.6 * spot.distance(frame.center)
 }
 
-// A name shouldn't straddle the shore, and belongs on the water if it names part of the coast. A Keep
-// out patch may be on either.
+// A name shouldn't straddle the shore, and belongs on the water if it names part of the coast. A
+// Keep out patch may be on either.
 fn terrain_cost(frame: Frame, kind: Kind, coast: Chart) -> F64 {
   var on_land = 0
   for south in [-0.9, 0.9] {

@@ -25,11 +25,11 @@ pub table what_went_wrong(slip: Slip) -> Str {
 }
 
 pub table how_to_mend(snag: Snag) -> Str {
-  :not_drawn      => "There's no trail yet. Pick Trail, and draw the way to the chest."
-  :too_short      => "That trail is too short. Hold and drag from the start to the chest."
-  :ends_at_sea    => "That trail ends in the water. End it on land, where a chest can be buried."
-  :no_way_through => "No whole paces reach that spot. End the trail a little further inland."
+  :not_drawn       => "There's no trail yet. Pick Trail, and draw the way to the chest."
+  :too_short       => "That trail is too short. Hold and drag from the start to the chest."
+  :ends_at_sea     => "That trail ends in the water. End it on land, where a chest can be buried."
+  :no_way_through  => "No whole paces reach that spot. End the trail a little further inland."
   :starts_in_patch => "That trail starts in a Keep out patch. Start it outside."
-  :ends_in_patch => "That trail ends in a Keep out patch. End it outside."
-  :blocked => "A Keep out patch blocks that trail. Draw a way round it."
+  :ends_in_patch   => "That trail ends in a Keep out patch. End it outside."
+  :blocked         => "A Keep out patch blocks that trail. Draw a way round it."
 }

@@ -29,7 +29,9 @@ pub fn Cordon.bars(self, spot: Point) -> Bool {
   winding != 0
 }
 
-pub fn is_barred(spot: Point, cordons: [Cordon]) -> Bool { cordons.any(cordon => cordon.bars(spot)) }
+pub fn is_barred(spot: Point, cordons: [Cordon]) -> Bool {
+  cordons.any(cordon => cordon.bars(spot))
+}
 
 // Whether it bars any spot on the line.
 pub fn Cordon.blocks(self, line: Line) -> Bool { @bars(line.from) or @is_crossed_by(line) }

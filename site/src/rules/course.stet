@@ -4,9 +4,8 @@ import ./cordon { Cordon }
 import ./fences { Fences }
 import ./line { Line }
 import ./point { Point, pace }
-import ./sketch { nearest_dot }
 import ./trail { Trail, footing }
-import ./vector { Vector, resample, units_per_pace }
+import ./vector { Vector, units_per_pace }
 
 // A way round stays just inside the 8 paces that a trail may stray.
 pub const range = 7.99
@@ -15,10 +14,10 @@ pub const range = 7.99
 const ferry_reach = 6 * pace
 
 // The nearest station at which the stroke is on the water, and the trail with no patches is rowed.
-// Those that follow one another are one `crossing`, and crossings are numbered from 1.
-pub data Ferry { crossing: Int, station: Int }
+// `boats` is how many of that trail's boats the stroke has come to by then.
+pub data Ferry { station: Int, boats: Int }
 
-// The stroke is cut into stations a pace apart.
+// The stroke is cut into stations at most a pace apart. Each of its corners is one.
 pub data Course {
   stations: List<Vector>,
   ferries: List<Ferry?>,
@@ -28,20 +27,24 @@ pub data Course {
 
 // `plain` is the trail that there would be with no patches.
 pub fn Course.new(stroke: [Point], plain: Trail, cordons: [Cordon], chart: Chart) -> Course {
-  stations = resample(stroke.map(Vector.of), units_per_pace)
+  pieces = List.filled_by(stroke.size - 1, i => Line { from: stroke[i], to: stroke[i + 1] })
+  stations =
+    (pieces.flat_map(piece => piece.spots(pace)) + stroke[stroke.size - 1..]).map(Vector.of)
   ferries = find_ferries(stations, plain, chart)
   Course { stations, ferries, cordons: cordons.list(), fences: Fences(cordons) }
 }
 
 fn find_ferries(stations: [Vector], plain: Trail, chart: Chart) -> List<Ferry?> {
-  rowed = plain.legs.filter(leg => leg.way == :row).map(leg => Line { from: leg.from, to: leg.to() })
-  var wet = List<Ferry>()
+  rowed =
+    plain.legs.filter(leg => leg.way == :row).map(leg => Line { from: leg.from, to: leg.to() })
+  var wet = List<Ferry>(), launches = plain.launches()
+  all_boats = launches.size
   for station in 1..stations.size {
     step = Line { from: stations[station - 1].point(), to: stations[station].point() }
     if chart.is_dry(footing(step.from, step.to)) { continue }
     if rowed.all(leg => leg.keeps_from(ferry_reach, step)) { continue }
-    last = wet.last() else Ferry { crossing: 0, station: -1 }
-    wet.push(Ferry { crossing: last.crossing + if last.station == station - 1 { 0 } else { 1 }, station })
+    launches.retain(spot => not spot.is_within(ferry_reach, step.to))
+    wet.push(Ferry { station, boats: all_boats - launches.size })
   }
 
   List.filled_by(stations.size, station => {
@@ -55,9 +58,14 @@ pub fn Course.stray(self, station: Int, at: Vector) -> F64 {
   @stations[station].distance(at) / units_per_pace
 }
 
-// Whether the stroke keeps well away from every patch here.
-pub fn Course.is_open_at(self, station: Int) -> Bool {
-  @fences.are_far_from(nearest_dot(@stations[station].point()))
+// Whether a boat at this spot is crossing water that would be rowed anyway.
+pub fn Course.is_ferried(self, station: Int, at: Vector) -> Bool {
+  @ferries[station] is some(ferry) and @stray(ferry.station, at) <= range
+}
+
+// Whether this spot is by the stroke, where that keeps well away from every patch.
+pub fn Course.is_as_drawn(self, station: Int, at: Vector) -> Bool {
+  @stray(station, at) <= 2.0 and @fences.are_far_from(@stations[station].point())
 }
 
 // The flag and the chest aren't moved over a fence from their ends of the stroke.

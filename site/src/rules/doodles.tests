@@ -3,6 +3,7 @@
 import math { pi }
 import random { Rng }
 import ./chart { Cell, columns, rows }
+import ./cordon { Cordon }
 import ./islands { chart_islands }
 import ./shapes { box }
 import ./sketch { Dot, Fill, Loop, Mark, Sketch, Stamp }
@@ -72,6 +73,18 @@ pub fn dash(edit rng: Rng) -> List<Dot> {
   dots
 }
 
+// A fence, a triangle or a star, which is within `radius` of its center.
+pub fn scrawl(edit rng: Rng, center: Vector, radius: F64) -> Cordon {
+  corners = [2, 3, 4, 7, 20][rng.below(5)]
+  turn = 2.0 * pi * rng.float()
+  Cordon {
+    dots: List.filled_by(corners, i => {
+      reach = if rng.chance(0.6) { radius } else { radius * (0.3 + 0.7 * rng.float()) }
+      dot(center + toward(turn + 2.0 * pi * F64(i) / F64(corners)) * reach)
+    }),
+  }
+}
+
 fn channel(edit rng: Rng, width: F64) -> Loop {
   from = anywhere(edit rng)
   to = anywhere(edit rng)
@@ -87,10 +100,13 @@ fn nearest_land(loops: [Loop], to: Dot) -> Vector {
   Vector.of(nearest.center())
 }
 
-fn anywhere(edit rng: Rng) -> Vector { Vector { x: 1000.0 * rng.float(), y: 700.0 * rng.float() } }
+pub fn anywhere(edit rng: Rng) -> Vector {
+  Vector { x: 1000.0 * rng.float(), y: 700.0 * rng.float() }
+}
+
 fn toward(angle: F64) -> Vector { Vector { x: angle.cos(), y: angle.sin() } }
 
-fn near(edit rng: Rng, middle: Vector, reach: F64) -> Vector {
+pub fn near(edit rng: Rng, middle: Vector, reach: F64) -> Vector {
   middle + toward(2.0 * pi * rng.float()) * reach * rng.float().sqrt()
 }
 
@@ -109,7 +125,7 @@ fn blob_at(edit rng: Rng, fill: Fill, center: Vector, radius: F64) -> Loop {
   Loop { fill, dots }
 }
 
-fn wander(edit rng: Rng, from: Vector) -> List<Dot> {
+pub fn wander(edit rng: Rng, from: Vector) -> List<Dot> {
   var dots: List<Dot> = [dot(from)], angle = 2.0 * pi * rng.float()
   unsteadiness = 0.1 + rng.float()
   for _ in 0..rng.between(10, 150) {

@@ -39,8 +39,9 @@ pub fn Fences.new(cordons: [Cordon]) -> Fences {
 fn Fences.keep_from(self, ticks: Int, line: Line) -> Bool {
   require line.from.is_on_sheet()
 
-  @squares[line.from.y / square * across + line.from.x / square]
-    .all(edge => line.keeps_from(ticks, edge))
+  @squares[line.from.y / square * across + line.from.x / square].all(
+    edge => line.keeps_from(ticks, edge)
+  )
 }
 
 // Whether someone who's outside every patch may take this one pace.

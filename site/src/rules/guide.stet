@@ -1,13 +1,14 @@
-// A scout's way round the Keep out patches, for the search for legs to follow in place of the stroke.
+// A scout's way round the Keep out patches, for the search for legs to follow in place of the
+// stroke.
 import ./course { Course }
 import ./point { Point }
 import ./scout { Waypoint }
 import ./trail { Way }
-import ./vector { Vector, units_per_pace }
+import ./vector { Vector }
 
-// A leg that leaves the scout's way keeps this many paces from the stroke at most. That leaves half
-// a pace for what's between the spots that are measured.
-const furthest_from_stroke = 7.5
+// A leg that leaves the scout's way keeps this many paces from the stroke at most, which allows for
+// what's between its paces.
+const furthest_from_stroke = 7.8
 
 // A boat may be launched or landed this many paces from where the scout's was.
 const boat_slack = 2
@@ -17,14 +18,39 @@ pub data Guide { waypoints: List<Waypoint>, course: Course } where not waypoints
 
 // Whether a leg may take a pace, which brings it abreast of the stations from `first` to `last`.
 pub fn Guide.allows(self, from: Point, to: Point, way: Way, first: Int, last: Int) -> Bool {
-  if way == :row and @between(last - boat_slack, last + boat_slack).all(near => near.way == :walk) {
-    return false
+  (way == :walk or @may_row_to(to, last))
+    and @course.fences.allow(from, to)
+    and @is_abreast(to, first, last)
+}
+
+fn Guide.may_row_to(self, spot: Point, station: Int) -> Bool {
+  at = Vector.of(spot)
+  @around(station).any(near => {
+    near.way == :row
+      and (near.at == spot
+        or @course.is_ferried(near.last_station, at)
+        or @course.is_as_drawn(near.last_station, at))
+  })
+}
+
+pub fn Guide.may_launch_at(self, station: Int) -> Bool {
+  near = @around(station)
+  (near.size - 1).any_below(i => near[i].way == :walk and near[i + 1].way == :row)
+}
+
+fn Guide.is_abreast(self, spot: Point, first: Int, last: Int) -> Bool {
+  for passed in @between(first, last) {
+    if passed.at == spot { continue }
+    for station in passed.first_station..=passed.last_station {
+      if @course.stray(station, Vector.of(spot)) > furthest_from_stroke { return false }
+    }
   }
 
-  @course.fences.allow(from, to) and @between(first, last).all(passed => {
-    aside = Vector.of(passed.at).distance(Vector.of(to)) / units_per_pace
-    passed.at == to or passed.stray + aside <= furthest_from_stroke
-  })
+  true
+}
+
+fn Guide.around(self, station: Int) -> [Waypoint] {
+  @between(station - boat_slack, station + boat_slack)
 }
 
 fn Guide.between(self, first: Int, last: Int) -> [Waypoint] {
@@ -34,6 +60,7 @@ fn Guide.between(self, first: Int, last: Int) -> [Waypoint] {
 
 pub fn Guide.passes(self, station: Int, spot: Point) -> Bool { @waypoints.get(station)?.at == spot }
 
-pub fn Guide.may_end_at(self, spot: Point) -> Bool {
-  @course.is_in_sight(@course.stations.size - 1, spot)
+pub fn Guide.may_end_at(self, station: Int, spot: Point) -> Bool {
+  @is_abreast(spot, station, max(station, @waypoints.size))
+    and @course.is_in_sight(@course.stations.size - 1, spot)
 }

@@ -112,7 +112,10 @@ fn Gesture.rope_off(self, sketch: Sketch) -> Sketch fails Slip {
 fn Gesture.lay_trail(self, sketch: Sketch, ground: Ground, hunt: Hunt) -> Sketch fails Slip {
   carries_on = hunt.trail() is some(trail) and trail.chest.is_within(2 * pace, @dots[0])
   stroke = if carries_on { sketch.stroke + @dots[1..] } else { @dots.list() }
-  _ = plot_around(sketch.cordons, stroke, ground, sketch.compass) catch snag { fail Slip.bad_trail(snag) }
+  _ = plot_around(sketch.cordons, stroke, ground, sketch.compass) catch snag {
+    fail Slip.bad_trail(snag)
+  }
+
   Sketch { ..sketch, stroke }
 }
 

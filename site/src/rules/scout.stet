@@ -16,11 +16,8 @@ import ./vector { Vector, units_per_pace }
 const moved_flag_cost = 100_000.0
 const new_boat_cost = 100_000_000.0
 
-// A boat that's this many paces from the stroke is still going the way that was drawn.
-const as_drawn = 2.0
-
-// One of the scout's paces ended here. The stroke that it stands for is within `stray` paces.
-pub data Waypoint { at: Point, way: Way, stray: F64 }
+// One of the scout's paces ended here. It stands for the stroke from one station to another.
+pub data Waypoint { at: Point, way: Way, first_station: Int, last_station: Int }
 
 // `starts` are the spots that the flag may have, and the first is where it belongs. With
 // `may_add_boats`, the scout may row wherever the stroke keeps away from the patches.
@@ -30,14 +27,13 @@ data Step {
   at: Point,
   station: Int = 0,
   way: Way = :walk,
-  // The last crossing for which a boat was taken. Each has only one.
-  crossing: Int = 0,
+  // How many of its ferries' boats the scout has taken.
+  boats: Int = 0,
   cost: F64,
   has_moved: Bool = false,
   // How it was reached from `Scout.steps[previous]`. With no move, only the station has changed.
   previous: Int? = none,
   move: Move? = none,
-  stray: F64 = 0.0,
 }
 
 type Scout { steps: List<Step> = [], waiting: Heap<Step> = Heap(), cheapest: Map<Int, F64> = Map() }
@@ -48,10 +44,7 @@ pub fn scout(course: Course, orders: Orders, ground: Ground) -> List<Waypoint>? 
   var search = Scout {}
   for at in orders.starts {
     moved = Vector.of(at).distance(Vector.of(orders.starts[0])) / units_per_pace
-    search.offer(
-      Step { at, cost: moved_flag_cost * moved, stray: course.stray(0, Vector.of(at)) },
-      course,
-    )
+    search.offer(Step { at, cost: moved_flag_cost * moved }, course)
   }
 
   last = course.stations.size - 1
@@ -74,12 +67,12 @@ pub fn scout(course: Course, orders: Orders, ground: Ground) -> List<Waypoint>? 
 
 // Steps with the same key have much the same ways open to them, so only the cheapest is kept.
 fn Step.key(self, course: Course) -> Int {
-  state = if @way == :row { 0 } else if @has_boat_ready(course) { 1 } else { 2 }
-  (@station * columns * rows + Cell.under(@at).index()) * 3 + state
+  state = 2 * Int(@way) + if @has_boat_ready(course) { 1 } else { 0 }
+  (@station * columns * rows + Cell.under(@at).index()) * 4 + state
 }
 
 fn Step.has_boat_ready(self, course: Course) -> Bool {
-  course.ferries[@station] is some(ferry) and ferry.crossing > @crossing
+  course.ferries[@station] is some(ferry) and ferry.boats > @boats
 }
 
 fn Scout.offer(edit self, step: Step, course: Course) {
@@ -92,12 +85,7 @@ fn Scout.offer(edit self, step: Step, course: Course) {
 // A move is one pace. The very edge of the land is too wet to walk, and a leg that's rowed has to
 // cross water, so a boat's move goes on over any such paces before and after that.
 fn Scout.try_move(edit self, heading: Heading, course: Course, orders: Orders, ground: Ground) {
-  var step = Step {
-    ..@steps[@steps.size - 1],
-    previous: @steps.size - 1,
-    has_moved: true,
-    stray: 0.0,
-  }
+  var step = Step { ..@steps[@steps.size - 1], previous: @steps.size - 1, has_moved: true }
 
   way = way_of(step.at, heading, ground)
   var paces = 0, is_aground = way == :row
@@ -147,17 +135,14 @@ fn Step.slide(edit self, onward: Int, course: Course) {
 fn Step.keep_up(edit self, course: Course) {
   stray = course.stray(@station, Vector.of(@at))
   @cost += stray * stray
-  @stray = max(@stray, stray)
 }
 
 // Returns false if the pace that was just taken would be rowed only to get round a patch.
 fn Step.take_boat(edit self, course: Course, orders: Orders) -> Bool {
   here = Vector.of(@at)
-  if course.ferries[@station] is some(ferry)
-      and course.stray(ferry.station, here) <= range
-      and (@way == :row or @has_boat_ready(course)) {
+  if course.is_ferried(@station, here) and (@way == :row or @has_boat_ready(course)) {
     if @way == :walk {
-      @crossing = ferry.crossing
+      @boats += 1
       @cost += boat_cost
     }
 
@@ -165,16 +150,16 @@ fn Step.take_boat(edit self, course: Course, orders: Orders) -> Bool {
   }
 
   @cost += new_boat_cost
-  orders.may_add_boats and course.stray(@station, here) <= as_drawn and course.is_open_at(@station)
+  orders.may_add_boats and course.is_as_drawn(@station, here)
 }
 
 // If the stroke turns away and comes back without getting out of range, the scout may wait for it.
 fn Scout.try_next_bend(edit self, onward: Int, course: Course) {
-  var step = Step { ..@steps[@steps.size - 1], previous: @steps.size - 1, move: none, stray: 0.0 }
+  var step = Step { ..@steps[@steps.size - 1], previous: @steps.size - 1, move: none }
   while 0 <= step.station + onward < course.stations.size {
     step.station += onward
     step.keep_up(course)
-    if step.stray > range { return }
+    if course.stray(step.station, Vector.of(step.at)) > range { return }
     furthest = step.station
     step.slide(onward, course)
     if step.station != furthest { break }
@@ -185,20 +170,27 @@ fn Scout.try_next_bend(edit self, onward: Int, course: Course) {
 
 // The way to the newest step.
 fn Scout.waypoints(self) -> List<Waypoint> {
-  var found = List<Waypoint>(), step = @steps[@steps.size - 1], stray = 0.0
-  loop {
-    stray = max(stray, step.stray)
-    if step.move is some(move) {
-      for back in 0..move.paces {
-        found.push(Waypoint { at: advance(step.at, move.heading, -back), way: step.way, stray })
+  var path: List<Step> = [@steps[@steps.size - 1]]
+  while path[path.size - 1].previous is some(previous) { path.push(@steps[previous]) }
+  path.reverse()
+
+  var found: List<Waypoint> = [
+    Waypoint { at: path[0].at, way: :walk, first_station: 0, last_station: 0 },
+  ]
+  for i in 1..path.size {
+    (from, to) = (path[i - 1], path[i])
+    (first_station, last_station) = (min(from.station + 1, to.station), to.station)
+    if to.move is some(move) {
+      for paces in 1..=move.paces {
+        at = advance(from.at, move.heading, paces)
+        found.push(Waypoint { at, way: to.way, first_station, last_station })
       }
-
-      stray = 0.0
+    } else {
+      edit waited = found[found.size - 1]
+      waited.first_station = min(waited.first_station, first_station)
+      waited.last_station = max(waited.last_station, last_station)
     }
-
-    step = @steps[step.previous else break]
   }
 
-  found.push(Waypoint { at: step.at, way: :walk, stray })
-  found.reversed()
+  found
 }

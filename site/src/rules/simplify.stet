@@ -33,7 +33,8 @@ data Corner { at: Point, cost: F64, previous: Int, leg: (Move, Way)? }
 
 // How a leg ends, and how many such trails a station keeps. If they all competed, those that dither
 // on the beach, and have yet to pay for a boat, would crowd out every one that crosses the water.
-// A place is also kept for a trail that's exactly on a scout's way, since that's sure to get through.
+// A place is also kept for a trail that's exactly on a scout's way, since that's sure to get
+// through.
 table Berth | places: Int {
   on_foot   | 6
   launching | 1
@@ -124,6 +125,9 @@ fn Search.try_legs(edit self, first_station: Int, heading: Heading, ground: Grou
   way = way_of(from.at, heading, ground)
   if from.leg is some((move, last_way)) and move.heading == heading and last_way == way { return }
 
+  is_launch = way == :row and from.leg is not some((_, :row))
+  if is_launch and @guide is some(guide) and not guide.may_launch_at(first_station) { return }
+
   var cost = from.cost + leg_cost + if way == :row { boat_cost } else { 0.0 }
   var station = first_station, at = from.at, paces = 0, way_ahead = way
   var is_aground = way == :row
@@ -136,8 +140,10 @@ fn Search.try_legs(edit self, first_station: Int, heading: Heading, ground: Grou
     if not at.is_on_sheet() or (paces > 1 and @stray(reached, at) > furthest_stray) { return }
 
     first_passed = min(station + 1, reached)
-    if @guide is some(guide) and not guide.allows(advance(at, heading, -1), at, way, first_passed, reached) {
-      return
+    if @guide is some(guide) {
+      // A corner always moves on a station, so that one is passed too.
+      last_passed = max(reached, first_station + 1)
+      if not guide.allows(advance(at, heading, -1), at, way, first_passed, last_passed) { return }
     }
 
     cost += shore_cost(at, way, ground)
@@ -152,7 +158,7 @@ fn Search.try_legs(edit self, first_station: Int, heading: Heading, ground: Grou
     is_guided = station > first_station and @guide is some(guide) and guide.passes(station, at)
     berth = if is_guided { Berth.guided } else { berth_between(way, way_ahead) }
     @offer(max(station, first_station + 1), corner, berth)
-    if station >= @stations.size - stations_per_pace { @try_finishing(corner, ground) }
+    if station >= @stations.size - stations_per_pace { @try_finishing(station, corner, ground) }
   }
 }
 
@@ -200,9 +206,9 @@ fn Search.offer(edit self, station: Int, corner: Corner, berth: Berth) {
   rivals.truncate(berth.places)
 }
 
-fn Search.try_finishing(edit self, corner: Corner, ground: Ground) {
+fn Search.try_finishing(edit self, station: Int, corner: Corner, ground: Ground) {
   if not can_bury(corner.at, @goal, ground.chart) { return }
-  if @guide is some(guide) and not guide.may_end_at(corner.at) { return }
+  if @guide is some(guide) and not guide.may_end_at(station, corner.at) { return }
 
   cost = corner.cost + miss_cost * @stray(@stations.size, corner.at).powi(2)
   if cost < (@best?.cost else F64.infinity()) { @best = Corner { ..corner, cost } }

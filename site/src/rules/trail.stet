@@ -157,3 +157,13 @@ pub fn Trail.new(start: Point, moves: [Move], chart: Chart) -> Trail {
 pub fn Trail.paces(self, way: Way) -> Int {
   @legs.filter(leg => leg.way == way).sum(leg => leg.paces)
 }
+
+// Where the hunters take to a boat.
+pub fn Trail.launches(self) -> List<Point> {
+  var spots = List<Point>()
+  for i, leg in @legs {
+    if leg.way == :row and (i == 0 or @legs[i - 1].way == :walk) { spots.push(leg.from) }
+  }
+
+  spots
+}
