@@ -1,5 +1,5 @@
 // What a way round the Keep out patches has to keep to.
-import ./chart { Chart }
+import ./chart { Cell, Chart, Patch }
 import ./cordon { Cordon }
 import ./fences { Fences }
 import ./line { Line }
@@ -20,6 +20,8 @@ pub data Ferry { station: Int, boats: Int }
 // The stroke is cut into stations at most a pace apart. Each of its corners is one.
 pub data Course {
   stations: List<Vector>,
+  // Whether there's water within a pace. Whole paces can't always keep to land that's so narrow.
+  is_by_water: List<Bool>,
   ferries: List<Ferry?>,
   cordons: List<Cordon>,
   fences: Fences,
@@ -30,8 +32,9 @@ pub fn Course.new(stroke: [Point], plain: Trail, cordons: [Cordon], chart: Chart
   pieces = List.filled_by(stroke.size - 1, i => Line { from: stroke[i], to: stroke[i + 1] })
   stations =
     (pieces.flat_map(piece => piece.spots(pace)) + stroke[stroke.size - 1..]).map(Vector.of)
+  is_by_water = stations.map(at => not chart.is_dry(Patch.around(Cell.under(at.point()), 4)))
   ferries = find_ferries(stations, plain, chart)
-  Course { stations, ferries, cordons: cordons.list(), fences: Fences(cordons) }
+  Course { stations, is_by_water, ferries, cordons: cordons.list(), fences: Fences(cordons) }
 }
 
 fn find_ferries(stations: [Vector], plain: Trail, chart: Chart) -> List<Ferry?> {
@@ -63,9 +66,12 @@ pub fn Course.is_ferried(self, station: Int, at: Vector) -> Bool {
   @ferries[station] is some(ferry) and @stray(ferry.station, at) <= range
 }
 
-// Whether this spot is by the stroke, where that keeps well away from every patch.
+// Whether a boat at this spot is following the stroke, where that's by the water and keeps well
+// away from every patch.
 pub fn Course.is_as_drawn(self, station: Int, at: Vector) -> Bool {
-  @stray(station, at) <= 2.0 and @fences.are_far_from(@stations[station].point())
+  @stray(station, at) <= 2.0
+    and @is_by_water[max(station - 2, 0)..min(station + 3, @stations.size)].has(true)
+    and @fences.are_far_from(@stations[station].point())
 }
 
 // The flag and the chest aren't moved over a fence from their ends of the stroke.

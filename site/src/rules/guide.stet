@@ -58,7 +58,10 @@ fn Guide.between(self, first: Int, last: Int) -> [Waypoint] {
   @waypoints[first.clamp(0, end)..min(last, end) + 1]
 }
 
-pub fn Guide.passes(self, station: Int, spot: Point) -> Bool { @waypoints.get(station)?.at == spot }
+// Whether the scout came to this very spot, in the same way.
+pub fn Guide.passes(self, station: Int, spot: Point, way: Way) -> Bool {
+  @waypoints.get(station) is some(waypoint) and waypoint.at == spot and waypoint.way == way
+}
 
 pub fn Guide.may_end_at(self, station: Int, spot: Point) -> Bool {
   @is_abreast(spot, station, max(station, @waypoints.size))

@@ -155,7 +155,7 @@ fn Search.try_legs(edit self, first_station: Int, heading: Heading, ground: Grou
 
     leg = (Move { heading, paces }, way)
     corner = Corner { at, cost: cost + short_leg_cost / F64(paces * paces), previous, leg }
-    is_guided = station > first_station and @guide is some(guide) and guide.passes(station, at)
+    is_guided = station > first_station and @guide is some(guide) and guide.passes(station, at, way)
     berth = if is_guided { Berth.guided } else { berth_between(way, way_ahead) }
     @offer(max(station, first_station + 1), corner, berth)
     if station >= @stations.size - stations_per_pace { @try_finishing(station, corner, ground) }
