@@ -6,7 +6,7 @@ import ./chart { Cell, columns, rows }
 import ./compass { Heading }
 import ./course { Course, range }
 import ./ground { Ground }
-import ./point { Point }
+import ./point { Point, pace }
 import ./shores { crosses_water }
 import ./simplify { boat_cost, can_bury, shore_cost, way_of }
 import ./trail { Move, Way, advance }
@@ -34,6 +34,8 @@ data Step {
   // How it was reached from `Scout.steps[previous]`. With no move, only the station has changed.
   previous: Int? = none,
   move: Move? = none,
+  // Steps with the same key have much the same ways open to them, so only the cheapest is kept.
+  key: Int = 0,
 }
 
 type Scout { steps: List<Step> = [], waiting: Heap<Step> = Heap(), cheapest: Map<Int, F64> = Map() }
@@ -44,12 +46,12 @@ pub fn scout(course: Course, orders: Orders, ground: Ground) -> List<Waypoint>? 
   var search = Scout {}
   for at in orders.starts {
     moved = Vector.of(at).distance(Vector.of(orders.starts[0])) / units_per_pace
-    search.offer(Step { at, cost: moved_flag_cost * moved }, course)
+    search.offer(Step { at, cost: moved_flag_cost * moved }, course, orders, ground)
   }
 
   last = course.stations.size - 1
   while search.waiting.pop(is_cheaper) is some(step) {
-    if search.cheapest.get(step.key(course)) != step.cost { continue }
+    if search.cheapest.get(step.key) != step.cost { continue }
     search.steps.push(step)
     if step.station == last
         and step.has_moved
@@ -59,27 +61,40 @@ pub fn scout(course: Course, orders: Orders, ground: Ground) -> List<Waypoint>? 
     }
 
     for heading in orders.headings { search.try_move(heading, course, orders, ground) }
-    for onward in [1, -1] { search.try_next_bend(onward, course) }
+    for onward in [1, -1] { search.try_next_bend(onward, course, orders, ground) }
   }
 
   none
 }
 
-// Steps with the same key have much the same ways open to them, so only the cheapest is kept.
-fn Step.key(self, course: Course) -> Int {
+// Diagonal paces reach every cell, and can line the scout up with a gap once they're near it. So
+// out in the open, a square pace counts as one spot, which saves most of a search that fails.
+fn Step.find_key(self, course: Course, orders: Orders, ground: Ground) -> Int {
+  var cell = Cell.under(@at)
+  if orders.headings.size == Heading.all.size and is_in_the_open(@at, course, orders, ground) {
+    cell = Cell { column: cell.column / 4 * 4, row: cell.row / 4 * 4 }
+  }
+
   state = 2 * Int(@way) + if @has_boat_ready(course) { 1 } else { 0 }
-  (@station * columns * rows + Cell.under(@at).index()) * 4 + state
+  (@station * columns * rows + cell.index()) * 4 + state
+}
+
+fn is_in_the_open(at: Point, course: Course, orders: Orders, ground: Ground) -> Bool {
+  ground.shore_distance(Cell.under(at)) > 2.0 * units_per_pace
+    and not at.is_within(3 * pace, orders.goal)
+    and course.fences.are_far_from(at)
 }
 
 fn Step.has_boat_ready(self, course: Course) -> Bool {
   course.ferries[@station] is some(ferry) and ferry.boats > @boats
 }
 
-fn Scout.offer(edit self, step: Step, course: Course) {
-  edit cheapest = @cheapest.get_or_insert(step.key(course), F64.infinity())
+fn Scout.offer(edit self, step: Step, course: Course, orders: Orders, ground: Ground) {
+  key = step.find_key(course, orders, ground)
+  edit cheapest = @cheapest.get_or_insert(key, F64.infinity())
   if step.cost >= cheapest { return }
   cheapest = step.cost
-  @waiting.push(step, is_cheaper)
+  @waiting.push(Step { ..step, key }, is_cheaper)
 }
 
 // A move is one pace. The very edge of the land is too wet to walk, and a leg that's rowed has to
@@ -101,7 +116,7 @@ fn Scout.try_move(edit self, heading: Heading, course: Course, orders: Orders, g
     step.way = way
     step.move = Move { heading, paces }
     step.cost += 1.0 + shore_cost(step.at, way, ground)
-    if not is_aground { @offer(step, course) }
+    if not is_aground { @offer(step, course, orders, ground) }
     if way == :walk or way_of(step.at, heading, ground) == :walk { return }
   }
 }
@@ -154,7 +169,7 @@ fn Step.take_boat(edit self, course: Course, orders: Orders) -> Bool {
 }
 
 // If the stroke turns away and comes back without getting out of range, the scout may wait for it.
-fn Scout.try_next_bend(edit self, onward: Int, course: Course) {
+fn Scout.try_next_bend(edit self, onward: Int, course: Course, orders: Orders, ground: Ground) {
   var step = Step { ..@steps[@steps.size - 1], previous: @steps.size - 1, move: none }
   while 0 <= step.station + onward < course.stations.size {
     step.station += onward
@@ -165,7 +180,7 @@ fn Scout.try_next_bend(edit self, onward: Int, course: Course) {
     if step.station != furthest { break }
   }
 
-  @offer(step, course)
+  @offer(step, course, orders, ground)
 }
 
 // The way to the newest step.
