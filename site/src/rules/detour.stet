@@ -7,7 +7,7 @@ import ./ground { Ground }
 import ./guide { Guide }
 import ./line { Line }
 import ./point { Point, pace }
-import ./route { Snag, goal_of, plot, start_of, will_do }
+import ./route { Snag, goal_of, plot, start_of, walks_clear_of_water, will_do }
 import ./scout { Orders, scout }
 import ./simplify { straighten }
 import ./trail { Move, Trail }
@@ -41,6 +41,22 @@ fn is_clear(trail: Trail, cordons: [Cordon]) -> Bool {
 pub fn plot_around(cordons: [Cordon], stroke: [Point], ground: Ground, compass: Compass) -> Trail
     fails Snag {
   claim if succeeds { keeps_out(result, cordons) }
+  claim if succeeds {
+    ground.chart.is_land(Cell.under(result.chest))
+      and goal_of(stroke, ground) is some(wanted)
+      and result.chest.is_within(pace, wanted)
+  }
+
+  claim if succeeds {
+    walks_clear_of_water(result, ground.chart) or result == plot(stroke, ground, compass)
+  }
+
+  // Patches change nothing about a stroke that's refused anyway, and without any, nothing at all.
+  claim if fails snag {
+    if plot(stroke, ground, compass) fails first { snag == first } else { not cordons.is_empty() }
+  }
+
+  claim if succeeds and cordons.is_empty() { result == plot(stroke, ground, compass) }
 
   plain = plot(stroke, ground, compass)
   if is_clear(plain, cordons) { return plain }

@@ -53,7 +53,7 @@ pub spec fn is_deserved(snag: Snag, stroke: [Point], cordons: [Cordon], chart: C
 }
 
 // Every walking leg keeps a cell, which is a quarter of a pace, from the water.
-spec fn walks_clear_of_water(trail: Trail, chart: Chart) -> Bool {
+pub spec fn walks_clear_of_water(trail: Trail, chart: Chart) -> Bool {
   every leg in trail.legs {
     if leg.way == :walk { is_clear_of_water(leg, chart) }
   }
