@@ -1,4 +1,4 @@
-import test_tabs { BrowserTab, css, open_tab }
+import test_tabs { BrowserTab, css, open_blank_tab, open_tab }
 import ./hands { draw, island_count, lines, open_sketch, position, status }
 import ./rules/shapes { box, dots }
 import ./rules/sketch { Sketch }
@@ -117,4 +117,33 @@ test "a stroke that starts or ends in a patch is refused, and the old trail stay
   draw(tab, "Trail", [(75, 50), (20, 50)])
   expect status(tab) == "That trail starts in a Keep out patch. Start it outside."
   expect steps(tab) == ["Walk 60 paces east."]
+}
+
+test "a map that was saved before there were patches opens as it did then" {
+  set_time_limit(2m)
+  island = `[{"x":100000,"y":100000},{"x":900000,"y":100000},{"x":500000,"y":600000}]`
+  stroke = `[{"x":300000,"y":200000},{"x":600000,"y":200000},{"x":500000,"y":450000}]`
+  saved = `{"sketch":{"loops":[{"fill":"land","dots":`
+    + island
+    + `}],"stroke":`
+    + stroke
+    + `,"marks":[{"stamp":"hut","at":{"x":400000,"y":230000}}],"compass":"eight_points",`
+    + `"roughness":6,"coast_seed":7,"name_seed":7,"tags":[]}}`
+  tab = open_blank_tab()
+  tab.store(:local, "treasure-map", saved)
+  tab.visit("/")
+  expect steps(tab) == [
+    "Walk 29 paces east, passing Octopus Hut on your right.",
+    "Walk 9 paces south.",
+    "Walk 12 paces south-west.",
+    "Walk 8 paces south.",
+  ]
+
+  expect tab.texts(css(".board .name")) == [
+    "Octopus Hut", "Grumble Bay", "Seagull Bay", "Cape Mango", "Corlibo Point", "Cutlass Point",
+    "Serpent Isle",
+  ]
+
+  tab.click("Directions")
+  expect not tab.has_text(css(".preview .small-print"), warning)
 }

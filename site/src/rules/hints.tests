@@ -1,7 +1,8 @@
 // Reads the written hints as a hunter would, by pacing out the orders and looking around.
+import random
 import ./chart { Cell }
 import ./compass { Compass }
-import ./doodles { doodle, lakeland }
+import ./doodles { doodle, lakeland, near, scrawl }
 import ./ground { Ground }
 import ./hunt { Hunt }
 import ./place { Place }
@@ -33,6 +34,29 @@ test "a hint puts hunters on a lake just when the map does, among islets and the
   var met = Wordings {}
   for seed in 0..200 { check_hints(lakeland(u32(seed)), edit met) }
   expect met.afloat.size == 3 and met.afloat.all((_, times) => times >= 10)
+}
+
+test "hints about Keep out patches are as true, and none sends the hunters through one" {
+  set_time_limit(2m)
+  var rng = random.new(1), met = Wordings {}, mentions = 0
+  for seed in 500..560 {
+    plain = Sketch { ..doodle(u32(seed)), marks: [] }
+    cordons = List.filled_by(2, _ => {
+      center = near(edit rng, Vector.of(plain.stroke[rng.below(plain.stroke.size)]), 60.0)
+      scrawl(edit rng, center, 30.0)
+    })
+
+    sketch = Sketch { ..plain, cordons }
+    hunt = Hunt(sketch, Ground(sketch.loops))
+    directions = hunt.directions() else continue
+    check_hints(sketch, edit met)
+    for patch in hunt.places.filter(place => place.kind == :keep_out) {
+      mentions += directions.steps.count(step => step.hint.contains(patch.name))
+      expect not directions.steps.any(step => step.hint.contains("through {patch.name}"))
+    }
+  }
+
+  expect mentions >= 40
 }
 
 // What's been read so far, without the places' names.
