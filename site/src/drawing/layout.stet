@@ -1,5 +1,6 @@
 // Finds room on the map for its names, its numbers and its ornaments.
 import ../rules/chart { Cell }
+import ../rules/cordon { Cordon, is_barred }
 import ../rules/ground { Ground }
 import ../rules/hunt { Hunt }
 import ../rules/place { Place }
@@ -29,7 +30,7 @@ pub fn lay_out(hunt: Hunt, marks: [Mark], ground: Ground) -> Layout {
   patches = hunt.places.filter(place => place.kind == :keep_out)
   skulls = patches.map(patch => place_skull(edit room, patch, hunt.places))
   numbers = if hunt.trail() is some(trail) {
-    trail.legs.map(leg => number_leg(edit room, leg))
+    trail.legs.map(leg => number_leg(edit room, leg, hunt.cordons))
   } else {
     []
   }
@@ -58,7 +59,7 @@ fn occupy_trail(edit room: Room, trail: Trail) {
   }
 }
 
-fn number_leg(edit room: Room, leg: Leg) -> Vector {
+fn number_leg(edit room: Room, leg: Leg, cordons: [Cordon]) -> Vector {
   (from, to) = (Vector.of(leg.from), Vector.of(leg.to()))
   aside = Vector { x: from.y - to.y, y: to.x - from.x }.unit()
   var choices = List<Frame>()
@@ -68,7 +69,11 @@ fn number_leg(edit room: Room, leg: Leg) -> Vector {
     }
   }
 
-  best = room.choose(choices, choice => 6.0 * choice.center.distance((from + to) / 2.0))
+  best = room.choose(choices, choice => {
+    is_hatched = is_barred(choice.center.point(), cordons)
+    6.0 * choice.center.distance((from + to) / 2.0) + if is_hatched { 150.0 } else { 0.0 }
+  })
+
   room.occupy(best, over_ink)
   best.center
 }

@@ -1,6 +1,6 @@
 import ../rules/doodles { doodle }
 import ../rules/example { example }
-import ../rules/shapes { at, bed, box }
+import ../rules/shapes { at, bed, box, dots }
 import ../rules/sketch { Sketch }
 
 fn laid_out(sketch: Sketch) -> (Hunt, Layout) {
@@ -47,4 +47,15 @@ test "the compass rose moves out of a patch in the sea" {
   (_, after) =
     laid_out(Sketch { ..example(), cordons: [bed(east - 5, south - 5, east + 5, south + 5)] })
   expect after.rose.distance(before.rose) > 120.0
+}
+
+test "a leg's number goes on the side that's away from a patch" {
+  (top, bottom) = each((20, 34), (36, 50))
+  (_, layout) = laid_out(Sketch {
+    loops: [box(10, 10, 90, 60)],
+    cordons: [bed(30, top, 70, bottom)],
+    stroke: dots([(20, 35), (80, 35)]),
+  })
+
+  expect (layout.numbers[0].y > 350.0) == (bottom < 35)
 }

@@ -25,6 +25,7 @@ h2 {
   color: var(--ink);
   font-size: 0.75rem;
   text-align: center;
+  white-space: nowrap;
 }
 
 .tool:hover { background: #e2cfa1; }
@@ -35,6 +36,7 @@ h2 {
   font-weight: 700;
 }
 
+.tool.two-words { letter-spacing: -0.04em; }
 .tool svg { width: 2.4rem; height: 2.1rem; }
 .isle { fill: #f3e2b6; stroke: var(--ink); stroke-width: 1.4; }
 .waves { fill: none; stroke: var(--sea-ink); stroke-width: 1.8; }
@@ -52,5 +54,6 @@ h2 {
   .group { display: contents; }
   h2 { display: none; }
   .tool { width: 3rem; }
+  .tool.two-words { width: 3.6rem; }
   .tool svg { width: 2rem; height: 1.8rem; }
 }

@@ -29,7 +29,12 @@ view Group(title: Str, children: view()) {
 }
 
 view ToolButton(tool: Tool, label: Str) {
-  <button class="plain tool" aria-pressed={desk.tool == tool} on.click={desk.pick_up(tool)}>
+  <button
+    class="plain tool"
+    class.two-words={label.contains(" ")}
+    aria-pressed={desk.tool == tool}
+    on.click={desk.pick_up(tool)}
+  >
     <svg viewBox="-20 -20 40 36" aria-hidden="true" stroke-linecap="round" stroke-linejoin="round">
       match tool {
         :island => <path
