@@ -17,7 +17,7 @@ The page opens on an example. Change that, or press **Blank map**.
 
 1. Draw loops with **Island**, and carve bays, lakes and straits with **Water**.
 2. Dab in landmarks. Under **Names** you can call one "the apple tree", to match a real garden. An
-   island, a lake or a wood keeps your name as you redraw it.
+   island, a lake, a wood or a Keep out patch keeps your name as you redraw it.
 3. Draw a **Keep out** loop round anywhere that children mustn't go. A straight stroke is a fence.
 4. Draw the **Trail** from the start to the chest. Where it crosses water, the hunters row.
 5. **Print all three**, or save either map as SVG. **Play** lets someone follow the directions on
@@ -48,8 +48,9 @@ read every half pace, so a stroke can end that far from where you lifted it.
   north, east, south or west.
 - **Proved:** a leg is rowed only if it passes over a cell of water, even once the coast is roughened.
   For a diagonal pace, that's any cell of the square that it cuts across.
-- **Proved:** a stroke is refused only if it never gets more than 3 paces from its start, or ends with
-  less land round it than that. It's said to end in the water only if no land is within 2½ paces.
+- **Proved:** with no Keep out patches, a stroke is refused only if it never gets more than 3 paces
+  from its start, or ends with less land round it than that. It's said to end in the water only if no
+  land is within 2½ paces.
 - **Checked on every call:** the search for legs isn't proved, so its trail is used only if it keeps
   to the compass, walks clear of the water, and ends by the chest's spot, on its island. Otherwise the
   page makes plain stairs of short legs, which are proved to get there if the stroke ends that far
@@ -63,13 +64,31 @@ read every half pace, so a stroke can end that far from where you lifted it.
 ### No leg comes within half a pace of a Keep out patch
 
 A patch is a loop and all that it goes round, on land or water. Loops that touch are one patch, which
-is a landmark. In Play, a move that would touch a patch isn't made.
+is a landmark. The eraser takes all of it, and its name. In Play, a move that would touch a patch
+isn't made.
 
-A trail that's already clear of the patches stays as it is. Any other goes round them, within 8 paces
-of your stroke, and takes no boat just for that. If it can't, there's no trail until the way is clear.
+A trail that already keeps over half a pace from the patches stays as it is. Any other goes round
+them, within 8 paces of your stroke, and takes no boat just for that. If it can't, there's no trail
+until the way is clear. It gains a boat only as a last resort, to follow a part of your stroke that's
+on or beside the water and about 2 paces or more from every patch.
+
 With either compass, a stroke whose ends are 3 paces from any shore or patch is never blocked if it
 keeps 2 paces from every patch. Nor is it blocked by a patch up to 10 paces across that has 4 paces of
-open land, or of open water, all round it.
+open land, or of open water, all round it. [Limits](#limits) says what happens beyond that.
+
+- **Checked on every call:** the searches aren't proved, so no trail is used until it's been measured
+  against every patch. It's proved that in one that passes, each leg starts outside every loop, and
+  every spot on it is over half a pace from every spot on their outlines. Telling a loop's inside from
+  its outside is only tested.
+- **Checked on every call:** a way round is used only if it keeps the rules above for the flag, the
+  chest and the compass, and walks clear of the water. Otherwise the stroke is blocked.
+- **Proved:** on a map with no patches, none of this changes a trail or refuses a stroke. Any other
+  refusal comes ahead of one about a patch. A stroke is said to start in a patch only if it does, to
+  end in one only if it does and starts outside, and to be blocked only if it does neither.
+- **Only tested:** that a way round is found when it's promised, has few legs, keeps within 8 paces and
+  adds no boat, and that a trail which is clear stays as it is. Tests put careless patches in the way
+  of over 800 strokes, and measure the trails with geometry of their own.
+- **Only tested:** joining loops into patches, their names, the eraser, the hatching and Play.
 
 ### A clue names only a landmark that can't be confused with another nearby
 
@@ -85,8 +104,9 @@ open land, or of open water, all round it.
   sketches with each compass, and checks every hint.
 
 A look-alike is any named place of the same kind. A cove, cape or pond that has no name counts too,
-if it bends two thirds as sharply, or is two thirds as wide. Clues never name islands. The Names list
-says which places have a look-alike or a namesake.
+if it bends two thirds as sharply, or is two thirds as wide. Clues never name islands. All Keep out
+patches are of one kind, and are measured from spots every half pace along their outlines. The Names
+list says which places have a look-alike or a namesake.
 
 ### Hunters who are afloat on a lake are never told that it lies in some direction, or close by
 
@@ -141,6 +161,14 @@ Only the fallback stairs may walk closer, and they still stay on land.
 
 ## Limits
 
+- **A tight way round may be missed.** Beyond what's promised above, a trail gets through if whole
+  paces can thread the way without straying 8 paces from your stroke. A gap between patches has to be
+  over a pace wide, and one between a patch and the shore about a pace. One that's under 2 paces may
+  be missed, most of all with 4 points, or take many short legs. A fence that reaches 7½ paces to
+  both sides of a straight stroke blocks it. A patch's width is measured the longest way across it.
+- **A stroke that starts or ends right beside a patch may be blocked.** To get clear, the flag moves
+  about a pace and a quarter at most, across and down, and the chest stays within a pace of its spot.
+  Neither is moved over a fence.
 - **Roughening may cut a narrow neck that the trail doesn't use,** and does on about one careless
   sketch in eight. The pieces share a name, and the eraser takes them all.
 - **A saved map isn't frozen.** Only the sketch is saved, so a new version of the page can give it
@@ -148,7 +176,7 @@ Only the fallback stairs may walk closer, and they still stay on land.
 - **A rowing leg may run along a beach,** so long as it crosses water. About one trail in 400 rows 5 or
   more paces on the very edge of the land.
 - **The hunters' map has the answer map's coast and lettering,** which faintly hint at the trail. The
-  coast is unbitten where the trail walks, and names keep clear of the trail and the X.
+  coast is unbitten where the trail walks, and names and skulls keep clear of the trail and the X.
 
 ## The code
 
