@@ -148,30 +148,9 @@ proof fn spot_ahead_is_apart(
   require lies_ahead(ticks, a, b, east, south)
   claim are_spots_apart(ticks, a, i, b, j, whole)
 
-  (a0, a1) = (a.from.x * east + a.from.y * south, a.to.x * east + a.to.y * south)
-  (b0, b1) = (b.from.x * east + b.from.y * south, b.to.x * east + b.to.y * south)
-  blends_keep_their_lead(a0, a1, i, b0, b1, j, whole, ticks * stride)
   x = blend(a.from.x, a.to.x, i, whole) - blend(b.from.x, b.to.x, j, whole)
   y = blend(a.from.y, a.to.y, i, whole) - blend(b.from.y, b.to.y, j, whole)
-  prove x * east + y * south == blend(a0, a1, i, whole) - blend(b0, b1, j, whole)
   shadow_is_no_longer(x, y, east, south, ticks * whole)
-}
-
-proof fn blends_keep_their_lead(
-  a0: Int,
-  a1: Int,
-  i: Int,
-  b0: Int,
-  b1: Int,
-  j: Int,
-  whole: Int,
-  lead: Int,
-) {
-  require whole > 0 and 0 <= i <= whole and 0 <= j <= whole and min(a0, a1) - max(b0, b1) > lead
-  claim blend(a0, a1, i, whole) - blend(b0, b1, j, whole) > lead * whole
-
-  prove blend(a0, a1, i, whole) >= min(a0, a1) * whole
-  prove blend(b0, b1, j, whole) <= max(b0, b1) * whole
 }
 
 // This is the Cauchy-Schwarz inequality.
@@ -181,11 +160,12 @@ proof fn shadow_is_no_longer(x: Int, y: Int, east: Int, south: Int, length: Int)
   claim x * x + y * y > length * length
 
   (along, across) = (x * east + y * south, x * south - y * east)
+
+  // By Pythagoras, the shadow and what's left across it make up the whole.
   prove along * along + across * across == (x * x + y * y) * (east * east + south * south)
   prove (x * x + y * y) * (east * east + south * south) <= (x * x + y * y) * stride * stride
   squares_keep_order(length * stride, along)
   squares_keep_order(0, across.abs())
-  prove (x * x + y * y) * stride * stride > length * length * stride * stride
 }
 
 proof fn squares_keep_order(less: Int, more: Int) {
