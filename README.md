@@ -90,6 +90,22 @@ open land, or of open water, all round it. [Limits](#limits) says what happens b
   of over 800 strokes, and measure the trails with geometry of their own.
 - **Only tested:** joining loops into patches, their names, the eraser, the hatching and Play.
 
+### Every step that comes within 2 paces of a patch has a warning, and no other step has one
+
+It's measured from any spot on the leg, walked or rowed, to the patch's edge, and exactly 2 paces
+counts. The step ends with a warning for each such patch, as in "Keep out of the flower bed!" They come
+in the order that the hunters get that near, and the older patch goes first in a tie. Warnings change
+no pace, and no hint.
+
+A warning is part of a clue, so it keeps the next rule too. If a patch could be confused with another,
+as two within 12 paces of each other can, its warning has no name: "Keep out of the hatched ground!"
+Each further one on that step reads "Keep out of the next hatched patch, too!"
+
+### An island's name keeps off the hatching when there's open ground for it nearby
+
+A name that would be on the hatching moves to the best clear spot on its own island, or to the water
+beside it. If there's none, it stays.
+
 ### A clue names only a landmark that can't be confused with another nearby
 
 - **Proved:** a landmark that's chosen for a clue is within 8 paces of the spot on the trail that it's
