@@ -3,18 +3,23 @@ import ./place { Place }
 import ./point { Point, pace }
 import ./sighting { Sighting, is_unmistakable, look_around, may_name }
 import ./trail { Leg, Trail }
+import ./warnings { Warning, warnings_for }
 
 // A landmark is passed if the leg comes this near to it.
 const passing_range = 5 * pace
 
-pub data Clue { passed: Sighting?, reached: Sighting? }
+pub data Clue { passed: Sighting?, reached: Sighting?, warnings: List<Warning> = [] }
 
 // There's a clue for each leg, after what's seen from the start.
 pub data Clues { at_start: Sighting? = none, along: List<Clue> = [] }
 
 pub fn Clues.places_named(self) -> Set<Int> {
   sightings = [@at_start] + @along.flat_map(clue => [clue.passed, clue.reached])
-  Set.of(sightings.filter_map(sighting => sighting.map(seen => Int(seen.place))))
+  warnings = @along.flat_map(clue => clue.warnings.filter(warning => warning.is_named))
+  Set.of(
+    sightings.filter_map(sighting => sighting.map(seen => Int(seen.place)))
+      + warnings.map(warning => Int(warning.patch))
+  )
 }
 
 pub spec fn are_sound(clues: Clues, trail: Trail, places: [Place]) -> Bool {
@@ -64,7 +69,8 @@ fn clue_for(leg: Leg, places: [Place], last_named: Size?) -> Clue {
   claim is_sound(result, leg, places)
 
   reached = landmark_at(leg.to(), places, last_named)
-  Clue { passed: landmark_along(leg, places, [last_named, reached?.place]), reached }
+  passed = landmark_along(leg, places, [last_named, reached?.place])
+  Clue { passed, reached, warnings: warnings_for(leg, places) }
 }
 
 fn squared_distance(sighting: Sighting, places: [Place]) -> Int {

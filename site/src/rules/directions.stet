@@ -5,12 +5,13 @@ import ./place { Place }
 import ./point { Point, pace }
 import ./sighting { Sighting }
 import ./trail { Leg, Trail, Way }
+import ./warnings { Warning }
 
 // A landmark that's this close has no direction worth giving.
 const arms_reach = 2 * pace
 
 // The order is all that a hunter needs. The hint lets them see that they haven't gone wrong.
-pub data Step { way: Way, order: Text, hint: Text }
+pub data Step { way: Way, order: Text, hint: Text, warnings: List<Text> }
 pub data Directions { opening: Text, steps: List<Step> }
 
 // A parent's name for a place may be plural or in lower case, so no sentence starts with one or
@@ -31,7 +32,8 @@ pub fn write_directions(
     if leg.way == :row and trail.legs.get(i + 1)?.way != some(:row) { hint.add(", and go ashore") }
     hint.add(".")
     if clues.along[i].reached is some(seen) { hint.add(" {arrival(seen, places, compass, i)}") }
-    steps.push(Step { way: leg.way, order: order_for(leg), hint })
+    warnings = word_warnings(clues.along[i].warnings, places)
+    steps.push(Step { way: leg.way, order: order_for(leg), hint, warnings })
   }
 
   start = if starts_ashore { "Begin at the red flag" } else { "Begin aboard the ship" }
@@ -42,6 +44,18 @@ pub fn write_directions(
 fn order_for(leg: Leg) -> Text {
   verb = if leg.way == :walk { "Walk" } else { "Row" }
   "{verb} {leg.paces.with_noun("pace")} {leg.heading.words}"
+}
+
+fn word_warnings(warnings: [Warning], places: [Place]) -> List<Text> {
+  List.filled_by(warnings.size, i => {
+    if warnings[i].is_named { return "Keep out of {places[warnings[i].patch].name}!" }
+    is_first = warnings[..i].all(earlier => earlier.is_named)
+    if is_first {
+      "Keep out of the hatched ground!"
+    } else {
+      "Keep out of the next hatched patch, too!"
+    }
+  })
 }
 
 fn spot_seen(seen: Sighting, places: [Place]) -> Point {
