@@ -62,6 +62,34 @@ test "a patch is a landmark, which may have a look-alike, and keeps its name whe
   expect steps(tab) == passing and patch_count(tab) == 1
 }
 
+test "a step's warning is wherever the step is, and follows the patch's name until it's erased" {
+  set_time_limit(2m)
+  tab = garden()
+  rope_off(tab, 45, 36, 55, 40)
+  tab.click("Names")
+  tab.type(css(".place:first-child input"), "the flower bed")
+  warned: List<Text> = [
+    "Walk 60 paces east, right past the flower bed. Keep out of the flower bed!",
+  ]
+  expect steps(tab) == warned
+  expect tab.texts(css(".notes .warning")) == ["Keep out of the flower bed!"]
+  tab.click("Directions")
+  expect tab.texts(css(".preview li")) == warned
+  expect tab.has_text(css(".preview .small-print"), warning)
+  tab.click("Play")
+  expect tab.texts(css(".game li")) == warned
+  tab.set_printing(true)
+  expect tab.texts(css(".leaf li")) == warned
+  tab.set_printing(false)
+
+  tab.click("Draw")
+  tab.click("Names")
+  tab.type(css(".place:first-child input"), "the roses")
+  expect steps(tab) == ["Walk 60 paces east, right past the roses. Keep out of the roses!"]
+  draw(tab, "Eraser", [(50, 39)])
+  expect steps(tab) == ["Walk 60 paces east."]
+}
+
 test "a patch is on both maps, in their pictures and in Play, and in the small print" {
   set_time_limit(2m)
   tab = open_tab("/")

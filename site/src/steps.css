@@ -31,6 +31,19 @@ li::before {
   text-align: center;
 }
 
+/* The box sets it apart where there's no color. */
+.warning {
+  display: inline-block;
+  max-width: 100%;
+  margin-top: 0.1em;
+  padding: 0 0.35em;
+  border: 2px solid;
+  border-radius: 0.25em;
+  color: var(--red-ink);
+  font-weight: 700;
+  overflow-wrap: anywhere;
+}
+
 .rowed::before { background: var(--sea-ink); }
 .done { opacity: 0.6; }
 .done::before { content: "✓"; background: #4f6b2a; }

@@ -13,6 +13,9 @@ pub view Steps(directions: Directions, done: [Bool] = [], on.point: Int?) {
         on.pointerleave={on.point(none)}
       >
         <b class="order">{step.order}</b>{step.hint}
+        for turn, warning in step.warnings key turn {
+          " " <strong class="warning">{warning}</strong>
+        }
       </li>
     }
   </ol>
