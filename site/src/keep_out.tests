@@ -1,6 +1,6 @@
 import test_tabs { BrowserTab, css, open_blank_tab, open_tab }
 import ./hands { draw, island_count, lines, open_sketch, position, status }
-import ./rules/shapes { box, dots }
+import ./rules/shapes { bed, box, dots }
 import ./rules/sketch { Sketch }
 import ./rules/vector { Vector }
 
@@ -113,6 +113,28 @@ test "a patch is on both maps, in their pictures and in Play, and in the small p
   expect tab.downloads().map(file => parts.all(part => file.body.contains(part))) == [true, true]
   tab.click("Play")
   expect tab.count(css(".game .hatching path")) == 1 and tab.count(css(".game .skull")) == 1
+}
+
+test "on both maps, no letter of the island's name is on the hatching, or off the island" {
+  set_time_limit(2m)
+  tab = open_sketch(Sketch {
+    loops: [box(10, 10, 90, 60)],
+    cordons: [bed(25, 25, 45, 45)],
+    stroke: dots([(20, 50), (80, 50)]),
+    roughness: 0,
+  })
+
+  expect steps(tab) == ["Walk 60 paces east."]
+  for screen in ["Map", "Answer"] {
+    tab.click(screen)
+    name = tab.bounding_box(css(".preview .name.island"))
+    patch = tab.bounding_box(css(".preview .hatching"))
+    pace = patch.width / 20.0
+    (left, top) = (25.0 + (name.x - patch.x) / pace, 25.0 + (name.y - patch.y) / pace)
+    (right, bottom) = (left + name.width / pace, top + name.height / pace)
+    expect right < 24.5 or left > 45.5 or bottom < 24.5 or top > 45.5
+    expect left > 10.0 and right < 90.0 and top > 10.0 and bottom < 60.0
+  }
 }
 
 test "a fence blocks the trail and keeps the stroke, until it's rubbed out" {

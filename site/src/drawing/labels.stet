@@ -1,8 +1,11 @@
 // Decides where each place's name is written.
 import math { pi }
 import ../rules/chart { Cell, Chart, Patch }
+import ../rules/cordon { Cordon }
 import ../rules/hunt { Hunt }
 import ../rules/place { Kind, Place }
+import ../rules/point { Point, pace, sheet_height, sheet_width }
+import ../rules/sketch { nearest_dot }
 import ../rules/vector { Vector }
 import ./ink { ems }
 import ./room { Frame, Room, over_name }
@@ -12,6 +15,16 @@ pub const line_height = 16.0
 // A name that's more crowded than this is left out, unless a clue needs it.
 const too_crowded = 1500.0
 const second_line_cost = 25.0
+
+// An island's name minds its distance this many times less than other names do.
+const island_freedom = 4.0
+
+// The hatching reaches past a patch's outline, and a name's width is only a guess.
+const hatching_margin = Vector { x: 9.0, y: 5.0 }
+
+// A name that's moved only just off a patch still looks like its caption.
+const caption_gap = 45.0
+const caption_cost = 100.0
 
 pub data Label { lines: List<Text>, kind: Kind, frame: Frame, is_ashore: Bool }
 
@@ -27,7 +40,12 @@ pub fn label_places(edit room: Room, hunt: Hunt) -> List<Label> {
     .sorted_by(i => (not named.has(i), hunt.places[i].kind == :island))
   var labels = List<Label>()
   for i in order {
-    label = best_label(room, hunt.places[i], hunt.coast)
+    place = hunt.places[i]
+    var label = best_label(room, place, hunt.coast)
+    if place.kind == :island and is_on_hatching(label.frame, hunt.cordons) {
+      if label_off_hatching(room, place, hunt) is some(moved) { label = moved }
+    }
+
     if room.crowding(label.frame) > too_crowded and not named.has(i) { continue }
     room.occupy(label.frame, over_name)
     labels.push(label)
@@ -39,18 +57,68 @@ pub fn label_places(edit room: Room, hunt: Hunt) -> List<Label> {
 fn best_label(room: Room, place: Place, coast: Chart) -> Label {
   labels = ways_to_write(place.name).map(lines => {
     frame = room.choose(frames_around(place, lines), choice => cost(choice, place, coast))
-    Label {
-      lines,
-      kind: place.kind,
-      frame,
-      is_ashore: coast.is_land(Cell.under(frame.center.point())),
-    }
+    label_in(frame, lines, place.kind, coast)
   })
 
-  labels.min_by(label => {
-    extra = second_line_cost * F64(label.lines.size)
-    (room.crowding(label.frame) + cost(label.frame, place, coast) + extra).to_int_clamped()
-  }) else panic("a name can be written on one line")
+  labels.min_by(label => total_cost(label, room, place, coast).to_int_clamped())
+    else panic("a name can be written on one line")
+}
+
+fn label_in(frame: Frame, lines: [Text], kind: Kind, coast: Chart) -> Label {
+  Label { lines, kind, frame, is_ashore: coast.is_land(Cell.under(frame.center.point())) }
+}
+
+fn total_cost(label: Label, room: Room, place: Place, coast: Chart) -> F64 {
+  extra = second_line_cost * F64(label.lines.size)
+  room.crowding(label.frame) + cost(label.frame, place, coast) + extra
+}
+
+// A patch may cover all the usual spots for an island's name, so this tries the whole island too.
+fn label_off_hatching(room: Room, island: Place, hunt: Hunt) -> Label? {
+  number = hunt.coast.island_at(Cell.under(island.spots[0]))
+  var best: Label? = none, least = F64.infinity()
+  for lines in ways_to_write(island.name) {
+    usual = frames_around(island, lines)
+    frames = usual + frames_on_island(number, usual[0].half, hunt.coast)
+    for frame in frames.sorted_by(choice => distance_cost(choice, island).to_int_clamped()) {
+      if distance_cost(frame, island) / island_freedom >= least { break }
+      if room.crowding(frame) > too_crowded or is_on_hatching(frame, hunt.cordons) { continue }
+      if not hunt.coast.has_only(number, cells_under(frame)) { continue }
+      label = label_in(frame, lines, :island, hunt.coast)
+      is_caption = is_on_hatching(Frame { ..frame, half: frame.half + caption_gap }, hunt.cordons)
+      total = total_cost(label, room, island, hunt.coast) + if is_caption { caption_cost } else { 0.0 }
+      if total < least { (best, least) = (label, total) }
+    }
+  }
+
+  best
+}
+
+// One for each pace of an island, across and down.
+fn frames_on_island(number: Int, half: Vector, coast: Chart) -> List<Frame> {
+  var frames = List<Frame>()
+  for south in 0..sheet_height by pace {
+    for east in 0..sheet_width by pace {
+      spot = Point { x: east, y: south }
+      if coast.island_at(Cell.under(spot)) != number { continue }
+      frames.push(Frame { center: Vector.of(spot), half }.on_sheet())
+    }
+  }
+
+  frames
+}
+
+fn is_on_hatching(frame: Frame, cordons: [Cordon]) -> Bool {
+  half = frame.half + hatching_margin
+  corners = [half, Vector { ..half, x: -half.x }, half * -1.0, Vector { ..half, y: -half.y }]
+  outline = Cordon { dots: corners.map(corner => nearest_dot((frame.center + corner).point())) }
+  cordons.any(cordon => outline.touches(cordon))
+}
+
+fn cells_under(frame: Frame) -> Patch {
+  first = Cell.under((frame.center - frame.half).point())
+  last = Cell.under((frame.center + frame.half).point())
+  Patch { left: first.column, top: first.row, right: last.column, bottom: last.row }
 }
 
 // On one line, or on two that are as even as they can be.
@@ -93,7 +161,7 @@ fn cost(frame: Frame, place: Place, coast: Chart) -> F64 {
   // An island's name can wander, so long as it doesn't seem to belong to another.
   island = coast.island_at(Cell.under(place.spots[0]))
   is_clear = coast.has_only(island, Patch.around(Cell.under(frame.center.point()), 20))
-  distance_cost(frame, place) / 4.0 + 2.0 * terrain + if is_clear { 0.0 } else { 300.0 }
+  distance_cost(frame, place) / island_freedom + 2.0 * terrain + if is_clear { 0.0 } else { 300.0 }
 }
 
 // A name should be near to some part of its place, and centered on it if it can be.

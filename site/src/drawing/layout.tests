@@ -1,6 +1,7 @@
-import ../rules/doodles { doodle }
+import random
+import ../rules/doodles { doodle, near, scrawl }
 import ../rules/example { example }
-import ../rules/shapes { at, bed, box, dots }
+import ../rules/shapes { at, bed, box, dots, gap_to, rope }
 import ../rules/sketch { Sketch }
 
 fn laid_out(sketch: Sketch) -> (Hunt, Layout) {
@@ -58,4 +59,92 @@ test "a leg's number goes on the side that's away from a patch" {
   })
 
   expect (layout.numbers[0].y > 350.0) == (bottom < 35)
+}
+
+fn island_names(layout: Layout) -> List<Label> {
+  layout.labels.filter(label => label.kind == :island)
+}
+
+// The hatching and its rim reach nearly half a pace past a patch's outline.
+fn is_hatched(frame: Frame, cordons: [Cordon]) -> Bool {
+  9.any_below(row => {
+    middle = frame.center + Vector { y: frame.half.y * F64(row - 4) / 4.0 }
+    gap_to(cordons, middle - Vector { x: frame.half.x }, middle + Vector { x: frame.half.x }) < 4.4
+  })
+}
+
+fn is_all_in(frame: Frame, left: Int, top: Int, right: Int, bottom: Int) -> Bool {
+  area = Frame.around([at(left, top), at(right, bottom)].map(Vector.of), 0.0)
+  frame.shared_area(area).is_near(frame.shared_area(frame), 0.01)
+}
+
+test "an island's name moves off a patch or a fence, however large, to the island's open ground" {
+  cordon = each(
+    bed(25, 25, 45, 45),
+    bed(12, 12, 62, 48),
+    bed(8, 15, 92, 48),
+    bed(34, 34, 36, 36),
+    rope([(15, 35), (70, 35)]),
+  )
+
+  (_, layout) = laid_out(Sketch {
+    loops: [box(10, 10, 90, 60)],
+    cordons: [cordon],
+    stroke: dots([(20, 50), (80, 50)]),
+    roughness: 0,
+  })
+
+  [name] = island_names(layout) else panic("the island has its name")
+  expect not is_hatched(name.frame, [cordon]) and is_all_in(name.frame, 10, 10, 90, 60)
+}
+
+test "where there's room, a name that moves isn't left at the patch's edge, like its caption" {
+  cordons: List<Cordon> = [bed(25, 25, 45, 45)]
+  (_, layout) = laid_out(Sketch { loops: [box(10, 10, 90, 60)], cordons, roughness: 0 })
+  [name] = island_names(layout) else panic("the island has its name")
+  expect not is_hatched(Frame { ..name.frame, half: name.frame.half + 40.0 }, cordons)
+}
+
+test "an island's name stays where it was if a patch is elsewhere" {
+  sketch = Sketch { loops: [box(10, 10, 90, 60)], roughness: 0 }
+  (_, before) = laid_out(sketch)
+  (_, after) = laid_out(Sketch { ..sketch, cordons: [bed(60, 20, 70, 30)] })
+  expect island_names(after) == island_names(before)
+}
+
+test "an islet that's all hatched has its name on the water, and not on the island beside it" {
+  cordons: List<Cordon> = [bed(29, 29, 51, 41)]
+  loops = [box(30, 30, 50, 40), box(10, 42, 90, 65), box(10, 5, 90, 28)]
+  (hunt, layout) = laid_out(Sketch { loops, cordons, roughness: 0 })
+  islet = hunt.places.first_where(
+    place => place.kind == :island and cordons[0].bars(place.spots[0])
+  ) else panic("there's an islet")
+  name = layout.labels.first_where(label => label.lines.join(" ") == islet.name)
+    else panic("it's left out")
+  expect not is_hatched(name.frame, cordons) and is_all_in(name.frame, 0, 28, 99, 42)
+}
+
+test "an island with no open ground anywhere near still has its name" {
+  (_, layout) = laid_out(Sketch { loops: [box(10, 10, 90, 60)], cordons: [bed(2, 2, 98, 68)] })
+  [name] = island_names(layout) else panic("the island has its name")
+  expect is_all_in(name.frame, 10, 10, 90, 60)
+}
+
+test "on careless maps, a patch that's drawn over an island's name moves it off the hatching" {
+  set_time_limit(2m)
+  seed = u32(each(0..20))
+  var rng = random.new(seed)
+  plain = Sketch { ..doodle(seed), stroke: [] }
+  (_, before) = laid_out(plain)
+  cordons = island_names(before).map(label => {
+    center = near(edit rng, label.frame.center, 20.0)
+    scrawl(edit rng, center, 60.0)
+  })
+
+  (_, after) = laid_out(Sketch { ..plain, cordons })
+  expect island_names(after).all(label => not is_hatched(label.frame, cordons))
+
+  // On one map, the new skull and the patch's own name leave an islet no room for its name at all.
+  crowded_out = if seed == 16 { 1 } else { 0 }
+  expect island_names(after).size == island_names(before).size - crowded_out
 }
