@@ -1,6 +1,6 @@
 // A cordon is a loop that's drawn with the Keep out tool. It bars its own outline, and all that it
 // goes round. The page calls cordons that touch "a patch".
-import ./line { Line, are_apart }
+import ./line { Line, are_apart, bounds_of }
 import ./point { Point, pace }
 import ./sketch { Dot }
 
@@ -42,22 +42,11 @@ fn Cordon.is_crossed_by(self, line: Line) -> Bool {
 
 pub fn Cordon.touches(self, other: Cordon) -> Bool {
   // Most are far apart, and a hand's loop has hundreds of edges.
-  bounds = other.bounds()
-  if @bounds().is_beyond(0, bounds) { return false }
+  bounds = bounds_of(other.dots)
+  if bounds_of(@dots).is_beyond(0, bounds) { return false }
   @bars(other.dots[0])
     or other.bars(@dots[0])
     or @edges().any(edge => not edge.is_beyond(0, bounds) and other.is_crossed_by(edge))
-}
-
-// The diagonal of the smallest upright rectangle that holds it.
-fn Cordon.bounds(self) -> Line {
-  var low: Point = @dots[0], high: Point = @dots[0]
-  for dot in @dots {
-    low = Point { x: min(low.x, dot.x), y: min(low.y, dot.y) }
-    high = Point { x: max(high.x, dot.x), y: max(high.y, dot.y) }
-  }
-
-  Line { from: low, to: high }
 }
 
 // The line starts outside, and every spot on it is over `ticks` from every spot on the outline.

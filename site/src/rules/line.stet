@@ -27,6 +27,19 @@ pub fn Line.is_beyond(self, ticks: Int, other: Line) -> Bool {
     or min(other.from.y, other.to.y) - max(@from.y, @to.y) > ticks
 }
 
+// The diagonal of the smallest upright rectangle that holds these points.
+pub fn bounds_of(points: [Point]) -> Line {
+  require not points.is_empty()
+
+  var low = points[0], high = points[0]
+  for point in points {
+    low = Point { x: min(low.x, point.x), y: min(low.y, point.y) }
+    high = Point { x: max(high.x, point.x), y: max(high.y, point.y) }
+  }
+
+  Line { from: low, to: high }
+}
+
 // Points from one end of the line up to the other, which is left out. They're evenly spread, and at
 // most `spacing` ticks apart.
 pub fn Line.spots(self, spacing: Int) -> List<Point> {

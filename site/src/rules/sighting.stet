@@ -1,5 +1,6 @@
 // Decides which landmarks a clue may name.
 import unicode
+import ./line { Line, bounds_of }
 import ./place { Place }
 import ./point { Point, pace }
 
@@ -41,7 +42,13 @@ spec fn squared_gap(a: Point, b: Point) -> Int {
 }
 
 pub fn are_lookalikes(a: Place, b: Place) -> Bool {
-  a.kind == b.kind and a.spots.any(spot => b.is_within(doubt, spot))
+  if a.kind != b.kind { return false }
+
+  // A scribbled patch has thousands of spots, and most pairs of patches are far apart.
+  bounds = bounds_of(b.spots)
+  a.spots.any(spot => {
+    not bounds.is_beyond(doubt, Line { from: spot, to: spot }) and b.is_within(doubt, spot)
+  })
 }
 
 pub fn has_double_nearby(place: Place) -> Bool {

@@ -1,5 +1,4 @@
 import random
-import ./compass { Compass }
 import ./cordon { Cordon }
 import ./doodles { doodle, near, scrawl }
 import ./example { example }
