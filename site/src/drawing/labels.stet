@@ -3,9 +3,10 @@ import math { pi }
 import ../rules/chart { Cell, Chart, Patch }
 import ../rules/cordon { Cordon }
 import ../rules/hunt { Hunt }
+import ../rules/islands { chart_islands }
 import ../rules/place { Kind, Place }
 import ../rules/point { Point, pace, sheet_height, sheet_width }
-import ../rules/sketch { nearest_dot }
+import ../rules/sketch { Loop, nearest_dot }
 import ../rules/vector { Vector }
 import ./ink { ems }
 import ./room { Frame, Room, over_name }
@@ -38,12 +39,15 @@ pub fn label_places(edit room: Room, hunt: Hunt) -> List<Label> {
   order = List
     .filled_by(hunt.places.size, i => i)
     .sorted_by(i => (not named.has(i), hunt.places[i].kind == :island))
-  var labels = List<Label>()
+  var labels = List<Label>(), hatched: Chart? = none
   for i in order {
     place = hunt.places[i]
     var label = best_label(room, place, hunt.coast)
     if place.kind == :island and is_on_hatching(label.frame, hunt.cordons) {
-      if label_off_hatching(room, place, hunt) is some(moved) { label = moved }
+      if hatched is none { hatched = chart_hatching(hunt.cordons) }
+      if hatched is some(chart) and label_off_hatching(room, place, hunt, chart) is some(moved) {
+        label = moved
+      }
     }
 
     if room.crowding(label.frame) > too_crowded and not named.has(i) { continue }
@@ -74,7 +78,7 @@ fn total_cost(label: Label, room: Room, place: Place, coast: Chart) -> F64 {
 }
 
 // A patch may cover all the usual spots for an island's name, so this tries the whole island too.
-fn label_off_hatching(room: Room, island: Place, hunt: Hunt) -> Label? {
+fn label_off_hatching(room: Room, island: Place, hunt: Hunt, hatched: Chart) -> Label? {
   number = hunt.coast.island_at(Cell.under(island.spots[0]))
   var best: Label? = none, least = F64.infinity()
   for lines in ways_to_write(island.name) {
@@ -82,11 +86,16 @@ fn label_off_hatching(room: Room, island: Place, hunt: Hunt) -> Label? {
     frames = usual + frames_on_island(number, usual[0].half, hunt.coast)
     for frame in frames.sorted_by(choice => distance_cost(choice, island).to_int_clamped()) {
       if distance_cost(frame, island) / island_freedom >= least { break }
-      if room.crowding(frame) > too_crowded or is_on_hatching(frame, hunt.cordons) { continue }
+      if not hatched.is_all_sea(cells_under(frame)) or room.crowding(frame) > too_crowded {
+        continue
+      }
+
+      if is_on_hatching(frame, hunt.cordons) { continue }
       if not hunt.coast.has_only(number, cells_under(frame)) { continue }
       label = label_in(frame, lines, :island, hunt.coast)
       is_caption = is_on_hatching(Frame { ..frame, half: frame.half + caption_gap }, hunt.cordons)
-      total = total_cost(label, room, island, hunt.coast) + if is_caption { caption_cost } else { 0.0 }
+      total = total_cost(label, room, island, hunt.coast)
+        + if is_caption { caption_cost } else { 0.0 }
       if total < least { (best, least) = (label, total) }
     }
   }
@@ -106,6 +115,11 @@ fn frames_on_island(number: Int, half: Vector, coast: Chart) -> List<Frame> {
   }
 
   frames
+}
+
+// The patches, as if they were land. This misses fences, but rules out most frames quickly.
+fn chart_hatching(cordons: [Cordon]) -> Chart {
+  chart_islands(cordons.map(cordon => Loop { fill: :land, dots: cordon.dots }))
 }
 
 fn is_on_hatching(frame: Frame, cordons: [Cordon]) -> Bool {
