@@ -30,6 +30,9 @@ pub fn Line.is_beyond(self, ticks: Int, other: Line) -> Bool {
 // The diagonal of the smallest upright rectangle that holds these points.
 pub fn bounds_of(points: [Point]) -> Line {
   require not points.is_empty()
+  claim every point in points {
+    result.from.x <= point.x <= result.to.x and result.from.y <= point.y <= result.to.y
+  }
 
   var low = points[0], high = points[0]
   for point in points {
@@ -62,14 +65,14 @@ pub spec fn are_apart(ticks: Int, a: Line, b: Line) -> Bool {
   }
 }
 
-spec fn are_spots_apart(ticks: Int, a: Line, i: Int, b: Line, j: Int, whole: Int) -> Bool {
+pub spec fn are_spots_apart(ticks: Int, a: Line, i: Int, b: Line, j: Int, whole: Int) -> Bool {
   east = blend(a.from.x, a.to.x, i, whole) - blend(b.from.x, b.to.x, j, whole)
   south = blend(a.from.y, a.to.y, i, whole) - blend(b.from.y, b.to.y, j, whole)
   east * east + south * south > (ticks * whole) * (ticks * whole)
 }
 
 // This is `whole` times the number that's `part / whole` of the way from one to the other.
-spec fn blend(from: Int, to: Int, part: Int, whole: Int) -> Int {
+pub spec fn blend(from: Int, to: Int, part: Int, whole: Int) -> Int {
   from * (whole - part) + to * part
 }
 
@@ -83,10 +86,7 @@ pub fn Line.keeps_from(self, ticks: Int, other: Line) -> Bool {
   claim if result { are_apart(ticks, self, other) }
 
   if @is_beyond(ticks, other) {
-    proof ahead_is_apart(ticks, self, other, stride, 0)
-    proof ahead_is_apart(ticks, self, other, -stride, 0)
-    proof ahead_is_apart(ticks, self, other, 0, stride)
-    proof ahead_is_apart(ticks, self, other, 0, -stride)
+    proof beyond_is_apart(ticks, self, other)
     return true
   }
 
@@ -129,6 +129,16 @@ spec fn lies_ahead(ticks: Int, a: Line, b: Line, east: Int, south: Int) -> Bool 
   rear = min(a.from.x * east + a.from.y * south, a.to.x * east + a.to.y * south)
   front = max(b.from.x * east + b.from.y * south, b.to.x * east + b.to.y * south)
   east * east + south * south <= stride * stride and rear - front > ticks * stride
+}
+
+pub proof fn beyond_is_apart(ticks: Int, a: Line, b: Line) {
+  require ticks >= 0 and a.is_beyond(ticks, b)
+  claim are_apart(ticks, a, b)
+
+  ahead_is_apart(ticks, a, b, stride, 0)
+  ahead_is_apart(ticks, a, b, -stride, 0)
+  ahead_is_apart(ticks, a, b, 0, stride)
+  ahead_is_apart(ticks, a, b, 0, -stride)
 }
 
 proof fn ahead_is_apart(ticks: Int, a: Line, b: Line, east: Int, south: Int) {
@@ -181,6 +191,6 @@ proof fn shadow_is_no_longer(x: Int, y: Int, east: Int, south: Int, length: Int)
   squares_keep_order(0, across.abs())
 }
 
-proof fn squares_keep_order(less: Int, more: Int) {
+pub proof fn squares_keep_order(less: Int, more: Int) {
   claim if 0 <= less < more { less * less < more * more }
 }
