@@ -3,7 +3,7 @@ import ./place { Place }
 import ./point { Point, pace }
 import ./sighting { Sighting, is_unmistakable, look_around, may_name }
 import ./trail { Leg, Trail }
-import ./warnings { Warning, warnings_for }
+import ./warnings { Warning, are_due, warnings_for }
 
 // A landmark is passed if the leg comes this near to it.
 const passing_range = 5 * pace
@@ -29,7 +29,9 @@ pub spec fn are_sound(clues: Clues, trail: Trail, places: [Place]) -> Bool {
 }
 
 spec fn is_sound(clue: Clue, leg: Leg, places: [Place]) -> Bool {
-  is_seen_from(leg.to(), clue.reached, places) and is_seen_along(leg, clue.passed, places)
+  is_seen_from(leg.to(), clue.reached, places)
+    and is_seen_along(leg, clue.passed, places)
+    and are_due(clue.warnings, leg, places)
 }
 
 // A stop goes without a landmark only if there's none that could be named.

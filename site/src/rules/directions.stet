@@ -25,6 +25,7 @@ pub fn write_directions(
 ) -> Directions {
   claim result.steps.size == trail.legs.size
   claim every i, step in result.steps { step.order == order_for(trail.legs[i]) }
+  claim every i, step in result.steps { step.warnings.size == clues.along[i].warnings.size }
 
   var steps = List<Step>()
   for i, leg in trail.legs {

@@ -42,6 +42,11 @@ spec fn squared_gap(a: Point, b: Point) -> Int {
 }
 
 pub fn are_lookalikes(a: Place, b: Place) -> Bool {
+  claim result
+    == (a.kind == b.kind and any own in a.spots {
+      any spot in b.spots { is_within_paces(12, spot, own) }
+    })
+
   if a.kind != b.kind { return false }
 
   // A scribbled patch has thousands of spots, and most pairs of patches are far apart.
@@ -70,9 +75,19 @@ pub fn may_name(sighting: Sighting, places: [Place]) -> Bool {
   }
 
   for i, other in places {
+    invariant every j in 0..i {
+      if j != sighting.place {
+        unicode.name_key(places[j].name) != unicode.name_key(named.name)
+          and if places[j].kind == named.kind {
+            is_well_clear(places[j].spots, named, sighting.from)
+          }
+      }
+    }
+
     if i == sighting.place { continue }
     if other.kind == named.kind and other.is_within(doubt, sighting.from) { return false }
     if are_lookalikes(named, other) or are_namesakes(named, other) { return false }
+    prove if other.kind == named.kind { is_well_clear(other.spots, named, sighting.from) }
   }
 
   true
