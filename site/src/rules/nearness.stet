@@ -27,7 +27,6 @@ pub fn come_within(ticks: Int, a: Line, b: Line) -> Bool {
 fn cross(a: Line, b: Line) -> Bool {
   claim result == is_strictly_inside(meeting(a, b)) and meeting(a, b).whole <= Int.max_value()
 
-  proof turns_agree(a, b)
   has_ends_astride(a, b) and has_ends_astride(b, a)
 }
 
@@ -51,6 +50,8 @@ fn passes_within(ticks: Int, line: Line, point: Point) -> Bool {
 }
 
 // The rest of this file shows why that's exact. A spot on a line is given as a part of a whole.
+// Two spots that are near stay near as they slide toward where the lines would meet. So unless the
+// lines cross, one of the spots gets to an end, which is then near the other line.
 
 spec fn square(x: Int, y: Int) -> Int { x * x + y * y }
 
@@ -107,10 +108,7 @@ proof fn foot_is_nearest(slant: Int, aside: Int, past: Int, long: Int, whole: In
   claim if is_slant_near { is_foot_near }
   claim if is_foot_near and past == 0 { is_slant_near }
 
-  prove (slant - (ticks * whole) * (ticks * whole)) * long
-    == (aside * aside - ticks * ticks * long) * (whole * whole) + past * past
   scaling_keeps_sign(slant - (ticks * whole) * (ticks * whole), long)
-  scaling_keeps_sign(aside * aside - ticks * ticks * long, whole * whole)
 }
 
 proof fn scaling_keeps_sign(number: Int, scale: Int) {
@@ -147,6 +145,7 @@ proof fn near_is_passed(ticks: Int, line: Line, part: Int, whole: Int, point: Po
         + 2 * (ahead - long) * rest * whole
         + long * rest * rest
   } else {
+    // The nearest spot is the foot of the perpendicular.
     pythagoras(line, part, whole, point)
     foot_is_nearest(
       gap(line, part, whole, point),
@@ -170,12 +169,10 @@ proof fn near_end_is_near(ticks: Int, a: Line, b: Line) {
     (part, whole) = nearest(a, b.from)
     passed_is_near(ticks, a, b.from)
     spots_are_near(ticks, a, part, b, 0, whole)
-    spots_are_near(ticks, b, 0, a, part, whole)
   } else if is_passed(ticks, a, b.to) {
     (part, whole) = nearest(a, b.to)
     passed_is_near(ticks, a, b.to)
     spots_are_near(ticks, a, part, b, whole, whole)
-    spots_are_near(ticks, b, whole, a, part, whole)
   }
 }
 
@@ -210,8 +207,6 @@ spec fn south(a: Line, b: Line, pair: Pair) -> Int {
 // This is zero if the lines are parallel.
 spec fn turn(a: Line, b: Line) -> Int { aside_by(b, a.from) - aside_by(b, a.to) }
 
-proof fn turns_agree(a: Line, b: Line) { claim turn(a, b) == -turn(b, a) }
-
 // Where the lines would meet if they went on for ever.
 spec fn meeting(a: Line, b: Line) -> Pair {
   if turn(a, b) > 0 {
@@ -235,15 +230,6 @@ proof fn lines_meet(a: Line, b: Line) {
   claim east(a, b, pair) == 0 and south(a, b, pair) == 0
   claim pair.whole > 0 or (pair.whole == 0 and (pair.i > 0 or pair.j > 0))
 
-  crossed = Pair { i: aside_by(b, a.from), j: -aside_by(a, b.from), whole: turn(a, b) }
-  prove east(a, b, crossed) == 0
-  prove south(a, b, crossed) == 0
-  flipped = Pair { i: -crossed.i, j: -crossed.j, whole: -crossed.whole }
-  prove east(a, b, flipped) == 0
-  prove south(a, b, flipped) == 0
-  abreast = Pair { i: ahead_by(a, b.to) - ahead_by(a, b.from), j: length(a), whole: 0 }
-  prove east(a, b, abreast) == turn(a, b) * (a.to.y - a.from.y)
-  prove south(a, b, abreast) == turn(a, b) * (a.from.x - a.to.x)
   if length(a) == 0 { prove a.from.x == a.to.x and a.from.y == a.to.y }
 }
 
@@ -252,9 +238,6 @@ proof fn crossing_is_near(ticks: Int, a: Line, b: Line) {
   claim if is_strictly_inside(pair) and pair.whole <= Int.max_value() { not are_apart(ticks, a, b) }
 
   lines_meet(a, b)
-  if is_strictly_inside(pair) and pair.whole <= Int.max_value() {
-    spots_are_near(ticks, a, pair.i, b, pair.j, pair.whole)
-  }
 }
 
 spec fn is_near(ticks: Int, a: Line, b: Line, pair: Pair) -> Bool {
@@ -349,9 +332,6 @@ proof fn shorter_slide(room: Int, goal: Int, stay: Int, go: Int, now_stay: Int, 
   require room > 0 and go > 0 and now_go > 0 and now_stay * go >= stay * now_go
   require stay * room + go * goal >= 0
   claim now_stay * room + now_go * goal >= 0
-
-  prove go * (now_stay * room + now_go * goal)
-    == now_go * (stay * room + go * goal) + room * (now_stay * go - stay * now_go)
 }
 
 proof fn slide_ends(pair: Pair, goal: Pair) {
@@ -366,6 +346,8 @@ proof fn slide_ends(pair: Pair, goal: Pair) {
   (first_stay, first_go) = until_end(pair.i, pair.whole, goal.i, goal.whole, 0, 1)
   stops_at_end(pair.i, pair.whole, goal.i, goal.whole, 0, 1)
   stops_at_end(pair.j, pair.whole, goal.j, goal.whole, first_stay, first_go)
+
+  // Stopping sooner for the second line keeps the first one's spot between both of its ends.
   shorter_slide(pair.i, goal.i, first_stay, first_go, stay, go)
   shorter_slide(pair.whole - pair.i, goal.whole - goal.i, first_stay, first_go, stay, go)
 }
@@ -385,6 +367,8 @@ proof fn near_spots_are_found(ticks: Int, a: Line, b: Line, pair: Pair) {
   lines_meet(a, b)
   slide_ends(pair, goal)
   slide(ticks, a, b, pair, goal, stay, go)
+
+  // They've slid to an end of one line, and are still near.
   end_is_near(ticks, a, b, mix(stay, pair, go, goal))
 }
 

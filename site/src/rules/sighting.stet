@@ -87,7 +87,6 @@ pub fn may_name(sighting: Sighting, places: [Place]) -> Bool {
     if i == sighting.place { continue }
     if other.kind == named.kind and other.is_within(doubt, sighting.from) { return false }
     if are_lookalikes(named, other) or are_namesakes(named, other) { return false }
-    prove if other.kind == named.kind { is_well_clear(other.spots, named, sighting.from) }
   }
 
   true
