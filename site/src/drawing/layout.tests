@@ -19,6 +19,62 @@ test "on the example, every place has its name, and no two names overlap" {
   }
 }
 
+test "the example has the coasts, lettering and directions that it had before there were warnings" {
+  (hunt, layout) = laid_out(example())
+  areas = hunt.shores.map(shore => shore.area().round().to_int_clamped())
+  expect areas == [17, 0, 6043, 157_189, 62_124, -8155, -8, 2, 0, 41, 0, 8, 1692]
+  lettering = layout.labels.map(label => {
+    "{label.lines.join("/")} {label.frame.center.x.to_fixed(0)} {label.frame.center.y.to_fixed(0)}"
+  })
+
+  expect lettering == [
+    "Sapphire/Thicket 178 282",
+    "Cannon Cabin 167 469",
+    "Raven Well 272 112",
+    "Fort/Marmalade 503 254",
+    "Cutlass Palm 803 444",
+    "Hiccup/Cave 768 267",
+    "Cape Zanrago 641 362",
+    "Treacle/Lagoon 347 302",
+    "Pegleg Wood 822 472",
+    "Maranmora Heights 338 398",
+    "Dunidora/Stones 535 134",
+    "Octopus Stones 897 117",
+    "Doubloon Wreck 640 272",
+    "Scallywag/Bay 300 451",
+    "Fenanloo Cove 573 435",
+    "Moonrise Cove 623 246",
+    "Grumble Bay 63 361",
+    "Pelican/Bay 396 188",
+    "Buccaneer Point 482 600",
+    "Hazard Head 630 124",
+    "Cape Biscuit 209 533",
+    "Mermaid Cove 934 359",
+    "Serpent Bay 668 459",
+    "Puffin Cove 847 607",
+    "Phantom/Point 968 311",
+    "Cape Toucan 752 619",
+    "Weevil Island 913 149",
+    "Starfish/Island 166 325",
+    "Barogo/Isle 727 494",
+    "Lobster Isle 619 656",
+  ]
+
+  directions = hunt.directions() else panic("there's a trail")
+  expect directions.opening == "Begin at the red flag, with Cannon Cabin to the east."
+  expect directions.steps.map(step => step.order + step.hint + step.warnings.join("")) == [
+    "Walk 13 paces north-east. Stop with Treacle Lagoon to the east.",
+    "Walk 17 paces north. Look north-west to see Sapphire Thicket.",
+    "Walk 7 paces east. To the north-west you will spy Raven Well.",
+    "Walk 9 paces south-east. Stop close by Treacle Lagoon.",
+    "Walk 6 paces east. Look south-west to see Treacle Lagoon.",
+    "Walk 20 paces south-east, passing Fort Marmalade on your left. Stop close by Cape Zanrago.",
+    "Row 15 paces east, and go ashore. Stop with Cutlass Palm to the south-east.",
+    "Walk 3 paces east. Look south-east to see Cutlass Palm.",
+    "Walk 14 paces north-east. To the north-west you will spy Hiccup Cave.",
+  ]
+}
+
 test "however crowded the map is, each name in a clue is written on the sheet, by its place" {
   (hunt, layout) = laid_out(doodle(u32(each(0..15))))
   for i in hunt.clues.places_named() {
@@ -28,6 +84,19 @@ test "however crowded the map is, each name in a clue is written on the sheet, b
     expect label.frame == label.frame.on_sheet()
     expect label.frame.shared_area(Frame.around(place.spots.map(Vector.of), 40.0)) > 0.0
   }
+}
+
+test "a name that's only in a warning gets first pick, as any in a clue does" {
+  (hunt, _) = laid_out(Sketch {
+    loops: [box(10, 10, 90, 60)],
+    marks: [Mark { stamp: :hut, at: at(35, 35) }],
+    cordons: [bed(45, 37, 55, 40)],
+    stroke: dots([(20, 35), (80, 35)]),
+    roughness: 0,
+  })
+
+  expect hunt.clues.along[0].passed?.place == 0 and hunt.places[1].kind == :keep_out
+  expect hunt.clues.places_named().has(1)
 }
 
 test "a skull stands aside from the hut that its patch goes round" {
