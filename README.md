@@ -19,6 +19,7 @@ The page opens on an example. Change that, or press **Blank map**.
 2. Dab in landmarks. Under **Names** you can call one "the apple tree", to match a real garden. An
    island, a lake, a wood or a Keep out patch keeps your name as you redraw it.
 3. Draw a **Keep out** loop round anywhere that children mustn't go. A straight stroke is a fence.
+   Each step that goes near one ends with a warning.
 4. Draw the **Trail** from the start to the chest. Where it crosses water, the hunters row.
 5. **Print all three**, or save either map as SVG. **Play** lets someone follow the directions on
    the screen, and dig.
@@ -101,10 +102,12 @@ A warning is part of a clue, so it keeps the next rule too. If a patch could be 
 as two within 12 paces of each other can, its warning has no name: "Keep out of the hatched ground!"
 Each further one on that step reads "Keep out of the next hatched patch, too!"
 
-### An island's name keeps off the hatching when there's open ground for it nearby
-
-A name that would be on the hatching moves to the best clear spot on its own island, or to the water
-beside it. If there's none, it stays.
+- **Proved:** a step has one warning for each patch whose outline has a spot within 2 paces of a spot
+  on the leg, and no other warning. A warning is chosen to have its patch's name just when the next
+  rule lets a clue name it from one of the leg's paces, or from its start.
+- **Only tested:** joining loops into patches, the order of the warnings, their words, and that each
+  screen and the printout show them. A test paces out the orders among careless patches, and measures
+  with geometry of its own.
 
 ### A clue names only a landmark that can't be confused with another nearby
 
@@ -123,6 +126,15 @@ A look-alike is any named place of the same kind. A cove, cape or pond that has 
 if it bends two thirds as sharply, or is two thirds as wide. Clues never name islands. All Keep out
 patches are of one kind, and are measured from spots every half pace along their outlines. The Names
 list says which places have a look-alike or a namesake.
+
+### An island's name keeps off the hatching when there's open ground for it nearby
+
+A name that would be on the hatching moves to a clear spot on its own island, a few paces from the
+patch if there's room. It goes on the water beside the island if that's much nearer or clearer, and it
+never moves onto another island. If there's no such spot, it stays.
+
+- **Only tested:** tests draw patches over the islands' names on 20 careless maps, and measure one name's
+  letters in Chromium.
 
 ### Hunters who are afloat on a lake are never told that it lies in some direction, or close by
 
