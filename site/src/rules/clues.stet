@@ -29,6 +29,7 @@ pub spec fn are_sound(clues: Clues, trail: Trail, places: [Place]) -> Bool {
 }
 
 spec fn is_sound(clue: Clue, leg: Leg, places: [Place]) -> Bool {
+  opaque
   is_seen_from(leg.to(), clue.reached, places)
     and is_seen_along(leg, clue.passed, places)
     and are_due(clue.warnings, leg, places)
@@ -62,6 +63,7 @@ pub fn choose_clues(trail: Trail, places: [Place]) -> Clues {
     clue = clue_for(leg, places, last_named)
     last_named = clue.reached?.place
     along.push(clue)
+    prove is_sound(along[done], trail.legs[done], places)
   }
 
   Clues { at_start, along }
