@@ -31,8 +31,11 @@ One map is kept in the browser between visits.
 
 ## The rules that it keeps
 
-The proofs cover calls that return. They don't show that the code never panics. They stop at
-the numbers and the cells: what's drawn, and the wording, are only tested.
+The proofs are about the numbers behind the map. Reading your pen, drawing the map and wording the
+clues are only tested, and it isn't proved that the page always finishes its work without an error.
+
+Land is kept as cells a quarter of a pace wide. "Sketched" land is what your loops made, before it was
+roughened, so its shore can be a few paces from the one on the map.
 
 ### Following the directions ends exactly at the chest
 
@@ -44,17 +47,18 @@ read every half pace, so a stroke can end that far from where you lifted it.
 - **Proved:** every leg is a whole number of paces, the legs join up, and adding them to the start
   gives exactly the chest. A pace is the same length on all eight headings, to one part in 10,000.
 - **Proved:** the trail starts within 2 paces, across and down, of the stroke's start, and ends within
-  6 of its end. If there's land for a pace and a quarter all round that spot, the chest is within one
-  pace of it. An end that's on sketched land stays on that island. With 4 points, every leg goes
-  north, east, south or west.
+  6 of its end. A start or an end that's on sketched land stays on that island.
+- **Proved:** the chest is within one pace of a stroke's end that's well inland, which means that it
+  has sketched land for a pace and a quarter all round it.
+- **Proved:** with 4 points, every leg goes north, east, south or west.
 - **Proved:** a leg is rowed only if it passes over a cell of water, even once the coast is roughened.
   For a diagonal pace, that's any cell of the square that it cuts across.
 - **Proved:** with no Keep out patches, a stroke is refused only if it never gets more than 3 paces
-  from its start, or ends with less land round it than that. It's said to end in the water only if no
-  land is within 2½ paces.
+  from its start, or doesn't end well inland. It's said to end in the water only if no sketched land
+  is within 2½ paces.
 - **Checked on every call:** the search for legs isn't proved, so its trail is used only if it keeps
   to the compass, walks clear of the water, and ends by the chest's spot, on its island. Otherwise the
-  page makes plain stairs of short legs, which are proved to get there if the stroke ends that far
+  page makes plain stairs of short legs, which are proved to get there if the stroke ends well
   inland.
 - **Only tested:** that the search seldom needs the stairs, that a stroke which ends nearer the shore
   gets a trail, that the middle of the trail keeps within 8 paces of your stroke, and that the words
@@ -78,9 +82,9 @@ keeps 2 paces from every patch. Nor is it blocked by a patch up to 10 paces acro
 open land, or of open water, all round it. [Limits](#limits) says what happens beyond that.
 
 - **Checked on every call:** the searches aren't proved, so no trail is used until it's been measured
-  against every patch. It's proved that in one that passes, each leg starts outside every loop, and
-  every spot on it is over half a pace from every spot on their outlines. Telling a loop's inside from
-  its outside is only tested.
+  against every loop. The measuring is proved: each leg of a trail that passes starts outside every
+  loop, and stays over half a pace from every outline. Telling a loop's inside from its outside is
+  only tested, here and in the reasons for refusing a stroke.
 - **Checked on every call:** a way round is used only if it keeps the rules above for the flag, the
   chest and the compass, and walks clear of the water. Otherwise the stroke is blocked.
 - **Proved:** on a map with no patches, none of this changes a trail or refuses a stroke. Any other
@@ -102,19 +106,20 @@ A warning is part of a clue, so it keeps the next rule too. If a patch could be 
 as two within 12 paces of each other can, its warning has no name: "Keep out of the hatched ground!"
 Each further one on that step reads "Keep out of the next hatched patch, too!"
 
-- **Proved:** a step has one warning for each patch whose outline has a spot within 2 paces of a spot
-  on the leg, and no other warning. A warning is chosen to have its patch's name just when the next
-  rule lets a clue name it from one of the leg's paces, or from its start.
-- **Only tested:** joining loops into patches, the order of the warnings, their words, and that each
-  screen and the printout show them. A test paces out the orders among careless patches, and measures
-  with geometry of its own.
+- **Proved:** of the patches in the Names list, a step has one warning for each that it comes within 2
+  paces of, and none for any other. A warning is marked to use its patch's name just when the next rule
+  allows that, either at the start of the leg or after one of its paces.
+- **Only tested:** that every loop you draw is part of a patch in that list. So are the order of the
+  warnings, their words, and that each screen and the printout show them. A test paces out the orders
+  among careless patches, and measures with geometry of its own.
 
 ### A clue names only a landmark that can't be confused with another nearby
 
 - **Proved:** a landmark that's chosen for a clue is within 8 paces of the spot on the trail that it's
   seen from. No look-alike that was found is within 12 paces of either it or that spot, and nothing
-  else on the map has its name, even in another case. So the nearest of them is the one that's meant.
-  The end of a leg goes without a landmark only if none there qualifies.
+  else on the map has its name, even with different capitals. So of all the places of that kind that
+  were found, the nearest is the one that's meant. The end of a leg goes without a landmark only if
+  none there qualifies.
 - **Proved:** the functions that work out a side and a bearing give the hunter's own left or right, and
   the nearest point that the chosen compass has.
 - **Only tested:** finding the bays, headlands, lakes and woods, and their look-alikes. A test draws
@@ -153,20 +158,20 @@ over 5 paces, the name waits at the top of the list until the place is back, and
 A waiting name is on no sheet and in no clue, and is nobody's namesake. Of two names that fall on one
 place, the newer wins and the older waits. Clear the newer, and the older has the place.
 
-- **Proved:** each such name is borne by a place or is waiting. A name waits only if no place bears
-  it, and they wait in the order that they were given. Renaming a place drops no such name but the one
-  that it bears.
-- **Only tested:** finding the place that a name falls on, the rows of the list, Forget, Undo and
-  saving. A test renames, roughens and forgets at random, and reads the list back.
+- **Proved:** when the saved names are matched to places, each name of a bay or a headland either goes
+  on a place or waits. It waits only if it's on no place, and the oldest is listed first. Renaming a
+  place drops none of these names but its own.
+- **Only tested:** that a name you type is saved, goes on the right place, and is kept as you draw and
+  erase. So are the rows of the list, Forget and Undo. A test renames, roughens and forgets at random,
+  and reads the list back.
 
 ### Roughening never joins two islands or puts a walking leg in the sea
 
-Land is kept as cells a quarter of a pace wide, so loops that come about that close are one island.
+Loops that come within about a quarter of a pace of each other are one island.
 
-- **Proved,** whatever changes the roughening suggests: there's no dry way between two pieces of land
-  that were separate in the sketch's cells, even across a corner. New land leaves a pace of water
-  before any other island. No island sinks whole. Every spot on a walking leg is on land, and so is
-  the chest.
+- **Proved,** at any roughness: there's no dry way between two islands that were sketched apart, even
+  across a cell's corner. New land leaves a pace of water before any other island. Each island keeps at
+  least one cell. Every spot on a walking leg is on land, and so is the chest.
 - **Proved:** a trail's paces depend only on the stroke, the sketched land, the patches and the
   compass, so roughening changes none.
 - **Only tested:** turning loops into cells, that the coast does get rougher, and that landmarks are
