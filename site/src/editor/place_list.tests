@@ -123,6 +123,32 @@ test "typing a name is one step to undo" {
   expect tab.value(field(1)) == invented and tab.is_disabled("Undo")
 }
 
+test "an erased wood's name goes with it for good, and Undo brings both back" {
+  set_time_limit(2m)
+  tab = open_sketch(Sketch { loops: [box(10, 10, 90, 60)], roughness: 0 })
+  draw(tab, "Woods", [(30, 30)])
+  draw(tab, "Woods", [(50, 30)])
+  rename(tab, 1, "the hedge")
+  rename(tab, 2, "the apple tree")
+  draw(tab, "Trail", [(30, 50), (30, 34)])
+  draw(tab, "Eraser", [(50, 30)])
+  draw(tab, "Woods", [(30, 30), (47, 30)])
+  expect steps(tab) == ["Walk 16 paces north. Stop with the hedge to the north."]
+
+  for _ in 0..2 { tab.click("Undo") }
+  tab.click("Names")
+  expect [1, 2].map(row => tab.value(field(row))) == ["the hedge", "the apple tree"]
+
+  for _ in 0..2 { tab.click("Redo") }
+  tab.reload()
+  tab.click("Names")
+  expect tab.value(field(1)) == "the hedge" and tab.count("Name of the apple tree") == 0
+  for screen in ["Map", "Directions", "Answer", "Play"] {
+    tab.click(screen)
+    expect tab.has_text(css("main"), "hedge") and not tab.has_text(css("main"), "apple")
+  }
+}
+
 fn retype(tab: BrowserTab, old_name: Str, name: Str) {
   tab.type("Name of {old_name}", name)
   tab.press("enter")

@@ -1,14 +1,10 @@
 import random { Rng }
 import ./doodles { archipelago }
+import ./gestures { draw }
 import ./islands { chart_islands }
 import ./place { Kind }
 import ./shapes { at, bed, box, dots, island_at }
 import ./tags { retag }
-
-fn draw(sketch: Sketch, tool: Tool, corners: [(Int, Int)]) -> Sketch fails Slip {
-  ground = Ground(sketch.loops)
-  Gesture { tool, dots: dots(corners) }.ink_in(sketch, ground, Hunt(sketch, ground))
-}
 
 const two_islands = Sketch { loops: [box(10, 10, 50, 50), box(60, 10, 90, 50)], roughness: 0 }
 

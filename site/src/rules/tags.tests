@@ -1,13 +1,7 @@
+import ./gestures { names }
 import ./ground { Ground }
-import ./hunt { Hunt }
 import ./shapes { at, bed, box }
 import ./sketch { Mark, Sketch }
-
-fn names(sketch: Sketch, kind: Kind) -> List<Text> {
-  Hunt(sketch, Ground(sketch.loops)).places
-    .filter(place => place.kind == kind)
-    .map(place => place.name)
-}
 
 const left = box(5, 5, 40, 60)
 

@@ -1,0 +1,35 @@
+// Ways for other tests to use the pen and the Names list, with no page. Positions are in paces.
+import ./ground { Ground }
+import ./hunt { Hunt }
+import ./pen { Gesture, Slip, Tool }
+import ./place { Kind }
+import ./point { Point }
+import ./shapes { dots }
+import ./sketch { Dot, Sketch }
+import ./tags { retag }
+
+pub fn draw(sketch: Sketch, tool: Tool, corners: [(Int, Int)]) -> Sketch fails Slip {
+  draw_dots(sketch, tool, dots(corners))
+}
+
+pub fn draw_dots(sketch: Sketch, tool: Tool, path: [Dot]) -> Sketch fails Slip {
+  ground = Ground(sketch.loops)
+  Gesture { tool, dots: path }.ink_in(sketch, ground, Hunt(sketch, ground))
+}
+
+// Types over the name of whichever place of this kind is nearest to a spot.
+pub fn with_name(sketch: Sketch, kind: Kind, near: Point, name: Str) -> Sketch {
+  ground = Ground(sketch.loops)
+  places = Hunt(sketch, ground).places
+  index = places.find_min_by(place => {
+    (place.kind != kind, place.nearest_spot(near).squared_distance(near))
+  }) else panic("there are places")
+  expect places[index].kind == kind
+  Sketch { ..sketch, tags: retag(sketch.tags, places, index, name, ground) }
+}
+
+pub fn names(sketch: Sketch, kind: Kind) -> List<Text> {
+  Hunt(sketch, Ground(sketch.loops)).places
+    .filter(place => place.kind == kind)
+    .map(place => place.name)
+}
