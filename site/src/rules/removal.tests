@@ -1,9 +1,15 @@
 // What becomes of a parent's name for a place when the pen takes that place away.
+import random { Rng }
+import ./chart { Cell }
 import ./gestures { draw, draw_dots, names, with_name }
-import ./place { Kind }
-import ./point { Point }
-import ./shapes { at, box }
-import ./sketch { Sketch }
+import ./ground { Ground }
+import ./hunt { Hunt }
+import ./pen { Gesture, Tool }
+import ./place { Kind, Place }
+import ./point { Point, pace }
+import ./shapes { at, box, dots }
+import ./sketch { Sketch, Stamp }
+import ./tags { Tag, retag }
 
 const garden = Sketch { loops: [box(10, 10, 90, 60)], roughness: 0 }
 const woods = Kind.stamped(:woods)
@@ -31,4 +37,163 @@ test "an island that's rubbed out doesn't pass its name to one that grows over i
   sketch = with_name(sketch, :island, at(70, 35), "the patio")
   sketch = draw(sketch, :eraser, [(70, 35)])
   expect names(draw_dots(sketch, :island, box(40, 10, 90, 60).dots), :island) == ["the lawn"]
+}
+
+// A place, with all the ground that the map shows it on.
+data Holding { kind: Kind, name: Text, spots: Set<Point> }
+
+// Loops here are boxes of whole paces, so the middle of each square pace tells all.
+const middles = List.filled_by(100 * 70, i => {
+  Point { x: i % 100 * pace + pace / 2, y: i / 100 * pace + pace / 2 }
+})
+
+fn holding_of(place: Place, hunt: Hunt) -> Holding {
+  island = hunt.coast.island_at(Cell.under(place.spots[0]))
+  spots = match place.kind {
+    :island => middles.filter(spot => hunt.coast.island_at(Cell.under(spot)) == island)
+    :lake => middles.filter(spot => place.has_water_at(spot))
+    else => place.spots
+  }
+
+  Holding { kind: place.kind, name: place.name, spots: Set.of(spots) }
+}
+
+fn holdings(hunt: Hunt) -> List<Holding> {
+  hunt.places
+    .filter(place => place.kind is not :bay | :headland)
+    .map(place => holding_of(place, hunt))
+}
+
+fn Holding.overlaps(self, other: Holding) -> Bool {
+  @kind == other.kind and @spots.any(spot => other.spots.has(spot))
+}
+
+// These keep to a small part of the sheet, so that they often run into each other.
+fn any_gesture(edit rng: Rng, sketch: Sketch) -> Gesture {
+  (east, south) = (rng.between(25, 60), rng.between(22, 42))
+  half = rng.between(2, 7)
+  square = box(east - half, south - half, east + half, south + half).dots
+  stamp = [Stamp.woods, Stamp.woods, Stamp.hut, Stamp.wreck][rng.below(4)]
+  match rng.below(8) {
+    0 | 1 => Gesture { tool: :island, dots: square }
+    2 | 3 => Gesture { tool: :water, dots: square }
+    4 | 5 => Gesture { tool: :stamp(stamp), dots: dots([(east, south), (east + half, south)]) }
+    6 if not sketch.marks.is_empty() => Gesture {
+      tool: :eraser,
+      dots: [sketch.marks[rng.below(sketch.marks.size)].at],
+    }
+    else => Gesture { tool: :eraser, dots: [at(east + 15, south)] }
+  }
+}
+
+// Gives a name such as "#3" to each place that has only an invented one.
+fn name_all(edit sketch: Sketch, edit typed: Int, hunt: Hunt, ground: Ground) {
+  for index, place in hunt.places {
+    if place.kind is :bay | :headland or place.name.starts_with("#") { continue }
+    typed += 1
+    sketch.tags = retag(sketch.tags, hunt.places, index, "#{typed}", ground)
+  }
+}
+
+test "whatever is drawn, a name stays on what's left of its place, and is never on any other" {
+  set_time_limit(2m)
+  var rng = random.new(each(0..12)), typed = 0
+  var sketch = Sketch {
+    loops: [
+      box(15, 12, 54, 52), box(58, 20, 64, 26), box(58, 34, 66, 42),
+      box(26, 22, 32, 28, fill: :water), box(36, 32, 42, 38, fill: :water),
+    ],
+    roughness: 0,
+  }
+
+  // For each name, all that its place has been cut into or joined to.
+  var heirs = Map<Text, List<Holding>>(), before = List<Holding>()
+  for _ in 0..30 {
+    ground = Ground(sketch.loops)
+    hunt = Hunt(sketch, ground)
+    after = holdings(hunt)
+    for name, edit places in heirs {
+      places = after.filter(place => places.any(earlier => earlier.overlaps(place)))
+      expect after.all(place => place.name != name or places.has(place))
+    }
+
+    // A place that was neither cut in two nor joined to another has the name that it had.
+    for place in after {
+      [earlier] = before.filter(other => other.overlaps(place)) else continue
+      is_whole = after.count(other => other.overlaps(earlier)) == 1
+      if is_whole and earlier.name.starts_with("#") { expect place.name == earlier.name }
+    }
+
+    name_all(edit sketch, edit typed, hunt, ground)
+    named = Hunt(sketch, ground)
+    before = holdings(named)
+    for place in before.filter(place => place.name.starts_with("#")) {
+      _ = heirs.get_or_insert(place.name, [place])
+    }
+
+    sketch = any_gesture(edit rng, sketch).ink_in(sketch, ground, named) catch _ { continue }
+  }
+
+  expect heirs.count((_, places) => places.is_empty()) >= 2
+}
+
+const pond = box(25, 25, 37, 37, fill: :water)
+
+test "however a lake is taken away, one that's then carved there doesn't get its name" {
+  (tool, path) = each(
+    (Tool.island, box(23, 23, 39, 39).dots),
+    // A puddle is left.
+    (Tool.island, dots([(23, 23), (39, 23), (39, 36), (36, 36), (36, 39), (23, 39)])),
+    // The sea is let in.
+    (Tool.water, box(5, 30, 27, 33).dots),
+    (Tool.water, box(5, 5, 95, 65).dots),
+    (Tool.eraser, dots([(70, 50)])),
+  )
+
+  var sketch = Sketch { loops: garden.loops + [pond], roughness: each(0, 3) }
+  sketch = draw_dots(with_name(sketch, :lake, at(31, 31), "the pond"), tool, path)
+  expect names(sketch, :lake).is_empty()
+  sketch.loops += garden.loops + [pond]
+  expect names(sketch, :lake) is [name] and name != "the pond"
+}
+
+test "a pond and the lake round its islet don't pass their names to each other" {
+  moat = Sketch { ..garden, loops: garden.loops + [box(25, 15, 75, 55, fill: :water)] }
+  var sketch = with_name(moat, :lake, at(50, 35), "the moat")
+  sketch = draw_dots(sketch, :island, box(40, 25, 60, 45).dots)
+  sketch = draw_dots(sketch, :water, box(46, 31, 54, 39).dots)
+  expect names(sketch, :lake) is [_, "the moat"]
+
+  // This goes round the islet, and back inside itself.
+  ring = box(20, 12, 80, 58).dots + [at(20, 12), at(42, 27)] + box(42, 27, 58, 43).dots.reversed()
+  expect names(draw_dots(sketch, :island, ring), :lake) is [name] and name != "the moat"
+
+  sketch = with_name(sketch, :lake, at(50, 35), "the fountain")
+  expect names(draw(sketch, :eraser, [(43, 28)]), :lake) == ["the moat"]
+}
+
+test "a lake that roughening opens to the sea gets its name back, unless it's filled in meanwhile" {
+  lake = box(40, 11, 50, 20, fill: :water)
+  smooth = Sketch { ..garden, loops: garden.loops + [lake], coast_seed: 1 }
+  open = Sketch { ..with_name(smooth, :lake, at(45, 15), "the pond"), roughness: 10 }
+  expect not names(open, :lake).has("the pond")
+  for elsewhere in [box(88, 30, 95, 40), box(38, 14, 52, 22)] {
+    redrawn = draw(draw_dots(open, :island, elsewhere.dots), :stamp(:hut), [(70, 40)])
+    expect names(Sketch { ..redrawn, roughness: 0 }, :lake) == ["the pond"]
+  }
+
+  filled = Sketch { ..draw_dots(open, :island, box(38, 10, 52, 22).dots), roughness: 0 }
+  expect names(draw_dots(filled, :water, lake.dots), :lake) is [name] and name != "the pond"
+}
+
+test "a saved name whose place has gone doesn't go to the next one that's drawn there" {
+  square = box(45, 30, 55, 40).dots
+  (kind, spot, tool, path) = each(
+    (woods, at(50, 35), Tool.stamp(:woods), dots([(50, 35)])),
+    (Kind.lake, at(50, 35), Tool.water, square),
+    (Kind.island, at(95, 35), Tool.island, box(85, 30, 98, 40).dots),
+  )
+
+  saved = Sketch { ..garden, tags: [Tag { kind, at: spot, name: "Gone" }] }
+  expect names(draw_dots(saved, tool, path), kind) is [name] and name != "Gone"
 }

@@ -19,6 +19,16 @@ test "a well that's rubbed out doesn't pass its name to the one beside it" {
     .has("the birdbath")
 }
 
+test "nor does a wood, on a map that was saved with its name left behind" {
+  tags = [
+    Tag { kind: :stamped(:woods), at: at(20, 20), name: "the oak" },
+    Tag { kind: :stamped(:woods), at: at(24, 22), name: "the apple tree" },
+  ]
+
+  marks = [Mark { stamp: :woods, at: at(20, 20) }]
+  expect names(Sketch { loops: [left], marks, tags }, :stamped(:woods)) == ["the oak"]
+}
+
 test "renaming replaces the old name, and a blank removes it" {
   places = [Place { kind: :bay, spots: [at(9, 9)] }]
   once = retag([], places, 0, "Bath", Ground([]))
