@@ -151,6 +151,15 @@ landmark.
 - **Only tested:** a test paces out 200 trails among lakes, islets and ponds on islets, and checks
   every hint against the drawn shores.
 
+### The name of a place that you removed is on no other place, and in no clue
+
+A landmark, a lake or an island keeps your name for as long as any of it is left. When you erase, fill
+in or drown the whole of it, the name goes too, and Undo brings both back. A lake has gone once it's
+too small for a name, you've let the sea into it, or its island has gone. One that only roughening
+opens to the sea gets its name back. Of two places that you join, the newer name wins.
+
+- **Only tested:** a test draws, dabs and erases at random, and follows what each place becomes.
+
 ### A name that you gave to a bay or a headland is on the map or in the Names list
 
 It stays until you type over it, forget it, undo it or start a blank map. If its place goes, or moves

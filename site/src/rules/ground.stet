@@ -2,11 +2,13 @@ import ./chart { Cell, Chart, Patch, columns, rows, sea }
 import ./field { Field }
 import ./islands { chart_islands, has_whole_islands }
 import ./point { Point }
+import ./shores { Shore, trace_shores }
 import ./sketch { Loop }
 
 // The islands just as they were sketched, with the measurements that later steps share.
 pub type Ground {
   pub readonly chart: Chart,
+  pub readonly shores: List<Shore>,
   // How far each cell is from the sea, and from the land.
   pub readonly inland: Field,
   pub readonly offshore: Field,
@@ -28,7 +30,8 @@ pub fn Ground.new(loops: [Loop]) -> Ground {
   inland = Field.distances(cell => not chart.is_land(cell))
   offshore = Field.distances(cell => chart.is_land(cell))
   bulk = inland.peaks(0.7)
-  Ground { chart, inland, offshore, bulk, hearts: find_hearts(chart, inland) }
+  shores = trace_shores(chart)
+  Ground { chart, shores, inland, offshore, bulk, hearts: find_hearts(chart, inland) }
 }
 
 fn find_hearts(chart: Chart, inland: Field) -> Map<Int, Cell> {

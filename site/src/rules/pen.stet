@@ -49,7 +49,8 @@ pub fn Gesture.ink_in(self, sketch: Sketch, ground: Ground, hunt: Hunt) -> Sketc
       with_loop(sketch, ground, hunt, Loop { fill: :land, dots: @dots }) else fail Slip.no_new_land
     :water => with_loop(sketch, ground, hunt, Loop { fill: :water, dots: @dots })
       else fail Slip.no_land_covered
-    :stamp(stamp) => Sketch { ..sketch, marks: sketch.marks + @dabs(stamp, sketch, ground, hunt) }
+    :stamp(stamp) =>
+      with_marks(sketch, ground, hunt, sketch.marks + @dabs(stamp, sketch, ground, hunt))
     :keep_out => @rope_off(sketch)
     :trail => @lay_trail(sketch, ground, hunt)
     :eraser => @erase(sketch, ground, hunt) else fail Slip.nothing_to_erase
@@ -63,8 +64,23 @@ fn with_loop(sketch: Sketch, ground: Ground, hunt: Hunt, outline: Loop) -> Sketc
   if after.chart == ground.chart { return none }
   marks =
     sketch.marks.filter(mark => after.chart.is_land(Cell.under(mark.at)) != mark.stamp.is_afloat)
-  tags = move_tags(sketch.tags, hunt.places, ground.chart, after, marks)
-  Sketch { ..sketch, loops, marks, tags }
+  with_tags_moved(Sketch { ..sketch, loops, marks }, hunt, ground, after)
+}
+
+fn with_marks(sketch: Sketch, ground: Ground, hunt: Hunt, marks: [Mark]) -> Sketch {
+  with_tags_moved(Sketch { ..sketch, marks }, hunt, ground, ground)
+}
+
+fn with_tags_moved(redrawn: Sketch, hunt: Hunt, before: Ground, after: Ground) -> Sketch {
+  tags = move_tags(
+    redrawn.tags,
+    hunt.places,
+    before,
+    after,
+    redrawn.marks,
+    () => Hunt(redrawn, after).places,
+  )
+  Sketch { ..redrawn, tags }
 }
 
 // The marks that this gesture adds. A stamp that doesn't spread is put down where the pen lifts.
@@ -124,10 +140,7 @@ fn Gesture.lay_trail(self, sketch: Sketch, ground: Ground, hunt: Hunt) -> Sketch
 fn Gesture.erase(self, sketch: Sketch, ground: Ground, hunt: Hunt) -> Sketch? {
   path = @path()
   marks = sketch.marks.filter(mark => not is_rubbed(mark.at, path))
-  if marks.size < sketch.marks.size {
-    tags = move_tags(sketch.tags, hunt.places, ground.chart, ground, marks)
-    return Sketch { ..sketch, marks, tags }
-  }
+  if marks.size < sketch.marks.size { return with_marks(sketch, ground, hunt, marks) }
 
   if trail_on_show(sketch, hunt).any(spot => is_rubbed(spot, path)) {
     return Sketch { ..sketch, stroke: [] }

@@ -67,6 +67,14 @@ pub fn survey(
   places
 }
 
+// The lakes that the map would show if its coasts weren't roughened.
+pub fn sketched_lakes(ground: Ground) -> List<Place> {
+  ground.shores
+    .filter(shore => shore.area() <= -smallest_lake)
+    .map(shore => lake(shore, ground.shores))
+    .map(found => Place { kind: :lake, spots: found.spots, banks: found.banks })
+}
+
 fn Feature.is_double_of(self, named: Feature) -> Bool {
   not @has_name and @kind == named.kind and @size >= least_likeness * named.size
 }

@@ -5,7 +5,9 @@ import ./chart { Cell, Chart, columns, rows }
 import ./ground { Ground }
 import ./place { Kind, Place }
 import ./point { Point, pace }
+import ./ring { encloses }
 import ./sketch { Dot, Mark, nearest_dot }
+import ./survey { sketched_lakes }
 
 // A bay or a headland can shift this far as its coast is roughened, and keep its name.
 const drift = 5 * pace
@@ -25,7 +27,7 @@ fn Tag.is_afloat_on(self, place: Place) -> Bool { place.kind == :lake and place.
 fn Tag.fits(self, place: Place, sketched: Chart) -> Bool {
   place.kind == @kind and match @kind {
     :island => is_on_island(place, @at, sketched)
-    :stamped(stamp) => place.is_within(if stamp.spreads { drift } else { pace }, @at)
+    :stamped(_) => place.spots.has(@at)
     :keep_out => place.bars(@at)
     else => place.is_within(drift, @at) or @is_afloat_on(place)
   }
@@ -138,41 +140,106 @@ pub fn retag(
 // A lake's own spots are on its shore, which moves as it's roughened.
 fn tag_spot(place: Place, ground: Ground) -> Dot {
   if place.kind == :lake {
-    water = cell_centers().filter(spot => is_water_of(place, spot, ground.chart))
-    if safest(water, ground) is some(middle) { return middle }
+    middle = safest(cell_centers(), ground, spot => is_water_of(place, spot, ground.chart))
+    if middle is some(spot) { return spot }
   }
 
   nearest_dot(place.spots[0])
 }
 
 // When the pen takes away the spot that a name is tied to, the name moves to what's left of its
-// place. `places` and `before` are from before the change, and `after` and `marks` from after it.
+// place, and goes if there's nothing left. `places` and `before` are from before the change, and
+// the rest from after it. `new_places` is slow, and is seldom called.
 pub fn move_tags(
   tags: [Tag],
   places: [Place],
-  before: Chart,
+  before: Ground,
   after: Ground,
   marks: [Mark],
+  new_places: fn() -> List<Place>,
 ) -> List<Tag> {
-  tags.map(tag => {
-    place = places[tag.owner(places, before) else return tag]
-    if remains(place, tag.at, before, after.chart, marks) { return tag }
+  owners = tags.map(tag => tag.owner(places, before.chart))
+  var kept = List<Tag>()
+  for i, tag in tags {
+    owner = owners[i].map(index => places[index])
+    spot = match tag.kind {
+      :stamped(_) => tag.follow_landmark(owner else continue, marks, after)
+      :island => tag.follow_island(owner else continue, before.chart, after)
+      :lake => tag.follow_lake(owner, before, after, new_places)
+      // A patch takes its name when it's erased, and the others' names wait.
+      :keep_out | :bay | :headland => some(tag.at)
+    }
 
-    spots = if place.kind is :stamped(_) { place.spots } else { cell_centers() }
-    left = spots.filter(spot => remains(place, spot, before, after.chart, marks))
-    Tag { ..tag, at: safest(left, after) else tag.at }
+    at = spot else continue
+
+    // A name that gave way when two places were joined belongs only to its own part.
+    has_given_way = owner is not none and owners[i + 1..].has(owners[i])
+    if at == tag.at or not has_given_way { kept.push(Tag { ..tag, at }) }
+  }
+
+  kept
+}
+
+fn Tag.follow_landmark(self, landmark: Place, marks: [Mark], after: Ground) -> Dot? {
+  if marks.any(mark => mark.at == @at) { return @at }
+  safest(landmark.spots, after, spot => marks.any(mark => mark.at == spot))
+}
+
+fn Tag.follow_island(self, island: Place, before: Chart, after: Ground) -> Dot? {
+  @stay_or_move(after, spot => {
+    is_on_island(island, spot, before) and after.chart.is_land(Cell.under(spot))
   })
 }
 
-fn remains(place: Place, spot: Point, before: Chart, after: Chart, marks: [Mark]) -> Bool {
-  match place.kind {
-    :island => is_on_island(place, spot, before) and after.is_land(Cell.under(spot))
-    :lake => is_water_of(place, spot, after)
-    :stamped(_) => marks.any(mark => mark.at == spot)
-    :keep_out => true
-    // These have no body to follow, so their names stay where they were put.
-    :bay | :headland => true
+// Roughening can make a lake or open one to the sea, so one counts if it's on the map or in the
+// sketch.
+fn Tag.follow_lake(
+  self,
+  owner: Place?,
+  before: Ground,
+  after: Ground,
+  new_places: fn() -> List<Place>,
+) -> Dot? {
+  if after.chart == before.chart { return @at }
+  if is_island_gone(@at, before, after.chart) { return none }
+
+  sketched = sketched_lakes(after)
+  lake = @lake_in(before, owner) else {
+    // Other coasts may bring its lake back, but it mustn't have one that the pen has just made.
+    is_taken = after.chart.is_land(Cell.under(@at)) or @owner(sketched, after.chart) is not none
+    return if is_taken { none } else { @at }
   }
+
+  @follow_water(lake, sketched, after) else @follow_water(lake, new_places(), after)
+}
+
+// The place that bears the name may only be near to its own lake, which is open to the sea.
+fn Tag.lake_in(self, ground: Ground, owner: Place?) -> Place? {
+  if owner is some(lake) and lake.has_water_at(@at) { return lake }
+  sketched_lakes(ground).first_where(lake => lake.has_water_at(@at)) else owner
+}
+
+// Looks for water of the lake that's in a lake still.
+fn Tag.follow_water(self, lake: Place, places: [Place], after: Ground) -> Dot? {
+  @stay_or_move(after, spot => {
+    is_water_of(lake, spot, after.chart)
+      and places.any(place => place.has_water_at(spot))
+      and lake.has_water_at(spot)
+  })
+}
+
+fn Tag.stay_or_move(self, after: Ground, remains: fn(Point) -> Bool) -> Dot? {
+  if remains(@at) { @at } else { safest(cell_centers(), after, remains) }
+}
+
+// Whether there's nothing left of the island that this water was in. A pond goes with its islet,
+// though there's still a lake all round.
+fn is_island_gone(water: Point, before: Ground, after: Chart) -> Bool {
+  around = before.shores.filter(shore => encloses(shore.ring(), water))
+  bank = around.min_by(shore => shore.area().abs().to_int_clamped()) else return false
+  (columns * rows).all_below(i => {
+    before.chart.island_at(Cell.at(i)) != bank.island or not after.is_land(Cell.at(i))
+  })
 }
 
 fn is_on_island(island: Place, spot: Point, chart: Chart) -> Bool {
@@ -185,7 +252,14 @@ fn is_water_of(lake: Place, spot: Point, chart: Chart) -> Bool {
 
 fn cell_centers() -> List<Point> { List.filled_by(columns * rows, i => Cell.at(i).center()) }
 
-// The spot that's furthest from any shore.
-fn safest(spots: [Point], ground: Ground) -> Dot? {
-  nearest_dot(try spots.max_by(spot => ground.shore_distance(Cell.under(spot)).to_int_clamped()))
+// Of the spots that will do, the one that's furthest from any shore. It's slow to ask whether one
+// will, so that's left until it would be the best so far.
+fn safest(spots: [Point], ground: Ground, will_do: fn(Point) -> Bool) -> Dot? {
+  var best: Dot? = none, most = -1
+  for spot in spots {
+    room = ground.shore_distance(Cell.under(spot)).to_int_clamped()
+    if room > most and will_do(spot) { (best, most) = (nearest_dot(spot), room) }
+  }
+
+  best
 }
