@@ -1,5 +1,6 @@
 import ./cordon { Cordon }
 import ./doodles { doodle }
+import ./gestures { draw, with_name }
 import ./ground { Ground }
 import ./hunt { Hunt }
 import ./shapes { at, bed, box, dots, follow, rope }
@@ -113,6 +114,22 @@ test "no name in the written hints has a look-alike near it" {
       gaps = place.spots.flat_map(a => other.spots.map(b => Vector.of(a).distance(Vector.of(b))))
       expect gaps.all(gap => gap > 120.0)
     }
+  }
+}
+
+test "a leg across a hedge goes through it wherever it falls, and one beyond its end passes it" {
+  set_time_limit(2m)
+  stamp = each(Stamp.woods, Stamp.rocks, Stamp.hills)
+  garden = Sketch { loops: [box(10, 10, 90, 60)], roughness: 0 }
+  hedged = draw(garden, :stamp(stamp), [(50, 20), (50, 50)])
+  sketch = with_name(hedged, :stamped(stamp), at(50, 20), "the hedge")
+  ground = Ground(sketch.loops)
+  for y in List.filled_by(81, i => 250_000 + i * 2500) + [530_000] {
+    stroke: List<Dot> = [Point { x: 200_000, y }, Point { x: 800_000, y }]
+    directions =
+      Hunt(Sketch { ..sketch, stroke }, ground).directions() else panic("there's a trail")
+    hint = if y < 530_000 { "through the hedge" } else { "passing the hedge on your left" }
+    expect directions.steps.map(step => step.order + step.hint) == ["Walk 60 paces east, {hint}."]
   }
 }
 
