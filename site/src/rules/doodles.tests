@@ -63,6 +63,28 @@ pub fn lakeland(seed: u32) -> Sketch {
   }
 }
 
+// Crooked rows of woods, rocks and hills, whose dabs mostly touch. The trail criss-crosses them.
+pub fn hedgerows(seed: u32) -> Sketch {
+  var rng = random.new(seed), marks = List<Mark>()
+  middle = Vector { x: 500.0, y: 350.0 }
+  for stamp in [Stamp.woods, Stamp.rocks, Stamp.hills] {
+    var at = near(edit rng, middle, 200.0), angle = 2.0 * pi * rng.float()
+    for _ in 0..rng.between(2, 14) {
+      marks.push(Mark { stamp, at: dot(at) })
+      angle += 0.6 * rng.normal()
+      at += toward(angle) * (22.0 + 24.0 * rng.float())
+    }
+  }
+
+  Sketch {
+    loops: [box(2, 2, 98, 68)],
+    stroke: List.filled_by(6, _ => dot(near(edit rng, middle, 280.0))),
+    marks,
+    roughness: 0,
+    compass: if rng.chance(0.5) { :four_points } else { :eight_points },
+  }
+}
+
 // A few quick straight lines, from anywhere to anywhere.
 pub fn dash(edit rng: Rng) -> List<Dot> {
   var dots: List<Dot> = [dot(anywhere(edit rng))]

@@ -2,7 +2,7 @@
 import random
 import ./chart { Cell }
 import ./compass { Compass }
-import ./doodles { doodle, lakeland, near, scrawl }
+import ./doodles { doodle, hedgerows, lakeland, near, scrawl }
 import ./ground { Ground }
 import ./hunt { Hunt }
 import ./place { Place }
@@ -36,6 +36,13 @@ test "a hint puts hunters on a lake just when the map does, among islets and the
   expect met.afloat.size == 3 and met.afloat.all((_, times) => times >= 10)
 }
 
+test "a leg between two dabs that touch goes through their landmark, and has it on neither side" {
+  set_time_limit(2m)
+  var met = Wordings {}
+  for seed in 0..150 { check_hints(hedgerows(u32(seed)), edit met) }
+  expect met.crossings >= 50 and met.sides.size == 16
+}
+
 test "hints about Keep out patches are as true, and none sends the hunters through one" {
   set_time_limit(2m)
   var rng = random.new(1), met = Wordings {}, mentions = 0
@@ -64,6 +71,7 @@ data Wordings {
   sides: Set<Text> = Set(),
   sights: Set<Text> = Set(),
   afloat: Map<Text, Int> = Map(),
+  crossings: Int = 0,
 }
 
 fn points_of(compass: Compass) -> List<Text> {
@@ -100,6 +108,7 @@ fn check_hints(sketch: Sketch, edit met: Wordings) {
     passing = on_the_way.replace(", and go ashore", "")
     if not passing.is_empty()
         and not check_afloat(passing, ", across *", here, stop, hunt, edit met)
+        and not check_crossing(passing, here, stop, hunt.places, edit met)
         and check_passing(passing, here, stop, hunt.places) is some(side) {
       met.sides.add("{step.order.words().list()[3]} {side}")
     }
@@ -142,6 +151,26 @@ fn edges_of(lake: Place, lines: [List<Vector>]) -> List<List<Vector>> {
 
 fn depth(line: List<Vector>, lines: [List<Vector>]) -> Int {
   lines.count(other => other != line and is_inside([other], line[0]))
+}
+
+// Returns whether the way goes between two touching dabs of the landmark that the text names.
+fn check_crossing(
+  text: Str,
+  from: Vector,
+  to: Vector,
+  places: [Place],
+  edit met: Wordings,
+) -> Bool {
+  place = named_in(text, places)
+  dabs = if place.kind is :stamped(_) { place.spots.map(Vector.of) } else { [] }
+  is_crossing =
+    dabs.any(a => dabs.any(b => a.distance(b) <= 45.0 and is_crossed([[a, b]], from, to)))
+  if is_crossing {
+    expect text == ", through {place.name}"
+    met.crossings += 1
+  }
+
+  is_crossing
 }
 
 // Returns the wording, without the place's name.
