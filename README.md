@@ -151,6 +151,14 @@ landmark.
 - **Only tested:** a test paces out 200 trails among lakes, islets and ponds on islets, and checks
   every hint against the drawn shores.
 
+### No hint puts a landmark on the left or the right of a leg that goes through it
+
+Dabs of woods, rocks or hills touch if they're within 4½ paces. A hint in passing says "through NAME"
+if the leg goes between two that touch, or if one of its paces ends within a pace of a dab.
+
+- **Only tested:** a test paces out 150 trails among crooked hedges, and checks every hint against the
+  dabs.
+
 ### The name of a place that you removed is on no other place, and in no clue
 
 A landmark, a lake or an island keeps your name for as long as any of it is left. When you erase, fill

@@ -69,6 +69,7 @@ fn passing(leg: Leg, clue: Clue, places: [Place]) -> Text {
 
   // This hint is read for the whole leg, though its nearest pace to a lake may be on the beach.
   if places[seen.place].has_water_between(leg.from, leg.to()) { return ", across {name}" }
+  if places[seen.place].has_dabs_astride(leg.from, leg.to()) { return ", through {name}" }
 
   spot = spot_seen(seen, places)
   if spot.is_within(arms_reach / 2, seen.from) {

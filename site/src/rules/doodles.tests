@@ -68,8 +68,8 @@ pub fn hedgerows(seed: u32) -> Sketch {
   var rng = random.new(seed), marks = List<Mark>()
   middle = Vector { x: 500.0, y: 350.0 }
   for stamp in [Stamp.woods, Stamp.rocks, Stamp.hills] {
-    var at = near(edit rng, middle, 200.0), angle = 2.0 * pi * rng.float()
-    for _ in 0..rng.between(2, 14) {
+    var at = near(edit rng, middle, 100.0), angle = 2.0 * pi * rng.float()
+    for _ in 0..rng.between(4, 14) {
       marks.push(Mark { stamp, at: dot(at) })
       angle += 0.6 * rng.normal()
       at += toward(angle) * (22.0 + 24.0 * rng.float())
@@ -78,7 +78,7 @@ pub fn hedgerows(seed: u32) -> Sketch {
 
   Sketch {
     loops: [box(2, 2, 98, 68)],
-    stroke: List.filled_by(6, _ => dot(near(edit rng, middle, 280.0))),
+    stroke: List.filled_by(12, _ => dot(near(edit rng, middle, 280.0))),
     marks,
     roughness: 0,
     compass: if rng.chance(0.5) { :four_points } else { :eight_points },

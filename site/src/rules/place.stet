@@ -1,7 +1,11 @@
 import ./cordon { Cordon, is_barred }
-import ./point { Point }
+import ./line { Line }
+import ./point { Point, pace }
 import ./ring { Ring, encloses, is_crossed }
 import ./sketch { Stamp }
+
+// Dabs that are this close touch, and are parts of one wood, or one heap of rocks.
+pub const dab_reach = 45 * pace / 10
 
 pub type Kind = stamped(Stamp) | bay | headland | lake | island | keep_out
 
@@ -38,4 +42,14 @@ pub fn Place.has_water_at(self, spot: Point) -> Bool {
 
 pub fn Place.has_water_between(self, from: Point, to: Point) -> Bool {
   @has_water_at(from) or @banks.any(bank => is_crossed(bank, from, to))
+}
+
+// Whether the straight way between two points goes between two of a landmark's dabs that touch.
+pub fn Place.has_dabs_astride(self, from: Point, to: Point) -> Bool {
+  way = Line { from, to }
+  @kind is :stamped(_) and @spots.any(dab => {
+    not way.is_beyond(dab_reach, Line { from: dab, to: dab }) and @spots.any(other => {
+      dab.is_within(dab_reach, other) and dab != other and way.meets(Line { from: dab, to: other })
+    })
+  })
 }

@@ -2,15 +2,12 @@
 import ./chart { Cell, Chart }
 import ./cordon { Cordon }
 import ./ground { Ground }
-import ./place { Kind, Place }
+import ./place { Kind, Place, dab_reach }
 import ./point { Point, pace }
 import ./ring { Ring, encloses }
 import ./shores { Shore }
 import ./sketch { Mark }
 import ./vector { Vector, resample }
-
-// Dabs that are this close are parts of one wood, or one heap of rocks.
-const dab_reach = 45 * pace / 10
 
 // Clues measure to a Keep out patch from its corners, and from spots this close along its edges.
 const edge_spacing = pace / 2
