@@ -1,8 +1,9 @@
 // Shapes for other tests to sketch with. They're measured in paces.
+import math { pi }
 import ./chart { Cell, Chart }
 import ./cordon { Cordon }
 import ./point { Point, pace }
-import ./sketch { Dot, Fill, Loop }
+import ./sketch { Dot, Fill, Loop, nearest_dot }
 import ./vector { Vector }
 
 pub fn at(east: Int, south: Int) -> Dot { Point { x: east * pace, y: south * pace } }
@@ -11,6 +12,11 @@ pub fn dots(corners: [(Int, Int)]) -> List<Dot> { corners.map(((east, south)) =>
 
 pub fn box(left: Int, top: Int, right: Int, bottom: Int, fill: Fill = :land) -> Loop {
   Loop { fill, dots: dots([(left, top), (right, top), (right, bottom), (left, bottom)]) }
+}
+
+pub fn disc(middle: Point, radius: Int, fill: Fill = :land) -> Loop {
+  rim = List.filled_by(48, i => Vector { x: (F64(i) * pi / 24.0).cos(), y: (F64(i) * pi / 24.0).sin() })
+  Loop { fill, dots: rim.map(way => nearest_dot((Vector.of(middle) + way * F64(10 * radius)).point())) }
 }
 
 pub fn rope(corners: [(Int, Int)]) -> Cordon { Cordon { dots: dots(corners) } }
