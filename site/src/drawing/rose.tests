@@ -1,12 +1,15 @@
+import random
 import test_tabs { BrowserTab, css }
 import ../hands { open_sketch, position }
+import ../rules/cordon { is_barred }
+import ../rules/doodles { anywhere, dash, near, scrawl }
 import ../rules/ground { Ground }
 import ../rules/hunt { Hunt }
 import ../rules/point { Point }
-import ../rules/shapes { at, box, disc, dots }
-import ../rules/sketch { Roughness, Sketch }
+import ../rules/shapes { at, bed, box, disc, dots }
+import ../rules/sketch { Mark, Roughness, Sketch, Stamp, nearest_dot }
 import ../rules/tags { Tag }
-import ../rules/vector { Vector }
+import ../rules/vector { Vector, resample }
 import ./layout { Layout, lay_out }
 import ./room { Frame }
 
@@ -59,4 +62,95 @@ test "the rose is off a pond and its name, wherever that's carved" {
       expect label.frame.shared_area(Frame.square(layout.rose, 67.0)) == 0.0
     }
   }
+}
+
+// Spots all over what hunters have to see. Of a lake or a patch, they're along the edge.
+fn sights(sketch: Sketch, hunt: Hunt) -> List<Vector> {
+  square = List.filled_by(9, i => Vector { x: F64(i % 3 - 1), y: F64(i / 3 - 1) } * 10.0)
+  var spots = sketch.marks.flat_map(mark => square.map(offset => Vector.of(mark.at) + offset))
+  for index, place in hunt.places {
+    is_in_clue = hunt.clues.places_named().has(index)
+    if is_in_clue or place.kind is :lake | :keep_out { spots += place.spots.map(Vector.of) }
+  }
+
+  trail = hunt.trail() else return spots
+  flag = Vector.of(trail.start) + Vector { x: 12.0, y: -24.0 }
+  spots
+    + resample(([trail.start] + trail.legs.map(leg => leg.to())).map(Vector.of), 4.0)
+    + square.flat_map(offset => [flag + offset, Vector.of(trail.chest) + offset])
+}
+
+// The rose is a disc, with a needle and a letter on each of four sides.
+fn hides_nothing(rose: Vector, sketch: Sketch, hunt: Hunt) -> Bool {
+  not is_barred(rose.point(), sketch.cordons) and sights(sketch, hunt).all(spot => {
+    (across, down) = ((spot.x - rose.x).abs(), (spot.y - rose.y).abs())
+    spot.distance(rose) > 37.0 and (min(across, down) > 8.0 or max(across, down) > 67.0)
+  })
+}
+
+fn has_free_spot(sketch: Sketch, hunt: Hunt) -> Bool {
+  spots = sights(sketch, hunt)
+  (87 * 57).any_below(i => {
+    middle = Vector { x: F64(7 + i % 87), y: F64(7 + i / 87) } * 10.0
+    not is_barred(middle.point(), sketch.cordons)
+      and spots.all(spot => max((spot.x - middle.x).abs(), (spot.y - middle.y).abs()) > 75.0)
+  })
+}
+
+test "on a crowded island, the rose hides nothing so long as there's a free spot" {
+  set_time_limit(2m)
+  var rng = random.new(each(0..4)), with_room = 0
+  for _ in 0..12 {
+    ponds = List.filled_by(rng.between(1, 8), _ => {
+      middle = anywhere(edit rng)
+      disc(middle.point(), rng.between(2, 9), fill: :water)
+    })
+
+    sketch = Sketch {
+      loops: [box(1, 1, 99, 69)] + ponds,
+      marks: List.filled_by(rng.below(50), i => Mark {
+        stamp: Stamp.all[i % Stamp.all.size],
+        at: nearest_dot(anywhere(edit rng).point()),
+      }),
+      cordons: List.filled_by(rng.below(4), _ => {
+        center = anywhere(edit rng)
+        scrawl(edit rng, center, 120.0)
+      }),
+      stroke: dash(edit rng),
+      roughness: rng.between(0, 10),
+    }
+
+    (hunt, layout) = laid_out(sketch)
+    if not has_free_spot(sketch, hunt) { continue }
+    with_room += 1
+    expect hides_nothing(layout.rose, sketch, hunt)
+  }
+
+  expect with_room >= 6
+}
+
+// An island that's all woods, except within `clearing` paces of a spot.
+fn forest(middle: Point, clearing: Int) -> Sketch {
+  spots = List.filled_by(24 * 17, i => at(4 + i % 24 * 4, 3 + i / 24 * 4))
+  wooded = spots.filter(spot => not spot.is_within(clearing * 10_000, middle))
+  marks = wooded.map(spot => Mark { stamp: :woods, at: spot })
+  Sketch { loops: [box(1, 1, 99, 69)], marks, roughness: 0 }
+}
+
+test "the rose finds the one clearing or lake that it fits in, wherever that is" {
+  set_time_limit(2m)
+  var rng = random.new(each(0..6))
+  middle = near(edit rng, Vector { x: 500.0, y: 350.0 }, 230.0).point()
+  var sketch = forest(middle, 10)
+  if each(false, true) { sketch.loops.push(disc(middle, 8, fill: :water)) }
+  (hunt, layout) = laid_out(sketch)
+  expect hides_nothing(layout.rose, sketch, hunt)
+}
+
+test "with no free spot, the rose goes under woods or hatching, and not over a pond" {
+  var sketch = forest(at(30, 25), 4)
+  sketch.loops.push(disc(at(30, 25), 3, fill: :water))
+  if each(false, true) { (sketch.marks, sketch.cordons) = ([], [bed(1, 1, 99, 69)]) }
+  (_, layout) = laid_out(sketch)
+  expect is_off_pond(layout.rose, at(30, 25))
 }
