@@ -141,6 +141,19 @@ never moves onto another island. If there's no such spot, it stays.
 - **Only tested:** tests draw patches over the islands' names on 20 careless maps, and measure one name's
   letters in Chromium.
 
+### The compass rose hides nothing while the sheet has a free spot for it
+
+The rose and its letters keep off every lake, landmark and patch, the flag, the trail with its numbers,
+the X, and any bay or headland that a clue names. It goes to a corner of the open sea if it can, and
+otherwise anywhere on land or water. It may float in a lake that shows all round it.
+
+If no spot is free, the rose is still drawn, at its full size. It goes where it covers least of the
+lakes' shores and of those bays and headlands, and then least of the rest, which is all drawn on top of
+it. Spots are tried half a pace apart, so one that's a very tight fit may be missed.
+
+- **Only tested:** tests crowd about 50 islands and look for a free spot by themselves, move a pond
+  round an island that fills the sheet, and measure the rose on each screen in Chromium.
+
 ### Hunters who are afloat on a lake are never told that it lies in some direction, or close by
 
 They're afloat where the map shows that lake's water. A hint that names it there reads "Begin aboard
@@ -226,7 +239,8 @@ Only the fallback stairs may walk closer, and they still stay on land.
 - **A rowing leg may run along a beach,** so long as it crosses water. About one trail in 400 rows 5 or
   more paces on the very edge of the land.
 - **The hunters' map has the answer map's coast and lettering,** which faintly hint at the trail. The
-  coast is unbitten where the trail walks, and names and skulls keep clear of the trail and the X.
+  coast is unbitten where the trail walks, and names, skulls and the rose keep clear of the trail and
+  the X.
 
 ## The code
 

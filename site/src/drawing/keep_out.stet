@@ -62,6 +62,9 @@ pub view KeepOutPicture() {
   <g transform="translate(0 -2)"><Skull/></g>
 }
 
+// How far a skull goes from its middle, with its pale rim.
+pub const skull_reach = 13.0
+
 view Skull() {
   <g fill={paper} stroke={ink} stroke-width="1.15" stroke-linecap="round" stroke-linejoin="round">
     // The pale rim lifts it off the hatching.

@@ -86,12 +86,12 @@ fn label_off_hatching(room: Room, island: Place, hunt: Hunt, hatched: Chart) -> 
     frames = usual + frames_on_island(number, usual[0].half, hunt.coast)
     for frame in frames.sorted_by(choice => distance_cost(choice, island).to_int_clamped()) {
       if distance_cost(frame, island) / island_freedom >= least { break }
-      if not hatched.is_all_sea(cells_under(frame)) or room.crowding(frame) > too_crowded {
+      if not hatched.is_all_sea(frame.cells()) or room.crowding(frame) > too_crowded {
         continue
       }
 
       if is_on_hatching(frame, hunt.cordons) { continue }
-      if not hunt.coast.has_only(number, cells_under(frame)) { continue }
+      if not hunt.coast.has_only(number, frame.cells()) { continue }
       label = label_in(frame, lines, :island, hunt.coast)
       is_caption = is_on_hatching(Frame { ..frame, half: frame.half + caption_gap }, hunt.cordons)
       total = total_cost(label, room, island, hunt.coast)
@@ -127,12 +127,6 @@ fn is_on_hatching(frame: Frame, cordons: [Cordon]) -> Bool {
   corners = [half, Vector { ..half, x: -half.x }, half * -1.0, Vector { ..half, y: -half.y }]
   outline = Cordon { dots: corners.map(corner => nearest_dot((frame.center + corner).point())) }
   cordons.any(cordon => outline.touches(cordon))
-}
-
-fn cells_under(frame: Frame) -> Patch {
-  first = Cell.under((frame.center - frame.half).point())
-  last = Cell.under((frame.center + frame.half).point())
-  Patch { left: first.column, top: first.row, right: last.column, bottom: last.row }
 }
 
 // On one line, or on two that are as even as they can be.

@@ -7,9 +7,13 @@ import ../rules/place { Place }
 import ../rules/sketch { Mark }
 import ../rules/trail { Leg, Trail }
 import ../rules/vector { Vector }
+import ./keep_out { skull_reach }
 import ./labels { Label, label_places }
 import ./room { Frame, Room, over_ink, over_picture }
+import ./route { frames_of }
+import ./sights { Sights }
 import ./skulls { place_skull }
+import ./stamps { frame_of }
 
 // `numbers` has a spot for each leg's number, and `skulls` has one for each Keep out patch.
 pub data Layout {
@@ -35,10 +39,13 @@ pub fn lay_out(hunt: Hunt, marks: [Mark], ground: Ground) -> Layout {
     []
   }
 
-  rose = open_water(room, ground, patches, 66.0)
+  var pictures = marks.map(frame_of) + skulls.map(at => Frame.square(at, skull_reach))
+  if hunt.trail() is some(trail) { pictures += frames_of(trail, numbers, hunt.starts_ashore()) }
+
+  rose = place_rose(room, Sights(hunt, pictures, ground), ground, patches)
   room.occupy(rose, over_ink)
   labels = label_places(edit room, hunt)
-  serpent = open_water(room, ground, patches, 52.0)
+  serpent = open_water(all_over(52.0), room, ground, patches)
   has_room = room.crowding(serpent) == 0.0 and sea_room(serpent.center, ground, patches) > 60.0
   Layout {
     labels,
@@ -78,14 +85,24 @@ fn number_leg(edit room: Room, leg: Leg, cordons: [Cordon]) -> Vector {
   best.center
 }
 
-// Somewhere clear of the land if that can be had, and the nearer to a corner the better.
-fn open_water(room: Room, ground: Ground, patches: [Place], radius: F64) -> Frame {
-  choices = List.filled_by(21 * 15, i => {
+fn place_rose(room: Room, sights: Sights, ground: Ground, patches: [Place]) -> Frame {
+  choices = all_over(66.0)
+  free = choices.filter(choice => sights.leave_room_at(choice.center))
+  if free.is_empty() { return Frame { ..choices[0], center: sights.barest_spot() } }
+  open_water(free, room, ground, patches)
+}
+
+// Frames for an ornament, one for each square of the grid.
+fn all_over(radius: F64) -> List<Frame> {
+  List.filled_by(21 * 15, i => {
     Frame.square(Vector { x: F64(i % 21), y: F64(i / 21) } * 50.0, radius + 6.0).on_sheet()
   })
+}
 
+// Somewhere clear of the land if that can be had, and the nearer to a corner the better.
+fn open_water(choices: [Frame], room: Room, ground: Ground, patches: [Place]) -> Frame {
   room.choose(choices, choice => {
-    aground = max(radius + 10.0 - sea_room(choice.center, ground, patches), 0.0)
+    aground = max(choice.half.x + 4.0 - sea_room(choice.center, ground, patches), 0.0)
     60.0 * aground - choice.center.distance(Vector { x: 480.0, y: 330.0 })
   })
 }

@@ -2,6 +2,19 @@ import ../rules/vector { Vector }
 import ./ink { ems, green, ink, moved_to, ochre, paper, red_ink, sea_ink }
 import ./parchment { paces_per_square, size, square }
 
+// How far the rose's letters go from its middle.
+pub const rose_reach = 68.0
+
+// Half the size of each of the frames that cover the rose: three for its disc, and two for its
+// needles and letters.
+pub const rose_parts = [
+  Vector { x: 37.5, y: 20.0 },
+  Vector { x: 32.0, y: 32.0 },
+  Vector { x: 20.0, y: 37.5 },
+  Vector { x: rose_reach, y: 8.0 },
+  Vector { x: 8.0, y: rose_reach },
+]
+
 pub view CompassRose(at: Vector) {
   <g class="rose" transform={moved_to(at)} stroke={ink} stroke-width="0.9" stroke-linejoin="round">
     <circle r="37" fill={paper} fill-opacity="0.6"/>

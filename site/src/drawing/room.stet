@@ -1,4 +1,5 @@
 // Keeps track of which parts of the sheet have ink on them.
+import ../rules/chart { Cell, Patch }
 import ../rules/vector { Vector }
 import ./parchment { size }
 
@@ -24,6 +25,11 @@ pub fn Frame.around(points: [Vector], margin: F64) -> Frame {
   Frame { center: (low + high) / 2.0, half: (high - low) / 2.0 + margin }
 }
 
+// The frame of a picture that's drawn from `origin`, given how far it goes from there.
+pub fn Frame.reaching(origin: Vector, left: F64, top: F64, right: F64, bottom: F64) -> Frame {
+  Frame.around([origin + Vector { x: left, y: top }, origin + Vector { x: right, y: bottom }], 0.0)
+}
+
 pub fn Frame.shared_area(self, other: Frame) -> F64 {
   shared_length(@center.x, @half.x, other.center.x, other.half.x)
     * shared_length(@center.y, @half.y, other.center.y, other.half.y)
@@ -31,6 +37,12 @@ pub fn Frame.shared_area(self, other: Frame) -> F64 {
 
 fn shared_length(a: F64, a_half: F64, b: F64, b_half: F64) -> F64 {
   max(min(a + a_half, b + b_half) - max(a - a_half, b - b_half), 0.0)
+}
+
+pub fn Frame.cells(self) -> Patch {
+  first = Cell.under((@center - @half).point())
+  last = Cell.under((@center + @half).point())
+  Patch { left: first.column, top: first.row, right: last.column, bottom: last.row }
 }
 
 // The nearest frame of the same size that's all on the sheet.

@@ -2,6 +2,23 @@
 import ../rules/trail { Trail }
 import ../rules/vector { Vector }
 import ./ink { ink, line_through, moved_to, paper, red_ink, sea_ink, timber }
+import ./room { Frame }
+
+const number_radius = 8.5
+
+// The frames of the flag or the ship, the X and the steps' numbers.
+pub fn frames_of(trail: Trail, numbers: [Vector], starts_ashore: Bool) -> List<Frame> {
+  start = Vector.of(trail.start)
+  parts: List<(F64, F64, F64, F64)> = if starts_ashore {
+    [(-1.0, -35.0, 26.0, -14.0), (-4.5, -14.0, 4.5, 4.5)]
+  } else {
+    [(-1.0, -45.0, 12.0, -35.0), (-16.0, -36.0, 15.0, -12.0), (-25.0, -14.0, 30.0, 6.0)]
+  }
+
+  parts.map(((left, top, right, bottom)) => Frame.reaching(start, left, top, right, bottom))
+    + [Frame.square(Vector.of(trail.chest), 16.0)]
+    + numbers.map(at => Frame.square(at, number_radius))
+}
 
 pub view DottedTrail(trail: Trail, numbers: [Vector]) {
   for i, leg in trail.legs key i {
@@ -28,7 +45,7 @@ pub view DottedTrail(trail: Trail, numbers: [Vector]) {
   }
   for i, leg in trail.legs key i {
     <g class="leg-number" transform={moved_to(numbers[i])}>
-      <circle r="8.5" fill={if leg.way == :walk { red_ink } else { sea_ink }}/>
+      <circle r={number_radius} fill={if leg.way == :walk { red_ink } else { sea_ink }}/>
       <text y="4" fill={paper} font-size="11.5" font-weight="bold" text-anchor="middle">
         "{i + 1}"
       </text>

@@ -2,6 +2,7 @@
 import ../rules/sketch { Mark, Stamp }
 import ../rules/vector { Vector }
 import ./ink { green, ink, moved_to, ochre, paper, red_ink, stone, timber }
+import ./room { Frame }
 
 pub view Marks(marks: [Mark]) {
   // Those further south are nearer to the eye, so they go on top.
@@ -18,6 +19,25 @@ pub view Marks(marks: [Mark]) {
 // Trees, rocks and hills vary a little with where they stand.
 fn size_of(mark: Mark) -> F64 {
   if mark.stamp.spreads { 0.9 + F64((mark.at.x / 700 + mark.at.y / 300) % 7) / 20.0 } else { 1.15 }
+}
+
+pub fn frame_of(mark: Mark) -> Frame {
+  (side, top, bottom) = extent(mark.stamp)
+  scale = size_of(mark)
+  Frame.reaching(Vector.of(mark.at), -side * scale, -top * scale, side * scale, bottom * scale)
+}
+
+// How far a picture's ink goes to either side, up and down.
+table extent(stamp: Stamp) -> (F64, F64, F64) {
+  :woods => (16.5, 16.5, 13.0)
+  :rocks => (15.0, 12.0, 10.0)
+  :hills => (20.0, 14.5, 10.0)
+  :palm  => (16.0, 18.5, 12.0)
+  :hut   => (15.0, 15.0, 11.0)
+  :tower => (12.0, 17.0, 12.0)
+  :well  => (12.0, 15.0, 12.0)
+  :cave  => (17.0, 14.0, 11.0)
+  :wreck => (19.0, 18.0, 12.5)
 }
 
 pub view StampPicture(stamp: Stamp) {

@@ -103,7 +103,7 @@ fn flood(edit is_land: List<Bool>, dots: [Point]) {
 }
 
 // A cell is inside a loop if the pen went round it at all, so going round twice leaves no hole.
-fn paint(edit is_land: List<Bool>, outline: Loop) {
+pub fn paint(edit is_land: List<Bool>, outline: Loop) {
   for row in margin..rows - margin {
     found = crossings(outline.dots, Cell { column: 0, row }.center().y)
     var winding = 0

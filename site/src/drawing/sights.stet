@@ -1,0 +1,116 @@
+// What hunters have to be able to see on the map, so that the compass rose can keep off it.
+import ../rules/chart { Cell, columns, rows }
+import ../rules/ground { Ground }
+import ../rules/hunt { Hunt }
+import ../rules/islands { paint }
+import ../rules/sketch { Loop }
+import ../rules/vector { Vector }
+import ./ornaments { rose_parts, rose_reach }
+import ./parchment { size }
+import ./room { Frame }
+
+// How bad it is for the rose to be on one cell. Each of these outweighs all that the one before can
+// add up to. Pictures and hatching are drawn on top of the rose, but it hides a shore altogether.
+const on_sketched_pond = 1
+const under_ink = 10_000
+const on_shore = 100_000_000
+
+// This much water shows round a rose that floats in a lake.
+const shore_margin = 4.0
+
+// These reach from one spot of a patch's edge, or one pace of the trail, to the next.
+const hatching_margin = 7.0
+const trail_margin = 5.0
+
+// In a tight spot, the rose is tried this far apart.
+const shuffle = 5.0
+
+// For each corner between cells, the weight of all the cells that are north-west of it.
+pub type Sights { totals: List<Int> }
+
+pub fn Sights.new(hunt: Hunt, pictures: [Frame], ground: Ground) -> Sights {
+  var is_hatched = List.filled(columns * rows, false)
+  for cordon in hunt.cordons { paint(edit is_hatched, Loop { fill: :land, dots: cordon.dots }) }
+  var weights = is_hatched.map(is_inked => if is_inked { under_ink } else { 0 })
+  for frame in pictures { weigh(edit weights, frame, under_ink) }
+
+  if hunt.trail() is some(trail) {
+    for leg in trail.legs {
+      for paces in 0..=leg.paces {
+        weigh(edit weights, Frame.square(Vector.of(leg.after(paces)), trail_margin), under_ink)
+      }
+    }
+  }
+
+  named = hunt.clues.places_named()
+  for index, place in hunt.places {
+    (spots, margin, weight) = match place.kind {
+      :keep_out => (place.spots, hatching_margin, under_ink)
+      :lake => (place.banks.flatten(), shore_margin, on_shore)
+      :bay | :headland if named.has(index) => (place.spots, shore_margin, on_shore)
+      else => continue
+    }
+
+    for spot in spots { weigh(edit weights, Frame.square(Vector.of(spot), margin), weight) }
+  }
+
+  // These may be too small for a name, or be open to the sea once they're roughened.
+  for pond in ground.shores.filter(shore => shore.area() < 0.0) {
+    for at in pond.points { weigh(edit weights, Frame.square(at, 0.0), on_sketched_pond) }
+  }
+
+  Sights { totals: add_up(weights) }
+}
+
+fn weigh(edit weights: List<Int>, frame: Frame, weight: Int) {
+  cells = frame.cells()
+  for row in max(cells.top, 0)..min(cells.bottom + 1, rows) {
+    for column in max(cells.left, 0)..min(cells.right + 1, columns) {
+      index = Cell { column, row }.index()
+      weights[index] = max(weights[index], weight)
+    }
+  }
+}
+
+fn corner(column: Int, row: Int) -> Int { row * (columns + 1) + column }
+
+fn add_up(weights: [Int]) -> List<Int> {
+  var totals = List.filled(corner(columns, rows) + 1, 0)
+  for row in 0..rows {
+    var so_far = 0
+    for column in 0..columns {
+      so_far += weights[row * columns + column]
+      totals[corner(column + 1, row + 1)] = totals[corner(column + 1, row)] + so_far
+    }
+  }
+
+  totals
+}
+
+// The frame has to be on the sheet.
+fn Sights.under(self, frame: Frame) -> Int {
+  cells = frame.cells()
+  @totals[corner(cells.right + 1, cells.bottom + 1)]
+    - @totals[corner(cells.left, cells.bottom + 1)]
+    - @totals[corner(cells.right + 1, cells.top)]
+    + @totals[corner(cells.left, cells.top)]
+}
+
+// Whether there's nothing under a rose at this spot, or even between its needles.
+pub fn Sights.leave_room_at(self, at: Vector) -> Bool { @under(Frame.square(at, rose_reach)) == 0 }
+
+// Where on the whole sheet the rose hides least, and then has least between its needles.
+pub fn Sights.barest_spot(self) -> Vector {
+  var best = Vector {}, least = (Int.max_value(), 0)
+  span = (size - 2.0 * rose_reach) / shuffle
+  for row in 0..span.y.ceil().to_int_clamped() {
+    for column in 0..span.x.ceil().to_int_clamped() {
+      at = Vector { x: F64(column), y: F64(row) } * shuffle + rose_reach
+      hidden = rose_parts.sum(half => @under(Frame { center: at, half }))
+      cost = (hidden, @under(Frame.square(at, rose_reach)))
+      if cost < least { (best, least) = (at, cost) }
+    }
+  }
+
+  best
+}
