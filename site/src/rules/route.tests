@@ -1,9 +1,10 @@
 import random
 import ./doodles { archipelago, dash }
 import ./outlines { check_trail_drawn }
-import ./shapes { at, box, dots }
+import ./shapes { at, box, disc, dots }
 import ./shores { trace_shores }
 import ./sketch { Loop, nearest_dot }
+import ./trail { Way, advance }
 import ./vector { Vector, resample }
 
 fn legs(corners: [(Int, Int)], loops: [Loop], compass: Compass = :eight_points) -> List<Text> {
@@ -65,6 +66,25 @@ test "a stroke that clips an inlet walks round it" {
 test "a chest just off the beach is brought ashore" {
   chest = plot(dots([(10, 30), (26, 30)]), Ground([box(5, 20, 25, 40)]), :eight_points).chest
   expect chest == at(24, 30)
+}
+
+test "a straight stroke that ends on the shore, or just past it, is one leg" {
+  island = [box(10, 10, 90, 60)]
+  expect legs([(50, 35), (89, 35)], island) == ["walk 38 east"]
+  (east, compass) =
+    each((90, Compass.eight_points), (91, Compass.eight_points), (92, Compass.four_points))
+  [leg] =
+    plot(dots([(50, 35), (east, 35)]), Ground(island), compass).legs else panic("it's not one leg")
+  expect leg.way == :walk and leg.heading == :east and 36 <= leg.paces <= 39
+}
+
+test "so is one from the middle of a round island, toward any point of the compass" {
+  ground = Ground([disc(at(50, 35), 25)])
+  (compass, paces) = (each(Compass.four_points, Compass.eight_points), each(25, 26, 27))
+  for heading in compass.headings() {
+    trail = plot([at(50, 35), advance(at(50, 35), heading, paces)], ground, compass)
+    expect trail.legs.map(leg => (leg.way, leg.heading)) == [(Way.walk, heading)]
+  }
 }
 
 test "a chest that's dropped almost out of reach still gets clear of the water" {
