@@ -48,7 +48,9 @@ pub fn plot_around(cordons: [Cordon], stroke: [Point], ground: Ground, compass: 
   }
 
   claim if succeeds {
-    walks_clear_of_water(result, ground.chart) or result == plot(stroke, ground, compass)
+    walks_clear_of_water(result, ground.chart)
+      or result == plot(stroke, ground, compass)
+      or result == plot(stroke, ground, compass, follows_all: true)
   }
 
   // Patches change nothing about a stroke that's refused anyway, and without any, nothing at all.
@@ -60,6 +62,22 @@ pub fn plot_around(cordons: [Cordon], stroke: [Point], ground: Ground, compass: 
 
   plain = plot(stroke, ground, compass)
   if is_clear(plain, cordons) { return plain }
+
+  // Cutting a stroke short mustn't be what blocks it. A way round doesn't follow it out and back.
+  whole = plot(stroke, ground, compass, follows_all: true) catch _ { plain }
+  detour(cordons, stroke, whole, ground, compass) catch snag {
+    if not is_clear(whole, cordons) { fail snag }
+    whole
+  }
+}
+
+fn detour(
+  cordons: [Cordon],
+  stroke: [Point],
+  plain: Trail,
+  ground: Ground,
+  compass: Compass,
+) -> Trail fails Snag {
   if is_barred(stroke[0], cordons) { fail Snag.starts_in_patch }
   if is_barred(stroke[stroke.size - 1], cordons) { fail Snag.ends_in_patch }
 

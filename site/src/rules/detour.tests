@@ -74,6 +74,14 @@ test "a square of 10 paces is got round even from corner to corner" {
   expect is_walked(legs([bed(45, 30, 55, 40)], [(30, 15), (70, 55)], compass: compass))
 }
 
+test "a stroke isn't refused because it was cut short, if following all of it keeps clear" {
+  (cordons, stroke) = ([bed(89, 32, 91, 35)], dots([(78, 27), (91, 35)]))
+  ground = Ground(island)
+  expect not is_clear(plot(stroke, ground, :eight_points), cordons)
+  expect plot_around(cordons, stroke, ground, :eight_points)
+    == plot(stroke, ground, :eight_points, follows_all: true)
+}
+
 test "the flag moves clear of a fence that the stroke starts beside, and never over it" {
   stroke = [Point { x: 198_000, y: 350_000 }, at(80, 35)]
   trail = plot_around([rope([(20, 32), (20, 38)])], stroke, Ground(island), :eight_points)

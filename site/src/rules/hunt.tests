@@ -3,7 +3,7 @@ import ./doodles { archipelago, dash, doodle }
 import ./example { example }
 import ./outlines { check_islands_drawn, check_trail_drawn }
 import ./point { Point, pace }
-import ./route { plot }
+import ./route { goal_of, plot }
 import ./shapes { bed, box, dots }
 import ./sketch { Loop, Mark, nearest_dot }
 import ./vector { Vector, resample }
@@ -51,7 +51,8 @@ test "of 3,000 quick strokes among islands, no trail walks on drawn water or row
     // From out at sea, the chest has further to go.
     end = sketch.stroke[sketch.stroke.size - 1]
     to_shore = (ground.offshore.at(Cell.under(end)) * 1000.0).to_int_clamped()
-    expect trail.chest.is_within(5 * pace + to_shore, end)
+    goal = goal_of(sketch.stroke, ground) else panic("there's a chest")
+    expect goal.is_within(5 * pace + to_shore, end) and trail.chest.is_within(pace, goal)
   }
 
   expect trails >= 10

@@ -3,6 +3,7 @@ import ./chart { Cell, Chart, Patch }
 import ./compass { Compass }
 import ./cordon { Cordon, is_barred }
 import ./ground { Ground }
+import ./line { Line }
 import ./point { Point, pace }
 import ./simplify { can_bury, simplify }
 import ./stairs { is_nearest_stop, stairs }
@@ -61,7 +62,10 @@ pub spec fn walks_clear_of_water(trail: Trail, chart: Chart) -> Bool {
 
 spec fn is_stairs(trail: Trail, stroke: [Point], ground: Ground) -> Bool {
   goal = goal_of(stroke, ground) else return false
-  any start: Point { by_stairs(start, stroke, goal, ground.chart) == trail }
+  any start: Point {
+    by_stairs(start, stroke, goal, ground.chart) == trail
+      or by_stairs(start, cut_short(stroke, ground), goal, ground.chart) == trail
+  }
 }
 
 // There's land for a pace and a quarter all round.
@@ -90,8 +94,32 @@ pub fn goal_of(stroke: [Point], ground: Ground) -> Point? {
   ground.firm_spot(ashore, nudge, beach) else ashore
 }
 
-// The trail that there would be with no Keep out patches.
-pub fn plot(stroke: [Point], ground: Ground, compass: Compass) -> Trail fails Snag {
+// A stroke that ends on the shore has often gone past the chest's spot. This stops it where its
+// last few paces come nearest, so that the legs don't follow it out and come back.
+pub fn cut_short(stroke: [Point], ground: Ground) -> List<Point> {
+  claim if stroke.last() is some(end) and is_up_the_beach(end, ground.chart) { result == stroke }
+
+  goal = goal_of(stroke, ground) else return stroke.list()
+  var nearest = stroke[stroke.size - 1], kept = stroke.size - 1
+  if nearest == goal { return stroke.list() }
+
+  reach = nearest.squared_distance(goal).isqrt() + pace
+  for i in reverse 1..stroke.size {
+    for spot in reverse Line { from: stroke[i - 1], to: stroke[i] }.spots(pace / 4) {
+      if not spot.is_within(reach, goal) { return stroke[..kept] + [nearest] }
+      if spot.squared_distance(goal) < nearest.squared_distance(goal) {
+        (nearest, kept) = (spot, i)
+      }
+    }
+  }
+
+  stroke[..kept] + [nearest]
+}
+
+// The trail that there would be with no Keep out patches. With `follows_all`, the stroke isn't cut
+// short.
+pub fn plot(stroke: [Point], ground: Ground, compass: Compass, follows_all: Bool = false) -> Trail
+    fails Snag {
   claim if succeeds {
     every leg in result.legs { (leg.way == :walk) == is_on_land(leg, ground.chart) }
   }
@@ -120,14 +148,27 @@ pub fn plot(stroke: [Point], ground: Ground, compass: Compass) -> Trail fails Sn
   goal = goal_of(stroke, ground) else fail Snag.ends_at_sea
 
   start = start_of(first, ground)
+  line = if follows_all { stroke.list() } else { cut_short(stroke, ground) }
+  if by_search(start, line, goal, ground, compass) is some(found) { return found }
 
-  // The search isn't proved, so what it finds is checked.
-  if simplify(start, stroke, goal, ground, compass) is some(moves) {
-    found = Trail(start, moves, ground.chart)
-    if will_do(found, goal, ground.chart, compass) { return found }
+  // The search can miss a way, and cutting a stroke short mustn't be what gets it refused.
+  if line != stroke and by_search(start, stroke, goal, ground, compass) is some(found) {
+    return found
   }
 
-  by_stairs(start, stroke, goal, ground.chart) else fail Snag.no_way_through
+  by_stairs(start, line, goal, ground.chart) else fail Snag.no_way_through
+}
+
+// The search isn't proved, so what it finds is checked.
+fn by_search(
+  start: Point,
+  stroke: [Point],
+  goal: Point,
+  ground: Ground,
+  compass: Compass,
+) -> Trail? {
+  found = Trail(start, try simplify(start, stroke, goal, ground, compass), ground.chart)
+  if will_do(found, goal, ground.chart, compass) { found } else { none }
 }
 
 pub fn will_do(trail: Trail, goal: Point, chart: Chart, compass: Compass) -> Bool {

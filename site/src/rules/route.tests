@@ -65,7 +65,7 @@ test "a stroke that clips an inlet walks round it" {
 
 test "a chest just off the beach is brought ashore" {
   chest = plot(dots([(10, 30), (26, 30)]), Ground([box(5, 20, 25, 40)]), :eight_points).chest
-  expect chest == at(24, 30)
+  expect chest == at(23, 30)
 }
 
 test "a straight stroke that ends on the shore, or just past it, is one leg" {
