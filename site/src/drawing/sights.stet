@@ -3,6 +3,7 @@ import ../rules/chart { Cell, columns, rows }
 import ../rules/ground { Ground }
 import ../rules/hunt { Hunt }
 import ../rules/islands { paint }
+import ../rules/point { Point }
 import ../rules/sketch { Loop }
 import ../rules/vector { Vector }
 import ./ornaments { rose_parts, rose_reach }
@@ -36,30 +37,31 @@ pub fn Sights.new(hunt: Hunt, pictures: [Frame], ground: Ground) -> Sights {
 
   if hunt.trail() is some(trail) {
     for leg in trail.legs {
-      for paces in 0..=leg.paces {
-        weigh(edit weights, Frame.square(Vector.of(leg.after(paces)), trail_margin), under_ink)
-      }
+      steps = List.filled_by(leg.paces + 1, paces => leg.after(paces))
+      weigh_around(edit weights, steps, trail_margin, under_ink)
     }
   }
 
   named = hunt.clues.places_named()
   for index, place in hunt.places {
-    (spots, margin, weight) = match place.kind {
-      :keep_out => (place.spots, hatching_margin, under_ink)
-      :lake => (place.banks.flatten(), shore_margin, on_shore)
-      :bay | :headland if named.has(index) => (place.spots, shore_margin, on_shore)
-      else => continue
+    match place.kind {
+      :keep_out => weigh_around(edit weights, place.spots, hatching_margin, under_ink)
+      :lake => weigh_around(edit weights, place.banks.flatten(), shore_margin, on_shore)
+      :bay | :headland if named.has(index) => weigh_around(edit weights, place.spots, shore_margin, on_shore)
+      else => {}
     }
-
-    for spot in spots { weigh(edit weights, Frame.square(Vector.of(spot), margin), weight) }
   }
 
   // These may be too small for a name, or be open to the sea once they're roughened.
   for pond in ground.shores.filter(shore => shore.area() < 0.0) {
-    for at in pond.points { weigh(edit weights, Frame.square(at, 0.0), on_sketched_pond) }
+    weigh_around(edit weights, pond.ring(), 0.0, on_sketched_pond)
   }
 
   Sights { totals: add_up(weights) }
+}
+
+fn weigh_around(edit weights: List<Int>, spots: [Point], margin: F64, weight: Int) {
+  for spot in spots { weigh(edit weights, Frame.square(Vector.of(spot), margin), weight) }
 }
 
 fn weigh(edit weights: List<Int>, frame: Frame, weight: Int) {
