@@ -23,6 +23,13 @@ pub fn draw(tab: BrowserTab, tool: Str, corners: [(Int, Int)]) {
   tab.pointer_up()
 }
 
+pub fn tap_eraser(tab: BrowserTab, east: F64, south: F64) {
+  tab.click("Eraser")
+  tab.point_at(css(".overlay"), east * 10.0, south * 10.0)
+  tab.pointer_down()
+  tab.pointer_up()
+}
+
 pub fn blank_map() -> BrowserTab {
   tab = open_tab("/")
   tab.click("Blank map")
