@@ -1,7 +1,8 @@
 import test_tabs { BrowserTab, css }
 import ../hands { island_count, open_sketch, position, tap_eraser }
+import ../rules/gestures { draw_dots }
 import ../rules/shapes { at, bed, box, dots }
-import ../rules/sketch { Mark, Sketch }
+import ../rules/sketch { Dot, Mark, Sketch, Stamp, nearest_dot }
 import ../rules/tags { Tag }
 import ../rules/vector { Vector }
 
@@ -42,4 +43,87 @@ test "a tap on a skull that stands beside its patch takes the patch and its name
   tap_eraser(tab, 50.0, 33.8)
   expect counts(tab, [".skull", ".hut", ".name.island"]) == [0, 1, 1]
   expect tab.stored(:local, "treasure-map") is some(saved) and not saved.contains("the shed")
+}
+
+// The corners of each match as the browser has drawn it, or of the top `part` of each.
+fn corners_of(tab: BrowserTab, selector: Str, part: F64 = 1.0) -> List<List<Dot>> {
+  land = tab.bounding_box(css(".board .land"))
+  scale = 800.0 / land.width
+  tab.bounding_boxes(css(".board {selector}")).map(found => {
+    corner = Vector { x: found.x - land.x, y: found.y - land.y } * scale + 100.0
+    size = Vector { x: found.width, y: found.height * part } * scale
+    [(0.03, 0.03), (0.97, 0.03), (0.03, 0.97), (0.97, 0.97)].map(((east, south)) => {
+      nearest_dot((corner + Vector { x: size.x * east, y: size.y * south }).point())
+    })
+  })
+}
+
+test "a tap anywhere on a picture takes what it's a picture of, and nothing else" {
+  set_time_limit(2m)
+  is_afloat = each(false, true)
+
+  // The patches are small, and each goes round a hut, so that their skulls stand aside.
+  marks = Stamp.all.map(stamp => Mark {
+    stamp,
+    at: at(15 + 8 * Int(stamp), if stamp.is_afloat { 64 } else { 54 }),
+  })
+
+  sketch = Sketch {
+    ..garden,
+    marks: [Mark { stamp: :hut, at: at(40, 18) }, Mark { stamp: :hut, at: at(70, 18) }] + marks,
+    cordons: [bed(39, 17, 41, 19), bed(69, 17, 71, 19)],
+    stroke: dots([(20, if is_afloat { 7 } else { 25 }), (20, 40), (60, 40), (70, 30)]),
+  }
+
+  tab = open_sketch(sketch)
+
+  // Below its cloth, the flag is only a pole.
+  start = if is_afloat {
+    corners_of(tab, ".ship path")
+  } else {
+    corners_of(tab, ".flag", part: 0.5)
+  }
+
+  for dot in (start + corners_of(tab, ".chest") + corners_of(tab, ".leg-number")).flatten() {
+    expect draw_dots(sketch, :eraser, [dot]) == Sketch { ..sketch, stroke: [] }
+  }
+
+  for i, skull in corners_of(tab, ".skull") {
+    for dot in skull.filter(
+      corner => sketch.marks.all(mark => not mark.at.is_within(17_000, corner))
+    ) {
+      expect draw_dots(sketch, :eraser, [dot])
+        == Sketch { ..sketch, cordons: [sketch.cordons[1 - i]] }
+    }
+  }
+
+  for mark in marks {
+    rest = sketch.marks.filter(other => other != mark)
+    for dot in corners_of(tab, ".mark.{mark.stamp.name}").last() else panic("it's drawn") {
+      expect draw_dots(sketch, :eraser, [dot]) == Sketch { ..sketch, marks: rest }
+    }
+  }
+}
+
+test "lettering counts as bare land" {
+  set_time_limit(2m)
+  tab = open_sketch(garden)
+  name = position(tab, ".board .name.island")
+  tap_eraser(tab, name.x / 10.0, name.y / 10.0)
+  expect island_count(tab) == 0
+}
+
+test "where pictures overlap, a landmark goes first, then the trail, and then a patch" {
+  // The flag flies over a hut, and over a patch that has its skull in the middle.
+  patched = Sketch { ..garden, cordons: [bed(21, 31, 23, 33)] }
+  full = Sketch {
+    ..patched,
+    marks: [Mark { stamp: :hut, at: at(22, 32) }],
+    stroke: dots([(20, 35), (80, 35)]),
+  }
+
+  once = draw_dots(full, :eraser, [at(22, 32)])
+  expect once == Sketch { ..full, marks: [] }
+  expect draw_dots(once, :eraser, [at(22, 32)]) == patched
+  expect draw_dots(patched, :eraser, [at(22, 32)]) == garden
 }
