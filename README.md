@@ -24,6 +24,10 @@ The page opens on an example. Change that, or press **Blank map**.
 5. **Print all three**, or save either map as SVG. **Play** lets someone follow the directions on
    the screen, and dig.
 
+The **Eraser** takes one thing at a time: a landmark, or else the trail, or else a patch. The flag or
+the ship, the X and the steps' numbers are part of the trail, and a skull is part of its patch. A tap on
+bare land, or on lettering there, takes the whole island.
+
 The map is 100 paces by 70. For a small garden, make a pace one heel-to-toe step. For young children,
 set the compass to 4 points. To draw by keyboard, focus the map, move with the arrows (Shift goes
 faster), and put the pen down or lift it with Space. Escape drops a stroke, and Ctrl+Z undoes one.

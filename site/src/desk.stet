@@ -99,7 +99,7 @@ pub fn pick_up(tool: Tool) {
 }
 
 pub fn finish(gesture: Gesture) {
-  revise(gesture.ink_in(@sketch, @ground, @hunt)) catch slip { @slip = slip }
+  revise(gesture.ink_in(@sketch, @ground, @hunt, spots => @layout.subjects_under(spots))) catch slip { @slip = slip }
 }
 
 pub fn start_afresh() {

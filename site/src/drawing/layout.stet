@@ -3,7 +3,9 @@ import ../rules/chart { Cell }
 import ../rules/cordon { Cordon, is_barred }
 import ../rules/ground { Ground }
 import ../rules/hunt { Hunt }
+import ../rules/pen { Subject }
 import ../rules/place { Place }
+import ../rules/point { Point }
 import ../rules/sketch { Mark }
 import ../rules/trail { Leg, Trail }
 import ../rules/vector { Vector }
@@ -15,11 +17,14 @@ import ./sights { Sights }
 import ./skulls { place_skull }
 import ./stamps { frame_of }
 
+pub data Picture { subject: Subject, frame: Frame }
+
 // `numbers` has a spot for each leg's number, and `skulls` has one for each Keep out patch.
 pub data Layout {
   labels: List<Label>,
   numbers: List<Vector>,
   skulls: List<Vector>,
+  pictures: List<Picture>,
   rose: Vector,
   serpent: Vector?,
 }
@@ -39,10 +44,9 @@ pub fn lay_out(hunt: Hunt, marks: [Mark], ground: Ground) -> Layout {
     []
   }
 
-  var pictures = marks.map(frame_of) + skulls.map(at => Frame.square(at, skull_reach))
-  if hunt.trail() is some(trail) { pictures += frames_of(trail, numbers, hunt.starts_ashore()) }
-
-  rose = place_rose(room, Sights(hunt, pictures, ground), ground, patches)
+  pictures = pictures_of(hunt, marks, numbers, skulls)
+  sights = Sights(hunt, pictures.map(picture => picture.frame), ground)
+  rose = place_rose(room, sights, ground, patches)
   room.occupy(rose, over_ink)
   labels = label_places(edit room, hunt)
   serpent = open_water(all_over(52.0), room, ground, patches)
@@ -51,9 +55,30 @@ pub fn lay_out(hunt: Hunt, marks: [Mark], ground: Ground) -> Layout {
     labels,
     numbers,
     skulls,
+    pictures,
     rose: rose.center,
     serpent: if has_room { serpent.center } else { none },
   }
+}
+
+fn pictures_of(hunt: Hunt, marks: [Mark], numbers: [Vector], skulls: [Vector]) -> List<Picture> {
+  var pictures = marks.map(mark => Picture { subject: :landmark(mark), frame: frame_of(mark) })
+  if hunt.trail() is some(trail) {
+    frames = frames_of(trail, numbers, hunt.starts_ashore())
+    pictures += frames.map(frame => Picture { subject: :trail, frame })
+  }
+
+  patches = List.filled_by(hunt.places.size, i => i).filter(i => hunt.places[i].kind == :keep_out)
+  for i, at in skulls {
+    pictures.push(Picture { subject: :patch(patches[i]), frame: Frame.square(at, skull_reach) })
+  }
+
+  pictures
+}
+
+pub fn Layout.subjects_under(self, spots: [Point]) -> List<Subject> {
+  path = spots.map(Vector.of)
+  @pictures.filter(picture => path.any(at => picture.frame.has(at))).map(picture => picture.subject)
 }
 
 fn occupy_trail(edit room: Room, trail: Trail) {

@@ -39,6 +39,10 @@ fn shared_length(a: F64, a_half: F64, b: F64, b_half: F64) -> F64 {
   max(min(a + a_half, b + b_half) - max(a - a_half, b - b_half), 0.0)
 }
 
+pub fn Frame.has(self, at: Vector) -> Bool {
+  (at.x - @center.x).abs() <= @half.x and (at.y - @center.y).abs() <= @half.y
+}
+
 pub fn Frame.cells(self) -> Patch {
   first = Cell.under((@center - @half).point())
   last = Cell.under((@center + @half).point())

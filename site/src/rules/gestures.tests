@@ -1,4 +1,5 @@
 // Ways for other tests to use the pen and the Names list, with no page. Positions are in paces.
+import ../drawing/layout { lay_out }
 import ./ground { Ground }
 import ./hunt { Hunt }
 import ./pen { Gesture, Slip, Tool }
@@ -14,7 +15,11 @@ pub fn draw(sketch: Sketch, tool: Tool, corners: [(Int, Int)]) -> Sketch fails S
 
 pub fn draw_dots(sketch: Sketch, tool: Tool, path: [Dot]) -> Sketch fails Slip {
   ground = Ground(sketch.loops)
-  Gesture { tool, dots: path }.ink_in(sketch, ground, Hunt(sketch, ground))
+  finish(Gesture { tool, dots: path }, sketch, ground, Hunt(sketch, ground))
+}
+
+pub fn finish(gesture: Gesture, sketch: Sketch, ground: Ground, hunt: Hunt) -> Sketch fails Slip {
+  gesture.ink_in(sketch, ground, hunt, spots => lay_out(hunt, sketch.marks, ground).subjects_under(spots))
 }
 
 // Types over the name of whichever place of this kind is nearest to a spot.

@@ -24,6 +24,9 @@ pub type Slip =
   | nothing_to_erase
   | bad_trail(Snag)
 
+// What a picture on the map stands for. A patch is given by its position in the list of places.
+pub type Subject = landmark(Mark) | trail | patch(Int)
+
 const dab_spacing = 22 * pace / 10
 const eraser_reach = 17 * pace / 10
 
@@ -43,7 +46,14 @@ fn Gesture.path(self) -> List<Dot> {
 }
 
 // `ground` and `hunt` are what the sketch has become, and so what the person was looking at.
-pub fn Gesture.ink_in(self, sketch: Sketch, ground: Ground, hunt: Hunt) -> Sketch fails Slip {
+// `pictured` says what has its picture under any of some spots.
+pub fn Gesture.ink_in(
+  self,
+  sketch: Sketch,
+  ground: Ground,
+  hunt: Hunt,
+  pictured: fn([Point]) -> List<Subject>,
+) -> Sketch fails Slip {
   match @tool {
     :island =>
       with_loop(sketch, ground, hunt, Loop { fill: :land, dots: @dots }) else fail Slip.no_new_land
@@ -53,7 +63,7 @@ pub fn Gesture.ink_in(self, sketch: Sketch, ground: Ground, hunt: Hunt) -> Sketc
       with_marks(sketch, ground, hunt, sketch.marks + @dabs(stamp, sketch, ground, hunt))
     :keep_out => @rope_off(sketch)
     :trail => @lay_trail(sketch, ground, hunt)
-    :eraser => @erase(sketch, ground, hunt) else fail Slip.nothing_to_erase
+    :eraser => @erase(sketch, ground, hunt, pictured(@path())) else fail Slip.nothing_to_erase
   }
 }
 
@@ -147,18 +157,26 @@ fn with_stroke(sketch: Sketch, stroke: [Dot], ground: Ground) -> Sketch fails Sl
 }
 
 // The eraser takes one layer at a time, so that clearing a wood doesn't take the trail through it.
-// Only a tap takes an island.
-fn Gesture.erase(self, sketch: Sketch, ground: Ground, hunt: Hunt) -> Sketch? {
+// Only a tap on bare land takes an island.
+fn Gesture.erase(self, sketch: Sketch, ground: Ground, hunt: Hunt, touched: [Subject]) -> Sketch? {
   path = @path()
   marks = sketch.marks.filter(mark => not is_rubbed(mark.at, path))
   if marks.size < sketch.marks.size { return with_marks(sketch, ground, hunt, marks) }
 
-  if trail_on_show(sketch, hunt).any(spot => is_rubbed(spot, path)) {
+  if touched.has(:trail) or trail_on_show(sketch, hunt).any(spot => is_rubbed(spot, path)) {
     return Sketch { ..sketch, stroke: [] }
   }
 
-  patches = hunt.places.filter(place => is_rubbed_patch(place, path))
+  var patches = List<Place>()
+  for index, place in hunt.places {
+    if touched.has(:patch(index)) or is_rubbed_patch(place, path) { patches.push(place) }
+  }
+
   if not patches.is_empty() { return without(patches, sketch) }
+
+  // The edge of a landmark's picture can be beyond the eraser's reach from its middle.
+  untouched = marks.filter(mark => not touched.has(:landmark(mark)))
+  if untouched.size < marks.size { return with_marks(sketch, ground, hunt, untouched) }
 
   if @dots.size > 1 or not hunt.coast.is_land(Cell.under(@dots[0])) { return none }
   with_loop(sketch, ground, hunt, Loop {

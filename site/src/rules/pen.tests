@@ -1,6 +1,6 @@
 import random { Rng }
 import ./doodles { archipelago }
-import ./gestures { draw }
+import ./gestures { draw, finish }
 import ./islands { chart_islands }
 import ./place { Kind }
 import ./shapes { at, bed, box, dots, island_at }
@@ -50,7 +50,7 @@ test "a stamp is taken wherever the map shows its element, and is then drawn in 
   for _ in 0..300 {
     dot = nearest_dot(Point { x: rng.below(100 * pace), y: rng.below(70 * pace) })
     stamp = if hunt.coast.is_land(Cell.under(dot)) { Stamp.hut } else { Stamp.wreck }
-    [mark] = Gesture { tool: :stamp(stamp), dots: [dot] }.ink_in(sketch, ground, hunt).marks
+    [mark] = finish(Gesture { tool: :stamp(stamp), dots: [dot] }, sketch, ground, hunt).marks
       else panic("a tap makes one mark")
     expect mark.at.is_within(6 * pace, dot)
     marks.push(mark)

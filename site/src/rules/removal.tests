@@ -1,7 +1,7 @@
 // What becomes of a parent's name for a place when the pen takes that place away.
 import random { Rng }
 import ./chart { Cell }
-import ./gestures { draw, draw_dots, names, with_name }
+import ./gestures { draw, draw_dots, finish, names, with_name }
 import ./ground { Ground }
 import ./hunt { Hunt }
 import ./pen { Gesture, Tool }
@@ -131,7 +131,7 @@ test "whatever is drawn, a name stays on what's left of its place, and is never 
       _ = heirs.get_or_insert(place.name, [place])
     }
 
-    sketch = any_gesture(edit rng, sketch).ink_in(sketch, ground, named) catch _ { continue }
+    sketch = finish(any_gesture(edit rng, sketch), sketch, ground, named) catch _ { continue }
   }
 
   expect heirs.count((_, places) => places.is_empty()) >= 2
