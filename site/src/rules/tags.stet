@@ -3,6 +3,7 @@
 import unicode
 import ./chart { Cell, Chart, columns, rows }
 import ./ground { Ground }
+import ./line { Line, bounds_of }
 import ./place { Kind, Place }
 import ./point { Point, pace }
 import ./ring { encloses }
@@ -221,8 +222,10 @@ fn Tag.lake_in(self, ground: Ground, owner: Place?) -> Place? {
 
 // Looks for water of the lake that's in a lake still.
 fn Tag.follow_water(self, lake: Place, places: [Place], after: Ground) -> Dot? {
+  bounds = bounds_of(lake.spots)
   @stay_or_move(after, spot => {
-    is_water_of(lake, spot, after.chart)
+    not bounds.is_beyond(pace, Line { from: spot, to: spot })
+      and not after.chart.is_land(Cell.under(spot))
       and places.any(place => place.has_water_at(spot))
       and lake.has_water_at(spot)
   })
