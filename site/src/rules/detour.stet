@@ -7,10 +7,12 @@ import ./ground { Ground }
 import ./guide { Guide }
 import ./line { Line }
 import ./point { Point, pace }
-import ./route { Snag, goal_of, plot, start_of, walks_clear_of_water, will_do }
+import ./route {
+  Snag, goal_of, has_ends_of, is_deserved, plot, start_of, walks_clear_of_water, will_do,
+}
 import ./scout { Orders, scout }
 import ./simplify { straighten }
-import ./trail { Move, Trail }
+import ./trail { Move, Trail, is_on_land }
 
 // To line its paces up with a gap, or to get clear of a patch, the flag moves up to this many
 // cells.
@@ -40,7 +42,17 @@ fn is_clear(trail: Trail, cordons: [Cordon]) -> Bool {
 
 pub fn plot_around(cordons: [Cordon], stroke: [Point], ground: Ground, compass: Compass) -> Trail
     fails Snag {
-  claim if succeeds { keeps_out(result, cordons) }
+  claim if succeeds {
+    keeps_out(result, cordons) and has_ends_of(stroke, result, ground.chart)
+  }
+
+  claim if fails snag { is_deserved(snag, stroke, cordons, ground.chart) }
+  claim if succeeds {
+    every leg in result.legs {
+      compass.has(leg.heading) and (leg.way == :walk) == is_on_land(leg, ground.chart)
+    }
+  }
+
   claim if succeeds {
     ground.chart.is_land(Cell.under(result.chest))
       and goal_of(stroke, ground) is some(wanted)

@@ -105,6 +105,8 @@ pub fn Hunt.with_tags(self, tags: [Tag], ground: Ground) -> Hunt {
 }
 
 fn clues_for(route: Route, places: [Place]) -> Clues {
+  claim if route is :plotted(trail) { are_sound(result, trail, places) }
+
   if route is :plotted(trail) { choose_clues(trail, places) } else { Clues {} }
 }
 
