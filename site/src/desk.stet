@@ -99,7 +99,11 @@ pub fn pick_up(tool: Tool) {
 }
 
 pub fn finish(gesture: Gesture) {
-  revise(gesture.ink_in(@sketch, @ground, @hunt, spots => @layout.subjects_under(spots))) catch slip { @slip = slip }
+  revise(
+    gesture.ink_in(@sketch, @ground, @hunt, spots => @layout.subjects_under(spots))
+  ) catch slip {
+    @slip = slip
+  }
 }
 
 pub fn start_afresh() {

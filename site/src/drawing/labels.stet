@@ -86,9 +86,7 @@ fn label_off_hatching(room: Room, island: Place, hunt: Hunt, hatched: Chart) -> 
     frames = usual + frames_on_island(number, usual[0].half, hunt.coast)
     for frame in frames.sorted_by(choice => distance_cost(choice, island).to_int_clamped()) {
       if distance_cost(frame, island) / island_freedom >= least { break }
-      if not hatched.is_all_sea(frame.cells()) or room.crowding(frame) > too_crowded {
-        continue
-      }
+      if not hatched.is_all_sea(frame.cells()) or room.crowding(frame) > too_crowded { continue }
 
       if is_on_hatching(frame, hunt.cordons) { continue }
       if not hunt.coast.has_only(number, frame.cells()) { continue }

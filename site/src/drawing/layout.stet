@@ -17,6 +17,8 @@ import ./sights { Sights }
 import ./skulls { place_skull }
 import ./stamps { frame_of }
 
+// A landmark, a skull, or a part of the trail such as its flag. The eraser and the rose go by
+// these.
 pub data Picture { subject: Subject, frame: Frame }
 
 // `numbers` has a spot for each leg's number, and `skulls` has one for each Keep out patch.

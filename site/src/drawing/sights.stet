@@ -31,7 +31,10 @@ pub type Sights { totals: List<Int> }
 
 pub fn Sights.new(hunt: Hunt, pictures: [Frame], ground: Ground) -> Sights {
   var is_hatched = List.filled(columns * rows, false)
-  for cordon in hunt.cordons { paint(edit is_hatched, Loop { fill: :land, dots: cordon.dots }) }
+  for cordon in hunt.cordons {
+    paint(edit is_hatched, Loop { fill: :land, dots: cordon.dots })
+  }
+
   var weights = is_hatched.map(is_inked => if is_inked { under_ink } else { 0 })
   for frame in pictures { weigh(edit weights, frame, under_ink) }
 
@@ -47,7 +50,8 @@ pub fn Sights.new(hunt: Hunt, pictures: [Frame], ground: Ground) -> Sights {
     match place.kind {
       :keep_out => weigh_around(edit weights, place.spots, hatching_margin, under_ink)
       :lake => weigh_around(edit weights, place.banks.flatten(), shore_margin, on_shore)
-      :bay | :headland if named.has(index) => weigh_around(edit weights, place.spots, shore_margin, on_shore)
+      :bay | :headland if named.has(index) =>
+        weigh_around(edit weights, place.spots, shore_margin, on_shore)
       else => {}
     }
   }
@@ -61,7 +65,9 @@ pub fn Sights.new(hunt: Hunt, pictures: [Frame], ground: Ground) -> Sights {
 }
 
 fn weigh_around(edit weights: List<Int>, spots: [Point], margin: F64, weight: Int) {
-  for spot in spots { weigh(edit weights, Frame.square(Vector.of(spot), margin), weight) }
+  for spot in spots {
+    weigh(edit weights, Frame.square(Vector.of(spot), margin), weight)
+  }
 }
 
 fn weigh(edit weights: List<Int>, frame: Frame, weight: Int) {

@@ -19,7 +19,12 @@ pub fn draw_dots(sketch: Sketch, tool: Tool, path: [Dot]) -> Sketch fails Slip {
 }
 
 pub fn finish(gesture: Gesture, sketch: Sketch, ground: Ground, hunt: Hunt) -> Sketch fails Slip {
-  gesture.ink_in(sketch, ground, hunt, spots => lay_out(hunt, sketch.marks, ground).subjects_under(spots))
+  gesture.ink_in(
+    sketch,
+    ground,
+    hunt,
+    spots => lay_out(hunt, sketch.marks, ground).subjects_under(spots),
+  )
 }
 
 // Types over the name of whichever place of this kind is nearest to a spot.
@@ -29,6 +34,7 @@ pub fn with_name(sketch: Sketch, kind: Kind, near: Point, name: Str) -> Sketch {
   index = places.find_min_by(place => {
     (place.kind != kind, place.nearest_spot(near).squared_distance(near))
   }) else panic("there are places")
+
   expect places[index].kind == kind
   Sketch { ..sketch, tags: retag(sketch.tags, places, index, name, ground) }
 }

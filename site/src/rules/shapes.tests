@@ -15,8 +15,15 @@ pub fn box(left: Int, top: Int, right: Int, bottom: Int, fill: Fill = :land) -> 
 }
 
 pub fn disc(middle: Point, radius: Int, fill: Fill = :land) -> Loop {
-  rim = List.filled_by(48, i => Vector { x: (F64(i) * pi / 24.0).cos(), y: (F64(i) * pi / 24.0).sin() })
-  Loop { fill, dots: rim.map(way => nearest_dot((Vector.of(middle) + way * F64(10 * radius)).point())) }
+  rim = List.filled_by(48, i => Vector {
+    x: (F64(i) * pi / 24.0).cos(),
+    y: (F64(i) * pi / 24.0).sin(),
+  })
+
+  Loop {
+    fill,
+    dots: rim.map(way => nearest_dot((Vector.of(middle) + way * F64(10 * radius)).point())),
+  }
 }
 
 pub fn rope(corners: [(Int, Int)]) -> Cordon { Cordon { dots: dots(corners) } }
