@@ -45,10 +45,10 @@ roughened, so its shore can be a few paces from the one on the map.
 
 A diagonal pace is as long as any other, so whole paces can't reach every spot. The page therefore
 buries the chest where the paces end, which is within a pace of the stroke's end. If that's on the
-shore or just off it, the chest first moves a few paces inland, on the nearest island. The legs
-then leave out any last part of the stroke that went on past it, also when you carry the trail on from
-the X. They follow all of it only where there would otherwise be no trail. The pen is read every half
-pace, so a stroke can end that far from where you lifted it.
+shore or just off it, the chest first moves a few paces inland, on the nearest island. A stroke
+that went on past that spot is cut short there, and stays so if you carry the trail on from the X. The
+legs follow all of it only if no way is found otherwise. The pen is read every half pace, so a stroke
+can end that far from where you lifted it.
 
 - **Proved:** every leg is a whole number of paces, the legs join up, and adding them to the start
   gives exactly the chest. A pace is the same length on all eight headings, to one part in 10,000.
@@ -56,7 +56,7 @@ pace, so a stroke can end that far from where you lifted it.
   6 of its end. A start or an end that's on sketched land stays on that island.
 - **Proved:** the chest is within one pace of a stroke's end that's well inland, which means that it
   has sketched land for a pace and a quarter all round it.
-- **Proved:** no part is left out of a stroke that ends well inland.
+- **Proved:** the function that cuts a stroke short leaves one that ends well inland as it is.
 - **Proved:** with 4 points, every leg goes north, east, south or west.
 - **Proved:** a leg is rowed only if it passes over a cell of water, even once the coast is roughened.
   For a diagonal pace, that's any cell of the square that it cuts across.
@@ -73,7 +73,7 @@ pace, so a stroke can end that far from where you lifted it.
 - **Only tested:** that each rowing leg crosses drawn water, whether it's from the search or the
   stairs, and that a stroke which ends just offshore goes to the nearest island.
 - **Only tested:** that a stroke which ends on the shore, or just past it, is walked as simply as one
-  that ends at the chest.
+  that ends at the chest, and that cutting it short doesn't get it refused.
 
 ### No leg comes within half a pace of a Keep out patch
 
@@ -188,7 +188,8 @@ in or drown the whole of it, the name goes too, and Undo brings both back. A lak
 too small for a name, you've let the sea into it, or its island has gone. One that only roughening
 opens to the sea gets its name back. Of two places that you join, the newer name wins.
 
-- **Only tested:** a test draws, dabs and erases at random, and follows what each place becomes.
+- **Only tested:** a test draws, dabs and erases at random, and follows what each place becomes. Others
+  take a lake away in each of those ways.
 
 ### A name that you gave to a bay or a headland is on the map or in the Names list
 
