@@ -64,6 +64,12 @@ pub fn vector_from(pair: Str) -> Vector {
 
 pub fn orders(tab: BrowserTab) -> List<Text> { tab.texts(css(".notes .order")) }
 
+// Opens Clues, and reads each step with its hint and its warnings.
+pub fn steps(tab: BrowserTab) -> List<Text> {
+  tab.click("Clues")
+  tab.texts(css(".notes li"))
+}
+
 // The lines of a path that's made of straight pieces.
 pub fn lines(tab: BrowserTab, selector: Str) -> List<List<Vector>> {
   path = tab.attribute(css(selector), "d") else panic("it isn't a path")

@@ -1,5 +1,5 @@
 import test_tabs { BrowserTab, css, open_blank_tab, open_tab }
-import ./hands { draw, island_count, lines, open_sketch, position, status }
+import ./hands { draw, island_count, lines, open_sketch, position, status, steps }
 import ./rules/shapes { bed, box, dots }
 import ./rules/sketch { Sketch }
 import ./rules/vector { Vector }
@@ -16,11 +16,6 @@ fn garden() -> BrowserTab {
 
 fn rope_off(tab: BrowserTab, left: Int, top: Int, right: Int, bottom: Int) {
   draw(tab, "Keep out", [(left, top), (right, top), (right, bottom), (left, bottom)])
-}
-
-fn steps(tab: BrowserTab) -> List<Text> {
-  tab.click("Clues")
-  tab.texts(css(".notes li"))
 }
 
 fn patch_count(tab: BrowserTab) -> Int { tab.count(css(".board .skull")) }

@@ -1,15 +1,9 @@
 import random
 import ../rules/doodles { doodle, near, scrawl }
 import ../rules/example { example }
+import ../rules/gestures { laid_out }
 import ../rules/shapes { at, bed, box, dots, gap_to, rope }
 import ../rules/sketch { Sketch }
-
-fn laid_out(sketch: Sketch) -> (Hunt, Layout) {
-  ground = Ground(sketch.loops)
-  hunt = Hunt(sketch, ground)
-  layout = lay_out(hunt, sketch.marks, ground)
-  (hunt, layout)
-}
 
 test "on the example, every place has its name, and no two names overlap" {
   (hunt, layout) = laid_out(example())
@@ -19,7 +13,7 @@ test "on the example, every place has its name, and no two names overlap" {
   }
 }
 
-test "the example has the coasts, lettering and directions that it had before there were warnings" {
+test "the example has exactly these coasts, this lettering and these directions" {
   (hunt, layout) = laid_out(example())
   areas = hunt.shores.map(shore => shore.area().round().to_int_clamped())
   expect areas == [17, 0, 6043, 157_189, 62_124, -8155, -8, 2, 0, 41, 0, 8, 1692]

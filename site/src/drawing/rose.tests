@@ -3,6 +3,7 @@ import test_tabs { BrowserTab, css }
 import ../hands { open_sketch, position }
 import ../rules/cordon { is_barred }
 import ../rules/doodles { anywhere, dash, near, scrawl }
+import ../rules/gestures { laid_out }
 import ../rules/ground { Ground }
 import ../rules/hunt { Hunt }
 import ../rules/point { Point }
@@ -12,13 +13,6 @@ import ../rules/tags { Tag }
 import ../rules/vector { Vector, resample }
 import ./layout { Layout, lay_out }
 import ./room { Frame }
-
-fn laid_out(sketch: Sketch) -> (Hunt, Layout) {
-  ground = Ground(sketch.loops)
-  hunt = Hunt(sketch, ground)
-  layout = lay_out(hunt, sketch.marks, ground)
-  (hunt, layout)
-}
 
 // The island fills the sheet, so there's no room for the rose at sea.
 fn pond_garden(pond: Point, roughness: Roughness) -> Sketch {

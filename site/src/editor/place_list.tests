@@ -1,6 +1,6 @@
 import random
 import test_tabs { BrowserTab, css, in_row, open_tab }
-import ../hands { draw, one_island, open_sketch }
+import ../hands { draw, one_island, open_sketch, steps }
 import ../rules/shapes { at, box }
 import ../rules/sketch { Sketch }
 import ../rules/tags { Tag }
@@ -14,11 +14,6 @@ fn rename(tab: BrowserTab, row: Int, name: Str) {
   tab.click("Names")
   tab.type(field(row), name)
   tab.press("enter")
-}
-
-fn steps(tab: BrowserTab) -> List<Text> {
-  tab.click("Clues")
-  tab.texts(css(".notes li"))
 }
 
 fn trail_to_a_well() -> BrowserTab {

@@ -1,11 +1,7 @@
 import random
-import ./shapes { at, bed, gap_to, rope }
+import ./shapes { at, bed, gap_to, line, rope }
 import ./sketch { nearest_dot }
 import ./vector { Vector }
-
-fn line(from: (Int, Int), to: (Int, Int)) -> Line {
-  Line { from: at(from.0, from.1), to: at(to.0, to.1) }
-}
 
 test "a cordon bars its outline and its inside, and not a tick more" {
   square = bed(10, 10, 20, 20)

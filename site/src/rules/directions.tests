@@ -1,6 +1,6 @@
 import ./cordon { Cordon }
 import ./doodles { doodle }
-import ./gestures { draw, with_name }
+import ./gestures { draw, hunt_for, with_name }
 import ./ground { Ground }
 import ./hunt { Hunt }
 import ./shapes { at, bed, box, dots, follow, rope }
@@ -12,7 +12,7 @@ fn mark(stamp: Stamp, east: Int, south: Int) -> Mark { Mark { stamp, at: at(east
 
 // The directions' lines, with each invented name replaced by the kind of thing that it names.
 fn lines_for(sketch: Sketch) -> List<Text> {
-  hunt = Hunt(sketch, Ground(sketch.loops))
+  hunt = hunt_for(sketch)
   directions = hunt.directions() else panic("there's a trail")
   var lines = [directions.opening] + directions.steps.map(step => step.order + step.hint)
   for place in hunt.places {
@@ -93,7 +93,7 @@ test "a hunt that starts at sea rows ashore" {
 
 test "following the written words with a real compass ends at the chest" {
   sketch = doodle(u32(each(100..140)))
-  hunt = Hunt(sketch, Ground(sketch.loops))
+  hunt = hunt_for(sketch)
   trail = hunt.trail() else panic("every doodle ends on an island")
   directions = hunt.directions() else panic("there's a trail")
   end = follow(Vector.of(trail.start), directions.steps.map(step => step.order))
@@ -104,7 +104,7 @@ test "following the written words with a real compass ends at the chest" {
 
 test "no name in the written hints has a look-alike near it" {
   sketch = doodle(u32(each(200..220)))
-  hunt = Hunt(sketch, Ground(sketch.loops))
+  hunt = hunt_for(sketch)
   directions = hunt.directions() else panic("every doodle ends on an island")
   text = directions.opening + directions.steps.map(step => step.hint).join("")
   named = hunt.places.filter(place => text.contains(" {place.name}"))

@@ -1,5 +1,6 @@
-// Ways for other tests to use the pen and the Names list, with no page. Positions are in paces.
-import ../drawing/layout { lay_out }
+// Ways for other tests to work a sketch out, draw on it and name its places, with no page.
+// Positions are in paces.
+import ../drawing/layout { Layout, lay_out }
 import ./ground { Ground }
 import ./hunt { Hunt }
 import ./pen { Gesture, Slip, Tool }
@@ -8,6 +9,15 @@ import ./point { Point }
 import ./shapes { dots }
 import ./sketch { Dot, Sketch }
 import ./tags { retag }
+
+pub fn hunt_for(sketch: Sketch) -> Hunt { Hunt(sketch, Ground(sketch.loops)) }
+
+pub fn laid_out(sketch: Sketch) -> (Hunt, Layout) {
+  ground = Ground(sketch.loops)
+  hunt = Hunt(sketch, ground)
+  layout = lay_out(hunt, sketch.marks, ground)
+  (hunt, layout)
+}
 
 pub fn draw(sketch: Sketch, tool: Tool, corners: [(Int, Int)]) -> Sketch fails Slip {
   draw_dots(sketch, tool, dots(corners))
@@ -40,7 +50,5 @@ pub fn with_name(sketch: Sketch, kind: Kind, near: Point, name: Str) -> Sketch {
 }
 
 pub fn names(sketch: Sketch, kind: Kind) -> List<Text> {
-  Hunt(sketch, Ground(sketch.loops)).places
-    .filter(place => place.kind == kind)
-    .map(place => place.name)
+  hunt_for(sketch).places.filter(place => place.kind == kind).map(place => place.name)
 }

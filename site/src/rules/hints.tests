@@ -3,6 +3,7 @@ import random
 import ./chart { Cell }
 import ./compass { Compass }
 import ./doodles { doodle, hedgerows, lakeland, near, scrawl }
+import ./gestures { hunt_for }
 import ./ground { Ground }
 import ./hunt { Hunt }
 import ./place { Place }
@@ -54,7 +55,7 @@ test "hints about Keep out patches are as true, and none sends the hunters throu
     })
 
     sketch = Sketch { ..plain, cordons }
-    hunt = Hunt(sketch, Ground(sketch.loops))
+    hunt = hunt_for(sketch)
     directions = hunt.directions() else continue
     check_hints(sketch, edit met)
     for patch in hunt.places.filter(place => place.kind == :keep_out) {
@@ -79,7 +80,7 @@ fn points_of(compass: Compass) -> List<Text> {
 }
 
 fn check_hints(sketch: Sketch, edit met: Wordings) {
-  hunt = Hunt(sketch, Ground(sketch.loops))
+  hunt = hunt_for(sketch)
   points = points_of(sketch.compass)
   trail = hunt.trail() else panic("every doodle ends on an island")
   directions = hunt.directions() else panic("there's a trail")

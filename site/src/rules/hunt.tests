@@ -1,14 +1,13 @@
 import random
 import ./doodles { archipelago, dash, doodle }
 import ./example { example }
+import ./gestures { hunt_for }
 import ./outlines { check_islands_drawn, check_trail_drawn }
 import ./point { Point, pace }
 import ./route { goal_of, plot }
 import ./shapes { bed, box, dots }
 import ./sketch { Loop, Mark, nearest_dot }
 import ./vector { Vector, resample }
-
-fn hunt_for(sketch: Sketch) -> Hunt { Hunt(sketch, Ground(sketch.loops)) }
 
 fn check_drawn_shores(hunt: Hunt, trail: Trail) {
   check_trail_drawn(hunt.shores.map(shore => shore.points), trail)

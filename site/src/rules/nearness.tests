@@ -1,13 +1,9 @@
 import random
 import ./cordon { Cordon }
 import ./point { pace, sheet_height, sheet_width }
-import ./shapes { at, gap_to }
+import ./shapes { at, gap_to, line }
 import ./sketch { nearest_dot }
 import ./vector { Vector }
-
-fn line(from: (Int, Int), to: (Int, Int)) -> Line {
-  Line { from: at(from.0, from.1), to: at(to.0, to.1) }
-}
 
 test "lines that are exactly some paces apart come within that, and not within a tick less" {
   // Side by side, end to side, end to end, on a slant, and a dot.

@@ -1,6 +1,6 @@
 import random { Rng }
 import ./doodles { archipelago }
-import ./gestures { draw, finish }
+import ./gestures { draw, finish, hunt_for }
 import ./islands { chart_islands }
 import ./place { Kind }
 import ./shapes { at, bed, box, dots, island_at }
@@ -106,9 +106,7 @@ fn with_home(sketch: Sketch, kind: Kind) -> Sketch {
 }
 
 fn homes(sketch: Sketch) -> List<Kind> {
-  Hunt(sketch, Ground(sketch.loops)).places
-    .filter(place => place.name == "Home")
-    .map(place => place.kind)
+  hunt_for(sketch).places.filter(place => place.name == "Home").map(place => place.kind)
 }
 
 test "an island keeps its name when a lake is carved in the middle of it" {
@@ -156,7 +154,7 @@ test "whatever is drawn over a place, it keeps its name so long as it's the only
       tool = [Tool.island, Tool.water, Tool.eraser][rng.below(3)]
       sketch = draw(sketch, tool, scribble(edit rng)) catch _ { continue }
       sketch.roughness = rng.between(0, 10)
-      places = Hunt(sketch, Ground(sketch.loops)).places.filter(place => place.kind == kind)
+      places = hunt_for(sketch).places.filter(place => place.kind == kind)
 
       // If it's been cut in two or has a new neighbor, either might have the name.
       if places.size != 1 { break }

@@ -1,26 +1,26 @@
 import random
 import ./doodles { archipelago, dash }
 import ./outlines { check_trail_drawn }
-import ./shapes { at, box, disc, dots }
+import ./shapes { at, box, disc, dots, legs_of }
 import ./shores { trace_shores }
 import ./sketch { Loop, nearest_dot }
 import ./trail { Way, advance }
 import ./vector { Vector, resample }
 
-fn legs(corners: [(Int, Int)], loops: [Loop], compass: Compass = :eight_points) -> List<Text> {
-  plot(dots(corners), Ground(loops), compass).legs
-    .map(leg => "{leg.way.name} {leg.paces} {leg.heading.words}")
+fn plotted(corners: [(Int, Int)], loops: [Loop], compass: Compass = :eight_points) -> List<Text> {
+  legs_of(plot(dots(corners), Ground(loops), compass))
 }
 
 const mainland = [box(5, 5, 95, 65)]
 
 test "a shaky line is one leg" {
-  expect legs([(10, 30), (14, 31), (19, 29), (24, 31), (30, 30)], mainland) == ["walk 20 east"]
+  expect plotted([(10, 30), (14, 31), (19, 29), (24, 31), (30, 30)], mainland) == ["walk 20 east"]
 }
 
 test "a diagonal is counted in true paces" {
   // The diagonal of a square of 20 is 28.3.
-  expect legs([(20, 40), (40, 20), (40, 10)], mainland) == ["walk 28 north-east", "walk 10 north"]
+  expect plotted([(20, 40), (40, 20), (40, 10)], mainland)
+    == ["walk 28 north-east", "walk 10 north"]
 }
 
 test "with four points, a diagonal becomes a stair" {
@@ -30,16 +30,16 @@ test "with four points, a diagonal becomes a stair" {
 }
 
 test "a trail that crosses itself goes round the loop" {
-  expect legs([(10, 30), (40, 30), (40, 15), (25, 15), (25, 50)], mainland)
+  expect plotted([(10, 30), (40, 30), (40, 15), (25, 15), (25, 50)], mainland)
     == ["walk 30 east", "walk 15 north", "walk 15 west", "walk 35 south"]
 }
 
 test "a trail can go out and come back to its start" {
-  expect legs([(10, 30), (30, 30), (10, 30)], mainland) == ["walk 20 east", "walk 20 west"]
+  expect plotted([(10, 30), (30, 30), (10, 30)], mainland) == ["walk 20 east", "walk 20 west"]
 }
 
 test "a strait is rowed" {
-  expect legs([(10, 30), (60, 30)], [box(5, 20, 25, 40), box(40, 20, 70, 40)])
+  expect plotted([(10, 30), (60, 30)], [box(5, 20, 25, 40), box(40, 20, 70, 40)])
     == ["walk 14 east", "row 17 east", "walk 19 east"]
 }
 
@@ -55,11 +55,11 @@ test "a strait is crossed in one boat, with no doubling back, however near to it
 }
 
 test "a start that's moved up the beach doesn't go back to where the pen went down" {
-  expect legs([(41, 30), (70, 30)], [box(42, 10, 80, 60)]) == ["walk 27 east"]
+  expect plotted([(41, 30), (70, 30)], [box(42, 10, 80, 60)]) == ["walk 27 east"]
 }
 
 test "a stroke that clips an inlet walks round it" {
-  found = legs([(10, 30), (60, 30)], [box(5, 10, 70, 40), box(33, 29, 36, 50, fill: :water)])
+  found = plotted([(10, 30), (60, 30)], [box(5, 10, 70, 40), box(33, 29, 36, 50, fill: :water)])
   expect found.size > 1 and found.all(leg => leg.starts_with("walk"))
 }
 
@@ -70,7 +70,7 @@ test "a chest just off the beach is brought ashore" {
 
 test "a straight stroke that ends on the shore, or just past it, is one leg" {
   island = [box(10, 10, 90, 60)]
-  expect legs([(50, 35), (89, 35)], island) == ["walk 38 east"]
+  expect plotted([(50, 35), (89, 35)], island) == ["walk 38 east"]
   (east, compass) =
     each((90, Compass.eight_points), (91, Compass.eight_points), (92, Compass.four_points))
   [leg] =
@@ -106,10 +106,10 @@ test "a chest that's dropped just off a sandbar goes ashore on it" {
 
 test "a stroke that can't be a trail says why" {
   island = [box(5, 20, 25, 40)]
-  expect legs([], island) fails Snag.not_drawn
-  expect legs([(10, 30), (12, 31)], island) fails Snag.too_short
-  expect legs([(10, 30), (30, 30)], island) fails Snag.ends_at_sea
-  expect legs([(10, 30), (30, 30)], []) fails Snag.ends_at_sea
+  expect plotted([], island) fails Snag.not_drawn
+  expect plotted([(10, 30), (12, 31)], island) fails Snag.too_short
+  expect plotted([(10, 30), (30, 30)], island) fails Snag.ends_at_sea
+  expect plotted([(10, 30), (30, 30)], []) fails Snag.ends_at_sea
 }
 
 fn spit(west: Int) -> Loop {
@@ -118,7 +118,7 @@ fn spit(west: Int) -> Loop {
 }
 
 test "a spit that's narrower than a pace is out of reach if the paces miss it" {
-  expect legs(
+  expect plotted(
     [(10, 30), (20, 30)],
     [spit(204_000)],
     compass: :four_points,

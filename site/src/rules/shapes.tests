@@ -2,13 +2,19 @@
 import math { pi }
 import ./chart { Cell, Chart }
 import ./cordon { Cordon }
+import ./line { Line }
 import ./point { Point, pace }
 import ./sketch { Dot, Fill, Loop, nearest_dot }
+import ./trail { Trail }
 import ./vector { Vector }
 
 pub fn at(east: Int, south: Int) -> Dot { Point { x: east * pace, y: south * pace } }
 
 pub fn dots(corners: [(Int, Int)]) -> List<Dot> { corners.map(((east, south)) => at(east, south)) }
+
+pub fn line(from: (Int, Int), to: (Int, Int)) -> Line {
+  Line { from: at(from.0, from.1), to: at(to.0, to.1) }
+}
 
 pub fn box(left: Int, top: Int, right: Int, bottom: Int, fill: Fill = :land) -> Loop {
   Loop { fill, dots: dots([(left, top), (right, top), (right, bottom), (left, bottom)]) }
@@ -88,6 +94,11 @@ pub fn is_crossed(lines: [List<Vector>], from: Vector, to: Vector) -> Bool {
 
 fn is_right_of(point: Vector, from: Vector, to: Vector) -> Bool {
   (to.x - from.x) * (point.y - from.y) > (to.y - from.y) * (point.x - from.x)
+}
+
+// Each leg in a few words, such as "walk 20 east".
+pub fn legs_of(trail: Trail) -> List<Text> {
+  trail.legs.map(leg => "{leg.way.name} {leg.paces} {leg.heading.words}")
 }
 
 // Does what orders such as "Walk 3 paces north-east" say, by trigonometry of its own.

@@ -1,22 +1,21 @@
 import ./islands { chart_islands }
-import ./shapes { at, box, dots }
+import ./shapes { at, box, dots, legs_of }
 import ./sketch { Loop }
 import ./trail { Trail }
 
-fn legs(corners: [(Int, Int)], loops: [Loop]) -> List<Text> {
+fn stairs_along(corners: [(Int, Int)], loops: [Loop]) -> List<Text> {
   (stroke, chart) = (dots(corners), chart_islands(loops))
   built = stairs(stroke[0], stroke, stroke[stroke.size - 1], chart)
-  Trail(stroke[0], built.moves, chart).legs
-    .map(leg => "{leg.way.name} {leg.paces} {leg.heading.words}")
+  legs_of(Trail(stroke[0], built.moves, chart))
 }
 
 test "stairs follow the stroke, five paces of it at a time" {
-  expect legs([(20, 20), (26, 28), (22, 25)], [box(5, 5, 95, 65)])
+  expect stairs_along([(20, 20), (26, 28), (22, 25)], [box(5, 5, 95, 65)])
     == ["walk 3 east", "walk 4 south", "walk 3 east", "walk 4 south", "walk 4 west", "walk 3 north"]
 }
 
 test "stairs row only where it's wet" {
-  expect legs([(20, 30), (25, 30)], [box(5, 20, 22, 40), box(23, 20, 70, 40)])
+  expect stairs_along([(20, 30), (25, 30)], [box(5, 20, 22, 40), box(23, 20, 70, 40)])
     == ["walk 1 east", "row 2 east", "walk 2 east"]
 }
 
@@ -26,7 +25,7 @@ test "stairs don't follow a stroke on past the goal" {
 }
 
 test "the smallest round trip still has legs" {
-  expect legs([(20, 20), (22, 20), (20, 20)], [box(5, 5, 95, 65)])
+  expect stairs_along([(20, 20), (22, 20), (20, 20)], [box(5, 5, 95, 65)])
     == ["walk 1 north", "walk 1 south"]
 }
 

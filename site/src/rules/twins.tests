@@ -2,6 +2,7 @@
 // them. It knows where they are because it drew them, so it doesn't rest on what the survey finds.
 import math { pi }
 import random
+import ./gestures { hunt_for }
 import ./ground { Ground }
 import ./hunt { Hunt }
 import ./place { Kind }
@@ -34,7 +35,7 @@ fn oval(kind: Kind, east: F64, radii: Vector, angle: F64) -> Loop {
 }
 
 fn can_name(kind: Kind, loops: [Loop], from: Vector) -> Bool {
-  places = Hunt(Sketch { loops, roughness: 0 }, Ground(loops)).places
+  places = hunt_for(Sketch { loops, roughness: 0 }).places
   look_around(from.point(), places).any(seen => places[seen.place].kind == kind)
 }
 

@@ -2,8 +2,7 @@ import random
 import ./cordon { Cordon }
 import ./doodles { doodle, near, scrawl }
 import ./example { example }
-import ./ground { Ground }
-import ./hunt { Hunt }
+import ./gestures { hunt_for }
 import ./shapes { at, bed, box, dots, follow, gap_to, rope }
 import ./sketch { Mark, Sketch }
 import ./tags { Tag }
@@ -22,9 +21,7 @@ fn garden(patches: [(Str, Cordon)], corners: [(Int, Int)] = eastward) -> Sketch 
   }
 }
 
-fn hunt_for(sketch: Sketch) -> Hunt { Hunt(sketch, Ground(sketch.loops)) }
-
-fn steps(sketch: Sketch) -> List<Text> {
+fn written_steps(sketch: Sketch) -> List<Text> {
   directions = hunt_for(sketch).directions() else panic("there's a trail")
   directions.steps.map(step => ([step.order + step.hint] + step.warnings).join(" "))
 }
@@ -35,9 +32,9 @@ fn warnings(sketch: Sketch) -> List<Text> {
 }
 
 test "a step warns of a patch that's a pace off, and not of one that's 3 paces off" {
-  expect steps(garden([("the flower bed", bed(45, 36, 55, 40))]))
+  expect written_steps(garden([("the flower bed", bed(45, 36, 55, 40))]))
     == ["Walk 60 paces east, right past the flower bed. Keep out of the flower bed!"]
-  expect steps(garden([("the flower bed", bed(45, 38, 55, 42))]))
+  expect written_steps(garden([("the flower bed", bed(45, 38, 55, 42))]))
     == ["Walk 60 paces east, passing the flower bed on your right."]
 }
 
@@ -57,7 +54,7 @@ test "exactly 2 paces counts, between two paces or from either end, and a tick m
 
 test "warnings come in the order that the patches are met" {
   patches = [("the shed", bed(66, 30, 70, 34)), ("the flower bed", bed(28, 36, 32, 40))]
-  expect steps(garden(patches)) == [
+  expect written_steps(garden(patches)) == [
     "Walk 60 paces east, right past the shed. Keep out of the flower bed! Keep out of the shed!",
   ]
 
@@ -67,7 +64,7 @@ test "warnings come in the order that the patches are met" {
 
 test "every step that's near warns, whatever the last step or its own hint said" {
   corners = [(20, 35), (50, 35), (50, 55), (80, 55)]
-  expect steps(garden([("the shed", bed(51, 32, 55, 36))], corners: corners)) == [
+  expect written_steps(garden([("the shed", bed(51, 32, 55, 36))], corners: corners)) == [
     "Walk 30 paces east. Stop close by the shed. Keep out of the shed!",
     "Walk 20 paces south. Keep out of the shed!",
     "Walk 30 paces east.",
@@ -78,7 +75,7 @@ test "a fence is warned of, though both ends of the leg are far from it" {
   sketch = garden([("the road", rope([(25, 36), (75, 36)]))])
   expect hunt_for(sketch).directions()?.opening
     == "Begin at the red flag, with the road to the east."
-  expect steps(sketch)
+  expect written_steps(sketch)
     == ["Walk 60 paces east. Stop with the road to the west. Keep out of the road!"]
 }
 
@@ -90,7 +87,7 @@ test "hunters who row are warned too" {
     tags: dry.tags + [Tag { kind: :lake, at: at(45, 30), name: "the pond" }],
   }
 
-  expect steps(sketch)[1]
+  expect written_steps(sketch)[1]
     == "Row 22 paces east, right past the reeds, and go ashore. Stop close by the pond. Keep out of the reeds!"
   expect warnings(sketch) == ["", "Keep out of the reeds!", ""]
 }
