@@ -1,7 +1,7 @@
 // Ways for page tests to draw on the map and read it back. Positions are in paces.
 import json
 import test_tabs { BrowserTab, css, open_blank_tab, open_tab }
-import ./rules/shapes { box }
+import ./rules/shapes { box, garden }
 import ./rules/sketch { Sketch }
 import ./rules/vector { Vector }
 
@@ -44,8 +44,8 @@ pub fn open_sketch(sketch: Sketch) -> BrowserTab {
   tab
 }
 
-// An island that's 80 paces by 50.
-pub fn one_island() -> BrowserTab { open_sketch(Sketch { loops: [box(10, 10, 90, 60)] }) }
+// The garden's island, with its coast as ragged as a blank map's is.
+pub fn one_island() -> BrowserTab { open_sketch(Sketch { loops: garden.loops }) }
 
 pub fn status(tab: BrowserTab) -> Text { tab.texts(css(".easel [role=status]")).join("") }
 

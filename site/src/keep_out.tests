@@ -1,6 +1,6 @@
 import test_tabs { BrowserTab, css, open_blank_tab, open_tab }
 import ./hands { draw, island_count, lines, open_sketch, position, status, steps }
-import ./rules/shapes { bed, box, dots }
+import ./rules/shapes { bed, box, dots, eastward, garden }
 import ./rules/sketch { Sketch }
 import ./rules/vector { Vector }
 
@@ -8,11 +8,8 @@ with test_tabs
 
 const warning = "Keep out of the hatched ground."
 
-// An island, and a trail that goes "Walk 60 paces east."
-fn garden() -> BrowserTab {
-  stroke = dots([(20, 35), (80, 35)])
-  open_sketch(Sketch { loops: [box(10, 10, 90, 60)], stroke, roughness: 0 })
-}
+// The garden, with a trail that goes "Walk 60 paces east."
+fn open_walk() -> BrowserTab { open_sketch(Sketch { ..garden, stroke: dots(eastward) }) }
 
 fn rope_off(tab: BrowserTab, left: Int, top: Int, right: Int, bottom: Int) {
   draw(tab, "Keep out", [(left, top), (right, top), (right, bottom), (left, bottom)])
@@ -22,7 +19,7 @@ fn patch_count(tab: BrowserTab) -> Int { tab.count(css(".board .skull")) }
 
 test "the keyboard can draw a fence, and a tap only gets advice" {
   set_time_limit(2m)
-  tab = garden()
+  tab = open_walk()
   draw(tab, "Keep out", [(30, 20)])
   expect status(tab).starts_with("A tap keeps nobody out.") and tab.is_disabled("Undo")
   tab.focus("Drawing board")
@@ -34,7 +31,7 @@ test "the keyboard can draw a fence, and a tap only gets advice" {
 
 test "a patch is a landmark, which may have a look-alike, and keeps its name when they're joined" {
   set_time_limit(2m)
-  tab = garden()
+  tab = open_walk()
   rope_off(tab, 45, 38, 55, 42)
   tab.click("Names")
   first_name = css(".place:first-child input")
@@ -59,7 +56,7 @@ test "a patch is a landmark, which may have a look-alike, and keeps its name whe
 
 test "a step's warning is wherever the step is, and follows the patch's name until it's erased" {
   set_time_limit(2m)
-  tab = garden()
+  tab = open_walk()
   rope_off(tab, 45, 36, 55, 40)
   tab.click("Names")
   tab.type(css(".place:first-child input"), "the flower bed")
@@ -113,10 +110,9 @@ test "a patch is on both maps, in their pictures and in Play, and in the small p
 test "on both maps, no letter of the island's name is on the hatching, or off the island" {
   set_time_limit(2m)
   tab = open_sketch(Sketch {
-    loops: [box(10, 10, 90, 60)],
+    ..garden,
     cordons: [bed(25, 25, 45, 45)],
     stroke: dots([(20, 50), (80, 50)]),
-    roughness: 0,
   })
 
   expect steps(tab) == ["Walk 60 paces east."]
@@ -134,9 +130,9 @@ test "on both maps, no letter of the island's name is on the hatching, or off th
 
 test "a fence blocks the trail and keeps the stroke, until it's rubbed out" {
   set_time_limit(2m)
-  tab = garden()
+  tab = open_walk()
   draw(tab, "Keep out", [(50, 12), (50, 58)])
-  expect lines(tab, ".board .loose-stroke") == [dots([(20, 35), (80, 35)]).map(Vector.of)]
+  expect lines(tab, ".board .loose-stroke") == [dots(eastward).map(Vector.of)]
   tab.reload()
   for screen in ["Directions", "Play", "Draw"] {
     tab.click(screen)
@@ -154,7 +150,7 @@ test "a fence blocks the trail and keeps the stroke, until it's rubbed out" {
 
 test "a stroke that starts or ends in a patch is refused, and the old trail stays" {
   set_time_limit(2m)
-  tab = garden()
+  tab = open_walk()
   rope_off(tab, 70, 45, 80, 55)
   draw(tab, "Trail", [(20, 50), (75, 50)])
   expect status(tab) == "That trail ends in a Keep out patch. End it outside."

@@ -2,7 +2,7 @@ import random
 import ../rules/doodles { doodle, near, scrawl }
 import ../rules/example { example }
 import ../rules/gestures { laid_out }
-import ../rules/shapes { at, bed, box, dots, gap_to, rope }
+import ../rules/shapes { at, bed, box, dots, eastward, gap_to, garden, rope }
 import ../rules/sketch { Sketch }
 
 test "on the example, every place has its name, and no two names overlap" {
@@ -82,11 +82,10 @@ test "however crowded the map is, each name in a clue is written on the sheet, b
 
 test "a name that's only in a warning gets first pick, as any in a clue does" {
   (hunt, _) = laid_out(Sketch {
-    loops: [box(10, 10, 90, 60)],
+    ..garden,
     marks: [Mark { stamp: :hut, at: at(35, 35) }],
     cordons: [bed(45, 37, 55, 40)],
-    stroke: dots([(20, 35), (80, 35)]),
-    roughness: 0,
+    stroke: dots(eastward),
   })
 
   expect hunt.clues.along[0].passed?.place == 0 and hunt.places[1].kind == :keep_out
@@ -96,7 +95,7 @@ test "a name that's only in a warning gets first pick, as any in a clue does" {
 test "a skull stands aside from the hut that its patch goes round" {
   half = each(1, 2, 3, 6)
   (_, layout) = laid_out(Sketch {
-    loops: [box(10, 10, 90, 60)],
+    loops: garden.loops,
     marks: [Mark { stamp: :hut, at: at(50, 30) }],
     cordons: [bed(50 - half, 30 - half, 50 + half, 30 + half)],
   })
@@ -116,9 +115,9 @@ test "the compass rose moves out of a patch in the sea" {
 test "a leg's number goes on the side that's away from a patch" {
   (top, bottom) = each((20, 34), (36, 50))
   (_, layout) = laid_out(Sketch {
-    loops: [box(10, 10, 90, 60)],
+    loops: garden.loops,
     cordons: [bed(30, top, 70, bottom)],
-    stroke: dots([(20, 35), (80, 35)]),
+    stroke: dots(eastward),
   })
 
   expect (layout.numbers[0].y > 350.0) == (bottom < 35)
@@ -150,28 +149,21 @@ test "an island's name moves off a patch or a fence, however large, to the islan
     rope([(15, 35), (70, 35)]),
   )
 
-  (_, layout) = laid_out(Sketch {
-    loops: [box(10, 10, 90, 60)],
-    cordons: [cordon],
-    stroke: dots([(20, 50), (80, 50)]),
-    roughness: 0,
-  })
-
+  (_, layout) = laid_out(Sketch { ..garden, cordons: [cordon], stroke: dots([(20, 50), (80, 50)]) })
   [name] = island_names(layout) else panic("the island has its name")
   expect not is_hatched(name.frame, [cordon]) and is_all_in(name.frame, 10, 10, 90, 60)
 }
 
 test "where there's room, a name that moves isn't left at the patch's edge, like its caption" {
   cordons: List<Cordon> = [bed(25, 25, 45, 45)]
-  (_, layout) = laid_out(Sketch { loops: [box(10, 10, 90, 60)], cordons, roughness: 0 })
+  (_, layout) = laid_out(Sketch { ..garden, cordons })
   [name] = island_names(layout) else panic("the island has its name")
   expect not is_hatched(Frame { ..name.frame, half: name.frame.half + 40.0 }, cordons)
 }
 
 test "an island's name stays where it was if a patch is elsewhere" {
-  sketch = Sketch { loops: [box(10, 10, 90, 60)], roughness: 0 }
-  (_, before) = laid_out(sketch)
-  (_, after) = laid_out(Sketch { ..sketch, cordons: [bed(60, 20, 70, 30)] })
+  (_, before) = laid_out(garden)
+  (_, after) = laid_out(Sketch { ..garden, cordons: [bed(60, 20, 70, 30)] })
   expect island_names(after) == island_names(before)
 }
 
@@ -188,7 +180,7 @@ test "an islet that's all hatched has its name on the water, and not on the isla
 }
 
 test "an island with no open ground anywhere near still has its name" {
-  (_, layout) = laid_out(Sketch { loops: [box(10, 10, 90, 60)], cordons: [bed(2, 2, 98, 68)] })
+  (_, layout) = laid_out(Sketch { loops: garden.loops, cordons: [bed(2, 2, 98, 68)] })
   [name] = island_names(layout) else panic("the island has its name")
   expect is_all_in(name.frame, 10, 10, 90, 60)
 }

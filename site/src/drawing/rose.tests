@@ -15,7 +15,7 @@ import ./layout { Layout, lay_out }
 import ./room { Frame }
 
 // The island fills the sheet, so there's no room for the rose at sea.
-fn pond_garden(pond: Point, roughness: Roughness) -> Sketch {
+fn with_pond_at(pond: Point, roughness: Roughness) -> Sketch {
   Sketch {
     loops: [box(5, 5, 95, 65), disc(pond, 3, fill: :water)],
     stroke: dots([(15, 33), (30, 33), (30, 55)]),
@@ -35,7 +35,7 @@ fn are_apart(tab: BrowserTab, one: Str, other: Str) -> Bool {
 
 test "on every screen, the rose is off the pond, its name and the trail" with test_tabs {
   set_time_limit(2m)
-  tab = open_sketch(pond_garden(at(30, 25), 0))
+  tab = open_sketch(with_pond_at(at(30, 25), 0))
   expect tab.texts(css(".notes li"))[0] == "Walk 15 paces east. Stop with the pond to the north."
   for screen in ["Draw", "Map", "Answer", "Play"] {
     tab.click(screen)
@@ -50,7 +50,7 @@ test "the rose is off a pond and its name, wherever that's carved" {
   set_time_limit(2m)
   (roughness, south) = (each(0, 6), each(9, 12, 16, 25, 35, 44, 54, 58, 61))
   for east in [9, 12, 16, 20, 30, 50, 70, 80, 84, 88, 91] {
-    (_, layout) = laid_out(pond_garden(at(east, south), Roughness(roughness)))
+    (_, layout) = laid_out(with_pond_at(at(east, south), Roughness(roughness)))
     expect is_off_pond(layout.rose, at(east, south))
     for label in layout.labels.filter(label => label.kind == :lake) {
       expect label.frame.shared_area(Frame.square(layout.rose, 67.0)) == 0.0

@@ -1,14 +1,12 @@
 import test_tabs { BrowserTab, css }
 import ../hands { island_count, open_sketch, position, tap_eraser }
 import ../rules/gestures { draw_dots }
-import ../rules/shapes { at, bed, box, dots }
+import ../rules/shapes { at, bed, box, dots, eastward, garden }
 import ../rules/sketch { Dot, Mark, Sketch, Stamp, nearest_dot }
 import ../rules/tags { Tag }
 import ../rules/vector { Vector }
 
 with test_tabs
-
-const garden = Sketch { loops: [box(10, 10, 90, 60)], roughness: 0 }
 
 fn counts(tab: BrowserTab, parts: [Str]) -> List<Int> {
   parts.map(part => tab.count(css(".board {part}")))
@@ -17,7 +15,7 @@ fn counts(tab: BrowserTab, parts: [Str]) -> List<Int> {
 test "a tap on the flag or a step's number takes the trail, and one on bare land the island" {
   set_time_limit(2m)
   marks = [Mark { stamp: :hut, at: at(50, 20) }]
-  tab = open_sketch(Sketch { ..garden, marks, stroke: dots([(20, 35), (80, 35)]) })
+  tab = open_sketch(Sketch { ..garden, marks, stroke: dots(eastward) })
   for (east, south) in [(21.0, 32.5), (50.0, 37.0)] {
     tap_eraser(tab, east, south)
     expect counts(tab, [".trail", ".hut", ".name.island"]) == [0, 1, 1]
@@ -116,11 +114,7 @@ test "lettering counts as bare land" {
 test "where pictures overlap, a landmark goes first, then the trail, and then a patch" {
   // The flag flies over a hut, and over a patch that has its skull in the middle.
   patched = Sketch { ..garden, cordons: [bed(21, 31, 23, 33)] }
-  full = Sketch {
-    ..patched,
-    marks: [Mark { stamp: :hut, at: at(22, 32) }],
-    stroke: dots([(20, 35), (80, 35)]),
-  }
+  full = Sketch { ..patched, marks: [Mark { stamp: :hut, at: at(22, 32) }], stroke: dots(eastward) }
 
   once = draw_dots(full, :eraser, [at(22, 32)])
   expect once == Sketch { ..full, marks: [] }

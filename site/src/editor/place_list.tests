@@ -1,7 +1,7 @@
 import random
 import test_tabs { BrowserTab, css, in_row, open_tab }
 import ../hands { draw, one_island, open_sketch, steps }
-import ../rules/shapes { at, box }
+import ../rules/shapes { at, box, garden }
 import ../rules/sketch { Sketch }
 import ../rules/tags { Tag }
 
@@ -57,7 +57,7 @@ test "so does giving its name to something else" {
 test "the list says when a lake is left out for a pond that has no name" {
   set_time_limit(2m)
   ponds = [box(40, 30, 43, 34, fill: :water), box(48, 30, 51, 33, fill: :water)]
-  tab = open_sketch(Sketch { loops: [box(10, 10, 90, 60)] + ponds, roughness: 0 })
+  tab = open_sketch(Sketch { ..garden, loops: garden.loops + ponds })
   tab.click("Names")
   expect tab.texts(css(".place small"))
     == ["Left out of the clues: there's one like it nearby that has no name."]
@@ -120,7 +120,7 @@ test "typing a name is one step to undo" {
 
 test "an erased wood's name goes with it for good, and Undo brings both back" {
   set_time_limit(2m)
-  tab = open_sketch(Sketch { loops: [box(10, 10, 90, 60)], roughness: 0 })
+  tab = open_sketch(garden)
   draw(tab, "Woods", [(30, 30)])
   draw(tab, "Woods", [(50, 30)])
   rename(tab, 1, "the hedge")
@@ -207,7 +207,7 @@ test "a waiting name is nobody's namesake" {
 
 test "a headland's name waits even when the last island is rubbed out" {
   set_time_limit(2m)
-  tab = open_sketch(Sketch { loops: [box(10, 10, 90, 60)], roughness: 0 })
+  tab = open_sketch(garden)
   rename(tab, 2, "the gatepost")
   draw(tab, "Eraser", [(50, 35)])
   expect waiting(tab) == ["the gatepost"] and tab.count(css(".place")) == 1
@@ -220,7 +220,7 @@ fn two_names_on_one_place() -> BrowserTab {
     Tag { kind: :headland, at: at(10, 12), name: "newer" },
   ]
 
-  tab = open_sketch(Sketch { loops: [box(10, 10, 90, 60)], roughness: 0, tags })
+  tab = open_sketch(Sketch { ..garden, tags })
   tab.click("Names")
   tab
 }

@@ -1,7 +1,7 @@
 import test_tabs { BrowserTab, css, open_tab }
 import ../hands { blank_map, open_sketch, orders, position }
 import ../rules/cordon { Cordon }
-import ../rules/shapes { bed, box, dots, rope }
+import ../rules/shapes { bed, box, dots, eastward, garden, rope }
 import ../rules/sketch { Sketch }
 import ../rules/vector { Vector }
 
@@ -99,8 +99,7 @@ test "there's no game without a trail" {
 }
 
 fn playing_among(cordons: [Cordon]) -> BrowserTab {
-  stroke = dots([(20, 35), (80, 35)])
-  tab = open_sketch(Sketch { loops: [box(10, 10, 90, 60)], cordons, stroke, roughness: 0 })
+  tab = open_sketch(Sketch { ..garden, cordons, stroke: dots(eastward) })
   tab.click("Play")
   tab
 }

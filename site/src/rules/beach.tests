@@ -8,7 +8,7 @@ import ./doodles { near, scrawl }
 import ./gestures { draw, draw_dots }
 import ./ground { Ground }
 import ./route { goal_of, plot }
-import ./shapes { at, box, disc }
+import ./shapes { at, box, disc, garden }
 import ./sketch { Dot, Sketch, nearest_dot }
 import ./trail { Trail }
 import ./vector { Vector, resample }
@@ -64,12 +64,8 @@ test "nor does it pass the chest and come back if it has to go round a patch" {
 }
 
 test "a trail that's carried on from a chest on the beach doesn't go out to the shore first" {
-  garden = Sketch {
-    loops: [box(10, 10, 90, 60)],
-    compass: each(Compass.four_points, Compass.eight_points),
-  }
-
-  first = draw(garden, :trail, [(50, 35), (each(90, 91, 92), 35)])
+  compass = each(Compass.four_points, Compass.eight_points)
+  first = draw(Sketch { loops: garden.loops, compass }, :trail, [(50, 35), (each(90, 91, 92), 35)])
   expect draw(first, :trail, [(88, 35)]) == first
   onward = resample([at(88, 35), at(88, 45), at(70, 45)].map(Vector.of), 5.0)
   sketch = draw_dots(first, :trail, onward.map(spot => nearest_dot(spot.point())))

@@ -1,14 +1,11 @@
-import ./shapes { at, bed, box, dots, gap_to, legs_of, rope }
+import ./shapes { at, bed, box, dots, eastward, gap_to, garden, legs_of, rope }
 import ./sketch { Loop }
 import ./vector { Vector }
-
-const island = [box(10, 10, 90, 60)]
-const eastward = [(20, 35), (80, 35)]
 
 fn legs_among(
   cordons: [Cordon],
   corners: [(Int, Int)],
-  loops: [Loop] = island,
+  loops: [Loop] = garden.loops,
   compass: Compass = :eight_points,
 ) -> List<Text> {
   stroke = dots(corners)
@@ -48,7 +45,7 @@ test "a small bed is walked round in a few legs, whether the stroke crosses it o
 
 test "a patch in a lake is rowed round, in one boat" {
   compass = each(Compass.four_points, Compass.eight_points)
-  loops = island[..] + [box(40, 25, 60, 45, fill: :water)]
+  loops = garden.loops + [box(40, 25, 60, 45, fill: :water)]
   found = legs_among([bed(48, 34, 52, 38)], eastward, loops: loops, compass: compass)
   ways = found.map(leg => "{leg[..1]}").join("")
   expect ways.split_text("wr").list().size == 2 and found.size <= 7
@@ -76,7 +73,7 @@ test "a square of 10 paces is got round even from corner to corner" {
 
 test "a stroke isn't refused because it was cut short, if following all of it keeps clear" {
   (cordons, stroke) = ([bed(89, 32, 91, 35)], dots([(78, 27), (91, 35)]))
-  ground = Ground(island)
+  ground = Ground(garden.loops)
   expect not is_clear(plot(stroke, ground, :eight_points), cordons)
   expect plot_around(cordons, stroke, ground, :eight_points)
     == plot(stroke, ground, :eight_points, follows_all: true)
@@ -84,12 +81,12 @@ test "a stroke isn't refused because it was cut short, if following all of it ke
 
 test "the flag moves clear of a fence that the stroke starts beside, and never over it" {
   stroke = [Point { x: 198_000, y: 350_000 }, at(80, 35)]
-  trail = plot_around([rope([(20, 32), (20, 38)])], stroke, Ground(island), :eight_points)
+  trail = plot_around([rope([(20, 32), (20, 38)])], stroke, Ground(garden.loops), :eight_points)
   expect 19 * pace < trail.start.x < 195_000
   expect plot_around(
     [rope([(20, 12), (20, 58)])],
     stroke,
-    Ground(island),
+    Ground(garden.loops),
     :eight_points,
   ) fails Snag.blocked
 }

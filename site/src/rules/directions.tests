@@ -3,7 +3,7 @@ import ./doodles { doodle }
 import ./gestures { draw, hunt_for, with_name }
 import ./ground { Ground }
 import ./hunt { Hunt }
-import ./shapes { at, bed, box, dots, follow, rope }
+import ./shapes { at, bed, box, dots, eastward, follow, garden, rope }
 import ./sketch { Dot, Loop, Mark, Sketch, Stamp }
 import ./tags { Tag, retag }
 import ./vector { Vector }
@@ -81,7 +81,7 @@ test "a clue names neither of two coves that are side by side" {
 test "a clue doesn't name a lake that has a pond of much the same size beside it" {
   ponds = [box(40, 30, 43, 34, fill: :water), box(48, 30, 51, 33, fill: :water)]
   stroke = dots([(46, 50), (46, 32)])
-  expect lines_for(Sketch { loops: [box(10, 10, 90, 60)] + ponds, stroke, roughness: 0 })
+  expect lines_for(Sketch { ..garden, loops: garden.loops + ponds, stroke })
     == ["Begin at the red flag.", "Walk 18 paces north."]
 }
 
@@ -120,7 +120,6 @@ test "no name in the written hints has a look-alike near it" {
 test "a leg across a hedge goes through it wherever it falls, and one beyond its end passes it" {
   set_time_limit(2m)
   stamp = each(Stamp.woods, Stamp.rocks, Stamp.hills)
-  garden = Sketch { loops: [box(10, 10, 90, 60)], roughness: 0 }
   hedged = draw(garden, :stamp(stamp), [(50, 20), (50, 50)])
   sketch = with_name(hedged, :stamped(stamp), at(50, 20), "the hedge")
   ground = Ground(sketch.loops)
@@ -137,7 +136,7 @@ const pond = [box(40, 25, 60, 45, fill: :water)]
 
 // The directions on an island whose first lake is called "the pond".
 fn lines_by(lake: [Loop], stroke: [Dot], marks: [Mark] = []) -> List<Text> {
-  sketch = Sketch { loops: [box(10, 10, 90, 60)] + lake, stroke, marks, roughness: 0 }
+  sketch = Sketch { ..garden, loops: garden.loops + lake, stroke, marks }
   ground = Ground(sketch.loops)
   places = Hunt(sketch, ground).places
   index = places.find_where(place => place.kind == :lake) else panic("there's a lake")
@@ -188,11 +187,10 @@ test "hunters on land are told where the lake is, even from an islet in it" {
 // The steps of a walk from (20, 35) to (80, 35), where the first patch is "the flower bed".
 fn steps_past(cordons: [Cordon]) -> List<Text> {
   lines_for(Sketch {
-    loops: [box(10, 10, 90, 60)],
+    ..garden,
     cordons,
-    stroke: dots([(20, 35), (80, 35)]),
+    stroke: dots(eastward),
     tags: [Tag { kind: :keep_out, at: cordons[0].dots[0], name: "the flower bed" }],
-    roughness: 0,
   })[1..]
 }
 

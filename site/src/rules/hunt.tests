@@ -5,7 +5,7 @@ import ./gestures { hunt_for }
 import ./outlines { check_islands_drawn, check_trail_drawn }
 import ./point { Point, pace }
 import ./route { goal_of, plot }
-import ./shapes { bed, box, dots }
+import ./shapes { bed, box, dots, eastward, garden }
 import ./sketch { Loop, Mark, nearest_dot }
 import ./vector { Vector, resample }
 
@@ -128,11 +128,11 @@ test "a patch across a shore changes no coast, and no other place's name" {
 test "roughening changes no pace of a way round a patch" {
   lake = each(List<Loop>(), [box(40, 25, 60, 45, fill: :water)])
   sketch = Sketch {
-    loops: [box(10, 10, 90, 60)][..] + lake,
+    ..garden,
+    loops: garden.loops + lake,
     cordons: [bed(48, 34, 52, 38)],
-    stroke: dots([(20, 35), (80, 35)]),
+    stroke: dots(eastward),
     compass: each(Compass.four_points, Compass.eight_points),
-    roughness: 0,
   }
 
   (calm, wild) = (hunt_for(sketch), hunt_for(Sketch { ..sketch, roughness: 10 }))

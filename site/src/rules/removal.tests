@@ -7,11 +7,10 @@ import ./hunt { Hunt }
 import ./pen { Gesture, Tool }
 import ./place { Kind, Place }
 import ./point { Point, pace }
-import ./shapes { at, box, dots }
+import ./shapes { at, box, dots, garden }
 import ./sketch { Sketch, Stamp }
 import ./tags { Tag, retag }
 
-const garden = Sketch { loops: [box(10, 10, 90, 60)], roughness: 0 }
 const woods = Kind.stamped(:woods)
 
 test "a wood that's rubbed out doesn't pass its name to the one beside it" {

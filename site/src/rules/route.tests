@@ -1,7 +1,7 @@
 import random
 import ./doodles { archipelago, dash }
 import ./outlines { check_trail_drawn }
-import ./shapes { at, box, disc, dots, legs_of }
+import ./shapes { at, box, disc, dots, garden, legs_of }
 import ./shores { trace_shores }
 import ./sketch { Loop, nearest_dot }
 import ./trail { Way, advance }
@@ -69,12 +69,11 @@ test "a chest just off the beach is brought ashore" {
 }
 
 test "a straight stroke that ends on the shore, or just past it, is one leg" {
-  island = [box(10, 10, 90, 60)]
-  expect plotted([(50, 35), (89, 35)], island) == ["walk 38 east"]
+  expect plotted([(50, 35), (89, 35)], garden.loops) == ["walk 38 east"]
   (east, compass) =
     each((90, Compass.eight_points), (91, Compass.eight_points), (92, Compass.four_points))
-  [leg] =
-    plot(dots([(50, 35), (east, 35)]), Ground(island), compass).legs else panic("it's not one leg")
+  [leg] = plot(dots([(50, 35), (east, 35)]), Ground(garden.loops), compass).legs
+    else panic("it's not one leg")
   expect leg.way == :walk and leg.heading == :east and 36 <= leg.paces <= 39
 }
 
@@ -152,7 +151,7 @@ test "a trail that hugs the shore is walked a quarter of a pace from it" {
     Point { x: 800_000, y: 101_000 },
     at(80, 20),
   ]
-  trail = plot(stroke, Ground([box(10, 10, 90, 60)]), :eight_points)
+  trail = plot(stroke, Ground(garden.loops), :eight_points)
   expect trail.legs.all(leg => leg.way == :walk and min(leg.from.y, leg.to().y) >= 102_500)
   expect trail.legs.any(leg => leg.paces > 50 and leg.from.y < 12 * pace)
 }

@@ -1,7 +1,7 @@
 import ./compass { Compass }
 import ./cordon { Cordon }
 import ./route { plot }
-import ./shapes { at, bed, box, dots, gap_to, rope }
+import ./shapes { at, bed, box, dots, eastward, gap_to, garden, rope }
 import ./sketch { Loop }
 
 fn way_among(
@@ -10,7 +10,7 @@ fn way_among(
   water: [Loop] = [],
   may_add_boats: Bool = false,
 ) -> List<Waypoint>? {
-  (stroke, ground) = (dots(corners), Ground([box(10, 10, 90, 60)][..] + water))
+  (stroke, ground) = (dots(corners), Ground(garden.loops + water))
   plain = plot(stroke, ground, :eight_points) catch _ { panic("it ends on land") }
   headings = Compass.four_points.headings()
   orders = Orders { starts: [stroke[0]], goal: stroke[stroke.size - 1], headings, may_add_boats }
@@ -29,8 +29,6 @@ fn boats(way: List<Waypoint>?) -> Int? {
     .filled_by(points.size - 1, i => i)
     .count(i => points[i].way == :walk and points[i + 1].way == :row)
 }
-
-const eastward = [(20, 35), (80, 35)]
 
 test "the scout goes round the end of a fence, if that's within 8 paces of the stroke" {
   expect way_among([rope([(50, 29), (50, 58)])], eastward)?.any(point => point.at == at(50, 28))

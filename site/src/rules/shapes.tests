@@ -4,9 +4,15 @@ import ./chart { Cell, Chart }
 import ./cordon { Cordon }
 import ./line { Line }
 import ./point { Point, pace }
-import ./sketch { Dot, Fill, Loop, nearest_dot }
+import ./sketch { Dot, Fill, Loop, Sketch, nearest_dot }
 import ./trail { Trail }
 import ./vector { Vector }
+
+// The map that most tests start from: one island of 80 paces by 50, whose coast isn't roughened.
+pub const garden = Sketch { loops: [box(10, 10, 90, 60)], roughness: 0 }
+
+// The corners of a stroke that goes 60 paces east, through the middle of the garden.
+pub const eastward = [(20, 35), (80, 35)]
 
 pub fn at(east: Int, south: Int) -> Dot { Point { x: east * pace, y: south * pace } }
 

@@ -3,21 +3,18 @@ import ./cordon { Cordon }
 import ./doodles { doodle, near, scrawl }
 import ./example { example }
 import ./gestures { hunt_for }
-import ./shapes { at, bed, box, dots, follow, gap_to, rope }
+import ./shapes { at, bed, box, dots, eastward, follow, gap_to, garden, rope }
 import ./sketch { Mark, Sketch }
 import ./tags { Tag }
 import ./vector { Vector }
 
-const eastward = [(20, 35), (80, 35)]
-
-// The patches are given oldest first, each with its name.
-fn garden(patches: [(Str, Cordon)], corners: [(Int, Int)] = eastward) -> Sketch {
+// A walk in the garden. The patches are given oldest first, each with its name.
+fn walk_past(patches: [(Str, Cordon)], corners: [(Int, Int)] = eastward) -> Sketch {
   Sketch {
-    loops: [box(10, 10, 90, 60)],
+    ..garden,
     cordons: patches.map(((_, cordon)) => cordon),
     stroke: dots(corners),
     tags: patches.map(((name, cordon)) => Tag { kind: :keep_out, at: cordon.dots[0], name }),
-    roughness: 0,
   }
 }
 
@@ -32,9 +29,9 @@ fn warnings(sketch: Sketch) -> List<Text> {
 }
 
 test "a step warns of a patch that's a pace off, and not of one that's 3 paces off" {
-  expect written_steps(garden([("the flower bed", bed(45, 36, 55, 40))]))
+  expect written_steps(walk_past([("the flower bed", bed(45, 36, 55, 40))]))
     == ["Walk 60 paces east, right past the flower bed. Keep out of the flower bed!"]
-  expect written_steps(garden([("the flower bed", bed(45, 38, 55, 42))]))
+  expect written_steps(walk_past([("the flower bed", bed(45, 38, 55, 42))]))
     == ["Walk 60 paces east, passing the flower bed on your right."]
 }
 
@@ -48,23 +45,23 @@ test "exactly 2 paces counts, between two paces or from either end, and a tick m
 
   for (ticks, expected) in [(0, "Keep out of the wire!"), (1, "")] {
     ends = [ticks, 5 * pace].map(far => Point { x: tip.x + far * east, y: tip.y + far * south })
-    expect warnings(garden([("the wire", Cordon { dots: [ends[0], ends[1]] })])) == [expected]
+    expect warnings(walk_past([("the wire", Cordon { dots: [ends[0], ends[1]] })])) == [expected]
   }
 }
 
 test "warnings come in the order that the patches are met" {
   patches = [("the shed", bed(66, 30, 70, 34)), ("the flower bed", bed(28, 36, 32, 40))]
-  expect written_steps(garden(patches)) == [
+  expect written_steps(walk_past(patches)) == [
     "Walk 60 paces east, right past the shed. Keep out of the flower bed! Keep out of the shed!",
   ]
 
-  expect warnings(garden(patches, corners: [(80, 35), (20, 35)]))
+  expect warnings(walk_past(patches, corners: [(80, 35), (20, 35)]))
     == ["Keep out of the shed! Keep out of the flower bed!"]
 }
 
 test "every step that's near warns, whatever the last step or its own hint said" {
   corners = [(20, 35), (50, 35), (50, 55), (80, 55)]
-  expect written_steps(garden([("the shed", bed(51, 32, 55, 36))], corners: corners)) == [
+  expect written_steps(walk_past([("the shed", bed(51, 32, 55, 36))], corners: corners)) == [
     "Walk 30 paces east. Stop close by the shed. Keep out of the shed!",
     "Walk 20 paces south. Keep out of the shed!",
     "Walk 30 paces east.",
@@ -72,7 +69,7 @@ test "every step that's near warns, whatever the last step or its own hint said"
 }
 
 test "a fence is warned of, though both ends of the leg are far from it" {
-  sketch = garden([("the road", rope([(25, 36), (75, 36)]))])
+  sketch = walk_past([("the road", rope([(25, 36), (75, 36)]))])
   expect hunt_for(sketch).directions()?.opening
     == "Begin at the red flag, with the road to the east."
   expect written_steps(sketch)
@@ -80,7 +77,7 @@ test "a fence is warned of, though both ends of the leg are far from it" {
 }
 
 test "hunters who row are warned too" {
-  dry = garden([("the reeds", bed(48, 36, 52, 40))])
+  dry = walk_past([("the reeds", bed(48, 36, 52, 40))])
   sketch = Sketch {
     ..dry,
     loops: dry.loops + [box(40, 25, 60, 45, fill: :water)],
@@ -93,7 +90,7 @@ test "hunters who row are warned too" {
 }
 
 test "a patch of several loops is warned of once" {
-  sketch = garden([("the roses", bed(30, 36, 50, 40))])
+  sketch = walk_past([("the roses", bed(30, 36, 50, 40))])
   expect warnings(Sketch { ..sketch, cordons: sketch.cordons + [bed(48, 36, 70, 38)] })
     == ["Keep out of the roses!"]
 }
@@ -104,7 +101,7 @@ test "the example has no warning" {
 
 // Which patches the first step warns of, where the oldest is 0.
 fn order_met(cordons: [Cordon], corners: [(Int, Int)] = eastward) -> List<Int> {
-  hunt = hunt_for(Sketch { ..garden([], corners: corners), cordons })
+  hunt = hunt_for(Sketch { ..walk_past([], corners: corners), cordons })
   expect hunt.trail()?.legs.size == 1
   hunt.clues.along[0].warnings.map(warning => Int(warning.patch))
 }
@@ -134,7 +131,7 @@ test "the older patch goes first in a tie" {
 }
 
 test "patches that could be confused are each warned of, without their names" {
-  expect warnings(garden([
+  expect warnings(walk_past([
     ("the roses", bed(25, 36, 28, 40)),
     ("the shed", bed(50, 30, 54, 34)),
     ("the tulips", bed(32, 36, 35, 40)),
@@ -147,16 +144,16 @@ test "patches that could be confused are each warned of, without their names" {
 test "a warning has no name just when a look-alike is within 12 paces, or a namesake is anywhere" {
   roses = ("the roses", bed(45, 36, 55, 40))
   (named, nameless) = ("Keep out of the roses!", "Keep out of the hatched ground!")
-  expect warnings(garden([roses, ("the shed", bed(45, 52, 55, 56))])) == [nameless]
-  expect warnings(garden([roses, ("the shed", bed(45, 53, 55, 56))])) == [named]
+  expect warnings(walk_past([roses, ("the shed", bed(45, 52, 55, 56))])) == [nameless]
+  expect warnings(walk_past([roses, ("the shed", bed(45, 53, 55, 56))])) == [named]
 
   // Every spot that's in sight of the roses is within 12 paces of the road.
-  expect warnings(garden([
+  expect warnings(walk_past([
     ("the roses", bed(45, 37, 55, 40)),
     ("the road", rope([(20, 24), (80, 24)])),
   ])) == [nameless]
 
-  sketch = garden([roses])
+  sketch = walk_past([roses])
   expect warnings(Sketch {
     ..sketch,
     marks: [Mark { stamp: :hut, at: at(80, 55) }],

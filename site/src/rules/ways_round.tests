@@ -15,16 +15,16 @@ import ./sketch { Dot, Loop }
 import ./trail { Trail }
 import ./vector { Vector, resample }
 
-data Garden { ground: Ground, shores: List<List<Vector>> }
+data Terrain { ground: Ground, shores: List<List<Vector>> }
 
-fn garden(loops: [Loop]) -> Garden {
+fn terrain(loops: [Loop]) -> Terrain {
   ground = Ground(loops)
-  Garden { shores: trace_shores(ground.chart).map(shore => shore.points), ground }
+  Terrain { shores: trace_shores(ground.chart).map(shore => shore.points), ground }
 }
 
 // Large islands and small, with straits, lakes and causeways.
-fn any_garden(seed: u32) -> Garden {
-  garden(if seed % 2 == 0 { archipelago(seed).loops } else { doodle(seed).loops })
+fn any_terrain(seed: u32) -> Terrain {
+  terrain(if seed % 2 == 0 { archipelago(seed).loops } else { doodle(seed).loops })
 }
 
 fn any_stroke(edit rng: Rng) -> List<Dot> {
@@ -70,7 +70,7 @@ fn boats(trail: Trail) -> Int {
 }
 
 // Checks all that holds of any trail among patches. Returns whether it went round one.
-fn check(cordons: [Cordon], stroke: [Dot], plain: Trail, at: Garden, compass: Compass) -> Bool
+fn check(cordons: [Cordon], stroke: [Dot], plain: Trail, at: Terrain, compass: Compass) -> Bool
     fails Snag {
   trail = plot_around(cordons, stroke, at.ground, compass)
   (paced, drawn) = (corners_of(trail), stroke.map(Vector.of))
@@ -97,7 +97,7 @@ test "a stroke that keeps 2 paces from every patch is never blocked, however the
   set_time_limit(2m)
   seed = u32(each(620..640))
   var rng = random.new(seed), detours = 0
-  at = any_garden(seed)
+  at = any_terrain(seed)
   while detours < 10 {
     (stroke, compass) = (any_stroke(edit rng), Compass.all[rng.below(2)])
     if not has_open_ends(stroke, [], at.ground.chart) { continue }
@@ -120,7 +120,7 @@ test "a patch 10 paces across never blocks a stroke, if there's open land or wat
   set_time_limit(2m)
   seed = u32(each(110..130))
   var rng = random.new(seed), detours = 0
-  at = if seed % 3 == 0 { garden([box(2, 2, 98, 68)]) } else { any_garden(seed) }
+  at = if seed % 3 == 0 { terrain([box(2, 2, 98, 68)]) } else { any_terrain(seed) }
   while detours < 10 {
     (stroke, compass) = (any_stroke(edit rng), Compass.all[rng.below(2)])
     if not has_open_ends(stroke, [], at.ground.chart) { continue }
@@ -146,7 +146,7 @@ test "among patches of any size, anywhere, a trail keeps every rule or there's n
   set_time_limit(2m)
   seed = u32(each(450..470))
   var rng = random.new(seed), detours = 0, refusals = 0
-  at = any_garden(seed)
+  at = any_terrain(seed)
   while detours < 10 or refusals < 3 {
     (stroke, compass) = (any_stroke(edit rng), Compass.all[rng.below(2)])
     plain = plot(stroke, at.ground, compass) catch _ { continue }
@@ -184,7 +184,7 @@ test "going round one patch takes few more legs, and hardly ever another boat" {
   set_time_limit(2m)
   var rng = random.new(1), detours = 0, added_legs = 0, added_boats = 0
   for seed in 60..80 {
-    at = any_garden(u32(seed))
+    at = any_terrain(u32(seed))
     for _ in 0..40 {
       (stroke, compass) = (any_stroke(edit rng), Compass.all[rng.below(2)])
       plain = plot(stroke, at.ground, compass) catch _ { continue }
