@@ -1,7 +1,7 @@
 // Ways for page tests to draw on the map and read it back. Positions are in paces.
 import json
 import test_tabs { BrowserTab, css, open_blank_tab, open_tab }
-import ./rules/shapes { box, garden }
+import ./rules/shapes { garden }
 import ./rules/sketch { Sketch }
 import ./rules/vector { Vector }
 

@@ -1,6 +1,6 @@
 import test_tabs { BrowserTab, css, open_blank_tab, open_tab }
 import ./hands { draw, island_count, lines, open_sketch, position, status, steps }
-import ./rules/shapes { bed, box, dots, eastward, garden }
+import ./rules/shapes { bed, dots, eastward, garden }
 import ./rules/sketch { Sketch }
 import ./rules/vector { Vector }
 

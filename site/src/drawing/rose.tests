@@ -4,14 +4,12 @@ import ../hands { open_sketch, position }
 import ../rules/cordon { is_barred }
 import ../rules/doodles { anywhere, dash, near, scrawl }
 import ../rules/gestures { laid_out }
-import ../rules/ground { Ground }
 import ../rules/hunt { Hunt }
 import ../rules/point { Point }
 import ../rules/shapes { at, bed, box, disc, dots }
 import ../rules/sketch { Mark, Roughness, Sketch, Stamp, nearest_dot }
 import ../rules/tags { Tag }
 import ../rules/vector { Vector, resample }
-import ./layout { Layout, lay_out }
 import ./room { Frame }
 
 // The island fills the sheet, so there's no room for the rose at sea.

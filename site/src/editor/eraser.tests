@@ -1,7 +1,7 @@
 import test_tabs { BrowserTab, css }
 import ../hands { island_count, open_sketch, position, tap_eraser }
 import ../rules/gestures { draw_dots }
-import ../rules/shapes { at, bed, box, dots, eastward, garden }
+import ../rules/shapes { at, bed, dots, eastward, garden }
 import ../rules/sketch { Dot, Mark, Sketch, Stamp, nearest_dot }
 import ../rules/tags { Tag }
 import ../rules/vector { Vector }

@@ -1,7 +1,7 @@
 import test_tabs { BrowserTab, css, open_tab }
 import ../hands { blank_map, open_sketch, orders, position }
 import ../rules/cordon { Cordon }
-import ../rules/shapes { bed, box, dots, eastward, garden, rope }
+import ../rules/shapes { bed, dots, eastward, garden, rope }
 import ../rules/sketch { Sketch }
 import ../rules/vector { Vector }
 

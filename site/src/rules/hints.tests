@@ -4,7 +4,6 @@ import ./chart { Cell }
 import ./compass { Compass }
 import ./doodles { doodle, hedgerows, lakeland, near, scrawl }
 import ./gestures { hunt_for }
-import ./ground { Ground }
 import ./hunt { Hunt }
 import ./place { Place }
 import ./shapes { follow, is_crossed, is_inside }

@@ -3,8 +3,6 @@
 import math { pi }
 import random
 import ./gestures { hunt_for }
-import ./ground { Ground }
-import ./hunt { Hunt }
 import ./place { Kind }
 import ./sighting { look_around }
 import ./sketch { Fill, Loop, Sketch }

@@ -7,7 +7,6 @@ import ./detour { plot_around }
 import ./doodles { anywhere, archipelago, dash, doodle, near, scrawl, wander }
 import ./ground { Ground }
 import ./outlines { check_trail_drawn }
-import ./point { pace }
 import ./route { Snag, plot }
 import ./shapes { box, distance_to, gap_to }
 import ./shores { trace_shores }
