@@ -1,5 +1,6 @@
 import test_tabs { css, open_tab }
-import ./hands { draw, one_island, orders, position }
+import ./hands { blank_map, draw, draw_box, one_island, orders, position, rename }
+import ./rules/shapes { eastward }
 
 with test_tabs
 
@@ -48,6 +49,31 @@ test "the directions sheet adds up the paces on foot and by boat" {
   expect tab.has_text(css(".preview .opening"), "Begin aboard the ship")
   tab.click("Map")
   expect tab.count(css(".preview .ship")) == 1
+}
+
+test "the example in README.md has the directions that are shown there" {
+  set_time_limit(2m)
+  tab = blank_map()
+  tab.type("Ragged coasts", "0")
+  draw_box(tab, "Island", 10, 10, 90, 60)
+  draw(tab, "Trail", eastward)
+  draw_box(tab, "Water", 40, 25, 60, 45)
+  draw_box(tab, "Keep out", 66, 33, 70, 37)
+  rename(tab, 1, "the flower bed")
+  rename(tab, tab.count(css(".place")), "the pond")
+
+  tab.click("Directions")
+  expect tab.texts(css(".preview .tally"))
+    == ["The way to the chest: 42 paces on foot and 22 by boat"]
+  expect tab.texts(css(".preview .opening")) == ["Begin at the red flag."]
+  expect tab.texts(css(".preview li")) == [
+    "Walk 19 paces east. Stop close by the pond.",
+    "Row 22 paces east, and go ashore. Look east to see the flower bed.",
+    "Walk 2 paces east. To the west you will spy the pond.",
+    "Walk 7 paces south-east. Stop with the flower bed to the north. Keep out of the flower bed!",
+    "Walk 7 paces north-east. Look west to see the flower bed. Keep out of the flower bed!",
+    "Walk 7 paces east.",
+  ]
 }
 
 test "the printout is the three sheets, with the trail on only the last" {

@@ -23,11 +23,29 @@ pub fn draw(tab: BrowserTab, tool: Str, corners: [(Int, Int)]) {
   tab.pointer_up()
 }
 
-pub fn tap_eraser(tab: BrowserTab, east: F64, south: F64) {
+pub fn draw_box(tab: BrowserTab, tool: Str, left: Int, top: Int, right: Int, bottom: Int) {
+  draw(tab, tool, [(left, top), (right, top), (right, bottom), (left, bottom)])
+}
+
+pub fn rub_eraser(tab: BrowserTab, spots: [(F64, F64)]) {
   tab.click("Eraser")
-  tab.point_at(css(".overlay"), east * 10.0, south * 10.0)
-  tab.pointer_down()
+  for i, (east, south) in spots {
+    tab.point_at(css(".overlay"), east * 10.0, south * 10.0)
+    if i == 0 { tab.pointer_down() }
+  }
+
   tab.pointer_up()
+}
+
+pub fn tap_eraser(tab: BrowserTab, east: F64, south: F64) { rub_eraser(tab, [(east, south)]) }
+
+// A row of the Names list. Landmarks are listed first, in the order that they were put down.
+pub fn field(row: Int) -> Text { css(".place:nth-child({row}) input") }
+
+pub fn rename(tab: BrowserTab, row: Int, name: Str) {
+  tab.click("Names")
+  tab.type(field(row), name)
+  tab.press("enter")
 }
 
 pub fn blank_map() -> BrowserTab {

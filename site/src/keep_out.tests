@@ -1,5 +1,7 @@
 import test_tabs { BrowserTab, css, open_blank_tab, open_tab }
-import ./hands { draw, island_count, lines, open_sketch, position, status, steps }
+import ./hands {
+  draw, draw_box, field, island_count, lines, open_sketch, position, rename, status, steps,
+}
 import ./rules/shapes { bed, dots, eastward, garden }
 import ./rules/sketch { Sketch }
 import ./rules/vector { Vector }
@@ -10,10 +12,6 @@ const warning = "Keep out of the hatched ground."
 
 // The garden, with a trail that goes "Walk 60 paces east."
 fn open_walk() -> BrowserTab { open_sketch(Sketch { ..garden, stroke: dots(eastward) }) }
-
-fn rope_off(tab: BrowserTab, left: Int, top: Int, right: Int, bottom: Int) {
-  draw(tab, "Keep out", [(left, top), (right, top), (right, bottom), (left, bottom)])
-}
 
 fn patch_count(tab: BrowserTab) -> Int { tab.count(css(".board .skull")) }
 
@@ -32,24 +30,24 @@ test "the keyboard can draw a fence, and a tap only gets advice" {
 test "a patch is a landmark, which may have a look-alike, and keeps its name when they're joined" {
   set_time_limit(2m)
   tab = open_walk()
-  rope_off(tab, 45, 38, 55, 42)
+  draw_box(tab, "Keep out", 45, 38, 55, 42)
   tab.click("Names")
-  first_name = css(".place:first-child input")
+  first_name = field(1)
   expect tab.texts(css(".board .name")).has(tab.value(first_name))
   tab.type(first_name, "the flower bed")
   passing: List<Text> = ["Walk 60 paces east, passing the flower bed on your right."]
   expect steps(tab) == passing
 
-  rope_off(tab, 60, 38, 64, 42)
+  draw_box(tab, "Keep out", 60, 38, 64, 42)
   expect steps(tab) == ["Walk 60 paces east."] and patch_count(tab) == 2
   tab.click("Names")
-  other = tab.value(css(".place:nth-child(2) input"))
+  other = tab.value(field(2))
   expect tab.texts(css(".place small")) == [
     "Left out of the clues: it could be mistaken for {other}.",
     "Left out of the clues: it could be mistaken for the flower bed.",
   ]
 
-  rope_off(tab, 53, 39, 62, 41)
+  draw_box(tab, "Keep out", 53, 39, 62, 41)
   tab.reload()
   expect steps(tab) == passing and patch_count(tab) == 1
 }
@@ -57,9 +55,9 @@ test "a patch is a landmark, which may have a look-alike, and keeps its name whe
 test "a step's warning is wherever the step is, and follows the patch's name until it's erased" {
   set_time_limit(2m)
   tab = open_walk()
-  rope_off(tab, 45, 36, 55, 40)
+  draw_box(tab, "Keep out", 45, 36, 55, 40)
   tab.click("Names")
-  tab.type(css(".place:first-child input"), "the flower bed")
+  tab.type(field(1), "the flower bed")
   warned: List<Text> = [
     "Walk 60 paces east, right past the flower bed. Keep out of the flower bed!",
   ]
@@ -76,7 +74,7 @@ test "a step's warning is wherever the step is, and follows the patch's name unt
 
   tab.click("Draw")
   tab.click("Names")
-  tab.type(css(".place:first-child input"), "the roses")
+  tab.type(field(1), "the roses")
   expect steps(tab) == ["Walk 60 paces east, right past the roses. Keep out of the roses!"]
   draw(tab, "Eraser", [(50, 39)])
   expect steps(tab) == ["Walk 60 paces east."]
@@ -91,7 +89,7 @@ test "a patch is on both maps, in their pictures and in Play, and in the small p
   expect tab.count(css(".keep-out")) == 0
 
   tab.click("Draw")
-  rope_off(tab, 42, 52, 50, 58)
+  draw_box(tab, "Keep out", 42, 52, 50, 58)
   expect steps(tab) == before
   tab.click("Directions")
   expect tab.has_text(css(".preview .small-print"), warning)
@@ -151,13 +149,33 @@ test "a fence blocks the trail and keeps the stroke, until it's rubbed out" {
 test "a stroke that starts or ends in a patch is refused, and the old trail stays" {
   set_time_limit(2m)
   tab = open_walk()
-  rope_off(tab, 70, 45, 80, 55)
+  draw_box(tab, "Keep out", 70, 45, 80, 55)
   draw(tab, "Trail", [(20, 50), (75, 50)])
   expect status(tab) == "That trail ends in a Keep out patch. End it outside."
   expect steps(tab) == ["Walk 60 paces east."]
   draw(tab, "Trail", [(75, 50), (20, 50)])
   expect status(tab) == "That trail starts in a Keep out patch. Start it outside."
   expect steps(tab) == ["Walk 60 paces east."]
+}
+
+test "ground that's ringed by fences is open, though no trail can leave it" {
+  set_time_limit(2m)
+  tab = open_sketch(garden)
+  draw(tab, "Keep out", [(38, 25), (62, 25)])
+  draw(tab, "Keep out", [(60, 23), (60, 47)])
+  draw(tab, "Keep out", [(62, 45), (38, 45)])
+  draw(tab, "Keep out", [(40, 47), (40, 23)])
+  expect patch_count(tab) == 1
+  rename(tab, 1, "the pen")
+
+  draw(tab, "Trail", [(44, 35), (56, 35)])
+  inside: List<Text> = ["Walk 12 paces east. Stop with the pen to the east."]
+  expect steps(tab) == inside
+  expect tab.texts(css(".notes .opening")) == ["Begin at the red flag, with the pen to the west."]
+
+  draw(tab, "Trail", [(44, 35), (80, 35)])
+  expect status(tab) == "A Keep out patch blocks that trail. Draw a way round it."
+  expect steps(tab) == inside
 }
 
 test "a map that was saved before there were patches opens as it did then" {

@@ -1,5 +1,8 @@
 import test_tabs { BrowserTab, css }
-import ../hands { island_count, open_sketch, position, tap_eraser }
+import ../hands {
+  draw, draw_box, island_count, open_sketch, position, rename, rub_eraser, status, steps,
+  tap_eraser,
+}
 import ../rules/gestures { draw_dots }
 import ../rules/shapes { at, bed, dots, eastward, garden }
 import ../rules/sketch { Dot, Mark, Sketch, Stamp, nearest_dot }
@@ -120,4 +123,37 @@ test "where pictures overlap, a landmark goes first, then the trail, and then a 
   expect once == Sketch { ..full, marks: [] }
   expect draw_dots(once, :eraser, [at(22, 32)]) == patched
   expect draw_dots(patched, :eraser, [at(22, 32)]) == garden
+}
+
+test "the edge of a landmark's picture goes after the trail and a patch, and before the island" {
+  set_time_limit(2m)
+  tab = open_sketch(garden)
+  draw(tab, "Trail", eastward)
+  draw(tab, "Hills", [(30, 35)])
+  rename(tab, 1, "the mound")
+  expect steps(tab) == ["Walk 60 paces east, through the mound."]
+
+  parts: [Str] = [".trail", ".skull", ".hills", ".name.island"]
+  tap_eraser(tab, 32.0, 35.0)
+  expect counts(tab, parts) == [0, 0, 1, 1]
+  draw_box(tab, "Keep out", 25, 25, 45, 45)
+  expect counts(tab, parts) == [0, 1, 1, 1]
+  tap_eraser(tab, 32.0, 35.0)
+  expect counts(tab, parts) == [0, 0, 1, 1]
+  tap_eraser(tab, 32.0, 35.0)
+  expect counts(tab, parts) == [0, 0, 0, 1]
+}
+
+test "a rub across the flag takes the trail, and one across bare land takes nothing" {
+  set_time_limit(2m)
+  tab = open_sketch(garden)
+  draw(tab, "Trail", eastward)
+  across = [(18.0, 32.5), (26.0, 32.5)]
+  rub_eraser(tab, across)
+  expect counts(tab, [".trail", ".name.island"]) == [0, 1]
+
+  saved = tab.stored(:local, "treasure-map")
+  rub_eraser(tab, across)
+  expect status(tab) == "There's nothing there to rub out."
+  expect tab.stored(:local, "treasure-map") == saved
 }

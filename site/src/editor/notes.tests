@@ -1,7 +1,7 @@
 // The directions beside the board, and whether the map that's drawn agrees with them.
 import test_tabs { css, open_tab }
-import ../hands { draw, lines, one_island, orders, position }
-import ../rules/shapes { follow, is_inside }
+import ../hands { draw, lines, one_island, open_sketch, orders, position }
+import ../rules/shapes { follow, garden, is_inside }
 import ../rules/vector { resample }
 
 with test_tabs
@@ -63,4 +63,14 @@ test "sinking the chest's end of the island says so, and Undo brings the trail b
     and tab.count(css(".board .chest")) == 0
   tab.click("Undo")
   expect orders(tab) == ["Walk 50 paces east"]
+}
+
+test "a stroke from the flag carries the trail on, if the X is beside the flag" {
+  set_time_limit(2m)
+  tab = open_sketch(garden)
+  draw(tab, "Trail", [(30, 30), (50, 30), (50, 45), (30, 45), (30, 31)])
+  round: List<Text> = ["Walk 20 paces east", "Walk 15 paces south", "Walk 20 paces west"]
+  expect orders(tab) == round + ["Walk 14 paces north"]
+  draw(tab, "Trail", [(30, 30), (30, 20)])
+  expect orders(tab) == round + ["Walk 25 paces north"]
 }

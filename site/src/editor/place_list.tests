@@ -1,20 +1,11 @@
 import random
 import test_tabs { BrowserTab, css, in_row, open_tab }
-import ../hands { draw, one_island, open_sketch, steps }
+import ../hands { draw, field, one_island, open_sketch, rename, steps }
 import ../rules/shapes { at, box, garden }
 import ../rules/sketch { Sketch }
 import ../rules/tags { Tag }
 
 with test_tabs
-
-// Landmarks are listed first, in the order that they were put down.
-fn field(row: Int) -> Text { css(".place:nth-child({row}) input") }
-
-fn rename(tab: BrowserTab, row: Int, name: Str) {
-  tab.click("Names")
-  tab.type(field(row), name)
-  tab.press("enter")
-}
 
 fn trail_to_a_well() -> BrowserTab {
   tab = one_island()
@@ -142,6 +133,20 @@ test "an erased wood's name goes with it for good, and Undo brings both back" {
     tab.click(screen)
     expect tab.has_text(css("main"), "hedge") and not tab.has_text(css("main"), "apple")
   }
+}
+
+test "woods that are joined have the newer name, and get their own back when they're parted" {
+  set_time_limit(2m)
+  tab = open_sketch(garden)
+  for east in [30, 38] { draw(tab, "Woods", [(east, 30)]) }
+  rename(tab, 1, "the oak")
+  rename(tab, 2, "the ash")
+  rows = tab.count(css(".place"))
+
+  draw(tab, "Woods", [(34, 30)])
+  expect tab.value(field(1)) == "the ash" and tab.count(css(".place")) == rows - 1
+  draw(tab, "Eraser", [(34, 30)])
+  expect [1, 2].map(row => tab.value(field(row))) == ["the oak", "the ash"]
 }
 
 fn retype(tab: BrowserTab, old_name: Str, name: Str) {

@@ -1,5 +1,6 @@
-import test_tabs { css, open_tab }
-import ../hands { orders }
+import test_tabs { BrowserTab, css, open_tab }
+import ../hands { island_count, open_sketch, orders }
+import ../rules/shapes { garden }
 
 with test_tabs
 
@@ -25,4 +26,24 @@ test "the title goes on the banner, and its typing is one step to undo" {
   expect tab.texts(css(".board .title")) == ["A Treasure Map"]
   tab.click("Undo")
   expect tab.value("Title") == "The Lost Gold of Captain Crumb"
+}
+
+fn settings(tab: BrowserTab) -> List<Text> {
+  [tab.value("Title"), tab.value("Ragged coasts")] + tab.texts(css(".settings [aria-pressed=true]"))
+}
+
+test "Blank map resets the settings too, and can be undone until the page is reloaded" {
+  set_time_limit(2m)
+  tab = open_sketch(garden)
+  tab.type("Title", "Ada's Gold")
+  tab.click("4 points")
+  tab.click("Blank map")
+  expect settings(tab) == ["", "6", "8 points"] and island_count(tab) == 0
+  tab.click("Undo")
+  expect settings(tab) == ["Ada's Gold", "0", "4 points"] and island_count(tab) == 1
+
+  tab.click("Blank map")
+  tab.reload()
+  expect island_count(tab) == 0 and tab.count(css(".invitation")) == 1
+  expect tab.texts(css(".board .title")) == ["A Treasure Map"] and tab.is_disabled("Undo")
 }

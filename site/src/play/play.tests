@@ -129,3 +129,16 @@ test "the straight way to the chest is barred, and the written way round finds i
   tab.click("Dig here")
   expect news(tab) == "Clunk! You found the treasure!"
 }
+
+test "the game starts over after a look at another screen" {
+  set_time_limit(2m)
+  tab = playing_among([])
+  go(tab, "10", "east")
+  tab.click("Dig here")
+  expect news(tab) == "Nothing but sand. You're cold." and tab.count(css(".hole")) == 1
+
+  tab.click("Map")
+  tab.click("Play")
+  expect position(tab, ".hunter") == position(tab, ".game .start")
+  expect tab.count(css(".hole")) == 0 and tab.value("Paces") == "1"
+}
