@@ -27,20 +27,20 @@ pub data Course {
   fences: Fences,
 }
 
-// `plain` is the trail that there would be with no patches.
-pub fn Course.new(stroke: [Point], plain: Trail, cordons: [Cordon], chart: Chart) -> Course {
+// `uncut` is the trail that would follow the whole stroke if there were no patches.
+pub fn Course.new(stroke: [Point], uncut: Trail, cordons: [Cordon], chart: Chart) -> Course {
   pieces = List.filled_by(stroke.size - 1, i => Line { from: stroke[i], to: stroke[i + 1] })
   stations =
     (pieces.flat_map(piece => piece.spots(pace)) + stroke[stroke.size - 1..]).map(Vector.of)
   is_by_water = stations.map(at => not chart.is_dry(Patch.around(Cell.under(at.point()), 4)))
-  ferries = find_ferries(stations, plain, chart)
+  ferries = find_ferries(stations, uncut, chart)
   Course { stations, is_by_water, ferries, cordons: cordons.list(), fences: Fences(cordons) }
 }
 
-fn find_ferries(stations: [Vector], plain: Trail, chart: Chart) -> List<Ferry?> {
+fn find_ferries(stations: [Vector], uncut: Trail, chart: Chart) -> List<Ferry?> {
   rowed =
-    plain.legs.filter(leg => leg.way == :row).map(leg => Line { from: leg.from, to: leg.to() })
-  var wet = List<Ferry>(), launches = plain.launches()
+    uncut.legs.filter(leg => leg.way == :row).map(leg => Line { from: leg.from, to: leg.to() })
+  var wet = List<Ferry>(), launches = uncut.launches()
   all_boats = launches.size
   for station in 1..stations.size {
     step = Line { from: stations[station - 1].point(), to: stations[station].point() }

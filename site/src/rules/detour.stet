@@ -8,11 +8,12 @@ import ./guide { Guide }
 import ./line { Line }
 import ./point { Point, pace }
 import ./route {
-  Snag, goal_of, has_ends_of, is_deserved, plot, start_of, walks_clear_of_water, will_do,
+  Snag, goal_of, is_deserved, is_trail_for, plot, plot_uncut, start_of, walks_clear_of_water,
+  will_do,
 }
 import ./scout { Orders, scout }
 import ./simplify { straighten }
-import ./trail { Move, Trail, is_on_land }
+import ./trail { Move, Trail }
 
 // To line its paces up with a gap, or to get clear of a patch, the flag moves up to this many
 // cells.
@@ -40,29 +41,19 @@ fn is_clear(trail: Trail, cordons: [Cordon]) -> Bool {
   true
 }
 
+// The trail is the first of these that keeps out of the patches:
+// 1. The plain trail, which heeds no patch, and follows the stroke cut short if it can.
+// 2. A way round the patches. It's guided by the whole stroke, but doesn't go out and back with it.
+// 3. The uncut trail, which heeds no patch either, and follows the whole stroke.
 pub fn plot_around(cordons: [Cordon], stroke: [Point], ground: Ground, compass: Compass) -> Trail
     fails Snag {
-  claim if succeeds {
-    keeps_out(result, cordons) and has_ends_of(stroke, result, ground.chart)
-  }
-
+  claim if succeeds { keeps_out(result, cordons) }
+  claim if succeeds { is_trail_for(stroke, result, ground, compass) }
   claim if fails snag { is_deserved(snag, stroke, cordons, ground.chart) }
-  claim if succeeds {
-    every leg in result.legs {
-      compass.has(leg.heading) and (leg.way == :walk) == is_on_land(leg, ground.chart)
-    }
-  }
-
-  claim if succeeds {
-    ground.chart.is_land(Cell.under(result.chest))
-      and goal_of(stroke, ground) is some(wanted)
-      and result.chest.is_within(pace, wanted)
-  }
-
   claim if succeeds {
     walks_clear_of_water(result, ground.chart)
       or result == plot(stroke, ground, compass)
-      or result == plot(stroke, ground, compass, follows_all: true)
+      or result == plot_uncut(stroke, ground, compass)
   }
 
   // Patches change nothing about a stroke that's refused anyway, and without any, nothing at all.
@@ -75,37 +66,44 @@ pub fn plot_around(cordons: [Cordon], stroke: [Point], ground: Ground, compass: 
   plain = plot(stroke, ground, compass)
   if is_clear(plain, cordons) { return plain }
 
-  // Cutting a stroke short mustn't be what blocks it. A way round doesn't follow it out and back.
-  whole = plot(stroke, ground, compass, follows_all: true) catch _ { plain }
-  detour(cordons, stroke, whole, ground, compass) catch snag {
-    if not is_clear(whole, cordons) { fail snag }
-    whole
-  }
-}
-
-fn detour(
-  cordons: [Cordon],
-  stroke: [Point],
-  plain: Trail,
-  ground: Ground,
-  compass: Compass,
-) -> Trail fails Snag {
-  if is_barred(stroke[0], cordons) { fail Snag.starts_in_patch }
-  if is_barred(stroke[stroke.size - 1], cordons) { fail Snag.ends_in_patch }
-
-  goal = goal_of(stroke, ground) else panic("the plain trail has a chest")
-  course = Course(stroke, plain, cordons, ground.chart)
-  (start, moves) = go_round(course, stroke[0], goal, ground, compass) else fail Snag.blocked
-
-  // The searches aren't proved, so what they find is checked.
-  found = Trail(start, moves, ground.chart)
-  if may_start(start, stroke[0], ground.chart)
-      and will_do(found, goal, ground.chart, compass)
-      and is_clear(found, cordons) {
+  uncut = plot_uncut(stroke, ground, compass) else plain
+  barred = barred_end(stroke, cordons)
+  if barred is none and way_round(cordons, stroke, uncut, ground, compass) is some(found) {
     return found
   }
 
-  fail Snag.blocked
+  if is_clear(uncut, cordons) { return uncut }
+  fail barred else Snag.blocked
+}
+
+// There's no way round for a stroke that starts or ends in a patch.
+fn barred_end(stroke: [Point], cordons: [Cordon]) -> Snag? {
+  if is_barred(stroke[0], cordons) { return :starts_in_patch }
+  if is_barred(stroke[stroke.size - 1], cordons) { :ends_in_patch } else { none }
+}
+
+fn way_round(
+  cordons: [Cordon],
+  stroke: [Point],
+  uncut: Trail,
+  ground: Ground,
+  compass: Compass,
+) -> Trail? {
+  claim if result is some(trail) { is_trail_for(stroke, trail, ground, compass) }
+  claim if result is some(trail) {
+    keeps_out(trail, cordons) and walks_clear_of_water(trail, ground.chart)
+  }
+
+  goal = goal_of(stroke, ground) else panic("the uncut trail has a chest")
+  course = Course(stroke, uncut, cordons, ground.chart)
+  (start, moves) = try search_course(course, stroke[0], goal, ground, compass)
+
+  // The searches aren't proved, so what they find is checked.
+  found = Trail(start, moves, ground.chart)
+  is_sound = may_start(start, stroke[0], ground.chart)
+    and will_do(found, goal, ground.chart, compass)
+    and is_clear(found, cordons)
+  if is_sound { found } else { none }
 }
 
 fn may_start(flag: Point, first: Point, chart: Chart) -> Bool {
@@ -116,7 +114,7 @@ fn may_start(flag: Point, first: Point, chart: Chart) -> Bool {
 }
 
 // Returns where the flag goes, and the moves from there.
-fn go_round(
+fn search_course(
   take course: Course,
   first: Point,
   goal: Point,

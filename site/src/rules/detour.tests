@@ -76,7 +76,7 @@ test "a stroke isn't refused because it was cut short, if following all of it ke
   ground = Ground(garden.loops)
   expect not is_clear(plot(stroke, ground, :eight_points), cordons)
   expect plot_around(cordons, stroke, ground, :eight_points)
-    == plot(stroke, ground, :eight_points, follows_all: true)
+    == plot_uncut(stroke, ground, :eight_points)
 }
 
 test "the flag moves clear of a fence that the stroke starts beside, and never over it" {

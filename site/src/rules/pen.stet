@@ -6,7 +6,7 @@ import ./ground { Ground }
 import ./hunt { Hunt }
 import ./place { Place }
 import ./point { Point, pace }
-import ./route { Snag, cut_short }
+import ./route { Snag, forms_of }
 import ./sketch { Dot, Loop, Mark, Sketch, Stamp, nearest_dot }
 import ./tags { move_tags }
 import ./vector { Vector, resample }
@@ -137,23 +137,26 @@ fn Gesture.rope_off(self, sketch: Sketch) -> Sketch fails Slip {
 // A stroke that begins on the X carries the trail on from there. Any other replaces it.
 fn Gesture.lay_trail(self, sketch: Sketch, ground: Ground, hunt: Hunt) -> Sketch fails Slip {
   carries_on = hunt.trail() is some(trail) and trail.chest.is_within(2 * pace, @dots[0])
-  if not carries_on { return with_stroke(sketch, @dots, ground) }
+  if not carries_on { return with_stroke(sketch, [@dots], ground) }
   if @dots.size == 1 { return sketch }
 
-  // The old stroke may have run on past the X, to the shore.
-  so_far = cut_short(sketch.stroke, ground).map(nearest_dot)
-  with_stroke(sketch, so_far + @dots[1..], ground) catch slip {
-    if so_far == sketch.stroke { fail slip }
-    with_stroke(sketch, sketch.stroke + @dots[1..], ground)
-  }
+  joined = forms_of(sketch.stroke, ground).map(form => form.map(nearest_dot) + @dots[1..])
+  with_stroke(sketch, joined, ground)
 }
 
-fn with_stroke(sketch: Sketch, stroke: [Dot], ground: Ground) -> Sketch fails Slip {
-  _ = plot_around(sketch.cordons, stroke, ground, sketch.compass) catch snag {
-    fail Slip.bad_trail(snag)
+// Takes the first of these strokes that makes a trail, or says why the last one doesn't.
+fn with_stroke(sketch: Sketch, choices: [List<Dot>], ground: Ground) -> Sketch fails Slip {
+  var last_snag = Snag.not_drawn
+  for stroke in choices {
+    _ = plot_around(sketch.cordons, stroke, ground, sketch.compass) catch snag {
+      last_snag = snag
+      continue
+    }
+
+    return Sketch { ..sketch, stroke }
   }
 
-  Sketch { ..sketch, stroke }
+  fail Slip.bad_trail(last_snag)
 }
 
 // The eraser takes one layer at a time, so that clearing a wood doesn't take the trail through it.

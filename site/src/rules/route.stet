@@ -39,6 +39,25 @@ spec fn is_within_square(paces: Int, a: Point, b: Point) -> Bool {
   (a.x - b.x).abs() <= paces * pace and (a.y - b.y).abs() <= paces * pace
 }
 
+// What's true of every trail, however it was found.
+pub spec fn is_trail_for(stroke: [Point], trail: Trail, ground: Ground, compass: Compass) -> Bool {
+  opaque
+  has_ends_of(stroke, trail, ground.chart)
+    and goal_of(stroke, ground) is some(goal)
+    and gets_to(goal, trail, ground.chart, compass)
+}
+
+// Its legs keep to the compass, are walked just where they're dry, and end on land by the goal.
+spec fn gets_to(goal: Point, trail: Trail, chart: Chart, compass: Compass) -> Bool {
+  not trail.legs.is_empty()
+    and chart.is_land(Cell.under(trail.chest))
+    and chart.island_at(Cell.under(trail.chest)) == chart.island_at(Cell.under(goal))
+    and trail.chest.is_within(pace, goal)
+    and every leg in trail.legs {
+      compass.has(leg.heading) and (leg.way == :walk) == is_on_land(leg, chart)
+    }
+}
+
 // A stroke is refused only for a reason that's true of it.
 pub spec fn is_deserved(snag: Snag, stroke: [Point], cordons: [Cordon], chart: Chart) -> Bool {
   end = stroke.last() else return snag == :not_drawn
@@ -94,9 +113,17 @@ pub fn goal_of(stroke: [Point], ground: Ground) -> Point? {
   ground.firm_spot(ashore, nudge, beach) else ashore
 }
 
+// The forms of a stroke that a trail may follow, in the order that they're tried: cut short, and
+// then whole, so that the cut is never what gets it refused. Most have nothing to cut, and so have
+// one form.
+pub fn forms_of(stroke: [Point], ground: Ground) -> List<List<Point>> {
+  short = cut_short(stroke, ground)
+  if short == stroke { [short] } else { [short, stroke.list()] }
+}
+
 // A stroke that ends on the shore has often gone past the chest's spot. This stops it where its
 // last few paces come nearest, so that the legs don't follow it out and come back.
-pub fn cut_short(stroke: [Point], ground: Ground) -> List<Point> {
+fn cut_short(stroke: [Point], ground: Ground) -> List<Point> {
   claim if stroke.last() is some(end) and is_up_the_beach(end, ground.chart) { result == stroke }
 
   goal = goal_of(stroke, ground) else return stroke.list()
@@ -116,47 +143,43 @@ pub fn cut_short(stroke: [Point], ground: Ground) -> List<Point> {
   stroke[..kept] + [nearest]
 }
 
-// The trail that there would be with no Keep out patches. With `follows_all`, the stroke isn't cut
-// short.
-pub fn plot(stroke: [Point], ground: Ground, compass: Compass, follows_all: Bool = false) -> Trail
-    fails Snag {
-  claim if succeeds {
-    every leg in result.legs { (leg.way == :walk) == is_on_land(leg, ground.chart) }
-  }
-
-  claim if succeeds {
-    ground.chart.is_land(Cell.under(result.chest)) and not result.legs.is_empty()
-  }
-
-  claim if succeeds {
-    goal_of(stroke, ground) is some(wanted) and result.chest.is_within(pace, wanted)
-  }
-
-  claim if succeeds { has_ends_of(stroke, result, ground.chart) }
-  claim if succeeds {
-    every leg in result.legs { compass.has(leg.heading) }
-  }
-
+// The trail that there would be with no Keep out patches. It's from a search along each form of the
+// stroke in turn, or else it's stairs along the first.
+pub fn plot(stroke: [Point], ground: Ground, compass: Compass) -> Trail fails Snag {
+  claim if succeeds { is_trail_for(stroke, result, ground, compass) }
   claim if succeeds {
     walks_clear_of_water(result, ground.chart) or is_stairs(result, stroke, ground)
   }
 
   claim if fails snag { is_deserved(snag, stroke, [], ground.chart) }
+  claim if fails snag {
+    snag is :not_drawn | :too_short | :ends_at_sea | :no_way_through
+  }
 
   first = stroke.first() else fail Snag.not_drawn
   if stroke.all(dot => dot.is_within(3 * pace, first)) { fail Snag.too_short }
   goal = goal_of(stroke, ground) else fail Snag.ends_at_sea
 
   start = start_of(first, ground)
-  line = if follows_all { stroke.list() } else { cut_short(stroke, ground) }
-  if by_search(start, line, goal, ground, compass) is some(found) { return found }
-
-  // The search can miss a way, and cutting a stroke short mustn't be what gets it refused.
-  if line != stroke and by_search(start, stroke, goal, ground, compass) is some(found) {
-    return found
+  forms = forms_of(stroke, ground)
+  for form in forms {
+    if by_search(start, form, goal, ground, compass) is some(found) { return found }
   }
 
-  by_stairs(start, line, goal, ground.chart) else fail Snag.no_way_through
+  by_stairs(start, forms[0], goal, ground.chart) else fail Snag.no_way_through
+}
+
+// The same, along only the whole of a stroke that `plot` would cut short. It's none for any other
+// stroke, or if there's no such trail.
+pub fn plot_uncut(stroke: [Point], ground: Ground, compass: Compass) -> Trail? {
+  claim if result is some(trail) { is_trail_for(stroke, trail, ground, compass) }
+  claim if result is some(trail) {
+    walks_clear_of_water(trail, ground.chart) or is_stairs(trail, stroke, ground)
+  }
+
+  if forms_of(stroke, ground).size == 1 { return none }
+  (start, goal) = (start_of(stroke[0], ground), try goal_of(stroke, ground))
+  by_search(start, stroke, goal, ground, compass) else by_stairs(start, stroke, goal, ground.chart)
 }
 
 // The search isn't proved, so what it finds is checked.
@@ -167,6 +190,12 @@ fn by_search(
   ground: Ground,
   compass: Compass,
 ) -> Trail? {
+  claim if result is some(trail) {
+    trail.start == start
+      and gets_to(goal, trail, ground.chart, compass)
+      and walks_clear_of_water(trail, ground.chart)
+  }
+
   found = Trail(start, try simplify(start, stroke, goal, ground, compass), ground.chart)
   if will_do(found, goal, ground.chart, compass) { found } else { none }
 }
@@ -179,6 +208,10 @@ pub fn will_do(trail: Trail, goal: Point, chart: Chart, compass: Compass) -> Boo
 
 fn by_stairs(start: Point, stroke: [Point], goal: Point, chart: Chart) -> Trail? {
   claim if is_up_the_beach(goal, chart) { result is not none }
+  claim if result is some(trail) {
+    trail.start == Cell.under(start).center()
+      and every compass: Compass { gets_to(goal, trail, chart, compass) }
+  }
 
   // A pace is a whole number of cells, so stairs from the center of one keep in line with the
   // centers. Those are drawn just as they're charted, and the edge of a cell may not be.

@@ -1,7 +1,7 @@
 import random
 import ./doodles { archipelago, dash }
 import ./outlines { check_trail_drawn }
-import ./shapes { at, box, disc, dots, garden, legs_of }
+import ./shapes { at, box, disc, dots, eastward, garden, legs_of }
 import ./shores { trace_shores }
 import ./sketch { Loop, nearest_dot }
 import ./trail { Way, advance }
@@ -66,6 +66,14 @@ test "a stroke that clips an inlet walks round it" {
 test "a chest just off the beach is brought ashore" {
   chest = plot(dots([(10, 30), (26, 30)]), Ground([box(5, 20, 25, 40)]), :eight_points).chest
   expect chest == at(23, 30)
+}
+
+test "a stroke that goes on past its chest is tried cut short and then whole, and any other once" {
+  ground = Ground(garden.loops)
+  (inland, offshore) = (dots(eastward), dots([(50, 35), (91, 35)]))
+  expect forms_of(inland, ground) == [inland] and plot_uncut(inland, ground, :eight_points) is none
+  [[start, end], whole] = forms_of(offshore, ground) else panic("it's cut along its one line")
+  expect start == offshore[0] and end.is_within(pace, at(88, 35)) and whole == offshore
 }
 
 test "a straight stroke that ends on the shore, or just past it, is one leg" {
