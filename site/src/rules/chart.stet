@@ -25,6 +25,8 @@ pub fn Cell.index(self) -> Int { @row * columns + @column }
 
 pub fn Cell.at(index: Int) -> Cell { Cell { column: index % columns, row: index / columns } }
 
+pub fn cell_centers() -> List<Point> { List.filled_by(columns * rows, i => Cell.at(i).center()) }
+
 // Cells that meet only at a corner touch too.
 pub fn Cell.touches(self, other: Cell) -> Bool {
   -1 <= @column - other.column <= 1 and -1 <= @row - other.row <= 1

@@ -3,7 +3,7 @@ import ./field { Field }
 import ./islands { chart_islands, has_whole_islands }
 import ./point { Point }
 import ./shores { Shore, trace_shores }
-import ./sketch { Loop }
+import ./sketch { Dot, Loop, nearest_dot }
 
 // The islands just as they were sketched, with the measurements that later steps share.
 pub type Ground {
@@ -51,6 +51,18 @@ fn find_hearts(chart: Chart, inland: Field) -> Map<Int, Cell> {
 
 // How far a cell is from the other side of the shore.
 pub fn Ground.shore_distance(self, cell: Cell) -> F64 { max(@inland.at(cell), @offshore.at(cell)) }
+
+// Of the spots that will do, the one that's furthest from any shore. It's slow to ask whether one
+// will, so that's left until it would be the best so far.
+pub fn Ground.safest_of(self, spots: [Point], will_do: fn(Point) -> Bool) -> Dot? {
+  var best: Dot? = none, most = -1
+  for spot in spots {
+    room = @shore_distance(Cell.under(spot)).to_int_clamped()
+    if room > most and will_do(spot) { (best, most) = (nearest_dot(spot), room) }
+  }
+
+  best
+}
 
 // The best place to stand within `reach` cells of a point, on the island that's nearest to it.
 // That's the nearest spot that's `room` from the sea, or failing that the furthest inland. It's

@@ -6,9 +6,9 @@ import ./ground { Ground }
 import ./hunt { Hunt }
 import ./place { Place }
 import ./point { Point, pace }
+import ./redrawing { After, Before, drop_patch_tags, with_tags_moved }
 import ./route { Snag, forms_of }
 import ./sketch { Dot, Loop, Mark, Sketch, Stamp, nearest_dot }
-import ./tags { move_tags }
 import ./vector { Vector, resample }
 
 pub type Tool = island | water | stamp(Stamp) | keep_out | trail | eraser
@@ -74,23 +74,13 @@ fn with_loop(sketch: Sketch, ground: Ground, hunt: Hunt, outline: Loop) -> Sketc
   if after.chart == ground.chart { return none }
   marks =
     sketch.marks.filter(mark => after.chart.is_land(Cell.under(mark.at)) != mark.stamp.is_afloat)
-  with_tags_moved(Sketch { ..sketch, loops, marks }, hunt, ground, after)
+  redrawn = Sketch { ..sketch, loops, marks }
+  with_tags_moved(Before { ground, places: hunt.places }, After { ground: after, sketch: redrawn })
 }
 
 fn with_marks(sketch: Sketch, ground: Ground, hunt: Hunt, marks: [Mark]) -> Sketch {
-  with_tags_moved(Sketch { ..sketch, marks }, hunt, ground, ground)
-}
-
-fn with_tags_moved(redrawn: Sketch, hunt: Hunt, before: Ground, after: Ground) -> Sketch {
-  tags = move_tags(
-    redrawn.tags,
-    hunt.places,
-    before,
-    after,
-    redrawn.marks,
-    () => Hunt(redrawn, after).places,
-  )
-  Sketch { ..redrawn, tags }
+  redrawn = Sketch { ..sketch, marks }
+  with_tags_moved(Before { ground, places: hunt.places }, After { ground, sketch: redrawn })
 }
 
 // The marks that this gesture adds. A stamp that doesn't spread is put down where the pen lifts.
@@ -197,14 +187,11 @@ fn is_rubbed_patch(place: Place, path: [Point]) -> Bool {
     and (place.bars(path[0]) or place.spots.any(spot => is_rubbed(spot, path)))
 }
 
-// Their names go too, or one would turn up on whatever patch was next drawn there.
 fn without(patches: [Place], sketch: Sketch) -> Sketch {
   Sketch {
     ..sketch,
     cordons: sketch.cordons.filter(cordon => not patches.any(patch => patch.cordons.has(cordon))),
-    tags: sketch.tags.filter(
-      tag => tag.kind != :keep_out or not patches.any(patch => patch.bars(tag.at))
-    ),
+    tags: drop_patch_tags(sketch.tags, patches),
   }
 }
 
