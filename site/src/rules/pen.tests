@@ -1,12 +1,8 @@
-import random { Rng }
+import random
 import ./doodles { archipelago }
-import ./gestures { draw, finish, hunt_for }
+import ./gestures { draw, finish }
 import ./islands { chart_islands }
-import ./place { Kind }
-import ./shapes { at, bed, box, dots, island_at }
-import ./tags { retag }
-
-const two_islands = Sketch { loops: [box(10, 10, 50, 50), box(60, 10, 90, 50)], roughness: 0 }
+import ./shapes { at, bed, dots, island_at, two_islands }
 
 test "a loop that changes nothing is a slip" {
   expect draw(two_islands, :island, [(5, 5)]) fails Slip.no_new_land
@@ -95,73 +91,4 @@ test "the eraser takes a whole patch, after a landmark and the trail, and before
   expect draw(once, :eraser, [(30, 21)]) == patched
   for tap in [(30, 21), (38, 38), (46, 40)] { expect draw(patched, :eraser, [tap]) == apart }
   expect draw(patched, :eraser, [(15, 25), (48, 25)]) == apart
-}
-
-// Calls the first place of this kind "Home".
-fn with_home(sketch: Sketch, kind: Kind) -> Sketch {
-  ground = Ground(sketch.loops)
-  places = Hunt(sketch, ground).places
-  index = places.find_where(place => place.kind == kind) else panic("there's one to name")
-  Sketch { ..sketch, tags: retag(sketch.tags, places, index, "Home", ground) }
-}
-
-fn homes(sketch: Sketch) -> List<Kind> {
-  hunt_for(sketch).places.filter(place => place.name == "Home").map(place => place.kind)
-}
-
-test "an island keeps its name when a lake is carved in the middle of it" {
-  carved = draw(with_home(two_islands, :island), :water, [(25, 25), (35, 25), (35, 35), (25, 35)])
-  expect homes(carved) == [Kind.island]
-}
-
-test "a wood keeps its name when its first trees are rubbed out" {
-  wood = with_home(draw(two_islands, :stamp(:woods), [(15, 20), (45, 20)]), :stamped(:woods))
-  expect homes(draw(wood, :eraser, [(15, 20), (22, 20)])) == [Kind.stamped(:woods)]
-}
-
-test "a lake keeps its name when it's made bigger" {
-  lake = with_home(draw(two_islands, :water, [(27, 27), (33, 27), (33, 33), (27, 33)]), :lake)
-  expect homes(draw(lake, :water, [(18, 18), (42, 18), (42, 42), (18, 42)])) == [Kind.lake]
-}
-
-test "a patch keeps its name as it's enlarged, and takes it along when it's rubbed out" {
-  named = with_home(Sketch { ..two_islands, cordons: [bed(20, 20, 25, 25)] }, :keep_out)
-  around = [(15, 15), (40, 15), (40, 40), (15, 40)]
-  expect homes(draw(named, :keep_out, around)) == [Kind.keep_out]
-  expect homes(draw(draw(named, :eraser, [(22, 22)]), :keep_out, around)).is_empty()
-}
-
-// A square of up to 20 paces, which stays clear of the island's own shore.
-fn scribble(edit rng: Rng) -> List<(Int, Int)> {
-  (east, south, half) = (rng.between(38, 62), rng.between(25, 45), rng.between(3, 10))
-  [(-1, -1), (1, -1), (1, 1), (-1, 1)].map(((x, y)) => (east + x * half, south + y * half))
-}
-
-test "whatever is drawn over a place, it keeps its name so long as it's the only one of its kind" {
-  set_time_limit(2m)
-  kind = each(Kind.island, Kind.lake, Kind.stamped(:woods))
-  var rng = random.new(1), changes = 0
-  for _ in 0..15 {
-    var sketch = Sketch { loops: [box(15, 3, 85, 67)], roughness: rng.between(0, 10) }
-    if kind == :lake {
-      sketch = draw(sketch, :water, [(40, 27), (60, 27), (60, 43), (40, 43)])
-    }
-
-    if kind is :stamped(stamp) { sketch = draw(sketch, :stamp(stamp), [(45, 35), (75, 35)]) }
-    sketch = with_home(sketch, kind)
-
-    for _ in 0..5 {
-      tool = [Tool.island, Tool.water, Tool.eraser][rng.below(3)]
-      sketch = draw(sketch, tool, scribble(edit rng)) catch _ { continue }
-      sketch.roughness = rng.between(0, 10)
-      places = hunt_for(sketch).places.filter(place => place.kind == kind)
-
-      // If it's been cut in two or has a new neighbor, either might have the name.
-      if places.size != 1 { break }
-      expect places[0].name == "Home"
-      changes += 1
-    }
-  }
-
-  expect changes >= 10
 }

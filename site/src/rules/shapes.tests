@@ -11,6 +11,8 @@ import ./vector { Vector }
 // The map that most tests start from: one island of 80 paces by 50, whose coast isn't roughened.
 pub const garden = Sketch { loops: [box(10, 10, 90, 60)], roughness: 0 }
 
+pub const two_islands = Sketch { loops: [box(10, 10, 50, 50), box(60, 10, 90, 50)], roughness: 0 }
+
 // The corners of a stroke that goes 60 paces east, through the middle of the garden.
 pub const eastward = [(20, 35), (80, 35)]
 

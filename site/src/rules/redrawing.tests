@@ -1,17 +1,123 @@
-// What becomes of a parent's name for a place when the pen takes that place away.
+// A parent's name stays on its place as that changes, and goes when the pen takes the place away.
 import random { Rng }
 import ./chart { Cell }
-import ./gestures { draw, draw_dots, finish, names, with_name }
+import ./gestures { draw, draw_dots, finish, hunt_for, names, with_name }
 import ./ground { Ground }
 import ./hunt { Hunt }
 import ./pen { Gesture, Tool }
 import ./place { Kind, Place }
 import ./point { Point, pace }
-import ./shapes { at, box, dots, garden }
-import ./sketch { Sketch, Stamp }
+import ./shapes { at, bed, box, dots, garden, two_islands }
+import ./sketch { Mark, Sketch, Stamp }
 import ./tags { Tag, retag }
 
 const woods = Kind.stamped(:woods)
+const left = box(5, 5, 40, 60)
+
+test "an island keeps its name as it grows, and its neighbor doesn't take it" {
+  tags = [Tag { kind: :island, at: at(22, 22), name: "Home" }]
+  found = names(Sketch { loops: [box(70, 2, 95, 20), left, box(30, 25, 90, 65)], tags }, :island)
+  expect found.size == 2 and found[0] != "Home" and found[1] == "Home"
+}
+
+test "a patch keeps its name inside a larger loop, and of two that are joined, the newer name wins" {
+  cordons = [bed(10, 10, 14, 14), bed(16, 10, 20, 14)]
+  tags = [
+    Tag { kind: :keep_out, at: at(16, 10), name: "the shed" },
+    Tag { kind: :keep_out, at: at(10, 10), name: "the roses" },
+  ]
+
+  expect names(Sketch { cordons, tags }, :keep_out) == ["the roses", "the shed"]
+  expect names(Sketch { cordons: [cordons[1], bed(1, 1, 40, 40)], tags: tags[..1] }, :keep_out)
+    == ["the shed"]
+  joined = cordons[..] + [bed(13, 11, 17, 12)]
+  expect names(Sketch { cordons: joined, tags }, :keep_out) == ["the roses"]
+  expect names(Sketch { cordons: joined, tags: tags.reversed() }, :keep_out) == ["the shed"]
+}
+
+// The kinds of the places that are called "Home".
+fn homes(sketch: Sketch) -> List<Kind> {
+  hunt_for(sketch).places.filter(place => place.name == "Home").map(place => place.kind)
+}
+
+test "an island keeps its name when a lake is carved in the middle of it" {
+  named = with_name(two_islands, :island, at(30, 30), "Home")
+  carved = draw(named, :water, [(25, 25), (35, 25), (35, 35), (25, 35)])
+  expect homes(carved) == [Kind.island]
+}
+
+test "a wood keeps its name when its first trees are rubbed out" {
+  planted = draw(two_islands, :stamp(:woods), [(15, 20), (45, 20)])
+  named = with_name(planted, woods, at(15, 20), "Home")
+  expect homes(draw(named, :eraser, [(15, 20), (22, 20)])) == [woods]
+}
+
+test "a lake keeps its name when it's made bigger" {
+  carved = draw(two_islands, :water, [(27, 27), (33, 27), (33, 33), (27, 33)])
+  named = with_name(carved, :lake, at(30, 30), "Home")
+  expect homes(draw(named, :water, [(18, 18), (42, 18), (42, 42), (18, 42)])) == [Kind.lake]
+}
+
+test "a patch keeps its name as it's enlarged, and takes it along when it's rubbed out" {
+  patched = Sketch { ..two_islands, cordons: [bed(20, 20, 25, 25)] }
+  named = with_name(patched, :keep_out, at(22, 22), "Home")
+  around = [(15, 15), (40, 15), (40, 40), (15, 40)]
+  expect homes(draw(named, :keep_out, around)) == [Kind.keep_out]
+  expect homes(draw(draw(named, :eraser, [(22, 22)]), :keep_out, around)).is_empty()
+}
+
+// A square of up to 20 paces, which stays clear of the island's own shore.
+fn scribble(edit rng: Rng) -> List<(Int, Int)> {
+  (east, south, half) = (rng.between(38, 62), rng.between(25, 45), rng.between(3, 10))
+  [(-1, -1), (1, -1), (1, 1), (-1, 1)].map(((x, y)) => (east + x * half, south + y * half))
+}
+
+test "whatever is drawn over a place, it keeps its name so long as it's the only one of its kind" {
+  set_time_limit(2m)
+  kind = each(Kind.island, Kind.lake, Kind.stamped(:woods))
+  var rng = random.new(1), changes = 0
+  for _ in 0..15 {
+    var sketch = Sketch { loops: [box(15, 3, 85, 67)], roughness: rng.between(0, 10) }
+    if kind == :lake {
+      sketch = draw(sketch, :water, [(40, 27), (60, 27), (60, 43), (40, 43)])
+    }
+
+    if kind is :stamped(stamp) { sketch = draw(sketch, :stamp(stamp), [(45, 35), (75, 35)]) }
+    sketch = with_name(sketch, kind, at(50, 35), "Home")
+
+    for _ in 0..5 {
+      tool = [Tool.island, Tool.water, Tool.eraser][rng.below(3)]
+      sketch = draw(sketch, tool, scribble(edit rng)) catch _ { continue }
+      sketch.roughness = rng.between(0, 10)
+      places = hunt_for(sketch).places.filter(place => place.kind == kind)
+
+      // If it's been cut in two or has a new neighbor, either might have the name.
+      if places.size != 1 { break }
+      expect places[0].name == "Home"
+      changes += 1
+    }
+  }
+
+  expect changes >= 10
+}
+
+test "a well that's rubbed out doesn't pass its name to the one beside it" {
+  tags = [Tag { kind: :stamped(:well), at: at(20, 20), name: "the birdbath" }]
+  marks = [Mark { stamp: :well, at: at(23, 20) }, Mark { stamp: :well, at: at(20, 20) }]
+  expect names(Sketch { loops: [left], marks, tags }, :stamped(:well)).find("the birdbath") == 1
+  expect not names(Sketch { loops: [left], marks: marks[..1], tags }, :stamped(:well))
+    .has("the birdbath")
+}
+
+test "nor does a wood, on a map that was saved with its name left behind" {
+  tags = [
+    Tag { kind: :stamped(:woods), at: at(20, 20), name: "the oak" },
+    Tag { kind: :stamped(:woods), at: at(24, 22), name: "the apple tree" },
+  ]
+
+  marks = [Mark { stamp: :woods, at: at(20, 20) }]
+  expect names(Sketch { loops: [left], marks, tags }, :stamped(:woods)) == ["the oak"]
+}
 
 test "a wood that's rubbed out doesn't pass its name to the one beside it" {
   beside = Point { x: 348_000, y: 300_000 }
