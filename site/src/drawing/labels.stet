@@ -1,6 +1,6 @@
 // Decides where each place's name is written.
 import math { pi }
-import ../rules/chart { Cell, Chart, Patch }
+import ../rules/chart { Cell, Chart, Rectangle }
 import ../rules/cordon { Cordon }
 import ../rules/hunt { Hunt }
 import ../rules/islands { chart_islands }
@@ -166,7 +166,7 @@ fn cost(frame: Frame, place: Place, coast: Chart) -> F64 {
 
   // An island's name can wander, so long as it doesn't seem to belong to another.
   island = coast.island_at(Cell.under(place.spots[0]))
-  is_clear = coast.has_only(island, Patch.around(Cell.under(frame.center.point()), 20))
+  is_clear = coast.has_only(island, Rectangle.around(Cell.under(frame.center.point()), 20))
   distance_cost(frame, place) / island_freedom + 2.0 * terrain + if is_clear { 0.0 } else { 300.0 }
 }
 

@@ -11,9 +11,9 @@ import ../rules/trail { Leg, Trail }
 import ../rules/vector { Vector }
 import ./keep_out { skull_reach }
 import ./labels { Label, label_places }
+import ./obstacles { Obstacles }
 import ./room { Frame, Room, over_ink, over_picture }
 import ./route { frames_of }
-import ./sights { Sights }
 import ./skulls { place_skull }
 import ./stamps { frame_of }
 
@@ -47,8 +47,8 @@ pub fn lay_out(hunt: Hunt, marks: [Mark], ground: Ground) -> Layout {
   }
 
   pictures = pictures_of(hunt, marks, numbers, skulls)
-  sights = Sights(hunt, pictures.map(picture => picture.frame), ground)
-  rose = place_rose(room, sights, ground, patches)
+  obstacles = Obstacles(hunt, pictures.map(picture => picture.frame), ground)
+  rose = place_rose(room, obstacles, ground, patches)
   room.occupy(rose, over_ink)
   labels = label_places(edit room, hunt)
   serpent = open_water(all_over(52.0), room, ground, patches)
@@ -112,10 +112,13 @@ fn number_leg(edit room: Room, leg: Leg, cordons: [Cordon]) -> Vector {
   best.center
 }
 
-fn place_rose(room: Room, sights: Sights, ground: Ground, patches: [Place]) -> Frame {
+fn place_rose(room: Room, obstacles: Obstacles, ground: Ground, patches: [Place]) -> Frame {
   choices = all_over(66.0)
-  free = choices.filter(choice => sights.leave_room_at(choice.center))
-  if free.is_empty() { return Frame { ..choices[0], center: sights.barest_spot() } }
+  free = choices.filter(choice => obstacles.leave_room_at(choice.center))
+  if free.is_empty() {
+    return Frame { ..choices[0], center: obstacles.barest_spot() }
+  }
+
   open_water(free, room, ground, patches)
 }
 

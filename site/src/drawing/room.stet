@@ -1,5 +1,5 @@
 // Keeps track of which parts of the sheet have ink on them.
-import ../rules/chart { Cell, Patch }
+import ../rules/chart { Cell, Rectangle }
 import ../rules/vector { Vector }
 import ./parchment { size }
 
@@ -43,10 +43,10 @@ pub fn Frame.has(self, at: Vector) -> Bool {
   (at.x - @center.x).abs() <= @half.x and (at.y - @center.y).abs() <= @half.y
 }
 
-pub fn Frame.cells(self) -> Patch {
+pub fn Frame.cells(self) -> Rectangle {
   first = Cell.under((@center - @half).point())
   last = Cell.under((@center + @half).point())
-  Patch { left: first.column, top: first.row, right: last.column, bottom: last.row }
+  Rectangle { left: first.column, top: first.row, right: last.column, bottom: last.row }
 }
 
 // The nearest frame of the same size that's all on the sheet.

@@ -57,7 +57,7 @@ test "the rose is off a pond and its name, wherever that's carved" {
 }
 
 // Spots all over what hunters have to see. Of a lake or a patch, they're along the edge.
-fn sights(sketch: Sketch, hunt: Hunt) -> List<Vector> {
+fn spots_to_see(sketch: Sketch, hunt: Hunt) -> List<Vector> {
   square = List.filled_by(9, i => Vector { x: F64(i % 3 - 1), y: F64(i / 3 - 1) } * 10.0)
   var spots = sketch.marks.flat_map(mark => square.map(offset => Vector.of(mark.at) + offset))
   for index, place in hunt.places {
@@ -74,14 +74,14 @@ fn sights(sketch: Sketch, hunt: Hunt) -> List<Vector> {
 
 // The rose is a disc, with a needle and a letter on each of four sides.
 fn hides_nothing(rose: Vector, sketch: Sketch, hunt: Hunt) -> Bool {
-  not is_barred(rose.point(), sketch.cordons) and sights(sketch, hunt).all(spot => {
+  not is_barred(rose.point(), sketch.cordons) and spots_to_see(sketch, hunt).all(spot => {
     (across, down) = ((spot.x - rose.x).abs(), (spot.y - rose.y).abs())
     spot.distance(rose) > 37.0 and (min(across, down) > 8.0 or max(across, down) > 67.0)
   })
 }
 
 fn has_free_spot(sketch: Sketch, hunt: Hunt) -> Bool {
-  spots = sights(sketch, hunt)
+  spots = spots_to_see(sketch, hunt)
   (87 * 57).any_below(i => {
     middle = Vector { x: F64(7 + i % 87), y: F64(7 + i / 87) } * 10.0
     not is_barred(middle.point(), sketch.cordons)

@@ -33,10 +33,10 @@ pub fn Cell.touches(self, other: Cell) -> Bool {
 }
 
 // A rectangle of cells, which includes all four of its edges.
-pub data Patch { left: Int, top: Int, right: Int, bottom: Int }
+pub data Rectangle { left: Int, top: Int, right: Int, bottom: Int }
 
-pub fn Patch.around(cell: Cell, reach: Int) -> Patch {
-  Patch {
+pub fn Rectangle.around(cell: Cell, reach: Int) -> Rectangle {
+  Rectangle {
     left: cell.column - reach,
     top: cell.row - reach,
     right: cell.column + reach,
@@ -44,11 +44,11 @@ pub fn Patch.around(cell: Cell, reach: Int) -> Patch {
   }
 }
 
-pub fn Patch.has(self, cell: Cell) -> Bool {
+pub fn Rectangle.has(self, cell: Cell) -> Bool {
   @left <= cell.column <= @right and @top <= cell.row <= @bottom
 }
 
-pub fn Patch.cells(self) -> List<Cell> {
+pub fn Rectangle.cells(self) -> List<Cell> {
   claim every cell: Cell { result.has(cell) == @has(cell) }
 
   var cells = List<Cell>()
@@ -93,13 +93,13 @@ pub spec fn Chart.keeps_to_island(self, from: Point, to: Point) -> Bool {
   if @is_land(Cell.under(from)) { @island_at(Cell.under(to)) == @island_at(Cell.under(from)) }
 }
 
-pub fn Chart.is_dry(self, patch: Patch) -> Bool {
+pub fn Chart.is_dry(self, rectangle: Rectangle) -> Bool {
   claim result == every cell: Cell {
-    if patch.has(cell) { @is_land(cell) }
+    if rectangle.has(cell) { @is_land(cell) }
   }
 
-  for row in patch.top..=patch.bottom {
-    for column in patch.left..=patch.right {
+  for row in rectangle.top..=rectangle.bottom {
+    for column in rectangle.left..=rectangle.right {
       if not @is_land(Cell { column, row }) { return false }
     }
   }
@@ -107,17 +107,17 @@ pub fn Chart.is_dry(self, patch: Patch) -> Bool {
   true
 }
 
-pub proof fn dry_patch_has_land(chart: Chart, patch: Patch, cell: Cell) {
-  claim if chart.is_dry(patch) and patch.has(cell) { chart.is_land(cell) }
+pub proof fn dry_rectangle_has_land(chart: Chart, rectangle: Rectangle, cell: Cell) {
+  claim if chart.is_dry(rectangle) and rectangle.has(cell) { chart.is_land(cell) }
 }
 
-pub fn Chart.is_all_sea(self, patch: Patch) -> Bool {
+pub fn Chart.is_all_sea(self, rectangle: Rectangle) -> Bool {
   claim result == every cell: Cell {
-    if patch.has(cell) { not @is_land(cell) }
+    if rectangle.has(cell) { not @is_land(cell) }
   }
 
-  for row in patch.top..=patch.bottom {
-    for column in patch.left..=patch.right {
+  for row in rectangle.top..=rectangle.bottom {
+    for column in rectangle.left..=rectangle.right {
       if @is_land(Cell { column, row }) { return false }
     }
   }
@@ -125,14 +125,14 @@ pub fn Chart.is_all_sea(self, patch: Patch) -> Bool {
   true
 }
 
-// Whether the patch has no land but this island's.
-pub fn Chart.has_only(self, island: Int, patch: Patch) -> Bool {
+// Whether the rectangle has no land but this island's.
+pub fn Chart.has_only(self, island: Int, rectangle: Rectangle) -> Bool {
   claim result == every cell: Cell {
-    if patch.has(cell) { can_touch(island, @island_at(cell)) }
+    if rectangle.has(cell) { can_touch(island, @island_at(cell)) }
   }
 
-  for row in patch.top..=patch.bottom {
-    for column in patch.left..=patch.right {
+  for row in rectangle.top..=rectangle.bottom {
+    for column in rectangle.left..=rectangle.right {
       if not can_touch(island, @island_at(Cell { column, row })) { return false }
     }
   }
@@ -142,13 +142,13 @@ pub fn Chart.has_only(self, island: Int, patch: Patch) -> Bool {
 
 // Makes a cell part of an island, unless it would then touch another.
 pub fn Chart.raise(edit self, cell: Cell, island: Int) {
-  spec is_free = cell.is_on_sheet() and (old self).has_only(island, Patch.around(cell, 1))
+  spec is_free = cell.is_on_sheet() and (old self).has_only(island, Rectangle.around(cell, 1))
   claim @island_at(cell) == if is_free { island } else { (old self).island_at(cell) }
   claim every other: Cell {
     if other != cell { @island_at(other) == (old self).island_at(other) }
   }
 
-  if cell.is_on_sheet() and @has_only(island, Patch.around(cell, 1)) {
+  if cell.is_on_sheet() and @has_only(island, Rectangle.around(cell, 1)) {
     @islands[cell.index()] = island
   }
 }

@@ -1,5 +1,5 @@
 // Decides which changes to a coast are allowed. Its claims hold whatever changes are suggested.
-import ./chart { Cell, Chart, Patch, can_touch, cell_size, sea }
+import ./chart { Cell, Chart, Rectangle, can_touch, cell_size, sea }
 import ./ground { Ground }
 import ./islands { is_one_piece }
 import ./point { pace }
@@ -46,24 +46,24 @@ spec fn are_within_a_pace(a: Cell, b: Cell) -> Bool {
     and -pace <= (a.row - b.row) * cell_size <= pace
 }
 
-pub spec fn is_spared(patch: Patch, sketched: Chart, rough: Chart) -> Bool {
+pub spec fn is_spared(rectangle: Rectangle, sketched: Chart, rough: Chart) -> Bool {
   every cell: Cell {
-    if patch.has(cell) { rough.island_at(cell) == sketched.island_at(cell) }
+    if rectangle.has(cell) { rough.island_at(cell) == sketched.island_at(cell) }
   }
 }
 
-pub fn roughen(sketched: Chart, changes: [Change], spared: [Patch]) -> Chart {
+pub fn roughen(sketched: Chart, changes: [Change], spared: [Rectangle]) -> Chart {
   claim keeps_islands(sketched, result)
   claim keeps_straits(sketched, result)
-  claim every patch in spared { is_spared(patch, sketched, result) }
+  claim every rectangle in spared { is_spared(rectangle, sketched, result) }
 
   var rough = copy sketched
   for change in changes {
-    if spared.any(patch => patch.has(change.cell)) { continue }
+    if spared.any(rectangle => rectangle.has(change.cell)) { continue }
     if change.island == sea {
       rough.sink(change.cell)
     } else if not sketched.is_land(change.cell) {
-      has_room = rough.has_only(change.island, Patch.around(change.cell, strait))
+      has_room = rough.has_only(change.island, Rectangle.around(change.cell, strait))
       if has_room { rough.raise(change.cell, change.island) }
     }
   }

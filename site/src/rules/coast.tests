@@ -19,7 +19,7 @@ test "a strait can be narrowed, but not to less than a pace" {
 test "a flood takes everything but what's spared" {
   sketched = chart_islands([box(10, 10, 20, 20)])
   flood = cells_where(cell => sketched.is_land(cell)).map(cell => Change { cell, island: sea })
-  rough = roughen(sketched, flood, [Patch.around(Cell.under(at(15, 15)), 1)])
+  rough = roughen(sketched, flood, [Rectangle.around(Cell.under(at(15, 15)), 1)])
   expect cells_where(cell => rough.is_land(cell)).size == 9 and island_at(rough, 15, 15) == 1
 }
 
@@ -33,5 +33,5 @@ test "the roughest tide leaves the middle of an islet, and of a narrow neck" {
   ground = Ground([box(5, 5, 8, 8), box(20, 20, 40, 50), box(40, 34, 70, 37), box(70, 20, 90, 50)])
   rough = roughen(ground.chart, suggest_changes(ground, 10, each(0, 1, 2), []), [])
   expect rough.is_land(Cell { column: 26, row: 26 })
-  expect rough.is_dry(Patch { left: 190, top: 142, right: 250, bottom: 142 })
+  expect rough.is_dry(Rectangle { left: 190, top: 142, right: 250, bottom: 142 })
 }

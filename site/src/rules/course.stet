@@ -1,5 +1,5 @@
 // What a way round the Keep out patches has to keep to.
-import ./chart { Cell, Chart, Patch }
+import ./chart { Cell, Chart, Rectangle }
 import ./cordon { Cordon }
 import ./fences { Fences }
 import ./line { Line }
@@ -32,7 +32,7 @@ pub fn Course.new(stroke: [Point], uncut: Trail, cordons: [Cordon], chart: Chart
   pieces = List.filled_by(stroke.size - 1, i => Line { from: stroke[i], to: stroke[i + 1] })
   stations =
     (pieces.flat_map(piece => piece.spots(pace)) + stroke[stroke.size - 1..]).map(Vector.of)
-  is_by_water = stations.map(at => not chart.is_dry(Patch.around(Cell.under(at.point()), 4)))
+  is_by_water = stations.map(at => not chart.is_dry(Rectangle.around(Cell.under(at.point()), 4)))
   ferries = find_ferries(stations, uncut, chart)
   Course { stations, is_by_water, ferries, cordons: cordons.list(), fences: Fences(cordons) }
 }

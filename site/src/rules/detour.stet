@@ -1,5 +1,5 @@
 // Keeps the trail out of the Keep out patches, or says why it can't.
-import ./chart { Cell, Chart, Patch }
+import ./chart { Cell, Chart, Rectangle }
 import ./compass { Compass }
 import ./cordon { Cordon, clearance, is_barred, stays_outside }
 import ./course { Course }
@@ -122,7 +122,7 @@ fn search_course(
   compass: Compass,
 ) -> (Point, List<Move>)? {
   wanted = start_of(first, ground)
-  nearby = Patch.around(Cell.under(wanted), shuffle).cells().map(cell => cell.center())
+  nearby = Rectangle.around(Cell.under(wanted), shuffle).cells().map(cell => cell.center())
   starts = ([wanted] + nearby.sorted_by(spot => spot.squared_distance(wanted))).filter(spot => {
     may_start(spot, first, ground.chart)
       and ground.chart.is_land(Cell.under(spot)) == ground.chart.is_land(Cell.under(wanted))

@@ -1,6 +1,6 @@
 // Which parts of the chart a trail needs, and why sparing those keeps its walks dry and its rows
 // wet.
-import ./chart { Cell, Chart, Patch }
+import ./chart { Cell, Chart, Rectangle }
 import ./coast { is_spared }
 import ./point { Point }
 import ./trail { Leg, Trail, is_between, is_on_land }
@@ -20,33 +20,35 @@ pub spec fn rows_only_on_water(trail: Trail, coast: Chart) -> Bool {
 }
 
 // Rowed legs have footprints too, so that no silt is left in a boat's way.
-pub fn footprints(trail: Trail) -> List<Patch> {
+pub fn footprints(trail: Trail) -> List<Rectangle> {
   claim covers(result, trail)
 
-  var patches = trail.legs.flat_map(leg => List.filled_by(leg.paces, pace => leg.footing(pace)))
-  patches.push(digging_room(trail))
-  patches
+  var rectangles =
+    trail.legs.flat_map(leg => List.filled_by(leg.paces, taken => leg.footing(taken)))
+  rectangles.push(digging_room(trail))
+  rectangles
 }
 
-fn digging_room(trail: Trail) -> Patch { Patch.around(Cell.under(trail.chest), 3) }
+fn digging_room(trail: Trail) -> Rectangle { Rectangle.around(Cell.under(trail.chest), 3) }
 
-pub spec fn covers(patches: [Patch], trail: Trail) -> Bool {
-  patches.has(digging_room(trail)) and every leg in trail.legs {
-    every pace in 0..leg.paces {
-      leg.footing(pace) returns _ and patches.has(leg.footing(pace))
+pub spec fn covers(rectangles: [Rectangle], trail: Trail) -> Bool {
+  rectangles.has(digging_room(trail)) and every leg in trail.legs {
+    every taken in 0..leg.paces {
+      leg.footing(taken) returns _ and rectangles.has(leg.footing(taken))
     }
   }
 }
 
 pub proof fn spared_trail_is_unchanged(
   trail: Trail,
-  spared: [Patch],
+  spared: [Rectangle],
   sketched: Chart,
   rough: Chart,
 ) {
   require sketched.is_land(Cell.under(trail.chest))
   require every leg in trail.legs { (leg.way == :walk) == is_on_land(leg, sketched) }
-  require covers(spared, trail) and every patch in spared { is_spared(patch, sketched, rough) }
+  require covers(spared, trail)
+    and every rectangle in spared { is_spared(rectangle, sketched, rough) }
   claim keeps_feet_dry(trail, rough)
   claim rows_only_on_water(trail, rough)
 
@@ -57,26 +59,26 @@ pub proof fn spared_trail_is_unchanged(
 }
 
 proof fn spared_leg_is_unchanged(leg: Leg, sketched: Chart, rough: Chart) {
-  require every pace in 0..leg.paces {
-    leg.footing(pace) returns _ and is_spared(leg.footing(pace), sketched, rough)
+  require every taken in 0..leg.paces {
+    leg.footing(taken) returns _ and is_spared(leg.footing(taken), sketched, rough)
   }
 
   claim is_on_land(leg, rough) == is_on_land(leg, sketched)
 
-  prove every pace in 0..leg.paces {
+  prove every taken in 0..leg.paces {
     every spot: Point {
-      if is_between(spot, leg.after(pace), leg.after(pace + 1)) {
+      if is_between(spot, leg.after(taken), leg.after(taken + 1)) {
         rough.is_land(Cell.under(spot)) == sketched.is_land(Cell.under(spot))
       }
     }
   } by {
-    if is_between(spot, leg.after(pace), leg.after(pace + 1)) {
-      spared_cell_is_unchanged(Cell.under(spot), leg.footing(pace), sketched, rough)
+    if is_between(spot, leg.after(taken), leg.after(taken + 1)) {
+      spared_cell_is_unchanged(Cell.under(spot), leg.footing(taken), sketched, rough)
     }
   }
 }
 
-proof fn spared_cell_is_unchanged(cell: Cell, patch: Patch, sketched: Chart, rough: Chart) {
-  require patch.has(cell) and is_spared(patch, sketched, rough)
+proof fn spared_cell_is_unchanged(cell: Cell, rectangle: Rectangle, sketched: Chart, rough: Chart) {
+  require rectangle.has(cell) and is_spared(rectangle, sketched, rough)
   claim rough.is_land(cell) == sketched.is_land(cell)
 }

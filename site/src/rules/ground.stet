@@ -1,4 +1,4 @@
-import ./chart { Cell, Chart, Patch, columns, rows, sea }
+import ./chart { Cell, Chart, Rectangle, columns, rows, sea }
 import ./field { Field }
 import ./islands { chart_islands, has_whole_islands }
 import ./point { Point }
@@ -69,7 +69,7 @@ pub fn Ground.safest_of(self, spots: [Point], will_do: fn(Point) -> Bool) -> Dot
 // none if there's only water.
 pub fn Ground.firm_spot(self, point: Point, reach: Int, room: F64) -> Point? {
   require reach >= 0
-  spec within_reach = Patch.around(Cell.under(point), reach)
+  spec within_reach = Rectangle.around(Cell.under(point), reach)
   claim if result is some(spot) { within_reach.has(Cell.under(spot)) }
   claim if result is some(spot) { @chart.keeps_to_island(point, spot) }
   claim if result is none { @chart.is_all_sea(within_reach) }
@@ -77,7 +77,7 @@ pub fn Ground.firm_spot(self, point: Point, reach: Int, room: F64) -> Point? {
   here = Cell.under(point)
   if @inland.at(here) >= room { return point }
 
-  land = Patch.around(here, reach).cells().filter(cell => @chart.is_land(cell))
+  land = Rectangle.around(here, reach).cells().filter(cell => @chart.is_land(cell))
   landfall = try land.min_by(cell => cell.center().squared_distance(point))
   island = @chart.island_at(if @chart.is_land(here) { here } else { landfall })
   near = land.filter(cell => @chart.island_at(cell) == island)

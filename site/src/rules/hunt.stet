@@ -1,5 +1,5 @@
 // Works out the whole hunt from a sketch.
-import ./chart { Cell, Chart, Patch }
+import ./chart { Cell, Chart, Rectangle }
 import ./clues { Clues, are_sound, choose_clues }
 import ./coast { keeps_islands, keeps_straits, roughen, sinks_no_island, spared_hearts_stay_dry }
 import ./compass { Compass }
@@ -64,8 +64,8 @@ pub fn Hunt.new(sketch: Sketch, ground: Ground) -> Hunt {
   }
 
   var spared = if route is :plotted(trail) { footprints(trail) } else { [] }
-  for mark in sketch.marks { spared.push(Patch.around(Cell.under(mark.at), 3)) }
-  for _, heart in ground.hearts { spared.push(Patch.around(heart, 3)) }
+  for mark in sketch.marks { spared.push(Rectangle.around(Cell.under(mark.at), 3)) }
+  for _, heart in ground.hearts { spared.push(Rectangle.around(heart, 3)) }
   changes = suggest_changes(ground, sketch.roughness, sketch.coast_seed, spared)
   coast = roughen(ground.chart, changes, spared)
   proof spared_hearts_stay_dry(ground, coast)  // Without this step, the proof takes a long search.

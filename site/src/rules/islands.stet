@@ -1,5 +1,5 @@
 // Turns loose loops into a chart. Loops that overlap make one island, and water can cut one in two.
-import ./chart { Cell, Chart, Patch, cell_size, columns, rows }
+import ./chart { Cell, Chart, cell_size, columns, rows }
 import ./point { Point }
 import ./sketch { Loop }
 

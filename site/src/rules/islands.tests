@@ -1,3 +1,4 @@
+import ./chart { Rectangle }
 import ./shapes { box, dots, island_at }
 
 fn area(chart: Chart) -> Int {
@@ -7,7 +8,7 @@ fn area(chart: Chart) -> Int {
 test "a loop that's left open is closed, and filled to its edges" {
   chart = chart_islands([box(10, 10, 30, 20)])
   expect area(chart) == 80 * 40
-  expect chart.is_dry(Patch { left: 40, top: 40, right: 119, bottom: 79 })
+  expect chart.is_dry(Rectangle { left: 40, top: 40, right: 119, bottom: 79 })
 }
 
 test "loops that overlap are one island, and loops that don't are two" {

@@ -1,6 +1,6 @@
 // Reads islands and trails back from the shores that are drawn, without being told whose each line
 // is.
-import ./chart { Cell, Chart, Patch, columns, rows, sea }
+import ./chart { Cell, Chart, Rectangle, columns, rows, sea }
 import ./shapes { is_crossed, is_inside }
 import ./trail { Trail }
 import ./vector { Vector }
@@ -38,7 +38,7 @@ pub fn check_islands_drawn(lines: [List<Vector>], sketched: Chart) {
 fn check_straits(drawn: [Int?], sketched: Chart) {
   for index, island in drawn {
     if island is none or sketched.is_land(Cell.at(index)) { continue }
-    near = Patch.around(Cell.at(index), 4).cells().filter(cell => cell.is_on_sheet())
+    near = Rectangle.around(Cell.at(index), 4).cells().filter(cell => cell.is_on_sheet())
     expect near.all(cell => drawn[cell.index()] is none or drawn[cell.index()] == island)
   }
 }

@@ -1,5 +1,5 @@
 // What a movement of the pen does to the sketch.
-import ./chart { Cell, Patch }
+import ./chart { Cell, Rectangle }
 import ./cordon { Cordon }
 import ./detour { plot_around }
 import ./ground { Ground }
@@ -114,7 +114,7 @@ fn spot_for(stamp: Stamp, dot: Dot, ground: Ground, hunt: Hunt) -> Dot? {
   if not stamp.is_afloat { return try ground.firm_spot(dot, 6, 7.0) }
   if not ground.chart.is_land(cell) { return dot }
 
-  water = Patch.around(cell, wreck_reach).cells().filter(near => not ground.chart.is_land(near))
+  water = Rectangle.around(cell, wreck_reach).cells().filter(near => not ground.chart.is_land(near))
   nearest = water.min_by(near => near.center().squared_distance(dot)) else panic("the sea is near")
   nearest_dot(nearest.center())
 }

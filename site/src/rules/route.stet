@@ -1,5 +1,5 @@
 // Makes a trail from the stroke that the parent drew, or says why it can't.
-import ./chart { Cell, Chart, Patch }
+import ./chart { Cell, Chart, Rectangle }
 import ./compass { Compass }
 import ./cordon { Cordon, is_barred }
 import ./ground { Ground }
@@ -64,7 +64,7 @@ pub spec fn is_deserved(snag: Snag, stroke: [Point], cordons: [Cordon], chart: C
   match snag {
     :not_drawn => false
     :too_short => every dot in stroke { dot.is_within(3 * pace, stroke[0]) }
-    :ends_at_sea => chart.is_all_sea(Patch.around(Cell.under(end), 10))
+    :ends_at_sea => chart.is_all_sea(Rectangle.around(Cell.under(end), 10))
     :no_way_through => not is_up_the_beach(end, chart)
     :starts_in_patch => is_barred(stroke[0], cordons)
     :ends_in_patch => not is_barred(stroke[0], cordons) and is_barred(end, cordons)
@@ -95,7 +95,7 @@ fn is_up_the_beach(spot: Point, chart: Chart) -> Bool {
     if is_near { chart.is_land(cell) }
   }
 
-  chart.is_dry(Patch.around(Cell.under(spot), 5))
+  chart.is_dry(Rectangle.around(Cell.under(spot), 5))
 }
 
 // Where the flag should be. A trail may start at sea, aboard a ship.
@@ -234,8 +234,8 @@ proof fn nearest_stop_is_near(stop: Point, goal: Point) {
 }
 
 proof fn beach_is_one_island(chart: Chart, middle: Cell, cell: Cell) {
-  require Patch.around(middle, 2).has(cell)
-  claim if chart.is_dry(Patch.around(middle, 5)) {
+  require Rectangle.around(middle, 2).has(cell)
+  claim if chart.is_dry(Rectangle.around(middle, 5)) {
     chart.island_at(cell) == chart.island_at(middle)
   }
 

@@ -1,5 +1,5 @@
 // Traces the line between land and sea.
-import ./chart { Cell, Chart, Patch, cell_size, columns, dry_patch_has_land, rows }
+import ./chart { Cell, Chart, Rectangle, cell_size, columns, dry_rectangle_has_land, rows }
 import ./compass { Heading }
 import ./point { Point }
 import ./ring { Ring }
@@ -62,19 +62,19 @@ pub fn crosses_water(from: Point, heading: Heading, chart: Chart) -> Bool {
 // The drawn shore cuts the corners of cells, so it's not enough to be on a cell of land.
 pub fn is_drawn_as_land(spot: Point, chart: Chart) -> Bool {
   claim if result { chart.is_land(Cell.under(spot)) }
-  claim if chart.is_dry(Patch.around(Cell.under(spot), 1)) { result }
+  claim if chart.is_dry(Rectangle.around(Cell.under(spot), 1)) { result }
 
-  proof dry_patch_has_land(chart, centers_around(spot), Cell.under(spot))
+  proof dry_rectangle_has_land(chart, centers_around(spot), Cell.under(spot))
   chart.is_dry(centers_around(spot))
 }
 
 // The one, two or four cells whose centers a spot is among.
-fn centers_around(spot: Point) -> Patch {
+fn centers_around(spot: Point) -> Rectangle {
   claim result.has(Cell.under(spot))
 
   first = Cell.under(Point { x: spot.x - cell_size / 2, y: spot.y - cell_size / 2 })
   last = Cell.under(Point { x: spot.x + cell_size / 2 - 1, y: spot.y + cell_size / 2 - 1 })
-  Patch { left: first.column, top: first.row, right: last.column, bottom: last.row }
+  Rectangle { left: first.column, top: first.row, right: last.column, bottom: last.row }
 }
 
 // The side of a land cell that faces water, which is `east` and `south` cells away.

@@ -1,6 +1,6 @@
 // The tide suggests how to make a coast ragged. It only suggests: coast.stet decides.
 import extra/perlin
-import ./chart { Cell, Patch, columns, rows, sea }
+import ./chart { Cell, Rectangle, columns, rows, sea }
 import ./coast { Change }
 import ./field { Field, units_per_cell }
 import ./ground { Ground }
@@ -23,7 +23,7 @@ pub fn suggest_changes(
   ground: Ground,
   roughness: Roughness,
   seed: u32,
-  spared: [Patch],
+  spared: [Rectangle],
 ) -> List<Change> {
   tide = Tide {
     noise: perlin.Noise { grid_spacing: 110.0, seed, octaves: 5, gain: 0.6 },
@@ -71,9 +71,9 @@ fn Tide.change_at(self, ground: Ground, cell: Cell) -> Change? {
   Change { cell, island: if is_land { sea } else { try only_island_near(ground, cell) } }
 }
 
-fn distances_from(patches: [Patch]) -> Field {
+fn distances_from(rectangles: [Rectangle]) -> Field {
   var is_covered = List.filled(columns * rows, false)
-  for cell in patches.flat_map(patch => patch.cells()) {
+  for cell in rectangles.flat_map(rectangle => rectangle.cells()) {
     if cell.is_on_sheet() { is_covered[cell.index()] = true }
   }
 
@@ -81,7 +81,7 @@ fn distances_from(patches: [Patch]) -> Field {
 }
 
 fn only_island_near(ground: Ground, cell: Cell) -> Int? {
-  near = Patch.around(cell, silt_reach)
+  near = Rectangle.around(cell, silt_reach)
   for row in near.top..=near.bottom {
     for column in near.left..=near.right {
       island = ground.chart.island_at(Cell { column, row })

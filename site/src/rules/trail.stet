@@ -1,5 +1,5 @@
 // A trail is what the directions say: a start, and then legs of whole paces along compass headings.
-import ./chart { Cell, Chart, Patch, cell_size, dry_patch_has_land }
+import ./chart { Cell, Chart, Rectangle, cell_size, dry_rectangle_has_land }
 import ./compass { Heading }
 import ./point { Point }
 
@@ -17,24 +17,24 @@ pub fn Leg.after(self, paces: Int) -> Point { advance(@from, @heading, paces) }
 pub fn Leg.to(self) -> Point { @after(@paces) }
 
 // The cells that one pace passes over.
-fn track(from: Point, to: Point) -> Patch {
+fn track(from: Point, to: Point) -> Rectangle {
   claim every spot: Point {
     if is_between(spot, from, to) { result.has(Cell.under(spot)) }
   }
 
   first = Cell.under(Point { x: min(from.x, to.x), y: min(from.y, to.y) })
   last = Cell.under(Point { x: max(from.x, to.x), y: max(from.y, to.y) })
-  Patch { left: first.column, top: first.row, right: last.column, bottom: last.row }
+  Rectangle { left: first.column, top: first.row, right: last.column, bottom: last.row }
 }
 
 // Those cells and one more all round, which leaves room for the shore's ink.
-pub fn footing(from: Point, to: Point) -> Patch {
+pub fn footing(from: Point, to: Point) -> Rectangle {
   claim every spot: Point {
     if is_between(spot, from, to) { result.has(Cell.under(spot)) }
   }
 
-  Patch { left, top, right, bottom } = track(from, to)
-  Patch { left: left - 1, top: top - 1, right: right + 1, bottom: bottom + 1 }
+  Rectangle { left, top, right, bottom } = track(from, to)
+  Rectangle { left: left - 1, top: top - 1, right: right + 1, bottom: bottom + 1 }
 }
 
 pub fn is_pace_dry(from: Point, to: Point, chart: Chart) -> Bool {
@@ -54,7 +54,7 @@ pub fn is_pace_dry(from: Point, to: Point, chart: Chart) -> Bool {
       chart.is_land(Cell.under(spot))
     }
   } by {
-    dry_patch_has_land(chart, track(from, to), Cell.under(spot))
+    dry_rectangle_has_land(chart, track(from, to), Cell.under(spot))
   }
 
   chart.is_dry(track(from, to))
@@ -79,23 +79,26 @@ pub spec fn is_between(spot: Point, a: Point, b: Point) -> Bool {
   (a.x <= spot.x <= b.x or b.x <= spot.x <= a.x) and (a.y <= spot.y <= b.y or b.y <= spot.y <= a.y)
 }
 
-pub fn Leg.footing(self, pace: Int) -> Patch { footing(@after(pace), @after(pace + 1)) }
+// The footing of the next pace, once this many have been taken.
+pub fn Leg.footing(self, taken: Int) -> Rectangle { footing(@after(taken), @after(taken + 1)) }
 
 pub spec fn is_on_land(leg: Leg, chart: Chart) -> Bool {
-  every pace in 0..leg.paces { is_land_between(leg.after(pace), leg.after(pace + 1), chart) }
+  every taken in 0..leg.paces {
+    is_land_between(leg.after(taken), leg.after(taken + 1), chart)
+  }
 }
 
 pub fn Leg.is_dry(self, chart: Chart) -> Bool {
   claim result == is_on_land(self, chart)
 
-  @paces.all_below(pace => is_pace_dry(@after(pace), @after(pace + 1), chart))
+  @paces.all_below(taken => is_pace_dry(@after(taken), @after(taken + 1), chart))
 }
 
 // There's a whole cell of land between any spot on the leg and the water, even across a corner.
 pub spec fn is_clear_of_water(leg: Leg, chart: Chart) -> Bool {
-  every pace in 0..leg.paces {
+  every taken in 0..leg.paces {
     every spot: Point {
-      if is_between(spot, leg.after(pace), leg.after(pace + 1)) {
+      if is_between(spot, leg.after(taken), leg.after(taken + 1)) {
         every cell: Cell {
           if cell.touches(Cell.under(spot)) { chart.is_land(cell) }
         }
@@ -107,7 +110,7 @@ pub spec fn is_clear_of_water(leg: Leg, chart: Chart) -> Bool {
 pub fn Leg.has_dry_footing(self, chart: Chart) -> Bool {
   claim if result { is_clear_of_water(self, chart) }
 
-  @paces.all_below(pace => chart.is_dry(@footing(pace)))
+  @paces.all_below(taken => chart.is_dry(@footing(taken)))
 }
 
 // Where someone ends up who does just what the legs say, without looking at the map.

@@ -1,6 +1,6 @@
 // Puts patches in the way of careless strokes, and measures the trails by geometry of its own.
 import random { Rng }
-import ./chart { Cell, Chart, Patch }
+import ./chart { Cell, Chart, Rectangle }
 import ./compass { Compass }
 import ./cordon { Cordon }
 import ./detour { plot_around }
@@ -54,7 +54,7 @@ fn is_within(reach: F64, spot: Vector, line: [Vector]) -> Bool {
 
 // Whether there's no shore within this many paces, across or down.
 fn is_open(spot: Vector, paces: Int, chart: Chart) -> Bool {
-  around = Patch.around(Cell.under(spot.point()), 4 * paces)
+  around = Rectangle.around(Cell.under(spot.point()), 4 * paces)
   chart.is_dry(around) or chart.is_all_sea(around)
 }
 
@@ -84,7 +84,7 @@ fn check(cordons: [Cordon], stroke: [Dot], plain: Trail, at: Terrain, compass: C
 
   // Each boat is near the stroke's own water, and there's none if the stroke keeps off the beach.
   wet = resample(drawn, 2.5)
-    .filter(spot => not at.ground.chart.is_dry(Patch.around(Cell.under(spot.point()), 4)))
+    .filter(spot => not at.ground.chart.is_dry(Rectangle.around(Cell.under(spot.point()), 4)))
   for leg in trail.legs.filter(leg => leg.way == :row) {
     expect wet.any(spot => spot.distance(Vector.of(leg.after(leg.paces / 2))) < 90.0)
   }

@@ -27,9 +27,9 @@ const trail_margin = 5.0
 const shuffle = 5.0
 
 // For each corner between cells, the weight of all the cells that are north-west of it.
-pub type Sights { totals: List<Int> }
+pub type Obstacles { totals: List<Int> }
 
-pub fn Sights.new(hunt: Hunt, pictures: [Frame], ground: Ground) -> Sights {
+pub fn Obstacles.new(hunt: Hunt, pictures: [Frame], ground: Ground) -> Obstacles {
   var is_hatched = List.filled(columns * rows, false)
   for cordon in hunt.cordons {
     paint(edit is_hatched, Loop { fill: :land, dots: cordon.dots })
@@ -61,7 +61,7 @@ pub fn Sights.new(hunt: Hunt, pictures: [Frame], ground: Ground) -> Sights {
     weigh_around(edit weights, pond.ring(), 0.0, on_sketched_pond)
   }
 
-  Sights { totals: add_up(weights) }
+  Obstacles { totals: add_up(weights) }
 }
 
 fn weigh_around(edit weights: List<Int>, spots: [Point], margin: F64, weight: Int) {
@@ -96,7 +96,7 @@ fn add_up(weights: [Int]) -> List<Int> {
 }
 
 // The frame has to be on the sheet.
-fn Sights.under(self, frame: Frame) -> Int {
+fn Obstacles.under(self, frame: Frame) -> Int {
   cells = frame.cells()
   @totals[corner(cells.right + 1, cells.bottom + 1)]
     - @totals[corner(cells.left, cells.bottom + 1)]
@@ -105,10 +105,12 @@ fn Sights.under(self, frame: Frame) -> Int {
 }
 
 // Whether there's nothing under a rose at this spot, or even between its needles.
-pub fn Sights.leave_room_at(self, at: Vector) -> Bool { @under(Frame.square(at, rose_reach)) == 0 }
+pub fn Obstacles.leave_room_at(self, at: Vector) -> Bool {
+  @under(Frame.square(at, rose_reach)) == 0
+}
 
 // Where on the whole sheet the rose hides least, and then has least between its needles.
-pub fn Sights.barest_spot(self) -> Vector {
+pub fn Obstacles.barest_spot(self) -> Vector {
   var best = Vector {}, least = (Int.max_value(), 0)
   span = (size - 2.0 * rose_reach) / shuffle
   for row in 0..span.y.ceil().to_int_clamped() {
