@@ -3,11 +3,11 @@ import math { pi }
 import ../rules/chart { Cell, Chart, Rectangle }
 import ../rules/cordon { Cordon }
 import ../rules/hunt { Hunt }
-import ../rules/islands { chart_islands }
 import ../rules/place { Kind, Place }
 import ../rules/point { Point, pace, sheet_height, sheet_width }
-import ../rules/sketch { Loop, nearest_dot }
+import ../rules/sketch { nearest_dot }
 import ../rules/vector { Vector }
+import ./hatching { Hatching }
 import ./ink { ems }
 import ./room { Frame, Room, over_name }
 
@@ -34,20 +34,17 @@ pub fn font_size(kind: Kind) -> F64 {
 }
 
 // The names that clues use get first pick, and islands, which have most room, go last.
-pub fn label_places(edit room: Room, hunt: Hunt) -> List<Label> {
+pub fn label_places(edit room: Room, hunt: Hunt, hatching: Hatching) -> List<Label> {
   named = hunt.clues.places_named()
   order = List
     .filled_by(hunt.places.size, i => i)
     .sorted_by(i => (not named.has(i), hunt.places[i].kind == :island))
-  var labels = List<Label>(), hatched: Chart? = none
+  var labels = List<Label>()
   for i in order {
     place = hunt.places[i]
     var label = best_label(room, place, hunt.coast)
     if place.kind == :island and is_on_hatching(label.frame, hunt.cordons) {
-      if hatched is none { hatched = chart_hatching(hunt.cordons) }
-      if hatched is some(chart) and label_off_hatching(room, place, hunt, chart) is some(moved) {
-        label = moved
-      }
+      if label_off_hatching(room, place, hunt, hatching) is some(moved) { label = moved }
     }
 
     if room.crowding(label.frame) > too_crowded and not named.has(i) { continue }
@@ -78,7 +75,7 @@ fn total_cost(label: Label, room: Room, place: Place, coast: Chart) -> F64 {
 }
 
 // A patch may cover all the usual spots for an island's name, so this tries the whole island too.
-fn label_off_hatching(room: Room, island: Place, hunt: Hunt, hatched: Chart) -> Label? {
+fn label_off_hatching(room: Room, island: Place, hunt: Hunt, hatching: Hatching) -> Label? {
   number = hunt.coast.island_at(Cell.under(island.spots[0]))
   var best: Label? = none, least = F64.infinity()
   for lines in ways_to_write(island.name) {
@@ -86,8 +83,9 @@ fn label_off_hatching(room: Room, island: Place, hunt: Hunt, hatched: Chart) -> 
     frames = usual + frames_on_island(number, usual[0].half, hunt.coast)
     for frame in frames.sorted_by(choice => distance_cost(choice, island).to_int_clamped()) {
       if distance_cost(frame, island) / island_freedom >= least { break }
-      if not hatched.is_all_sea(frame.cells()) or room.crowding(frame) > too_crowded { continue }
 
+      // The cells rule out most frames far sooner than the outlines would.
+      if hatching.has_any_of(frame.cells()) or room.crowding(frame) > too_crowded { continue }
       if is_on_hatching(frame, hunt.cordons) { continue }
       if not hunt.coast.has_only(number, frame.cells()) { continue }
       label = label_in(frame, lines, :island, hunt.coast)
@@ -113,11 +111,6 @@ fn frames_on_island(number: Int, half: Vector, coast: Chart) -> List<Frame> {
   }
 
   frames
-}
-
-// The patches, as if they were land. This misses fences, but rules out most frames quickly.
-fn chart_hatching(cordons: [Cordon]) -> Chart {
-  chart_islands(cordons.map(cordon => Loop { fill: :land, dots: cordon.dots }))
 }
 
 fn is_on_hatching(frame: Frame, cordons: [Cordon]) -> Bool {

@@ -9,6 +9,7 @@ import ../rules/point { Point }
 import ../rules/sketch { Mark }
 import ../rules/trail { Leg, Trail }
 import ../rules/vector { Vector }
+import ./hatching { Hatching }
 import ./keep_out { skull_reach }
 import ./labels { Label, label_places }
 import ./obstacles { Obstacles }
@@ -47,10 +48,11 @@ pub fn lay_out(hunt: Hunt, marks: [Mark], ground: Ground) -> Layout {
   }
 
   pictures = pictures_of(hunt, marks, numbers, skulls)
-  obstacles = Obstacles(hunt, pictures.map(picture => picture.frame), ground)
+  hatching = Hatching(hunt.cordons)
+  obstacles = Obstacles(hunt, pictures.map(picture => picture.frame), hatching, ground)
   rose = place_rose(room, obstacles, ground, patches)
   room.occupy(rose, over_ink)
-  labels = label_places(edit room, hunt)
+  labels = label_places(edit room, hunt, hatching)
   serpent = open_water(all_over(52.0), room, ground, patches)
   has_room = room.crowding(serpent) == 0.0 and sea_room(serpent.center, ground, patches) > 60.0
   Layout {

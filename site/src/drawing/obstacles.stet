@@ -2,10 +2,9 @@
 import ../rules/chart { Cell, columns, rows }
 import ../rules/ground { Ground }
 import ../rules/hunt { Hunt }
-import ../rules/islands { paint }
 import ../rules/point { Point }
-import ../rules/sketch { Loop }
 import ../rules/vector { Vector }
+import ./hatching { Hatching }
 import ./ornaments { rose_parts, rose_reach }
 import ./parchment { size }
 import ./room { Frame }
@@ -29,13 +28,13 @@ const shuffle = 5.0
 // For each corner between cells, the weight of all the cells that are north-west of it.
 pub type Obstacles { totals: List<Int> }
 
-pub fn Obstacles.new(hunt: Hunt, pictures: [Frame], ground: Ground) -> Obstacles {
-  var is_hatched = List.filled(columns * rows, false)
-  for cordon in hunt.cordons {
-    paint(edit is_hatched, Loop { fill: :land, dots: cordon.dots })
-  }
-
-  var weights = is_hatched.map(is_inked => if is_inked { under_ink } else { 0 })
+pub fn Obstacles.new(
+  hunt: Hunt,
+  pictures: [Frame],
+  hatching: Hatching,
+  ground: Ground,
+) -> Obstacles {
+  var weights = hatching.cells.map(is_hatched => if is_hatched { under_ink } else { 0 })
   for frame in pictures { weigh(edit weights, frame, under_ink) }
 
   if hunt.trail() is some(trail) {

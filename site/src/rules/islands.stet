@@ -1,10 +1,8 @@
 // Turns loose loops into a chart. Loops that overlap make one island, and water can cut one in two.
-import ./chart { Cell, Chart, cell_size, columns, rows }
+import ./chart { Cell, Chart, columns, rows }
+import ./paint { paint }
 import ./point { Point }
 import ./sketch { Loop }
-
-// Land keeps this many cells from the edge of the sheet, so that every island has a whole coast.
-const margin = 7
 
 // A scrap of land with fewer cells is a slip of the pen.
 const smallest_island = 60
@@ -39,7 +37,7 @@ pub fn chart_islands(loops: [Loop]) -> Chart {
     if outline.fill == :flood {
       flood(edit is_land, outline.dots)
     } else {
-      paint(edit is_land, outline)
+      paint(edit is_land, outline.dots, outline.fill == :land)
     }
   }
 
@@ -100,36 +98,6 @@ fn flood(edit is_land: List<Bool>, dots: [Point]) {
   for cell in dots.map(Cell.under) {
     if is_inked(is_land, cell) { _ = take_island(edit is_land, cell) }
   }
-}
-
-// A cell is inside a loop if the pen went round it at all, so going round twice leaves no hole.
-pub fn paint(edit is_land: List<Bool>, outline: Loop) {
-  for row in margin..rows - margin {
-    found = crossings(outline.dots, Cell { column: 0, row }.center().y)
-    var winding = 0
-    for i in 1..found.size {
-      winding += found[i - 1].turn
-      if winding == 0 { continue }
-      for column in max(found[i - 1].column, margin)..min(found[i].column, columns - margin) {
-        is_land[Cell { column, row }.index()] = outline.fill == :land
-      }
-    }
-  }
-}
-
-// `column` is the first whose center is past the pen's line, and `turn` is 1 if the pen went south.
-data Crossing { column: Int, turn: Int }
-
-fn crossings(dots: [Point], y: Int) -> List<Crossing> {
-  var found = List<Crossing>()
-  for i, from in dots {
-    to = dots[(i + 1) % dots.size]
-    if (from.y <= y) == (to.y <= y) { continue }
-    x = from.x + (to.x - from.x) * (y - from.y) / (to.y - from.y)
-    found.push(Crossing { column: (x + cell_size / 2) / cell_size, turn: (to.y - from.y).sign() })
-  }
-
-  found.sorted_by(crossing => crossing.column)
 }
 
 fn is_inked(is_land: [Bool], cell: Cell) -> Bool { cell.is_on_sheet() and is_land[cell.index()] }
