@@ -9,6 +9,7 @@ import ../rules/sketch { nearest_dot }
 import ../rules/vector { Vector }
 import ./hatching { Hatching }
 import ./ink { ems }
+import ./pictures { landmark_space }
 import ./room { Frame, Room, over_name }
 
 pub const line_height = 16.0
@@ -135,8 +136,8 @@ fn width_of(line: Str, kind: Kind) -> F64 {
 fn frames_around(place: Place, lines: [Text]) -> List<Frame> {
   widest = lines.map(line => width_of(line, place.kind).to_int_clamped()).max() else 0
   half = Vector { x: F64(widest), y: F64(lines.size) * line_height } / 2.0 + 2.5
-  body =
-    Frame.around(place.spots.map(Vector.of), if place.kind is :stamped(_) { 18.0 } else { 3.0 })
+  margin = if place.kind is :stamped(_) { landmark_space + 1.0 } else { 3.0 }
+  body = Frame.around(place.spots.map(Vector.of), margin)
   (rings, gap) = if place.kind == :island { (8, 16.0) } else { (4, 6.0) }
 
   var frames: List<Frame> = [Frame { center: body.center, half }.on_sheet()]

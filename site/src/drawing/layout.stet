@@ -7,20 +7,14 @@ import ../rules/pen { Subject }
 import ../rules/place { Place }
 import ../rules/point { Point }
 import ../rules/sketch { Mark }
-import ../rules/trail { Leg, Trail }
+import ../rules/trail { Leg }
 import ../rules/vector { Vector }
 import ./hatching { Hatching }
-import ./keep_out { skull_reach }
 import ./labels { Label, label_places }
 import ./obstacles { Obstacles }
-import ./room { Frame, Room, over_ink, over_picture }
-import ./route { frames_of }
+import ./pictures { Picture, Scene, number_space, pictures_of_trail, rose_space, serpent_space }
+import ./room { Frame, Room, over_ink }
 import ./skulls { place_skull }
-import ./stamps { frame_of }
-
-// A landmark, a skull, or a part of the trail such as its flag. The eraser and the rose go by
-// these.
-pub data Picture { subject: Subject, frame: Frame }
 
 // `numbers` has a spot for each leg's number, and `skulls` has one for each Keep out patch.
 pub data Layout {
@@ -33,75 +27,52 @@ pub data Layout {
 }
 
 pub fn lay_out(hunt: Hunt, marks: [Mark], ground: Ground) -> Layout {
-  var room = Room()
-  for mark in marks {
-    room.occupy(Frame.square(Vector.of(mark.at), 17.0), over_picture)
-  }
-
-  if hunt.trail() is some(trail) { occupy_trail(edit room, trail) }
-  patches = hunt.places.filter(place => place.kind == :keep_out)
-  skulls = patches.map(patch => place_skull(edit room, patch, hunt.places))
-  numbers = if hunt.trail() is some(trail) {
-    trail.legs.map(leg => number_leg(edit room, leg, hunt.cordons))
-  } else {
-    []
-  }
-
-  pictures = pictures_of(hunt, marks, numbers, skulls)
-  hatching = Hatching(hunt.cordons)
-  obstacles = Obstacles(hunt, pictures.map(picture => picture.frame), hatching, ground)
-  rose = place_rose(room, obstacles, ground, patches)
-  room.occupy(rose, over_ink)
-  labels = label_places(edit room, hunt, hatching)
-  serpent = open_water(all_over(52.0), room, ground, patches)
-  has_room = room.crowding(serpent) == 0.0 and sea_room(serpent.center, ground, patches) > 60.0
-  Layout {
-    labels,
-    numbers,
-    skulls,
-    pictures,
-    rose: rose.center,
-    serpent: if has_room { serpent.center } else { none },
-  }
-}
-
-fn pictures_of(hunt: Hunt, marks: [Mark], numbers: [Vector], skulls: [Vector]) -> List<Picture> {
-  var pictures = marks.map(mark => Picture { subject: :landmark(mark), frame: frame_of(mark) })
+  var scene = Scene {}, skulls = List<Vector>(), numbers = List<Vector>()
+  for mark in marks { scene.add(Picture.of_landmark(mark)) }
   if hunt.trail() is some(trail) {
-    frames = frames_of(trail, numbers, hunt.starts_ashore())
-    pictures += frames.map(frame => Picture { subject: :trail, frame })
+    for picture in take pictures_of_trail(trail, hunt.starts_ashore()) { scene.add(picture) }
   }
 
-  patches = List.filled_by(hunt.places.size, i => i).filter(i => hunt.places[i].kind == :keep_out)
-  for i, at in skulls {
-    pictures.push(Picture { subject: :patch(patches[i]), frame: Frame.square(at, skull_reach) })
+  // From here on, each thing goes in the room that's left by those before it.
+  for index, place in hunt.places {
+    if place.kind != :keep_out { continue }
+    at = place_skull(scene.room, place, hunt.places)
+    scene.add(Picture.of_skull(at, index))
+    skulls.push(at)
   }
 
-  pictures
+  if hunt.trail() is some(trail) {
+    for leg in trail.legs {
+      at = place_number(scene.room, leg, hunt.cordons)
+      scene.add(Picture.of_number(at))
+      numbers.push(at)
+    }
+  }
+
+  patches = hunt.places.filter(place => place.kind == :keep_out)
+  hatching = Hatching(hunt.cordons)
+  rose = place_rose(scene.room, Obstacles(hunt, scene.pictures, hatching, ground), ground, patches)
+  scene.room.occupy(rose, over_ink)
+  labels = label_places(edit scene.room, hunt, hatching)
+  serpent = place_serpent(scene.room, ground, patches)
+  Layout { labels, numbers, skulls, pictures: scene.pictures, rose: rose.center, serpent }
 }
 
 pub fn Layout.subjects_under(self, spots: [Point]) -> List<Subject> {
   path = spots.map(Vector.of)
-  @pictures.filter(picture => path.any(at => picture.frame.has(at))).map(picture => picture.subject)
+  @pictures.filter_map(picture => {
+    subject = try picture.subject
+    if picture.inked.any(frame => path.any(at => frame.has(at))) { subject } else { none }
+  })
 }
 
-fn occupy_trail(edit room: Room, trail: Trail) {
-  room.occupy(Frame.square(Vector.of(trail.start) + Vector { x: 4.0, y: -18.0 }, 24.0), over_ink)
-  room.occupy(Frame.square(Vector.of(trail.chest), 17.0), over_ink)
-  for leg in trail.legs {
-    for paces in 1..=leg.paces {
-      room.occupy(Frame.square(Vector.of(leg.after(paces)), 5.0), over_ink)
-    }
-  }
-}
-
-fn number_leg(edit room: Room, leg: Leg, cordons: [Cordon]) -> Vector {
+fn place_number(room: Room, leg: Leg, cordons: [Cordon]) -> Vector {
   (from, to) = (Vector.of(leg.from), Vector.of(leg.to()))
   aside = Vector { x: from.y - to.y, y: to.x - from.x }.unit()
   var choices = List<Frame>()
   for part in [0.5, 0.35, 0.65] {
     for gap in [17.0, -17.0, 28.0, -28.0] {
-      choices.push(Frame.square(from + (to - from) * part + aside * gap, 8.0))
+      choices.push(Frame.square(from + (to - from) * part + aside * gap, number_space))
     }
   }
 
@@ -110,12 +81,11 @@ fn number_leg(edit room: Room, leg: Leg, cordons: [Cordon]) -> Vector {
     6.0 * choice.center.distance((from + to) / 2.0) + if is_hatched { 150.0 } else { 0.0 }
   })
 
-  room.occupy(best, over_ink)
   best.center
 }
 
 fn place_rose(room: Room, obstacles: Obstacles, ground: Ground, patches: [Place]) -> Frame {
-  choices = all_over(66.0)
+  choices = all_over(rose_space)
   free = choices.filter(choice => obstacles.leave_room_at(choice.center))
   if free.is_empty() {
     return Frame { ..choices[0], center: obstacles.barest_spot() }
@@ -124,10 +94,16 @@ fn place_rose(room: Room, obstacles: Obstacles, ground: Ground, patches: [Place]
   open_water(free, room, ground, patches)
 }
 
+fn place_serpent(room: Room, ground: Ground, patches: [Place]) -> Vector? {
+  best = open_water(all_over(serpent_space), room, ground, patches)
+  has_room = room.crowding(best) == 0.0 and sea_room(best.center, ground, patches) > 60.0
+  if has_room { best.center } else { none }
+}
+
 // Frames for an ornament, one for each square of the grid.
-fn all_over(radius: F64) -> List<Frame> {
+fn all_over(space: F64) -> List<Frame> {
   List.filled_by(21 * 15, i => {
-    Frame.square(Vector { x: F64(i % 21), y: F64(i / 21) } * 50.0, radius + 6.0).on_sheet()
+    Frame.square(Vector { x: F64(i % 21), y: F64(i / 21) } * 50.0, space).on_sheet()
   })
 }
 

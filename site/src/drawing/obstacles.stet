@@ -7,6 +7,7 @@ import ../rules/vector { Vector }
 import ./hatching { Hatching }
 import ./ornaments { rose_parts, rose_reach }
 import ./parchment { size }
+import ./pictures { Picture }
 import ./room { Frame }
 
 // How bad it is for the rose to be on one cell. Each of these outweighs all that the one before can
@@ -18,9 +19,8 @@ const on_shore = 100_000_000
 // This much water shows round a rose that floats in a lake.
 const shore_margin = 4.0
 
-// These reach from one spot of a patch's edge, or one pace of the trail, to the next.
-const hatching_margin = 7.0
-const trail_margin = 5.0
+// This covers the ink along a patch's outline, from one of its spots to the next.
+const outline_margin = 7.0
 
 // In a tight spot, the rose is tried this far apart.
 const shuffle = 5.0
@@ -30,24 +30,19 @@ pub type Obstacles { totals: List<Int> }
 
 pub fn Obstacles.new(
   hunt: Hunt,
-  pictures: [Frame],
+  pictures: [Picture],
   hatching: Hatching,
   ground: Ground,
 ) -> Obstacles {
   var weights = hatching.cells.map(is_hatched => if is_hatched { under_ink } else { 0 })
-  for frame in pictures { weigh(edit weights, frame, under_ink) }
-
-  if hunt.trail() is some(trail) {
-    for leg in trail.legs {
-      steps = List.filled_by(leg.paces + 1, paces => leg.after(paces))
-      weigh_around(edit weights, steps, trail_margin, under_ink)
-    }
+  for picture in pictures {
+    for frame in picture.inked { weigh(edit weights, frame, under_ink) }
   }
 
   named = hunt.clues.places_named()
   for index, place in hunt.places {
     match place.kind {
-      :keep_out => weigh_around(edit weights, place.spots, hatching_margin, under_ink)
+      :keep_out => weigh_around(edit weights, place.spots, outline_margin, under_ink)
       :lake => weigh_around(edit weights, place.banks.flatten(), shore_margin, on_shore)
       :bay | :headland if named.has(index) =>
         weigh_around(edit weights, place.spots, shore_margin, on_shore)

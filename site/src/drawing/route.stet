@@ -4,21 +4,7 @@ import ../rules/vector { Vector }
 import ./ink { ink, line_through, moved_to, paper, red_ink, sea_ink, timber }
 import ./room { Frame }
 
-const number_radius = 8.5
-
-// The frames of the flag or the ship, the X and the steps' numbers.
-pub fn frames_of(trail: Trail, numbers: [Vector], starts_ashore: Bool) -> List<Frame> {
-  start = Vector.of(trail.start)
-  parts: List<(F64, F64, F64, F64)> = if starts_ashore {
-    [(-1.0, -35.0, 26.0, -14.0), (-4.5, -14.0, 4.5, 4.5)]
-  } else {
-    [(-1.0, -45.0, 12.0, -35.0), (-16.0, -36.0, 15.0, -12.0), (-25.0, -14.0, 30.0, 6.0)]
-  }
-
-  parts.map(((left, top, right, bottom)) => Frame.reaching(start, left, top, right, bottom))
-    + [Frame.square(Vector.of(trail.chest), 16.0)]
-    + numbers.map(at => Frame.square(at, number_radius))
-}
+pub const number_radius = 8.5
 
 pub view DottedTrail(trail: Trail, numbers: [Vector]) {
   for i, leg in trail.legs key i {
@@ -57,6 +43,9 @@ pub view DottedTrail(trail: Trail, numbers: [Vector]) {
   </g>
 }
 
+// How far the X's red ink goes from its middle.
+pub const cross_reach = 16.0
+
 const cross = "M-12 -13Q-2 -3 13 12M12 -13Q1 -2 -12 13"
 
 // Every copy of the map shows where to begin: at a flag, or aboard a ship.
@@ -77,4 +66,15 @@ pub view Start(at: Vector, is_ashore: Bool) {
     }
     <circle r="3.6" fill={red_ink} stroke={paper}/>
   </g>
+}
+
+// The frames that cover the flag or the ship.
+pub fn start_frames(at: Vector, is_ashore: Bool) -> List<Frame> {
+  parts: List<(F64, F64, F64, F64)> = if is_ashore {
+    [(-1.0, -35.0, 26.0, -14.0), (-4.5, -14.0, 4.5, 4.5)]
+  } else {
+    [(-1.0, -45.0, 12.0, -35.0), (-16.0, -36.0, 15.0, -12.0), (-25.0, -14.0, 30.0, 6.0)]
+  }
+
+  parts.map(((left, top, right, bottom)) => Frame.reaching(at, left, top, right, bottom))
 }

@@ -2,11 +2,12 @@
 import ./chart { Cell, cell_size, columns, rows }
 import ./point { Point }
 
-// This many cells at the edge of the sheet are never painted, so that every island has a whole coast.
+// This many cells at the edge of the sheet are never painted, so that every island has a whole
+// coast.
 const margin = 7
 
-// Sets each cell that's inside the loop to `value`. A cell is inside if the pen went round it at all,
-// so going round twice leaves no hole.
+// Sets each cell that's inside the loop to `value`. A cell is inside if the pen went round it at
+// all, so going round twice leaves no hole.
 pub fn paint(edit cells: List<Bool>, dots: [Point], value: Bool) {
   for row in margin..rows - margin {
     found = crossings(dots, Cell { column: 0, row }.center().y)
