@@ -63,7 +63,7 @@ pub fn Gesture.ink_in(
       with_marks(sketch, ground, hunt, sketch.marks + @dabs(stamp, sketch, ground, hunt))
     :keep_out => @rope_off(sketch)
     :trail => @lay_trail(sketch, ground, hunt)
-    :eraser => @erase(sketch, ground, hunt, pictured(@path())) else fail Slip.nothing_to_erase
+    :eraser => @erase(sketch, ground, hunt, pictured)
   }
 }
 
@@ -149,33 +149,65 @@ fn with_stroke(sketch: Sketch, choices: [List<Dot>], ground: Ground) -> Sketch f
   fail Slip.bad_trail(last_snag)
 }
 
-// The eraser takes one layer at a time, so that clearing a wood doesn't take the trail through it.
-// Only a tap on bare land takes an island.
-fn Gesture.erase(self, sketch: Sketch, ground: Ground, hunt: Hunt, touched: [Subject]) -> Sketch? {
-  path = @path()
-  marks = sketch.marks.filter(mark => not is_rubbed(mark.at, path))
-  if marks.size < sketch.marks.size { return with_marks(sketch, ground, hunt, marks) }
+// The eraser takes only the first of these layers that it touches, so that clearing a wood doesn't
+// take the trail through it. A landmark's picture can go further from its middle than the eraser
+// reaches. That edge comes after the trail and the patches, which may be under it, but it isn't
+// bare land.
+type Layer = landmark_middles | trail | patches | landmark_edges | bare_land
 
-  if touched.has(:trail) or trail_on_show(sketch, hunt).any(spot => is_rubbed(spot, path)) {
-    return Sketch { ..sketch, stroke: [] }
+fn Gesture.erase(
+  self,
+  sketch: Sketch,
+  ground: Ground,
+  hunt: Hunt,
+  pictured: fn([Point]) -> List<Subject>,
+) -> Sketch fails Slip {
+  path = @path()
+  touched = pictured(path)
+  for layer in Layer.all {
+    erased = match layer {
+      :landmark_middles => without_marks(sketch, ground, hunt, mark => is_rubbed(mark.at, path))
+      :trail => without_trail(sketch, hunt, path, touched)
+      :patches => without_patches(sketch, hunt, path, touched)
+      :landmark_edges => without_marks(sketch, ground, hunt, mark => touched.has(:landmark(mark)))
+      :bare_land => if @dots is [tap] { without_island(sketch, ground, hunt, tap) } else { none }
+    }
+
+    return erased else continue
   }
 
+  fail Slip.nothing_to_erase
+}
+
+// Each `without_` function returns none if the eraser touches nothing in its layer.
+
+fn without_marks(sketch: Sketch, ground: Ground, hunt: Hunt, goes: fn(Mark) -> Bool) -> Sketch? {
+  marks = sketch.marks.filter(mark => not goes(mark))
+  if marks.size < sketch.marks.size { with_marks(sketch, ground, hunt, marks) } else { none }
+}
+
+fn without_trail(sketch: Sketch, hunt: Hunt, path: [Point], touched: [Subject]) -> Sketch? {
+  goes = touched.has(:trail) or trail_on_show(sketch, hunt).any(spot => is_rubbed(spot, path))
+  if goes { Sketch { ..sketch, stroke: [] } } else { none }
+}
+
+fn without_patches(sketch: Sketch, hunt: Hunt, path: [Point], touched: [Subject]) -> Sketch? {
   var patches = List<Place>()
   for index, place in hunt.places {
     if touched.has(:patch(index)) or is_rubbed_patch(place, path) { patches.push(place) }
   }
 
-  if not patches.is_empty() { return without(patches, sketch) }
+  if patches.is_empty() { return none }
+  Sketch {
+    ..sketch,
+    cordons: sketch.cordons.filter(cordon => not patches.any(patch => patch.cordons.has(cordon))),
+    tags: drop_patch_tags(sketch.tags, patches),
+  }
+}
 
-  // The edge of a landmark's picture can be beyond the eraser's reach from its middle.
-  untouched = marks.filter(mark => not touched.has(:landmark(mark)))
-  if untouched.size < marks.size { return with_marks(sketch, ground, hunt, untouched) }
-
-  if @dots.size > 1 or not hunt.coast.is_land(Cell.under(@dots[0])) { return none }
-  with_loop(sketch, ground, hunt, Loop {
-    fill: :flood,
-    dots: [try ground.firm_spot(@dots[0], 6, 1.0)],
-  })
+fn without_island(sketch: Sketch, ground: Ground, hunt: Hunt, tap: Dot) -> Sketch? {
+  if not hunt.coast.is_land(Cell.under(tap)) { return none }
+  with_loop(sketch, ground, hunt, Loop { fill: :flood, dots: [try ground.firm_spot(tap, 6, 1.0)] })
 }
 
 fn is_rubbed(spot: Point, path: [Point]) -> Bool {
@@ -185,14 +217,6 @@ fn is_rubbed(spot: Point, path: [Point]) -> Bool {
 fn is_rubbed_patch(place: Place, path: [Point]) -> Bool {
   place.kind == :keep_out
     and (place.bars(path[0]) or place.spots.any(spot => is_rubbed(spot, path)))
-}
-
-fn without(patches: [Place], sketch: Sketch) -> Sketch {
-  Sketch {
-    ..sketch,
-    cordons: sketch.cordons.filter(cordon => not patches.any(patch => patch.cordons.has(cordon))),
-    tags: drop_patch_tags(sketch.tags, patches),
-  }
 }
 
 // A stroke that couldn't be made into a trail is shown as it was drawn.
