@@ -65,19 +65,20 @@ fn spot_seen(seen: Sighting, places: [Place]) -> Point {
 
 fn passing(leg: Leg, clue: Clue, places: [Place]) -> Text {
   seen = clue.passed else return ""
-  name = places[seen.place].name
+  place = places[seen.place]
 
   // This hint is read for the whole leg, though its nearest pace to a lake may be on the beach.
-  if places[seen.place].has_water_between(leg.from, leg.to()) { return ", across {name}" }
-  if places[seen.place].has_dabs_astride(leg.from, leg.to()) { return ", through {name}" }
+  if place.has_water_between(leg.from, leg.to()) { return ", across {place.name}" }
 
   spot = spot_seen(seen, places)
-  if spot.is_within(arms_reach / 2, seen.from) {
-    is_spread = places[seen.place].kind is :stamped(stamp) and stamp.spreads
-    return if is_spread { ", through {name}" } else { ", right past {name}" }
+  is_underfoot = spot.is_within(arms_reach / 2, seen.from)
+  is_spread = place.kind is :stamped(stamp) and stamp.spreads
+  if is_spread and (is_underfoot or place.has_dabs_astride(leg.from, leg.to())) {
+    return ", through {place.name}"
   }
 
-  ", passing {name} on your {side_of(spot, seen.from, leg.heading).name}"
+  if is_underfoot { return ", right past {place.name}" }
+  ", passing {place.name} on your {side_of(spot, seen.from, leg.heading).name}"
 }
 
 type Side = left | right

@@ -25,7 +25,12 @@ pub fn come_within(ticks: Int, a: Line, b: Line) -> Bool {
 }
 
 fn cross(a: Line, b: Line) -> Bool {
-  claim result == is_strictly_inside(meeting(a, b)) and meeting(a, b).whole <= Int.max_value()
+  claim result == is_strictly_inside(meeting(a, b))
+
+  // `are_apart` is about every `whole` that fits in an Int, but a proof's numbers have no limit. So
+  // the spots that disprove it need a whole that fits. This one does, since the code works it out
+  // too, and would panic if it overflowed.
+  claim meeting(a, b).whole <= Int.max_value()
 
   has_ends_astride(a, b) and has_ends_astride(b, a)
 }
@@ -37,7 +42,10 @@ fn has_ends_astride(line: Line, other: Line) -> Bool {
 }
 
 fn passes_within(ticks: Int, line: Line, point: Point) -> Bool {
-  claim result == is_passed(ticks, line, point) and length(line) <= Int.max_value()
+  claim result == is_passed(ticks, line, point)
+
+  // As in `cross`, this is the whole of the nearest spot, and it fits since it's `squared_length`.
+  claim length(line) <= Int.max_value()
 
   (from, to) = (line.from, line.to)
   along = (point.x - from.x) * (to.x - from.x) + (point.y - from.y) * (to.y - from.y)

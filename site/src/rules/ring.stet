@@ -1,3 +1,4 @@
+import ./line { Line }
 import ./point { Point }
 
 // A closed line, which goes on from its last point to its first.
@@ -17,13 +18,13 @@ pub fn encloses(ring: [Point], point: Point) -> Bool {
 
 // Whether the straight way between two points goes over the line.
 pub fn is_crossed(ring: [Point], from: Point, to: Point) -> Bool {
+  way = Line { from, to }
   ring.size.any_below(i => {
-    (a, b) = (ring[i], ring[(i + 1) % ring.size])
-    is_right_of(a, from, to) != is_right_of(b, from, to)
-      and is_right_of(from, a, b) != is_right_of(to, a, b)
+    edge = Line { from: ring[i], to: ring[(i + 1) % ring.size] }
+    has_one_end_on_right(edge, way) and has_one_end_on_right(way, edge)
   })
 }
 
-fn is_right_of(point: Point, from: Point, to: Point) -> Bool {
-  (to.x - from.x) * (point.y - from.y) > (to.y - from.y) * (point.x - from.x)
+fn has_one_end_on_right(line: Line, of: Line) -> Bool {
+  (of.side_of(line.from) > 0) != (of.side_of(line.to) > 0)
 }

@@ -55,7 +55,7 @@ pub fn survey(
     }
   }
 
-  var places = gather(marks) + keep_outs(cordons) + islands(ground)
+  var places = landmarks(marks) + keep_outs(cordons) + islands(ground)
   for feature in features.filter(feature => feature.has_name) {
     doubles = features.filter(other => other.is_double_of(feature)).flat_map(other => other.spots)
     places.push(Place { kind: feature.kind, spots: feature.spots, doubles, banks: feature.banks })
@@ -96,49 +96,42 @@ fn banks_of(lake: Shore, shores: [Shore]) -> List<Ring> {
   [own] + inside.filter(ring => inside.all(other => other == ring or not encloses(other, ring[0])))
 }
 
-fn gather(marks: [Mark]) -> List<Place> {
-  var places = List<Place>(), is_taken = List.filled(marks.size, false)
-  for first, mark in marks {
-    if is_taken[first] { continue }
-    var spots: List<Point> = [mark.at], done = 0
-    while mark.stamp.spreads and done < spots.size {
-      for i in first + 1..marks.size {
-        if is_taken[i] or marks[i].stamp != mark.stamp { continue }
-        if not marks[i].at.is_within(dab_reach, spots[done]) { continue }
-        is_taken[i] = true
-        spots.push(marks[i].at)
-      }
+fn landmarks(marks: [Mark]) -> List<Place> {
+  groups = gather(marks, (a, b) => {
+    a.stamp == b.stamp and a.stamp.spreads and a.at.is_within(dab_reach, b.at)
+  })
 
-      done += 1
-    }
-
-    places.push(Place { kind: :stamped(mark.stamp), spots })
-  }
-
-  places
+  groups.map(dabs => Place { kind: :stamped(dabs[0].stamp), spots: dabs.map(dab => dab.at) })
 }
 
-// A patch starts with its oldest loop, so it keeps its row and its invented name as it grows.
 fn keep_outs(cordons: [Cordon]) -> List<Place> {
-  var places = List<Place>(), is_taken = List.filled(cordons.size, false)
-  for first, cordon in cordons {
+  gather(cordons, (a, b) => a.touches(b)).map(joined => {
+    spots = joined.flat_map(each => each.edges()).flat_map(edge => edge.spots(edge_spacing))
+    Place { kind: :keep_out, spots, cordons: joined }
+  })
+}
+
+// Groups the items that touch, even by way of others. A group starts with its oldest item, so that
+// its place keeps its row and its invented name as it grows.
+fn gather<T: Copy>(items: [T], touches: fn(T, T) -> Bool) -> List<List<T>> {
+  var groups = List<List<T>>(), is_taken = List.filled(items.size, false)
+  for first, item in items {
     if is_taken[first] { continue }
-    var joined: List<Cordon> = [cordon], done = 0
-    while done < joined.size {
-      for i in first + 1..cordons.size {
-        if is_taken[i] or not cordons[i].touches(joined[done]) { continue }
+    var group: List<T> = [item], done = 0
+    while done < group.size {
+      for i in first + 1..items.size {
+        if is_taken[i] or not touches(items[i], group[done]) { continue }
         is_taken[i] = true
-        joined.push(cordons[i])
+        group.push(items[i])
       }
 
       done += 1
     }
 
-    spots = joined.flat_map(each => each.edges()).flat_map(edge => edge.spots(edge_spacing))
-    places.push(Place { kind: :keep_out, spots, cordons: joined })
+    groups.push(group)
   }
 
-  places
+  groups
 }
 
 fn islands(ground: Ground) -> List<Place> {
