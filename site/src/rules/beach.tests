@@ -8,7 +8,7 @@ import ./doodles { near, scrawl }
 import ./gestures { draw, draw_dots }
 import ./ground { Ground }
 import ./route { goal_of, plot }
-import ./shapes { at, box, disc, garden }
+import ./shapes { at, box, disc, dots, garden }
 import ./sketch { Dot, Sketch, nearest_dot }
 import ./trail { Trail }
 import ./vector { Vector, resample }
@@ -72,4 +72,10 @@ test "a trail that's carried on from a chest on the beach doesn't go out to the 
   expect plot(sketch.stroke, Ground(sketch.loops), sketch.compass).legs
       .map(leg => leg.heading.words)
     == ["east", "south", "west"]
+}
+
+test "a trail is carried on from the whole of its stroke if the cut would get that refused" {
+  // Without its paces out to sea, this never gets more than 3 paces from its start.
+  first = draw(Sketch { ..garden, compass: :four_points }, :trail, [(86, 35), (91, 35)])
+  expect draw(first, :trail, [(88, 35), (87, 37)]).stroke == dots([(86, 35), (91, 35), (87, 37)])
 }
